@@ -1,0 +1,26 @@
+# Notes
+
+## Open questions
+SPEC.md is a short brief. These are the readings that the program takes.
+
+- **What does "in time" mean?** The traveler leaves the kiosk now, spends the shop's usual visit
+  time there, and is at the gate no later than the boarding time. There's no further margin.
+- **Who says which secure areas a traveler may enter?** The map, and not the kiosk. It takes both a
+  boarding pass that admits them, which follows from their gate, and clearance from the last
+  checkpoint that they passed. Stepping into a public area loses that clearance.
+- **Do queues and rides count as "walking time"?** Yes. Added walking time is all that a stop adds
+  to the quickest way to the gate, apart from the visit itself.
+- **Which sessions does a batch affect?** Those with a route or a stop that it closes, shown yet or
+  not, and those whose search was turned away by something that it reopens. So a reopening can mark
+  a session whose answers turn out the same.
+
+## Rules that always hold
+1. If I'm offered a stop, I can visit it and still reach my gate by boarding time.
+2. I'm never sent through something that's closed, the wrong way through a checkpoint, or into a
+   secure area that I may not enter.
+3. If I asked for a step-free route, it has no stairs and no escalators.
+4. The times of my route's legs add up exactly to the total that I'm quoted.
+5. I'm offered every stop that fits, once each, with the least added walking first.
+6. When a batch affects my session, my kiosk is told, and gets no more directions until it refreshes.
+7. Only staff can close or reopen anything. A batch takes effect whole or not at all, and once it's
+   confirmed, it survives a crash.
