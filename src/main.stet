@@ -1,18 +1,29 @@
-// directions --listen HOST:PORT [--data DIR]
+// directions --listen HOST:PORT --map FILE [--data DIR]
 //
 // Walking directions for airport kiosks. README.md describes the protocol.
 import cli
 import net
+import settings
 import system
 import tasks
+import server/config
 import server/listener
 import server/saved_state
 import ./closures { database }
+import ./map_file { MapFile }
 import ./talk
+import ./terminal { Terminal }
 
 data Options is cli.Cli {
   listen: net.Address,  // where kiosks and staff connect
+  map: cli.File,        // the terminal's map, in JSON
   data: cli.File?,      // the folder that holds the closures (data by default)
+}
+
+fn load_map(file: Path) -> Terminal {
+  settings.json_file<MapFile>(file).to_terminal() catch map_file.BadMap(bad) {
+    fail config.exit_error(2, "the map can't be used: {bad.problem}")
+  }
 }
 
 fn serve(address: net.Address) {
@@ -32,6 +43,9 @@ fn serve(address: net.Address) {
 fn main() {
   system.private_file_modes()  // so that this machine's other users can't read what it saves
   options = cli.read<Options>("directions")
+  airport = load_map(options.map.path())
+  Log.line("the map has {airport.links.size} links and {airport.shops.size} shops")
+
   data: Path = options.data?.path() else "data"
   with saved_state.Store = database.open_in(data) {
     database.upkeep().run(() => serve(options.listen))

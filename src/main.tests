@@ -1,10 +1,16 @@
 // These tests run the real main on a simulated network, disk and clock.
-import server/scenarios { checkpoint, send_sigterm, wait, write_bytes }
+import server/scenarios { checkpoint, run_command, send_sigterm, wait, write_bytes }
+import ./sample
 
 with scenarios
 
 fn with_server(scenario: fn()) {
-  scenarios.run(main, settings: ["--listen", "127.0.0.1:8090"], scenario)
+  scenarios.run(
+    main,
+    settings: ["--listen", "127.0.0.1:8090", "--map", "map.json"],
+    files: [("map.json", sample.map_json)],
+    scenario,
+  )
 }
 
 // Sends a request on the named connection, which stays open, and returns what arrives.
@@ -15,6 +21,15 @@ fn send(connection: Str, request: Str) -> Text {
 // Returns what the server has sent without being asked.
 fn receive(connection: Str) -> Text {
   write_bytes(connection, "", 1s).bytes().utf8_lossy().trim_end()
+}
+
+test "the server doesn't start on a bad map" {
+  broken = sample.map_json.replace(`"at": "end-a"`, `"at": "end-z"`)
+  scenarios.run(main, autostart: false, files: [("map.json", broken)], () => {
+    outcome = run_command("--listen 127.0.0.1:8090 --map map.json")
+    expect outcome.exit_code == 2
+    expect outcome.stderr.contains("there's no place end-z")
+  })
 }
 
 // ## Connections

@@ -1,0 +1,20 @@
+// Sets of secure areas. They're bits, since a search compares and hashes one at every step.
+
+pub const max_secure_areas = 64
+
+// A secure area's position in the map's list of them.
+pub type SecureArea = Int where 0 <= it < max_secure_areas
+
+pub data Areas { bits: u64 }
+
+pub const no_areas = Areas { bits: 0 }
+
+pub fn Areas.has(self, area: SecureArea) -> Bool { ((@bits >> area) & 1) == 1 }
+
+pub fn Areas.plus(self, area: SecureArea) -> Areas { Areas { bits: @bits | (u64(1) << area) } }
+
+test "a set has the areas that were added, and no others" (added: List<SecureArea>) {
+  var areas = no_areas
+  for area in added { areas = areas.plus(area) }
+  for area in 0..max_secure_areas { expect areas.has(area) == added.has(area) }
+}
