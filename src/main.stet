@@ -1,6 +1,7 @@
 // directions --listen HOST:PORT --map FILE [--data DIR]
 //
-// Walking directions for airport kiosks. README.md describes the protocol.
+// Walking directions for airport kiosks. README.md describes the protocol. STAFF_TOKENS holds
+// the staff's `name:token` pairs, with commas between them.
 import cli
 import net
 import settings
@@ -26,13 +27,13 @@ fn load_map(file: Path) -> Terminal {
   }
 }
 
-fn serve(address: net.Address) {
+fn serve(address: net.Address, airport: Terminal, tokens: config.Tokens) {
   has_listened = listener.serve(
     address.host,
     address.port,
     talk.options,
     port => Console.line("listening on {address.line_with_port(port)}"),
-    connection => talk.handle_connection(edit connection),
+    connection => talk.handle_connection(edit connection, airport, tokens),
     talk.send_goodbye,
   )
   if not has_listened { tasks.quit(1) }
@@ -43,11 +44,12 @@ fn serve(address: net.Address) {
 fn main() {
   system.private_file_modes()  // so that this machine's other users can't read what it saves
   options = cli.read<Options>("directions")
+  tokens = config.tokens_from_env("STAFF_TOKENS")
   airport = load_map(options.map.path())
   Log.line("the map has {airport.links.size} links and {airport.shops.size} shops")
 
   data: Path = options.data?.path() else "data"
   with saved_state.Store = database.open_in(data) {
-    database.upkeep().run(() => serve(options.listen))
+    database.upkeep().run(() => serve(options.listen, airport, tokens))
   }
 }

@@ -1,13 +1,19 @@
 // These tests run the real main on a simulated network, disk and clock.
-import server/scenarios { checkpoint, run_command, send_sigterm, wait, write_bytes }
+import tasks
+import server/scenarios {
+  checkpoint, power_loss, run_command, send_sigterm, set_disk_fault, start, wait, write_bytes,
+  write_file, close,
+}
 import ./sample
 
 with scenarios
 
+const tokens = "STAFF_TOKENS=ann:ann-0123456789abcdef,bo:bo-0123456789abcdef"
+
 fn with_server(scenario: fn()) {
   scenarios.run(
     main,
-    settings: ["--listen", "127.0.0.1:8090", "--map", "map.json"],
+    settings: ["--listen", "127.0.0.1:8090", "--map", "map.json", tokens],
     files: [("map.json", sample.map_json)],
     scenario,
   )
@@ -23,9 +29,21 @@ fn receive(connection: Str) -> Text {
   write_bytes(connection, "", 1s).bytes().utf8_lossy().trim_end()
 }
 
+fn sign_in(connection: Str, name: Str = "ann") {
+  expect send(connection, "STAFF {name}-0123456789abcdef") == "OK"
+}
+
+// Asks what's closed, on a new connection.
+fn closed_ids() -> List<Text> {
+  sign_in("auditor")
+  listing = send("auditor", "CLOSURES")
+  close("auditor")
+  listing.lines()[1..].map(line => "{line.words().list()[1]}")
+}
+
 test "the server doesn't start on a bad map" {
   broken = sample.map_json.replace(`"at": "end-a"`, `"at": "end-z"`)
-  scenarios.run(main, autostart: false, files: [("map.json", broken)], () => {
+  scenarios.run(main, autostart: false, settings: [tokens], files: [("map.json", broken)], () => {
     outcome = run_command("--listen 127.0.0.1:8090 --map map.json")
     expect outcome.exit_code == 2
     expect outcome.stderr.contains("there's no place end-z")
@@ -34,13 +52,9 @@ test "the server doesn't start on a bad map" {
 
 // ## Connections
 
-test "nothing is closed at first" {
-  with_server(() => { expect send("staff", "CLOSURES") == "OK 0 version=0" })
-}
-
 test "a line that isn't a request closes the connection, and later lines aren't run" {
   with_server(() => {
-    reply = write_bytes("stranger", "HELLO\nCLOSURES\n", 1s)
+    reply = write_bytes("stranger", "HELLO\nSTAFF ann-0123456789abcdef\n", 1s)
     expect reply.bytes() == "ERR syntax\n"
     expect reply.is_closed()
     expect send("rambler", "x".repeat(600)) == "BYE too_long"
@@ -49,21 +63,112 @@ test "a line that isn't a request closes the connection, and later lines aren't 
 
 test "a silent client is dropped after a quarter of an hour" {
   with_server(() => {
-    _ = send("kiosk", "CLOSURES")
+    sign_in("client")
     wait(14m, jumps: 2)
-    expect receive("kiosk") == ""
+    expect receive("client") == ""
     wait(2m, jumps: 2)
-    expect receive("kiosk") == "BYE idle"
+    expect receive("client") == "BYE idle"
   })
 }
 
 test "a shutdown doesn't wait for an idle client" {
   with_server(() => {
-    _ = send("kiosk", "CLOSURES")
+    sign_in("client")
     since = checkpoint()
     send_sigterm()
     expect since.exit_codes() == [0]
     expect checkpoint().at - since.at < 1000
-    expect receive("kiosk") == "BYE shutdown"
+    expect receive("client") == "BYE shutdown"
+  })
+}
+
+// ## Staff
+
+test "a batch closes and reopens, and the list says who closed what" {
+  with_server(() => {
+    sign_in("ann")
+    sign_in("bo", "bo")
+    expect send("ann", "CLOSURES") == "OK 0 version=0"
+    expect send("ann", "COMMIT close=lift close=beans") == "OK version=1"
+    expect send("bo", "COMMIT reopen=beans close=stairs close=lift reopen=exit") == "OK version=2"
+
+    lines = send("ann", "CLOSURES").lines().map(line => "{line}")
+    expect lines.size == 3 and lines[0] == "OK 2 version=2"
+    expect lines[1].starts_with("CLOSED lift since=") and lines[1].ends_with(" ann")
+    expect lines[2].starts_with("CLOSED stairs since=") and lines[2].ends_with(" bo")
+  })
+}
+
+test "nobody commits without a valid token" {
+  with_server(() => {
+    expect send("stranger", "COMMIT close=lift") == "ERR syntax"
+    reply = write_bytes("guesser", "STAFF ann-0123456789abcdeg\nCOMMIT close=lift\n", 1s)
+    expect reply.bytes() == "ERR denied\n" and reply.is_closed()
+    expect closed_ids() == []
+  })
+}
+
+test "a batch with one mistake changes nothing, and nor does one that's cut off" {
+  with_server(() => {
+    sign_in("ann")
+    expect send("ann", "COMMIT close=beans") == "OK version=1"
+    expect send("ann", "COMMIT close=lift reopen=beans close=lfit") == "ERR unknown_id lfit"
+    expect send("ann", "COMMIT close=lift reopen=plaza") == "ERR unknown_id plaza"
+    expect send("ann", "COMMIT close=lift reopen=lift") == "ERR conflict lift"
+    _ = write_bytes("ann", "COMMIT close=lift", 1s)
+    close("ann")
+    expect closed_ids() == ["beans"]
+  })
+}
+
+test "batches that are committed at once each get a version, and none is lost" {
+  with_server(() => {
+    ids = ["beans", "lift", "stairs"]
+    for id in ids { sign_in(id) }
+    replies = simulate(only: [], () => tasks.map(ids, id => send(id, "COMMIT close={id}")))
+    expect replies.sorted() == ["OK version=1", "OK version=2", "OK version=3"]
+    expect closed_ids() == ["beans", "lift", "stairs"]
+  })
+}
+
+test "a batch that can't be saved has no effect" {
+  with_server(() => {
+    sign_in("ann")
+    set_disk_fault(:full)
+    expect send("ann", "COMMIT close=lift") == "ERR not_saved"
+    expect closed_ids() == []
+    set_disk_fault(:ok)
+    expect send("ann", "COMMIT close=lift") == "OK version=1"
+  })
+}
+
+test "whatever fails, a batch is saved whole or not at all, and a confirmed one is kept" {
+  with_server(() => {
+    sign_in("ann")
+    expect send("ann", "COMMIT close=beans") == "OK version=1"
+    received = simulate(() => send("ann", "COMMIT close=lift close=stairs reopen=beans"))
+    reply = received.trim_suffix("BYE shutdown").trim_end()  // One of the faults is a SIGTERM.
+
+    closed = closed_ids()
+    is_unconfirmed = reply is "" | "ERR unconfirmed"
+    was_saved = closed == ["lift", "stairs"] and (reply == "OK version=2" or is_unconfirmed)
+    was_dropped = closed == ["beans"] and (reply == "ERR not_saved" or is_unconfirmed)
+    expect was_saved or was_dropped
+  })
+}
+
+test "a closure outlasts a power failure and a new map, and can still be reopened" {
+  with_server(() => {
+    write_file("map.json", sample.map_json.replace(`"beans"`, `"brew"`))
+    sign_in("before")
+    expect send("before", "COMMIT close=beans close=lift") == "OK version=1"
+    power_loss()
+    start([])
+    expect closed_ids() == ["beans", "lift"]
+
+    sign_in("after")
+    expect send("after", "COMMIT reopen=beans") == "OK version=2"
+    expect send("after", "COMMIT close=beans") == "ERR unknown_id beans"
+    expect closed_ids() == ["lift"]
   })
 }

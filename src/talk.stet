@@ -1,9 +1,13 @@
 // Handles one connection: it reads each line, carries it out, and sends the reply.
 import net
+import server/auth_throttle
+import server/config
 import server/listener
-import ./closures { database }
+import server/saved_state
 import ./protocol
 import ./replies
+import ./staff
+import ./terminal { Terminal }
 
 const max_line_size = 512
 
@@ -14,16 +18,40 @@ pub const options: listener.Options = listener.Options {
   files_per_connection: 0,
 }
 
-pub fn handle_connection(edit connection: listener.Connection) {
-  loop {
-    connection.mark_idle()  // A shutdown doesn't wait for a connection that is between requests.
-    line = connection.read_line(max_line_size)
+pub fn handle_connection(
+  edit connection: listener.Connection,
+  airport: Terminal,
+  tokens: config.Tokens,
+) {
+  // Nothing is saved for a client that hasn't given a valid token.
+  claim before saved_state.Database.change(_, _, _) {
+    auth_throttle.verify_token_text returned :valid(_)
+  }
 
-    // A bad line closes the connection, since the client may be speaking some other protocol.
-    request = protocol.parse(line) else return connection.send("ERR syntax\n")
-    match request {
-      :closures => connection.send(replies.closure_list(database.state()))
+  connection.mark_idle()  // A shutdown doesn't wait for a connection that is between requests.
+  line = connection.read_line(max_line_size)
+
+  // A bad line closes the connection, since the client may be speaking some other protocol.
+  request = protocol.parse_kiosk(line) else return connection.send(replies.bad_syntax)
+  match request {
+    :sign_in(token) => sign_in(edit connection, airport, token, tokens)
+  }
+}
+
+// The connection belongs to staff from here on, or else ends.
+fn sign_in(
+  edit connection: listener.Connection,
+  airport: Terminal,
+  token: Str,
+  tokens: config.Tokens,
+) {
+  match auth_throttle.verify_token_text(connection.socket, token, tokens) {
+    :valid(name) => {
+      connection.send("OK\n")
+      staff.serve(edit connection, airport, name)
     }
+    :invalid => connection.send("ERR denied\n")
+    :try_later => connection.send("ERR try_later\n")
   }
 }
 

@@ -41,6 +41,8 @@ pub data Terminal {
   shop_numbers: Map<Text, Size>,
 }
 
+pub fn Terminal.can_close(self, id: Str) -> Bool { @link_numbers.has(id) or @shop_numbers.has(id) }
+
 // The most steps that one search can try. It tries each end of a link once if that end is public,
 // and otherwise once for each different clearance that covers it.
 pub fn Terminal.search_size(self) -> Int {

@@ -1,0 +1,44 @@
+// Serves a connection whose client has signed in as staff.
+import error
+import server/listener
+import server/rules
+import ./closures { Batch, Closure, Rejection, database }
+import ./protocol
+import ./replies
+import ./terminal { Terminal }
+
+const max_line_size = 128 << 10  // room for over a thousand of the longest ids
+
+pub fn serve(edit connection: listener.Connection, airport: Terminal, name: Str) {
+  loop {
+    connection.mark_idle()
+    line = connection.read_line(max_line_size)
+    request = protocol.parse_staff(line) else return connection.send(replies.bad_syntax)
+    match request {
+      :commit(batch) => connection.send(commit(airport, batch, name))
+      :closures => connection.send(replies.closure_list(database.state()))
+    }
+  }
+}
+
+// Replies OK only once the batch is on disk.
+fn commit(airport: Terminal, batch: Batch, name: Str) -> Text {
+  version = database.change(rules.no_caller(), (state, tx) => {
+    tx.allow_when_full()  // Travelers mustn't be sent to a closed lift because memory is short.
+    state.apply(airport, batch, Closure { by: name, since: tx.now })
+  }) catch e {
+    return match e {
+      Rejection(:unknown_id(id)) => "ERR unknown_id {id}\n"
+      Rejection(:conflict(id)) => "ERR conflict {id}\n"
+      error.Error(failure) => {
+        Log.line("can't save a batch: {failure}")
+        if failure.had_no_effect() { "ERR not_saved\n" } else { "ERR unconfirmed\n" }
+      }
+    }
+  }
+
+  Log.line(
+    "version {version} by {name}: closed {batch.close.join(" ")}, reopened {batch.reopen.join(" ")}"
+  )
+  "OK version={version}\n"
+}
