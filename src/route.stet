@@ -1,0 +1,94 @@
+// A route from a kiosk to a gate. Only `follow` makes one, so no search can get around its rules.
+import ./terminal { Link, Position, Shop, Terminal }
+import ./trip { Trip }
+
+pub type Activity = travel(Link) | visit(Shop)
+pub data Leg { activity: Activity, from: Position, to: Position, seconds: u32 }
+
+pub type Route { pub readonly trip: Trip, pub readonly legs: List<Leg>, pub readonly total: Size }
+  // The legs' times add up exactly to the total.
+  claim @total == @legs.sum(leg => Int(leg.seconds))
+  // Each leg is permitted, and they join up from the kiosk to the gate.
+  claim every leg in @legs { is_permitted(@trip, leg) }
+  claim every i in 0..@legs.size { @legs[i].from == position_after(@trip, @legs, i) }
+  claim position_after(@trip, @legs, @legs.size).place == @trip.gate.place
+  // A step-free route has no stairs and no escalators.
+  claim if @trip.needs.is_step_free {
+    every leg in @legs {
+      if leg.activity is :travel(link) { link.kind is :corridor | :elevator | :checkpoint }
+    }
+  }
+
+// A link or a shop, by its position in the map.
+pub type Step = link(Size) | shop(Size)
+
+// Takes the steps in order. Returns none if one isn't allowed, or if they don't end at the gate.
+pub fn follow(airport: Terminal, trip: Trip, closed: Set<Text>, steps: [Step]) -> Route? {
+  claim if result is some(route) { route.trip == trip and route.is_open(airport, closed) }
+
+  var legs = List<Leg>(), position = trip.start, total: Size = 0
+  for step in steps {
+    invariant total == legs.sum(leg => Int(leg.seconds))
+    invariant position == position_after(trip, legs, legs.size)
+    invariant every leg in legs {
+      is_permitted(trip, leg) and is_open_leg(airport, closed, leg)
+    }
+
+    invariant every i in 0..legs.size { legs[i].from == position_after(trip, legs, i) }
+
+    leg = try take_step(airport, trip, closed, position, step)
+    position = leg.to
+    total += Int(leg.seconds)
+    legs.push(leg)
+  }
+
+  if position.place != trip.gate.place { return none }
+  Route { trip, legs, total }
+}
+
+fn take_step(airport: Terminal, trip: Trip, closed: Set<Text>, from: Position, step: Step) -> Leg? {
+  claim if result is some(leg) {
+    leg.from == from and is_permitted(trip, leg) and is_open_leg(airport, closed, leg)
+  }
+
+  match step {
+    :link(number) => {
+      link = airport.links[number]
+      if closed.has(link.id) { return none }
+      to = try trip.cross(from, link)
+      Leg { activity: :travel(link), from, to, seconds: trip.seconds_on(link) }
+    }
+    :shop(number) => {
+      shop = airport.shops[number]
+      if closed.has(shop.id) or shop.place != from.place { return none }
+      Leg { activity: :visit(shop), from, to: from, seconds: u32(shop.visit_seconds) }
+    }
+  }
+}
+
+// ## The rules, as the claims state them
+
+spec fn is_permitted(trip: Trip, leg: Leg) -> Bool {
+  match leg.activity {
+    :travel(link) =>
+      trip.may_cross(leg.from, link, leg.to) and leg.seconds == trip.expected_seconds(link)
+    :visit(shop) =>
+      leg.from.place == shop.place and leg.to == leg.from and leg.seconds == shop.visit_seconds
+  }
+}
+
+spec fn position_after(trip: Trip, legs: [Leg], count: Int) -> Position {
+  if 1 <= count <= legs.size { legs[count - 1].to } else { trip.start }
+}
+
+spec fn is_open_leg(airport: Terminal, closed: Set<Text>, leg: Leg) -> Bool {
+  match leg.activity {
+    :travel(link) => airport.links.has(link) and not closed.has(link.id)
+    :visit(shop) => airport.shops.has(shop) and not closed.has(shop.id)
+  }
+}
+
+// All that the route uses is on the map, and none of it is closed.
+pub spec fn Route.is_open(self, airport: Terminal, closed: Set<Text>) -> Bool {
+  every leg in @legs { is_open_leg(airport, closed, leg) }
+}
