@@ -1,0 +1,149 @@
+// Small random terminals, and a slow model of the rules. The model works on the map file's own
+// words, and calls none of the server's code.
+import random
+import ./map_file { GateEntry, KioskEntry, LinkEntry, MapFile, PlaceEntry, ShopEntry }
+import ./terminal { LinkKind, Terminal }
+import ./trip { Needs, Trip }
+
+// A map with one kiosk and one gate, and a traveler who has `seconds_left` at the epoch.
+pub data World { file: MapFile, needs: Needs, seconds_left: Int, closed: Set<Text> }
+
+// Times are short so that there are many ties.
+pub fn random_world(edit rng: random.Rng) -> World {
+  places = List.filled_by(2 + rng.below(7), i => PlaceEntry {
+    id: "p{i}",
+    name: "Place",
+    area: ["public", "x", "x", "y"][rng.below(4)],
+  })
+
+  links = List.filled_by(rng.below(5 * places.size), i => {
+    from = rng.below(places.size)
+    to = places[(from + 1 + rng.below(places.size - 1)) % places.size]
+    kind = LinkKind.all[rng.below(LinkKind.all.size)]
+    LinkEntry {
+      id: "l{i}",
+      kind,
+      from: places[from].id,
+      to: to.id,
+      seconds: 1 + rng.below(9),
+      one_way: kind is :checkpoint | :escalator or rng.below(4) == 0,
+      also_clears: some_areas(edit rng, kind is :checkpoint and to.area != "public"),
+    }
+  })
+
+  shops = List.filled_by(rng.below(14), i => ShopEntry {
+    id: "s{i}",
+    name: "Shop",
+    category: ["food", "pharmacy"][rng.below(2)],
+    at: places[rng.below(places.size)].id,
+    visit_seconds: 1 + rng.below(9),
+  })
+
+  also_cleared = some_areas(edit rng, places[0].area != "public")
+  gate_at = places[rng.below(places.size)].id
+  file = MapFile {
+    secure_areas: ["x", "y"],
+    places,
+    links,
+    kiosks: [KioskEntry { id: "kiosk", at: "p0", also_cleared }],
+    gates: [GateEntry { id: "gate", at: gate_at, also_admits: some_areas(edit rng, true) }],
+    shops,
+  }
+
+  needs = Needs { is_step_free: rng.below(3) == 0, is_slow: rng.below(3) == 0 }
+  closed = Set.of(closable_ids(file).filter(_ => rng.below(6) == 0))
+  World { file, needs, seconds_left: rng.below(50), closed }
+}
+
+fn some_areas(edit rng: random.Rng, may_have_any: Bool) -> List<map_file.Id> {
+  areas: List<map_file.Id> = ["x", "y"]
+  areas.filter(_ => may_have_any and rng.below(3) > 0)
+}
+
+pub fn closable_ids(file: MapFile) -> List<Text> {
+  file.links.map(link => "{link.id}") + file.shops.map(shop => "{shop.id}")
+}
+
+pub fn World.trip(self, airport: Terminal) -> Trip {
+  Trip {
+    start: airport.kiosks.get("kiosk") else panic("no kiosk"),
+    gate: airport.gates.get("gate") else panic("no gate"),
+    boarding: Moment.epoch() + Duration.from_seconds(@seconds_left),
+    needs: @needs,
+  }
+}
+
+// ## The model
+
+data Walker { at: Text, cleared: List<Text>, has_stopped: Bool }
+
+fn World.area_of(self, id: Str) -> Text {
+  (@file.places.first_where(place => place.id == id) else panic("no such place")).area
+}
+
+fn World.moved(self, walker: Walker, link: LinkEntry) -> Walker? {
+  if @closed.has(link.id) or (@needs.is_step_free and link.kind is :stairs | :escalator) {
+    return none
+  }
+
+  var next = copy walker
+  if walker.at == link.from {
+    next.at = link.to
+  } else if walker.at == link.to and link.one_way == false {
+    next.at = link.from
+  } else {
+    return none
+  }
+
+  area = @area_of(next.at)
+  if link.kind is :checkpoint { next.cleared = link.also_clears.map(id => "{id}") + [area] }
+  if area == "public" { next.cleared = [] }
+  gate = @file.gates[0]
+  has_pass = area == @area_of(gate.at) or gate.also_admits.any(id => id == area)
+  may_enter =
+    area == "public" or area == @area_of(walker.at) or (has_pass and next.cleared.has(area))
+  if may_enter { next } else { none }
+}
+
+// The least time on the move from the kiosk to the gate, by way of the place `via`.
+pub fn World.walking_time(self, via: Str) -> Int? {
+  kiosk = @file.kiosks[0]
+  cleared = kiosk.also_cleared.map(id => "{id}") + [@area_of(kiosk.at)]
+  var best = Map<Walker, Int>(), has_improved = true
+  best[Walker { at: kiosk.at, cleared, has_stopped: kiosk.at == via }] = 0
+  while has_improved {
+    has_improved = false
+    for walker, so_far in copy best {
+      for link in @file.links {
+        var next = @moved(walker, link) else continue
+        next.has_stopped = next.has_stopped or next.at == via
+        is_slowed = @needs.is_slow and link.kind is :corridor | :stairs
+        time = so_far + if is_slowed { (link.seconds * 3).ceil_div(2) } else { link.seconds }
+        if best.get(next) is some(known) and known <= time { continue }
+        best[next] = time
+        has_improved = true
+      }
+    }
+  }
+
+  best
+    .filter_map((walker, time) => {
+      if walker.has_stopped and walker.at == @file.gates[0].at { some(time) } else { none }
+    })
+    .min()
+}
+
+// Each shop that there's time for, as (added time, id, total time), in order.
+pub fn World.stops(self) -> List<(Int, Text, Int)> {
+  direct = @walking_time("p0") else return []
+  var found = List<(Int, Text, Int)>()
+  for shop in @file.shops {
+    walking = @walking_time(shop.at) else continue
+    total = walking + shop.visit_seconds
+    if total <= @seconds_left and not @closed.has(shop.id) {
+      found.push((walking - direct, shop.id, total))
+    }
+  }
+
+  found.sorted()
+}

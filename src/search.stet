@@ -1,0 +1,112 @@
+// Finds the quickest way to the gate, and the quickest by way of each shop.
+//
+// A node of the graph is a Position and not a place, since where a traveler can go next depends on
+// their clearance. One search goes out from the kiosk and another back from the gate, so a shop's
+// time is the sum of two lookups.
+import graph { Network, ShortestPath, ShortestPaths }
+import ./route { Step }
+import ./terminal { Position, Terminal }
+import ./trip { Trip }
+
+const kiosk_node = 0
+
+// All that the traveler can reach. The last three lists have an item for each edge.
+data Reach {
+  nodes: List<Position>,
+  edges: List<(Int, Int)> = [],
+  seconds: List<u32> = [],
+  links: List<u32> = [],
+}
+
+fn explore(airport: Terminal, trip: Trip, closed: Set<Text>) -> Reach {
+  var reach = Reach { nodes: [trip.start] }, numbers = Map<Position, Int>(), next = kiosk_node
+  numbers[trip.start] = kiosk_node
+  while next < reach.nodes.size {
+    from = reach.nodes[next]
+    for number in airport.links_at[from.place.number] {
+      link = airport.links[number]
+      to = trip.cross(from, link) else continue
+      if closed.has(link.id) { continue }
+
+      target: Int = numbers.get_or_insert(to, reach.nodes.size)
+      if target == reach.nodes.size { reach.nodes.push(to) }
+      reach.edges.push((next, target))
+      reach.seconds.push(trip.seconds_on(link))
+      reach.links.push(u32(number))
+    }
+
+    next += 1
+  }
+
+  reach
+}
+
+// `added` is the time that the stop adds to the way to the gate, and `total` includes the visit.
+pub data Stop { shop: Size, node: Size, added: Int, total: Size }
+
+pub type Search {
+  from_kiosk: ShortestPaths,
+  to_gate: ShortestPaths,
+  edge_links: List<u32>,
+  // The stops that there was time for, by added time and then by id.
+  pub readonly stops: List<Stop> = [],
+}
+
+pub fn Search.new(airport: Terminal, trip: Trip, closed: Set<Text>, now: Moment) -> Search {
+  Reach { nodes, edges, seconds, links } = explore(airport, trip, closed)
+  network = Network.from_edges(nodes.size, edges) else panic("the map's size is limited")
+  var gate_nodes = List<Int>()
+  for node, position in nodes {
+    if position.place == trip.gate.place { gate_nodes.push(node) }
+  }
+
+  var search = Search {
+    from_kiosk: network.shortest_paths([kiosk_node], seconds),
+    to_gate: network.reversed().shortest_paths(gate_nodes, seconds),
+    edge_links: links,
+  }
+
+  direct = search.to_gate.cost(kiosk_node) else return search
+  passes = search.quickest_passes(airport, nodes)
+  for number, shop in airport.shops {
+    pass = passes[shop.place.number] else continue
+    total: Size = pass.seconds + shop.visit_seconds
+    if closed.has(shop.id) or not trip.has_time_for(total, now) { continue }
+    search.stops.push(Stop { shop: number, node: pass.node, added: pass.seconds - direct, total })
+  }
+
+  search.stops.sort_by(stop => (stop.added, airport.shops[stop.shop].id[..]))
+  search
+}
+
+// A way from the kiosk to the gate that passes through a node.
+data Pass { node: Size, seconds: Int }
+
+// For each place, the quickest way through it. That needn't be the one that gets there first, which
+// may lack the clearance to go on.
+fn Search.quickest_passes(self, airport: Terminal, nodes: [Position]) -> List<Pass?> {
+  var passes = List<Pass?>.filled(airport.labels.size, none)
+  for node, position in nodes {
+    onward = @to_gate.cost(node) else continue
+    seconds = onward + (@from_kiosk.cost(node) else panic("every node was reached from the kiosk"))
+    if passes[position.place.number] is some(best) and best.seconds <= seconds { continue }
+    passes[position.place.number] = Pass { node, seconds }
+  }
+
+  passes
+}
+
+// Returns none if there's no permitted way to the gate.
+pub fn Search.direct_steps(self) -> List<Step>? {
+  @steps_of(try @to_gate.path(kiosk_node)).reversed()
+}
+
+pub fn Search.steps_by(self, stop: Stop) -> List<Step> {
+  there = @from_kiosk.path(stop.node) else panic("a stop can be reached")
+  onward = @to_gate.path(stop.node) else panic("a stop has a way to the gate")
+  @steps_of(there) + [Step.shop(stop.shop)] + @steps_of(onward).reversed()
+}
+
+fn Search.steps_of(self, path: ShortestPath) -> List<Step> {
+  path.edges.map(edge => Step.link(@edge_links[edge]))
+}
