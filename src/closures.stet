@@ -21,6 +21,13 @@ pub State is saved_state.Stored {
   }
 }
 
+// The ids that were closed at one version.
+pub data Snapshot { version: Int, closed: Set<Text> }
+
+pub fn State.snapshot(self) -> Snapshot {
+  Snapshot { version: @version, closed: Set.of(@closures.all().keys()) }
+}
+
 pub data Batch { close: List<Text>, reopen: List<Text> }
 
 pub type Rejection =

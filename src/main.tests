@@ -82,6 +82,93 @@ test "a shutdown doesn't wait for an idle client" {
   })
 }
 
+// ## Sessions
+
+// Opens a session, from a kiosk to a gate, with the given time until boarding. Most of a second
+// is added, so that the whole seconds that are left don't change during the next few requests.
+fn open(connection: Str, kiosk_and_gate: Str, left: Duration, needs: Str = "") -> Text {
+  send(connection, "OPEN {kiosk_and_gate} {Clock.now() + left + 950ms} {needs}")
+}
+
+test "a route lists its legs, with or without a stop" {
+  with_server(() => {
+    expect open("kiosk", "k-plaza A1", 10m) == "OK version=0 total=125 spare=475"
+    expect send("kiosk", "ROUTE") == """
+      OK 2 total=125 spare=475
+      LEG 75 corridor a-belt pier-a Pier A
+      LEG 50 corridor a1-way end-a Gate A1
+      """
+    expect send("kiosk", "ROUTE sky-meds") == """
+      OK 5 total=410 spare=190
+      LEG 20 escalator escalator balcony Plaza balcony
+      LEG 240 visit sky-meds balcony Sky Meds
+      LEG 25 stairs stairs plaza Central plaza
+      LEG 75 corridor a-belt pier-a Pier A
+      LEG 50 corridor a1-way end-a Gate A1
+      """
+  })
+}
+
+test "a slow, step-free traveler takes the lift both ways" {
+  with_server(() => {
+    expect open("kiosk", "k-plaza A1", 10m, "step-free slow") == "OK version=0 total=188 spare=412"
+    expect send("kiosk", "ROUTE sky-meds") == """
+      OK 5 total=568 spare=32
+      LEG 70 elevator lift balcony Plaza balcony
+      LEG 240 visit sky-meds balcony Sky Meds
+      LEG 70 elevator lift plaza Central plaza
+      LEG 113 corridor a-belt pier-a Pier A
+      LEG 75 corridor a1-way end-a Gate A1
+      """
+  })
+}
+
+test "a traveler who lingers loses the stop, and one who is late still gets the way to the gate" {
+  with_server(() => {
+    _ = open("kiosk", "k-plaza A1", 7m)
+    expect send("kiosk", "ROUTE sky-meds").starts_with("OK 5 total=410 spare=10\n")
+    wait(11s)
+    expect send("kiosk", "ROUTE sky-meds") == "ERR no_stop"
+    expect open("kiosk", "k-plaza A1", -1m) == "OK version=0 total=125 spare=-185"
+    expect send("kiosk", "ROUTE").starts_with("OK 2 total=125 spare=-185\n")
+  })
+}
+
+test "boarding times at the ends of the calendar are handled" {
+  with_server(() => {
+    expect send("kiosk", "OPEN k-hall B1 0000-01-01T00:00:00Z").contains("total=690 spare=-")
+    expect send("kiosk", "ROUTE beans") == "ERR no_stop"
+    expect send("kiosk", "OPEN k-hall B1 9999-12-31T23:59:59Z").contains("total=690 spare=2")
+    expect send("kiosk", "ROUTE beans").starts_with("OK 8 total=1050 ")
+  })
+}
+
+test "a session avoids what's closed, and says when there's no way to the gate" {
+  with_server(() => {
+    sign_in("ann")
+    expect send("ann", "COMMIT close=lift close=escalator") == "OK version=1"
+    expect open("kiosk", "k-plaza B1", 1h) == "OK version=1 total=355 spare=3245"
+    expect open("kiosk", "k-plaza B1", 1h, "step-free") == "OK version=1 total=none"
+    expect send("kiosk", "ROUTE") == "ERR no_route"
+    expect send("kiosk", "ROUTE beans") == "ERR no_stop"
+  })
+}
+
+test "a traveler never gets the routes of the one before" {
+  with_server(() => {
+    expect send("kiosk", "ROUTE") == "ERR no_session"
+    _ = open("kiosk", "k-plaza A1", 1h)
+    expect send("kiosk", "ROUTE tea") == "ERR unknown_shop"
+    expect open("kiosk", "k-plaza Z9", 1h, "step-free") == "ERR unknown_gate"
+    expect send("kiosk", "ROUTE") == "ERR no_session"
+    expect open("kiosk", "k-roof A1", 1h) == "ERR unknown_kiosk"
+
+    _ = open("kiosk", "k-plaza A1", 1h)
+    expect send("kiosk", "END") == "OK"
+    expect send("kiosk", "ROUTE") == "ERR no_session"
+  })
+}
+
 // ## Staff
 
 test "a batch closes and reopens, and the list says who closed what" {

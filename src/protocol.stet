@@ -1,16 +1,45 @@
 // Reads a request from its line.
+import time
 import ./closures { Batch }
+import ./trip { Needs }
 
-pub type KioskRequest = sign_in(token: Text)
+pub type SessionRequest =
+  | open(kiosk: Text, gate: Text, boarding: Moment, needs: Needs)
+  | route
+  | route_by(shop: Text)
+  | end
+
+pub type KioskRequest = session(SessionRequest) | sign_in(token: Text)
 pub type StaffRequest = commit(Batch) | closures
 
 // Each of these returns none if the line isn't a request.
 
 pub fn parse_kiosk(line: [u8]) -> KioskRequest? {
-  match (try line.utf8()).words().list() {
+  words = (try line.utf8()).words().list()
+  match words {
+    ["OPEN", kiosk, gate, boarding, ..] => {
+      :session(:open(kiosk, gate, try time.parse(boarding), try parse_needs(words[4..])))
+    }
+    ["ROUTE"] => :session(:route)
+    ["ROUTE", shop] => :session(:route_by(shop))
+    ["END"] => :session(:end)
     ["STAFF", token] => :sign_in(token)
     else => none
   }
+}
+
+// A need that isn't known is refused, since a route that ignored it might be of no use.
+fn parse_needs(words: [Str]) -> Needs? {
+  var needs = Needs {}
+  for word in words {
+    match word {
+      "step-free" => needs.is_step_free = true
+      "slow" => needs.is_slow = true
+      else => return none
+    }
+  }
+
+  needs
 }
 
 pub fn parse_staff(line: [u8]) -> StaffRequest? {
@@ -34,6 +63,16 @@ fn parse_batch(words: [Str]) -> Batch? {
 
   batch
 }
+
+expect parse_kiosk("OPEN k g 1970-01-01T02:00:00+01:00 slow step-free")
+  == some(:session(:open("k", "g", Moment.epoch() + 1h, Needs {
+    is_step_free: true,
+    is_slow: true,
+  })))
+
+expect parse_kiosk(
+  "OPEN k g {each("10:00", "2027-01-06T10:00:00", "2027-01-06T10:00:00Z stepfree")}"
+) is none
 
 expect parse_staff("COMMIT close=a reopen=b close=c")
   == some(:commit(Batch { close: ["a", "c"], reopen: ["b"] }))

@@ -1,7 +1,27 @@
 // The text of each reply. One with several lines begins with how many follow.
 import ./closures { State }
+import ./route { Route }
+import ./terminal { Terminal }
 
 pub const bad_syntax = "ERR syntax\n"
+
+// `spare` is how long before boarding the traveler would arrive, and is negative if they'd be late.
+pub fn times(route: Route, now: Moment) -> Text {
+  "total={route.total} spare={route.trip.seconds_left(now) - route.total}"
+}
+
+pub fn legs(airport: Terminal, route: Route, now: Moment) -> Text {
+  var text = "OK {route.legs.size} {times(route, now)}\n"
+  for leg in route.legs {
+    place = airport.labels[leg.to.place.number]
+    text.add(match leg.activity {
+      :travel(link) => "LEG {leg.seconds} {link.kind.name} {link.id} {place.id} {place.name}\n"
+      :visit(shop) => "LEG {leg.seconds} visit {shop.id} {place.id} {shop.name}\n"
+    })
+  }
+
+  text
+}
 
 pub fn closure_list(state: State) -> Text {
   var text = "OK {state.closures.size()} version={state.version}\n"

@@ -4,6 +4,8 @@ import server/auth_throttle
 import server/config
 import server/listener
 import server/saved_state
+import ./closures { database }
+import ./kiosk { Kiosk }
 import ./protocol
 import ./replies
 import ./staff
@@ -28,13 +30,19 @@ pub fn handle_connection(
     auth_throttle.verify_token_text returned :valid(_)
   }
 
-  connection.mark_idle()  // A shutdown doesn't wait for a connection that is between requests.
-  line = connection.read_line(max_line_size)
+  var kiosk = Kiosk()
+  loop {
+    connection.mark_idle()  // A shutdown doesn't wait for a connection that is between requests.
+    line = connection.read_line(max_line_size)
 
-  // A bad line closes the connection, since the client may be speaking some other protocol.
-  request = protocol.parse_kiosk(line) else return connection.send(replies.bad_syntax)
-  match request {
-    :sign_in(token) => sign_in(edit connection, airport, token, tokens)
+    // A bad line closes the connection, since the client may be speaking some other protocol.
+    parsed = protocol.parse_kiosk(line) else return connection.send(replies.bad_syntax)
+    match parsed {
+      :session(request) => {
+        connection.send(kiosk.respond(airport, database.state().snapshot(), request))
+      }
+      :sign_in(token) => return sign_in(edit connection, airport, token, tokens)
+    }
   }
 }
 

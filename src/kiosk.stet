@@ -1,0 +1,64 @@
+// Carries out a kiosk's requests. A kiosk serves one traveler at a time, so its session is kept
+// with its connection.
+import cores
+import server/listener
+import ./closures { Snapshot }
+import ./protocol { SessionRequest }
+import ./replies
+import ./session { Refusal, Session }
+import ./terminal { Terminal }
+import ./trip { Trip }
+
+pub type Kiosk { session: Session? = none }
+
+pub fn Kiosk.new() -> Kiosk { Kiosk {} }
+
+pub fn Kiosk.respond(
+  edit self,
+  airport: Terminal,
+  snapshot: Snapshot,
+  request: SessionRequest,
+) -> Text {
+  @carry_out(airport, snapshot, request) catch Refusal(reason) { "ERR {reason.name}\n" }
+}
+
+fn Kiosk.carry_out(
+  edit self,
+  airport: Terminal,
+  snapshot: Snapshot,
+  request: SessionRequest,
+) -> Text {
+  now = Clock.now()
+  match request {
+    :open(kiosk_id, gate_id, boarding, needs) => {
+      @session = none  // If this is refused, the traveler mustn't get the last one's routes.
+      start = airport.kiosks.get(kiosk_id) else fail Refusal.unknown_kiosk
+      gate = airport.gates.get(gate_id) else fail Refusal.unknown_gate
+      @begin(airport, snapshot, Trip { start, gate, boarding, needs }, now)
+    }
+    :route => replies.legs(airport, @current().direct_route(airport, snapshot.closed), now)
+    :route_by(id) => {
+      replies.legs(airport, @current().stop_at(airport, id, snapshot.closed, now).route, now)
+    }
+    :end => {
+      @session = none
+      "OK\n"
+    }
+  }
+}
+
+fn Kiosk.current(self) -> edit Session fails Refusal {
+  edit current = @session else fail Refusal.no_session
+  current
+}
+
+fn Kiosk.begin(edit self, airport: Terminal, snapshot: Snapshot, trip: Trip, now: Moment) -> Text {
+  // On a helper thread, a search of a large map doesn't hold up other kiosks or staff.
+  @session = cores.compute(() => Session(airport, trip, snapshot.closed, now))
+    else fail listener.EndReason.full
+  direct = @current().direct_route(airport, snapshot.closed) catch :no_route {
+    return "OK version={snapshot.version} total=none\n"
+  }
+
+  "OK version={snapshot.version} {replies.times(direct, now)}\n"
+}

@@ -1,0 +1,84 @@
+// One traveler's time at a kiosk. It searches once, and answers from that search. The search only
+// proposes: each route is followed again, with the closures and the time as they are, before it's
+// given out.
+import ./route { Route }
+import ./search { Search, Stop }
+import ./terminal { Shop, Terminal }
+import ./trip { Trip }
+
+// Why a request was refused. The kiosk gets "ERR" and the case's name.
+pub type Refusal =
+  | unknown_kiosk
+  | unknown_gate
+  | unknown_shop
+  | no_session
+  | no_route  // There's no permitted way to the gate.
+  | no_stop   // The shop is closed or out of reach, or there's no time for it.
+
+pub type Session { pub readonly trip: Trip, search: Search }
+
+pub fn Session.new(airport: Terminal, trip: Trip, closed: Set<Text>, now: Moment) -> Session {
+  claim result.trip == trip
+
+  Session { trip, search: Search(airport, trip, closed, now) }
+}
+
+// A traveler who is late still gets this, since they need it most.
+pub fn Session.direct_route(self, airport: Terminal, closed: Set<Text>) -> Route {
+  claim if succeeds { result.trip == @trip and result.is_open(airport, closed) }
+
+  steps = @search.direct_steps() else fail Refusal.no_route
+  route.follow(airport, @trip, closed, steps) else panic("the search found a forbidden route")
+}
+
+pub data Suggestion { shop: Shop, added: Int, route: Route }
+
+// The route goes by way of the shop, uses nothing that's closed, and ends by boarding time. That
+// it's permitted, and ends at the trip's gate, is true of every Route.
+spec fn Suggestion.is_safe(
+  self,
+  airport: Terminal,
+  trip: Trip,
+  closed: Set<Text>,
+  now: Moment,
+) -> Bool {
+  @route.trip == trip
+    and @route.is_open(airport, closed)
+    and now.micros() + @route.total * 1_000_000 <= trip.boarding.micros()
+    and any leg in @route.legs { leg.activity == :visit(@shop) }
+}
+
+pub fn Session.stop_at(
+  self,
+  airport: Terminal,
+  id: Str,
+  closed: Set<Text>,
+  now: Moment,
+) -> Suggestion {
+  claim if succeeds { result.is_safe(airport, @trip, closed, now) }
+
+  number = airport.shop_numbers.get(id) else fail Refusal.unknown_shop
+  stop = @search.stops.first_where(each => each.shop == number) else fail Refusal.no_stop
+  if not @trip.has_time_for(stop.total, now) { fail Refusal.no_stop }
+  @suggest(airport, stop, closed, now)
+}
+
+fn Session.suggest(
+  self,
+  airport: Terminal,
+  stop: Stop,
+  closed: Set<Text>,
+  now: Moment,
+) -> Suggestion {
+  proved require now.micros() + stop.total * 1_000_000 <= @trip.boarding.micros()
+  claim result.is_safe(airport, @trip, closed, now)
+
+  shop = airport.shops[stop.shop]
+  followed = route.follow(airport, @trip, closed, @search.steps_by(stop))
+    else panic("the search found a forbidden route")
+  if followed.total != stop.total or not followed.legs.any(leg => leg.activity == :visit(shop)) {
+    panic("the search's route isn't the one that it described")
+  }
+
+  Suggestion { shop, added: stop.added, route: followed }
+}
