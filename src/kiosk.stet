@@ -13,13 +13,22 @@ pub type Kiosk { session: Session? = none }
 
 pub fn Kiosk.new() -> Kiosk { Kiosk {} }
 
+// The line that tells the kiosk that its session has just gone out of date, or else nothing.
+pub fn Kiosk.news(edit self, airport: Terminal, snapshot: Snapshot) -> Text {
+  edit current = @session else return ""
+  if current.notice(airport, snapshot.closed) { "STALE version={snapshot.version}\n" } else { "" }
+}
+
+// The reply comes after any news, since a batch may have arrived together with the request.
 pub fn Kiosk.respond(
   edit self,
   airport: Terminal,
   snapshot: Snapshot,
   request: SessionRequest,
 ) -> Text {
-  @carry_out(airport, snapshot, request) catch Refusal(reason) { "ERR {reason.name}\n" }
+  news = @news(airport, snapshot)
+  reply = @carry_out(airport, snapshot, request) catch Refusal(reason) { "ERR {reason.name}\n" }
+  news + reply
 }
 
 fn Kiosk.carry_out(
@@ -40,6 +49,7 @@ fn Kiosk.carry_out(
     :route_by(id) => {
       replies.legs(airport, @current().stop_at(airport, id, snapshot.closed, now).route, now)
     }
+    :refresh => @begin(airport, snapshot, @current().trip, now)
     :end => {
       @session = none
       "OK\n"

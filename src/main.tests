@@ -259,3 +259,83 @@ test "a closure outlasts a power failure and a new map, and can still be reopene
     expect closed_ids() == ["lift"]
   })
 }
+
+// ## Sessions that go out of date
+
+test "a batch marks just the sessions that it affects, and those give no directions until refreshed" {
+  with_server(() => {
+    _ = open("walker", "k-plaza B1", 1h)
+    _ = open("wheels", "k-plaza B1", 1h, "step-free")
+    sign_in("ann")
+    expect send("ann", "COMMIT close=lift") == "OK version=1"
+    expect receive("wheels") == "STALE version=1"
+    expect receive("walker") == ""
+    expect send("walker", "ROUTE").starts_with("OK 3 total=350 ")
+
+    for request in ["ROUTE", "ROUTE beans"] { expect send("wheels", request) == "ERR stale" }
+    expect send("wheels", "REFRESH") == "OK version=1 total=none"
+
+    expect send("ann", "COMMIT reopen=lift") == "OK version=2"
+    expect receive("wheels") == "STALE version=2"
+    expect receive("walker") == ""
+    expect send("wheels", "REFRESH").starts_with("OK version=2 total=400 ")
+  })
+}
+
+test "a kiosk is told once, and undoing the closure doesn't bring its session back" {
+  with_server(() => {
+    _ = open("kiosk", "k-plaza A1", 1h)
+    sign_in("ann")
+    for change in ["close=beans", "close=a-belt", "reopen=beans reopen=a-belt"] {
+      _ = send("ann", "COMMIT {change}")
+    }
+
+    expect send("kiosk", "ROUTE") == "STALE version=1\nERR stale"
+  })
+}
+
+test "reopening the stairs doesn't affect a step-free session, or one that has ended" {
+  with_server(() => {
+    sign_in("ann")
+    _ = send("ann", "COMMIT close=stairs")
+    _ = open("wheels", "k-plaza A1", 1h, "step-free")
+    for name in ["walker", "gone"] { _ = open(name, "k-plaza A1", 1h) }
+    _ = send("gone", "END")
+
+    _ = send("ann", "COMMIT reopen=stairs")
+    expect ["wheels", "gone", "walker"].map(name => receive(name)) == ["", "", "STALE version=2"]
+  })
+}
+
+test "a session that opens during a commit either sees the batch or is told of it" {
+  with_server(() => {
+    sign_in("ann")
+    (_, heard) = simulate(
+      only: [],
+      () => tasks.all(
+        () => send("ann", "COMMIT close=a-belt"),
+        () => tasks.map_index(3, i => open("kiosk-{i}", "k-plaza A1", 1h)),
+      ),
+    )
+
+    for i, opened in heard {
+      next = send("kiosk-{i}", "ROUTE")
+      if opened.starts_with("OK version=1 total=170 ") {
+        expect next.starts_with("OK 2 total=170 ")
+      } else {
+        expect "{opened}\n{next}".lines()[1..] == ["STALE version=1", "ERR stale"]
+      }
+    }
+  })
+}
+
+test "a batch that arrives in the middle of a request's line doesn't lose the request" {
+  with_server(() => {
+    _ = open("kiosk", "k-plaza A1", 1h)
+    _ = write_bytes("kiosk", "REF", 1s)
+    sign_in("ann")
+    _ = send("ann", "COMMIT close=a-belt")
+    expect receive("kiosk") == "STALE version=1"
+    expect send("kiosk", "RESH").starts_with("OK version=1 total=170 ")
+  })
+}

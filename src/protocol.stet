@@ -7,6 +7,7 @@ pub type SessionRequest =
   | open(kiosk: Text, gate: Text, boarding: Moment, needs: Needs)
   | route
   | route_by(shop: Text)
+  | refresh
   | end
 
 pub type KioskRequest = session(SessionRequest) | sign_in(token: Text)
@@ -22,6 +23,7 @@ pub fn parse_kiosk(line: [u8]) -> KioskRequest? {
     }
     ["ROUTE"] => :session(:route)
     ["ROUTE", shop] => :session(:route_by(shop))
+    ["REFRESH"] => :session(:refresh)
     ["END"] => :session(:end)
     ["STAFF", token] => :sign_in(token)
     else => none

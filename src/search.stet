@@ -10,12 +10,13 @@ import ./trip { Trip }
 
 const kiosk_node = 0
 
-// All that the traveler can reach. The last three lists have an item for each edge.
+// All that the traveler can reach. `seconds` and `links` have an item for each edge.
 data Reach {
   nodes: List<Position>,
   edges: List<(Int, Int)> = [],
   seconds: List<u32> = [],
   links: List<u32> = [],
+  blocked_by: Set<Text> = Set(),
 }
 
 fn explore(airport: Terminal, trip: Trip, closed: Set<Text>) -> Reach {
@@ -26,7 +27,10 @@ fn explore(airport: Terminal, trip: Trip, closed: Set<Text>) -> Reach {
     for number in airport.links_at[from.place.number] {
       link = airport.links[number]
       to = trip.cross(from, link) else continue
-      if closed.has(link.id) { continue }
+      if closed.has(link.id) {
+        reach.blocked_by.add(link.id)
+        continue
+      }
 
       target: Int = numbers.get_or_insert(to, reach.nodes.size)
       if target == reach.nodes.size { reach.nodes.push(to) }
@@ -48,12 +52,15 @@ pub type Search {
   from_kiosk: ShortestPaths,
   to_gate: ShortestPaths,
   edge_links: List<u32>,
+  blocked_by: Set<Text>,  // the closed links and shops that it would otherwise have tried
+  uses_link: List<Bool>,  // by link, whether it's on any of the routes
+  uses_shop: List<Bool>,
   // The stops that there was time for, by added time and then by id.
   pub readonly stops: List<Stop> = [],
 }
 
 pub fn Search.new(airport: Terminal, trip: Trip, closed: Set<Text>, now: Moment) -> Search {
-  Reach { nodes, edges, seconds, links } = explore(airport, trip, closed)
+  Reach { nodes, edges, seconds, links, blocked_by } = explore(airport, trip, closed)
   network = Network.from_edges(nodes.size, edges) else panic("the map's size is limited")
   var gate_nodes = List<Int>()
   for node, position in nodes {
@@ -64,6 +71,9 @@ pub fn Search.new(airport: Terminal, trip: Trip, closed: Set<Text>, now: Moment)
     from_kiosk: network.shortest_paths([kiosk_node], seconds),
     to_gate: network.reversed().shortest_paths(gate_nodes, seconds),
     edge_links: links,
+    blocked_by,
+    uses_link: List.filled(airport.links.size, false),
+    uses_shop: List.filled(airport.shops.size, false),
   }
 
   direct = search.to_gate.cost(kiosk_node) else return search
@@ -71,12 +81,46 @@ pub fn Search.new(airport: Terminal, trip: Trip, closed: Set<Text>, now: Moment)
   for number, shop in airport.shops {
     pass = passes[shop.place.number] else continue
     total: Size = pass.seconds + shop.visit_seconds
-    if closed.has(shop.id) or not trip.has_time_for(total, now) { continue }
+    if not trip.has_time_for(total, now) { continue }
+    if closed.has(shop.id) {
+      search.blocked_by.add(shop.id)
+      continue
+    }
+
+    search.uses_shop[number] = true
     search.stops.push(Stop { shop: number, node: pass.node, added: pass.seconds - direct, total })
   }
 
   search.stops.sort_by(stop => (stop.added, airport.shops[stop.shop].id[..]))
+  ends = search.stops.map(stop => stop.node) + [kiosk_node]
+  mark_links(edit search.uses_link, search.from_kiosk, search.edge_links, ends)
+  mark_links(edit search.uses_link, search.to_gate, search.edge_links, ends)
   search
+}
+
+// Marks the links on the paths to these nodes. The paths form a tree, so each is only followed back
+// until it meets an earlier one.
+fn mark_links(edit uses_link: List<Bool>, paths: ShortestPaths, edge_links: [u32], ends: [Size]) {
+  var is_done = List.filled(paths.node_count, false)
+  for end in ends {
+    var node = end
+    while not is_done[node] {
+      is_done[node] = true
+      (previous, edge) = paths.last_step(node) else break
+      uses_link[edge_links[edge]] = true
+      node = previous
+    }
+  }
+}
+
+// Whether any of the routes is now closed, or something has reopened that might give a better one.
+pub fn Search.is_affected_by(self, airport: Terminal, closed: Set<Text>) -> Bool {
+  not closed.has_all(@blocked_by) or closed.any(id => @uses(airport, id))
+}
+
+fn Search.uses(self, airport: Terminal, id: Str) -> Bool {
+  if airport.link_numbers.get(id) is some(link) { return @uses_link[link] }
+  airport.shop_numbers.get(id) is some(shop) and @uses_shop[shop]
 }
 
 // A way from the kiosk to the gate that passes through a node.

@@ -27,27 +27,71 @@ test "with the lift closed, a step-free traveler has no way to an upstairs gate,
   expect stops_of(trip_to("B1", "k-plaza", Needs { is_step_free: true }), ["lift"]) == ""
 }
 
-test "the search agrees with the model, and each of its routes is permitted" {
+// The search's times are the model's, and each of its routes is permitted.
+fn expect_right_answers(search: Search, world: model.World) {
+  airport = world.file.to_terminal()
+  trip = world.trip(airport)
+  direct = search.direct_steps().map(steps => {
+    Int((route.follow(airport, trip, world.closed, steps) else panic("not permitted")).total)
+  })
+
+  expect direct == world.walking_time("p0")
+
+  found = search.stops.map(stop => (stop.added, airport.shops[stop.shop].id, Int(stop.total)))
+  expect found == world.stops()
+  for stop in search.stops {
+    expect route.follow(airport, trip, world.closed, search.steps_by(stop))?.total == stop.total
+  }
+}
+
+test "the search agrees with the model" {
   var rng = random.new(1), detours = 0
   for _ in 0..3_000 {
     world = model.random_world(edit rng)
     airport = world.file.to_terminal()
-    trip = world.trip(airport)
-    search = Search(airport, trip, world.closed, Moment.epoch())
-
-    direct = search.direct_steps().map(steps => {
-      Int((route.follow(airport, trip, world.closed, steps) else panic("not permitted")).total)
-    })
-
-    expect direct == world.walking_time("p0")
-
-    found = search.stops.map(stop => (stop.added, airport.shops[stop.shop].id, Int(stop.total)))
-    expect found == world.stops()
-    for stop in search.stops {
-      expect route.follow(airport, trip, world.closed, search.steps_by(stop))?.total == stop.total
-      if stop.added > 0 { detours += 1 }
-    }
+    search = Search(airport, world.trip(airport), world.closed, Moment.epoch())
+    expect_right_answers(search, world)
+    detours += search.stops.count(stop => stop.added > 0)
   }
 
   expect detours > 1_000  // The worlds aren't all trivial.
+}
+
+test "a search that isn't affected by a batch still has the right answers" {
+  var rng = random.new(2), unaffected = 0
+  for _ in 0..3_000 {
+    var world = model.random_world(edit rng)
+    airport = world.file.to_terminal()
+    trip = world.trip(airport)
+    search = Search(airport, trip, world.closed, Moment.epoch())
+    expect not search.is_affected_by(airport, world.closed)
+
+    for id in model.closable_ids(world.file).filter(_ => rng.below(8) == 0) {
+      if not world.closed.add(id) { world.closed.swap_remove(id) }
+    }
+
+    if search.is_affected_by(airport, world.closed) { continue }
+    unaffected += 1
+    expect_right_answers(search, world)
+  }
+
+  expect unaffected > 1_000
+}
+
+test "closing something affects a search exactly when one of its routes uses it" {
+  var rng = random.new(3)
+  for _ in 0..500 {
+    world = model.random_world(edit rng)
+    airport = world.file.to_terminal()
+    search = Search(airport, world.trip(airport), world.closed, Moment.epoch())
+    steps = (search.direct_steps() else []) + search.stops.flat_map(stop => search.steps_by(stop))
+    used = steps.map(step => match step {
+      :link(number) => airport.links[number].id
+      :shop(number) => airport.shops[number].id
+    })
+
+    for id in model.closable_ids(world.file) {
+      expect search.is_affected_by(airport, world.closed.union(Set.of([id]))) == used.has(id)
+    }
+  }
 }

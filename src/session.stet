@@ -12,10 +12,13 @@ pub type Refusal =
   | unknown_gate
   | unknown_shop
   | no_session
+  | stale     // A batch has affected the session, so it has to be refreshed.
   | no_route  // There's no permitted way to the gate.
   | no_stop   // The shop is closed or out of reach, or there's no time for it.
 
-pub type Session { pub readonly trip: Trip, search: Search }
+pub type Session { pub readonly trip: Trip, search: Search, pub readonly is_stale: Bool = false }
+  // A session is for one trip, and once it's out of date, it stays so.
+  claim every method { @trip == old @trip and (@is_stale or not old @is_stale) }
 
 pub fn Session.new(airport: Terminal, trip: Trip, closed: Set<Text>, now: Moment) -> Session {
   claim result.trip == trip
@@ -23,10 +26,20 @@ pub fn Session.new(airport: Terminal, trip: Trip, closed: Set<Text>, now: Moment
   Session { trip, search: Search(airport, trip, closed, now) }
 }
 
+// Marks the session as out of date if the closures affect it. Returns true if that's news. Call it
+// with the latest closures before asking for directions.
+pub fn Session.notice(edit self, airport: Terminal, closed: Set<Text>) -> Bool {
+  if @is_stale { return false }
+  @is_stale = @search.is_affected_by(airport, closed)
+  @is_stale
+}
+
 // A traveler who is late still gets this, since they need it most.
 pub fn Session.direct_route(self, airport: Terminal, closed: Set<Text>) -> Route {
   claim if succeeds { result.trip == @trip and result.is_open(airport, closed) }
+  claim if @is_stale { fails :stale }
 
+  if @is_stale { fail Refusal.stale }
   steps = @search.direct_steps() else fail Refusal.no_route
   route.follow(airport, @trip, closed, steps) else panic("the search found a forbidden route")
 }
@@ -56,7 +69,9 @@ pub fn Session.stop_at(
   now: Moment,
 ) -> Suggestion {
   claim if succeeds { result.is_safe(airport, @trip, closed, now) }
+  claim if @is_stale { fails :stale }
 
+  if @is_stale { fail Refusal.stale }
   number = airport.shop_numbers.get(id) else fail Refusal.unknown_shop
   stop = @search.stops.first_where(each => each.shop == number) else fail Refusal.no_stop
   if not @trip.has_time_for(stop.total, now) { fail Refusal.no_stop }

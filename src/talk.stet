@@ -30,20 +30,33 @@ pub fn handle_connection(
     auth_throttle.verify_token_text returned :valid(_)
   }
 
-  var kiosk = Kiosk()
+  var kiosk = Kiosk(), seen_version = database.state().version
   loop {
-    connection.mark_idle()  // A shutdown doesn't wait for a connection that is between requests.
-    line = connection.read_line(max_line_size)
-
-    // A bad line closes the connection, since the client may be speaking some other protocol.
-    parsed = protocol.parse_kiosk(line) else return connection.send(replies.bad_syntax)
-    match parsed {
-      :session(request) => {
-        connection.send(kiosk.respond(airport, database.state().snapshot(), request))
+    line = read_line_or_batch(edit connection, seen_version)
+    snapshot = database.state().snapshot()
+    seen_version = snapshot.version
+    if line is some(bytes) {
+      // A bad line closes the connection, since the client may be speaking some other protocol.
+      parsed = protocol.parse_kiosk(bytes) else return connection.send(replies.bad_syntax)
+      match parsed {
+        :session(request) => connection.send(kiosk.respond(airport, snapshot, request))
+        :sign_in(token) => return sign_in(edit connection, airport, token, tokens)
       }
-      :sign_in(token) => return sign_in(edit connection, airport, token, tokens)
+    } else {
+      connection.send(kiosk.news(airport, snapshot))
     }
   }
+}
+
+// Returns none if a batch after `seen_version` is committed first.
+fn read_line_or_batch(edit connection: listener.Connection, seen_version: Int) -> List<u8>? {
+  batch = database.watch(state => state.version != seen_version) catch e {
+    Log.line("can't watch for closures: {e}")
+    fail listener.EndReason.aborted
+  }
+
+  connection.mark_idle()  // A shutdown doesn't wait for a connection that is between requests.
+  connection.read_line_or(max_line_size, batch.key, () => batch.is_due())
 }
 
 // The connection belongs to staff from here on, or else ends.
