@@ -45,6 +45,11 @@ fn Kiosk.carry_out(
       gate = airport.gates.get(gate_id) else fail Refusal.unknown_gate
       @begin(airport, snapshot, Trip { start, gate, boarding, needs }, now)
     }
+    :find(page_size, category) => {
+      @current().find(page_size, category)
+      replies.stops(@current().next_page(airport, snapshot.closed, now), now)
+    }
+    :more => replies.stops(@current().next_page(airport, snapshot.closed, now), now)
     :route => replies.legs(airport, @current().direct_route(airport, snapshot.closed), now)
     :route_by(id) => {
       replies.legs(airport, @current().stop_at(airport, id, snapshot.closed, now).route, now)

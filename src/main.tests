@@ -90,6 +90,25 @@ fn open(connection: Str, kiosk_and_gate: Str, left: Duration, needs: Str = "") -
   send(connection, "OPEN {kiosk_and_gate} {Clock.now() + left + 950ms} {needs}")
 }
 
+test "stops come in pages, with the least added walking first" {
+  with_server(() => {
+    _ = open("kiosk", "k-plaza B1", 1h)
+    expect send("kiosk", "MORE") == "ERR no_listing"
+    expect send("kiosk", "FIND 2 pharmacy") == """
+      OK 2 more
+      STOP sky-meds pharmacy added=0 total=590 spare=3010 Sky Meds
+      STOP world-care pharmacy added=0 total=530 spare=3070 World Care
+      """
+    expect send("kiosk", "MORE") == """
+      OK 1 end
+      STOP chemist pharmacy added=445 total=1035 spare=2565 Arrivals Chemist
+      """
+    expect send("kiosk", "MORE") == "OK 0 end"
+    expect send("kiosk", "FIND 4").starts_with("OK 4 end\n")
+    expect send("kiosk", "FIND 4 shoes") == "OK 0 end"
+  })
+}
+
 test "a route lists its legs, with or without a stop" {
   with_server(() => {
     expect open("kiosk", "k-plaza A1", 10m) == "OK version=0 total=125 spare=475"
@@ -272,7 +291,10 @@ test "a batch marks just the sessions that it affects, and those give no directi
     expect receive("walker") == ""
     expect send("walker", "ROUTE").starts_with("OK 3 total=350 ")
 
-    for request in ["ROUTE", "ROUTE beans"] { expect send("wheels", request) == "ERR stale" }
+    for request in ["FIND 5", "MORE", "ROUTE", "ROUTE beans"] {
+      expect send("wheels", request) == "ERR stale"
+    }
+
     expect send("wheels", "REFRESH") == "OK version=1 total=none"
 
     expect send("ann", "COMMIT reopen=lift") == "OK version=2"

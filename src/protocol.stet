@@ -1,10 +1,13 @@
 // Reads a request from its line.
 import time
 import ./closures { Batch }
+import ./session { PageSize }
 import ./trip { Needs }
 
 pub type SessionRequest =
   | open(kiosk: Text, gate: Text, boarding: Moment, needs: Needs)
+  | find(page_size: PageSize, category: Text?)
+  | more
   | route
   | route_by(shop: Text)
   | refresh
@@ -21,6 +24,9 @@ pub fn parse_kiosk(line: [u8]) -> KioskRequest? {
     ["OPEN", kiosk, gate, boarding, ..] => {
       :session(:open(kiosk, gate, try time.parse(boarding), try parse_needs(words[4..])))
     }
+    ["FIND", size] => :session(:find(try parse_page_size(size), none))
+    ["FIND", size, category] => :session(:find(try parse_page_size(size), category))
+    ["MORE"] => :session(:more)
     ["ROUTE"] => :session(:route)
     ["ROUTE", shop] => :session(:route_by(shop))
     ["REFRESH"] => :session(:refresh)
@@ -29,6 +35,8 @@ pub fn parse_kiosk(line: [u8]) -> KioskRequest? {
     else => none
   }
 }
+
+fn parse_page_size(word: Str) -> PageSize? { PageSize.of(try word.parse_digits(10)) }
 
 // A need that isn't known is refused, since a route that ignored it might be of no use.
 fn parse_needs(words: [Str]) -> Needs? {
@@ -76,7 +84,15 @@ expect parse_kiosk(
   "OPEN k g {each("10:00", "2027-01-06T10:00:00", "2027-01-06T10:00:00Z stepfree")}"
 ) is none
 
+expect parse_kiosk("FIND 50 coffee") == some(:session(:find(50, "coffee")))
+expect parse_kiosk(each("FIND", "FIND 0", "FIND 51", "FIND coffee", "FIND 5 a b")) is none
+
 expect parse_staff("COMMIT close=a reopen=b close=c")
   == some(:commit(Batch { close: ["a", "c"], reopen: ["b"] }))
 
 expect parse_staff(each("COMMIT", "COMMIT a", "COMMIT close=a shut=b", "COMMIT close=")) is none
+
+test "no line makes a parser panic" (line: List<u8>) {
+  _ = parse_kiosk(line)
+  _ = parse_staff(line)
+}

@@ -1,6 +1,7 @@
 // The text of each reply. One with several lines begins with how many follow.
 import ./closures { State }
 import ./route { Route }
+import ./session { Page, Suggestion }
 import ./terminal { Terminal }
 
 pub const bad_syntax = "ERR syntax\n"
@@ -8,6 +9,16 @@ pub const bad_syntax = "ERR syntax\n"
 // `spare` is how long before boarding the traveler would arrive, and is negative if they'd be late.
 pub fn times(route: Route, now: Moment) -> Text {
   "total={route.total} spare={route.trip.seconds_left(now) - route.total}"
+}
+
+pub fn stops(page: Page, now: Moment) -> Text {
+  var text = "OK {page.suggestions.size} {if page.has_more { "more" } else { "end" }}\n"
+  for suggestion in page.suggestions {
+    Suggestion { shop, added, route } = suggestion
+    text.add("STOP {shop.id} {shop.category} added={added} {times(route, now)} {shop.name}\n")
+  }
+
+  text
 }
 
 pub fn legs(airport: Terminal, route: Route, now: Moment) -> Text {

@@ -12,11 +12,23 @@ pub type Refusal =
   | unknown_gate
   | unknown_shop
   | no_session
-  | stale     // A batch has affected the session, so it has to be refreshed.
-  | no_route  // There's no permitted way to the gate.
-  | no_stop   // The shop is closed or out of reach, or there's no time for it.
+  | stale       // A batch has affected the session, so it has to be refreshed.
+  | no_listing  // There has been no FIND since the session was opened or refreshed.
+  | no_route    // There's no permitted way to the gate.
+  | no_stop     // The shop is closed or out of reach, or there's no time for it.
 
-pub type Session { pub readonly trip: Trip, search: Search, pub readonly is_stale: Bool = false }
+pub type PageSize = Int where 1 <= it <= 50
+
+// `next` is a position in the search's stops, whose order never changes. So when time runs out for
+// some of them between two pages, none of the others is skipped or repeated.
+data Listing { page_size: PageSize, category: Text?, next: Size = 0 }
+
+pub type Session {
+  pub readonly trip: Trip,
+  search: Search,
+  pub readonly is_stale: Bool = false,
+  listing: Listing? = none,
+}
   // A session is for one trip, and once it's out of date, it stays so.
   claim every method { @trip == old @trip and (@is_stale or not old @is_stale) }
 
@@ -76,6 +88,40 @@ pub fn Session.stop_at(
   stop = @search.stops.first_where(each => each.shop == number) else fail Refusal.no_stop
   if not @trip.has_time_for(stop.total, now) { fail Refusal.no_stop }
   @suggest(airport, stop, closed, now)
+}
+
+pub data Page { suggestions: List<Suggestion>, has_more: Bool }
+
+// Starts the pages from the top, for one category or for all.
+pub fn Session.find(edit self, page_size: PageSize, category: Text?) {
+  @listing = Listing { page_size, category }
+}
+
+pub fn Session.next_page(edit self, airport: Terminal, closed: Set<Text>, now: Moment) -> Page {
+  claim if succeeds {
+    every suggestion in result.suggestions { suggestion.is_safe(airport, @trip, closed, now) }
+  }
+
+  claim if @is_stale { fails :stale }
+
+  if @is_stale { fail Refusal.stale }
+  listing = @listing else fail Refusal.no_listing
+  var suggestions = List<Suggestion>(), next = listing.next
+  while next < @search.stops.size {
+    invariant every suggestion in suggestions { suggestion.is_safe(airport, @trip, closed, now) }
+
+    stop = @search.stops[next]
+    is_wanted = listing.category is none or listing.category == airport.shops[stop.shop].category
+    if is_wanted and @trip.has_time_for(stop.total, now) {
+      if suggestions.size == listing.page_size { break }
+      suggestions.push(@suggest(airport, stop, closed, now))
+    }
+
+    next += 1
+  }
+
+  @listing = Listing { ..listing, next }
+  Page { suggestions, has_more: next < @search.stops.size }
 }
 
 fn Session.suggest(
