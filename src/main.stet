@@ -31,7 +31,7 @@ fn serve(address: net.Address, airport: Terminal, tokens: config.Tokens) {
   has_listened = listener.serve(
     address.host,
     address.port,
-    talk.options,
+    talk.options(airport),
     port => Console.line("listening on {address.line_with_port(port)}"),
     connection => talk.handle_connection(edit connection, airport, tokens),
     talk.send_goodbye,

@@ -13,11 +13,15 @@ import ./terminal { Terminal }
 
 const max_line_size = 512
 
-pub const options: listener.Options = listener.Options {
-  idle_timeout: 15m,
-  request_read_timeout: 30s,
-  shutdown_timeout: 4s,
-  files_per_connection: 0,
+pub fn options(airport: Terminal) -> listener.Options {
+  listener.Options {
+    idle_timeout: 15m,
+    request_read_timeout: 30s,
+    shutdown_timeout: 4s,
+    files_per_connection: 0,
+    // A session keeps its search, which measured about 5 MB on the largest map.
+    memory_per_connection: (32 << 10) + 32 * airport.search_size() + 64 * airport.shops.size,
+  }
 }
 
 pub fn handle_connection(

@@ -1,0 +1,171 @@
+#!/usr/bin/env python3
+"""Runs the built server on the largest maps, pages and batches, with many kiosks at once.
+
+The test runner sets PROGRAM and PORT, and starts this in an empty folder.
+"""
+import json
+import os
+import socket
+import subprocess
+import time
+from contextlib import contextmanager
+
+PORT = int(os.environ["PORT"])
+TOKEN = "0123456789abcdef0123456789abcdef"
+OPEN = "OPEN kiosk gate 9999-01-01T00:00:00Z step-free"
+MAX_LINKS, MAX_SHOPS = 125_000, 10_000
+
+
+def write_map(place_count, pairs, shop_count=MAX_SHOPS):
+    """The kiosk is at the first place, and the gate at the last. Every link takes 10 seconds."""
+    terminal = {
+        "secure_areas": ["air"],
+        "places": [{"id": f"p{i}", "name": f"Place {i}", "area": "air"} for i in range(place_count)],
+        "links": [
+            {"id": f"l{i}", "kind": "corridor", "from": f"p{a}", "to": f"p{b}", "seconds": 10}
+            for i, (a, b) in enumerate(pairs)
+        ],
+        "kiosks": [{"id": "kiosk", "at": "p0"}],
+        "gates": [{"id": "gate", "at": f"p{place_count - 1}"}],
+        "shops": [
+            {"id": f"s{i}", "name": "Shop", "category": "food", "visit_seconds": 60,
+             "at": f"p{i * place_count // shop_count}"}
+            for i in range(shop_count)
+        ],
+    }
+    with open("map.json", "w") as file:
+        json.dump(terminal, file)
+
+
+def grid(side):
+    across = [(i, i + 1) for i in range(side * side) if (i + 1) % side]
+    return across + [(i, i + side) for i in range(side * side - side)]
+
+
+def start(data):
+    command = [os.environ["PROGRAM"], "--listen", f"127.0.0.1:{PORT}", "--map", "map.json", "--data", data]
+    environment = {**os.environ, "STAFF_TOKENS": f"ann:{TOKEN}"}
+    with open("server.log", "a") as log:
+        return subprocess.Popen(command, env=environment, stdout=subprocess.PIPE, stderr=log)
+
+
+@contextmanager
+def serving(data):
+    server = start(data)
+    try:
+        assert server.stdout.readline().startswith(b"listening"), open("server.log").read()
+        yield server
+    finally:
+        server.kill()
+        server.wait()
+
+
+@contextmanager
+def timed(what):
+    began = time.monotonic()
+    yield
+    print(f"{what}: {time.monotonic() - began:.2f} s", flush=True)
+
+
+class Client:
+    def __init__(self):
+        self.socket = socket.create_connection(("127.0.0.1", PORT), timeout=120)
+        self.file = self.socket.makefile()
+
+    def send(self, request):
+        self.socket.sendall(f"{request}\n".encode())
+
+    def line(self):
+        return self.file.readline().rstrip("\n")
+
+    def ask(self, request):
+        self.send(request)
+        return self.line()
+
+    def ask_list(self, request):
+        head = self.ask(request).split()
+        assert head[0] == "OK", head
+        return head, [self.line().split() for _ in range(int(head[1]))]
+
+
+def sign_in():
+    staff = Client()
+    assert staff.ask(f"STAFF {TOKEN}") == "OK"
+    return staff
+
+
+def open_sessions(count, total):
+    kiosks = [Client() for _ in range(count)]
+    for kiosk in kiosks:
+        kiosk.send(OPEN)
+    for kiosk in kiosks:
+        reply = kiosk.line()
+        assert f" total={total} " in reply, reply
+    return kiosks
+
+
+def check_route(kiosk, shop, total):
+    head, legs = kiosk.ask_list(f"ROUTE {shop}")
+    assert head[2] == f"total={total}" and sum(int(leg[1]) for leg in legs) == total, head
+
+
+def busy_airport():
+    write_map(50 * 50, grid(50), shop_count=500)
+    with serving("busy") as server:
+        with timed("500 kiosks open sessions on 4,900 links"):
+            kiosks = open_sessions(500, total=980)
+        with timed("a batch reaches them all"):
+            assert sign_in().ask("COMMIT close=l0 close=s7") == "OK version=1"
+            assert all(kiosk.line() == "STALE version=1" for kiosk in kiosks)
+        server.terminate()
+        assert server.wait(20) == 0
+        assert all(kiosk.line() == "BYE shutdown" for kiosk in kiosks)
+
+
+def largest_grid():
+    write_map(250 * 250, grid(250))
+    with serving("grid"):
+        with timed("50 kiosks open sessions on 124,500 links"):
+            kiosks = open_sessions(50, total=4980)
+        with timed("one pages through 10,000 shops"):
+            head, stops = kiosks[0].ask_list("FIND 50")
+            while head[2] == "more":
+                head, page = kiosks[0].ask_list("MORE")
+                stops += page
+        assert [stop[1] for stop in stops] == sorted(f"s{i}" for i in range(MAX_SHOPS))
+        check_route(kiosks[0], "s5000", total=5040)
+
+        staff = sign_in()
+        with timed("staff close every link, in the longest batches"):
+            for version, first in enumerate(range(0, 124_500, 9_300), 1):
+                batch = " ".join(f"close=l{i}" for i in range(first, min(first + 9_300, 124_500)))
+                assert staff.ask(f"COMMIT {batch}") == f"OK version={version}"
+        assert all(kiosk.line().startswith("STALE ") for kiosk in kiosks)
+        with timed("the kiosks refresh"):
+            assert all(kiosk.ask("REFRESH") == "OK version=14 total=none" for kiosk in kiosks)
+
+    # The server was killed.
+    with serving("grid"):
+        assert len(sign_in().ask_list("CLOSURES")[1]) == 124_500
+
+
+def longest_corridor():
+    write_map(MAX_LINKS + 1, [(i, i + 1) for i in range(MAX_LINKS)])
+    with serving("corridor"):
+        [kiosk] = open_sessions(1, total=10 * MAX_LINKS)
+        with timed("a page of 50 routes with 125,000 legs each"):
+            assert len(kiosk.ask_list("FIND 50")[1]) == 50
+        check_route(kiosk, "s5000", total=10 * MAX_LINKS + 60)
+
+
+def maps_that_are_too_large():
+    write_map(2, [(0, 1)] * (MAX_LINKS + 1))
+    assert start("unused").wait(60) == 2
+    write_map(2, [(0, 1)], shop_count=MAX_SHOPS + 1)
+    assert start("unused").wait(60) == 2
+
+
+busy_airport()
+largest_grid()
+longest_corridor()
+maps_that_are_too_large()
