@@ -47,12 +47,12 @@ fn Kiosk.carry_out(
     }
     :find(page_size, category) => {
       @current().find(page_size, category)
-      replies.stops(@current().next_page(airport, snapshot.closed, now), now)
+      @next_page(airport, snapshot, now)
     }
-    :more => replies.stops(@current().next_page(airport, snapshot.closed, now), now)
+    :more => @next_page(airport, snapshot, now)
     :route => replies.legs(airport, @current().direct_route(airport, snapshot.closed), now)
     :route_by(id) => {
-      replies.legs(airport, @current().stop_at(airport, id, snapshot.closed, now).route, now)
+      replies.legs(airport, @current().route_by(airport, id, snapshot.closed, now), now)
     }
     :refresh => @begin(airport, snapshot, @current().trip, now)
     :end => {
@@ -67,6 +67,11 @@ fn Kiosk.current(self) -> edit Session fails Refusal {
   current
 }
 
+fn Kiosk.next_page(edit self, airport: Terminal, snapshot: Snapshot, now: Moment) -> Text {
+  page = @current().next_page(airport, snapshot.closed, now)
+  replies.stops(@current().trip, page, now)
+}
+
 fn Kiosk.begin(edit self, airport: Terminal, snapshot: Snapshot, trip: Trip, now: Moment) -> Text {
   // On a helper thread, a search of a large map doesn't hold up other kiosks or staff.
   @session = cores.compute(() => Session(airport, trip, snapshot.closed, now))
@@ -75,5 +80,5 @@ fn Kiosk.begin(edit self, airport: Terminal, snapshot: Snapshot, trip: Trip, now
     return "OK version={snapshot.version} total=none\n"
   }
 
-  "OK version={snapshot.version} {replies.times(direct, now)}\n"
+  "OK version={snapshot.version} {replies.times(trip, direct.total, now)}\n"
 }

@@ -3,26 +3,27 @@ import ./closures { State }
 import ./route { Route }
 import ./session { Page, Suggestion }
 import ./terminal { Terminal }
+import ./trip { Trip }
 
 pub const bad_syntax = "ERR syntax\n"
 
 // `spare` is how long before boarding the traveler would arrive, and is negative if they'd be late.
-pub fn times(route: Route, now: Moment) -> Text {
-  "total={route.total} spare={route.trip.seconds_left(now) - route.total}"
+pub fn times(trip: Trip, total: Size, now: Moment) -> Text {
+  "total={total} spare={trip.seconds_left(now) - total}"
 }
 
-pub fn stops(page: Page, now: Moment) -> Text {
+pub fn stops(trip: Trip, page: Page, now: Moment) -> Text {
   var text = "OK {page.suggestions.size} {if page.has_more { "more" } else { "end" }}\n"
   for suggestion in page.suggestions {
-    Suggestion { shop, added, route } = suggestion
-    text.add("STOP {shop.id} {shop.category} added={added} {times(route, now)} {shop.name}\n")
+    Suggestion { shop, added, total, .. } = suggestion
+    text.add("STOP {shop.id} {shop.category} added={added} {times(trip, total, now)} {shop.name}\n")
   }
 
   text
 }
 
 pub fn legs(airport: Terminal, route: Route, now: Moment) -> Text {
-  var text = "OK {route.legs.size} {times(route, now)}\n"
+  var text = "OK {route.legs.size} {times(route.trip, route.total, now)}\n"
   for leg in route.legs {
     place = airport.labels[leg.to.place.number]
     text.add(match leg.activity {

@@ -68,6 +68,7 @@ pub fn Search.new(airport: Terminal, trip: Trip, closed: Set<Text>, now: Moment)
   }
 
   var search = Search {
+    // allow(slow-guard): the guard's loop is over a list of one node.
     from_kiosk: network.shortest_paths([kiosk_node], seconds),
     to_gate: network.reversed().shortest_paths(gate_nodes, seconds),
     edge_links: links,

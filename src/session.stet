@@ -1,7 +1,7 @@
 // One traveler's time at a kiosk. It searches once, and answers from that search. The search only
 // proposes: each route is followed again, with the closures and the time as they are, before it's
 // given out.
-import ./route { Route }
+import ./route { Activity, Route }
 import ./search { Search, Stop }
 import ./terminal { Shop, Terminal }
 import ./trip { Trip }
@@ -56,40 +56,22 @@ pub fn Session.direct_route(self, airport: Terminal, closed: Set<Text>) -> Route
   route.follow(airport, @trip, closed, steps) else panic("the search found a forbidden route")
 }
 
-pub data Suggestion { shop: Shop, added: Int, route: Route }
+pub fn Session.route_by(self, airport: Terminal, id: Str, closed: Set<Text>, now: Moment) -> Route {
+  claim if succeeds {
+    any shop in airport.shops { is_safe_stop(airport, @trip, closed, now, shop, result) }
+  }
 
-// The route goes by way of the shop, uses nothing that's closed, and ends by boarding time. That
-// it's permitted, and ends at the trip's gate, is true of every Route.
-spec fn Suggestion.is_safe(
-  self,
-  airport: Terminal,
-  trip: Trip,
-  closed: Set<Text>,
-  now: Moment,
-) -> Bool {
-  @route.trip == trip
-    and @route.is_open(airport, closed)
-    and now.micros() + @route.total * 1_000_000 <= trip.boarding.micros()
-    and any leg in @route.legs { leg.activity == :visit(@shop) }
-}
-
-pub fn Session.stop_at(
-  self,
-  airport: Terminal,
-  id: Str,
-  closed: Set<Text>,
-  now: Moment,
-) -> Suggestion {
-  claim if succeeds { result.is_safe(airport, @trip, closed, now) }
   claim if @is_stale { fails :stale }
 
   if @is_stale { fail Refusal.stale }
   number = airport.shop_numbers.get(id) else fail Refusal.unknown_shop
   stop = @search.stops.first_where(each => each.shop == number) else fail Refusal.no_stop
   if not @trip.has_time_for(stop.total, now) { fail Refusal.no_stop }
-  @suggest(airport, stop, closed, now)
+  @follow_stop(airport, stop, closed, now)
 }
 
+// A page doesn't show the routes, and on a large map they would take far more memory than it does.
+pub data Suggestion { shop: Shop, added: Int, total: Size, route: ProofOnly<Route> }
 pub data Page { suggestions: List<Suggestion>, has_more: Bool }
 
 // Starts the pages from the top, for one category or for all.
@@ -111,10 +93,17 @@ pub fn Session.next_page(edit self, airport: Terminal, closed: Set<Text>, now: M
     invariant every suggestion in suggestions { suggestion.is_safe(airport, @trip, closed, now) }
 
     stop = @search.stops[next]
-    is_wanted = listing.category is none or listing.category == airport.shops[stop.shop].category
+    shop = airport.shops[stop.shop]
+    is_wanted = listing.category is none or listing.category == shop.category
     if is_wanted and @trip.has_time_for(stop.total, now) {
       if suggestions.size == listing.page_size { break }
-      suggestions.push(@suggest(airport, stop, closed, now))
+      way = @follow_stop(airport, stop, closed, now)
+      suggestions.push(Suggestion {
+        shop,
+        added: stop.added,
+        total: way.total,
+        route: proof_only(way),
+      })
     }
 
     next += 1
@@ -124,22 +113,50 @@ pub fn Session.next_page(edit self, airport: Terminal, closed: Set<Text>, now: M
   Page { suggestions, has_more: next < @search.stops.size }
 }
 
-fn Session.suggest(
+fn Session.follow_stop(
   self,
   airport: Terminal,
   stop: Stop,
   closed: Set<Text>,
   now: Moment,
-) -> Suggestion {
+) -> Route {
   proved require now.micros() + stop.total * 1_000_000 <= @trip.boarding.micros()
-  claim result.is_safe(airport, @trip, closed, now)
+  claim is_safe_stop(airport, @trip, closed, now, airport.shops[stop.shop], result)
 
-  shop = airport.shops[stop.shop]
+  visit = Activity.visit(airport.shops[stop.shop])
   followed = route.follow(airport, @trip, closed, @search.steps_by(stop))
     else panic("the search found a forbidden route")
-  if followed.total != stop.total or not followed.legs.any(leg => leg.activity == :visit(shop)) {
+  if followed.total != stop.total or not followed.legs.any(leg => leg.activity == visit) {
     panic("the search's route isn't the one that it described")
   }
 
-  Suggestion { shop, added: stop.added, route: followed }
+  followed
+}
+
+// ## The rules, as the claims state them
+
+// The route goes by way of the shop, uses nothing that's closed, and ends by boarding time. That
+// it's permitted, and ends at the trip's gate, is true of every Route.
+spec fn is_safe_stop(
+  airport: Terminal,
+  trip: Trip,
+  closed: Set<Text>,
+  now: Moment,
+  shop: Shop,
+  way: Route,
+) -> Bool {
+  way.trip == trip
+    and way.is_open(airport, closed)
+    and now.micros() + way.total * 1_000_000 <= trip.boarding.micros()
+    and any leg in way.legs { leg.activity == :visit(shop) }
+}
+
+spec fn Suggestion.is_safe(
+  self,
+  airport: Terminal,
+  trip: Trip,
+  closed: Set<Text>,
+  now: Moment,
+) -> Bool {
+  @total == @route.total and is_safe_stop(airport, trip, closed, now, @shop, @route)
 }

@@ -20,7 +20,7 @@ test "as time passes, pages skip and repeat nothing, and offer nothing that no l
     loop {
       page = session.next_page(airport, world.closed, Moment.from_ms(elapsed_ms))
       unseen.retain(((_, _, total)) => elapsed_ms + total * 1000 <= world.seconds_left * 1000)
-      shown = page.suggestions.map(each => (each.added, each.shop.id, Int(each.route.total)))
+      shown = page.suggestions.map(each => (each.added, each.shop.id, Int(each.total)))
       expect shown == unseen.first_items(page_size)
       expect page.has_more == (unseen.size > page_size)
       if elapsed_ms > 0 { later_stops += shown.size }
