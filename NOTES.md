@@ -24,3 +24,18 @@ SPEC.md is a short brief. These are the readings that the program takes.
 6. When a batch affects my session, my kiosk is told, and gets no more directions until it refreshes.
 7. Only staff can close or reopen anything. A batch takes effect whole or not at all, and once it's
    confirmed, it survives a crash.
+
+## Other rules
+- Stops with the same added time are in the order of their ids.
+- Each page and route is judged by the clock when it's asked for, so a stop can drop out between two
+  pages. That doesn't make the session stale.
+- The direct route is given even if it's too late, with a negative `spare`.
+- A traveler whose kiosk is in an area that their boarding pass doesn't admit may move about in it and
+  leave it, but not come back.
+- An `OPEN` that's refused still ends the session before it.
+- A stale session stays stale even if the batch is undone.
+- Sessions aren't saved. They end with their connections.
+- Closing a shop doesn't close the place that it's at.
+- Closing what's already closed keeps its first name and time. Every accepted batch raises the version.
+- A closure whose id has left the map stays listed, and applies again if the id returns, until staff
+  reopen it.

@@ -1,3 +1,103 @@
 # Terminal walking directions
 
-A TCP server for airport kiosks. It lists the shops that a traveler can visit on the way to a gate.
+A TCP server for airport kiosks. It lists the shops that a traveler can visit on the way to a gate, least added walking first, and gives the route leg by leg. It respects one-way checkpoints, secure areas, closures and step-free needs.
+
+## Running it
+
+    stet build
+    STAFF_TOKENS=ann:0123456789abcdef tmp/main --listen 127.0.0.1:7000 --map maps/sample.json
+
+`STAFF_TOKENS` is `name:token` pairs with commas between them. Make real tokens from 16 random bytes. Closures are saved in `./data`, or the folder that `--data` names. The map is read at startup. Kiosks don't sign in and nothing is encrypted, so keep the server on a private network.
+
+Connect with any line client, such as `nc 127.0.0.1 7000`. Here `>` marks what you send, and it's 09:40 UTC:
+
+    > OPEN k-plaza A1 2027-01-07T10:00:00Z step-free
+    OK version=0 total=125 spare=1075
+    > FIND 5 pharmacy
+    OK 2 end
+    STOP sky-meds pharmacy added=140 total=505 spare=695 Sky Meds
+    STOP chemist pharmacy added=445 total=810 spare=390 Arrivals Chemist
+    > ROUTE sky-meds
+    OK 5 total=505 spare=695
+    LEG 70 elevator lift balcony Plaza balcony
+    LEG 240 visit sky-meds balcony Sky Meds
+    LEG 70 elevator lift plaza Central plaza
+    LEG 75 corridor a-belt pier-a Pier A
+    LEG 50 corridor a1-way end-a Gate A1
+
+Staff then close the lift, on another connection:
+
+    > STAFF 0123456789abcdef
+    OK
+    > COMMIT close=lift
+    OK version=1
+
+The kiosk is told at once:
+
+    STALE version=1
+    > REFRESH
+    OK version=1 total=125 spare=1075
+    > FIND 5 pharmacy
+    OK 1 end
+    STOP chemist pharmacy added=445 total=810 spare=390 Arrivals Chemist
+
+## The protocol
+
+A request is one line of words. A reply is `ERR reason`, `OK …`, or for a list `OK n …` and then n lines. Times are in seconds. `total` includes the visit, `added` doesn't, and `spare` is how long before boarding the traveler would arrive. `version` counts the staff's batches.
+
+A kiosk's connection holds one session at a time.
+
+| Request | Reply |
+|-|-|
+| `OPEN kiosk gate boarding [step-free] [slow]` | Starts a session, and gives the times of the quickest way to the gate, or `total=none`. `boarding` is in RFC 3339. `slow` takes half as long again on corridors and stairs |
+| `FIND size [category]` | The first page of 1 to 50 stops: `OK n more` or `OK n end`, and n of `STOP shop category added= total= spare= name` |
+| `MORE` | The next page |
+| `ROUTE [shop]` | The way to the gate, direct or by that shop: n of `LEG seconds kind id place name`, where `place` is where the leg ends |
+| `REFRESH` | Searches again with the latest closures, and replies as `OPEN` does |
+| `END` | Ends the session |
+| `STAFF token` | Makes this a staff connection, which takes only the two requests below |
+| `COMMIT close=id reopen=id …` | Closes and reopens any links and shops as one batch. `OK` means that it's on disk. It's safe to send again |
+| `CLOSURES` | n of `CLOSED id since=time name`, with the name of who closed it |
+
+When a batch affects a session, the server sends `STALE version=n` between replies, once. `FIND`, `MORE` and `ROUTE` then get `ERR stale` until a `REFRESH` or an `OPEN`.
+
+| Reason | Meaning |
+|-|-|
+| `unknown_kiosk`, `unknown_gate`, `unknown_shop`, `unknown_id ID` | It's not on the map |
+| `no_session`, `no_listing` | Send `OPEN`, or `FIND`, first |
+| `no_route` | There's no permitted way to the gate |
+| `no_stop` | The shop is closed or out of reach, or there's no time for it |
+| `conflict ID` | The batch both closes and reopens it |
+| `not_saved`, `unconfirmed` | The batch wasn't saved, or may not have been |
+| `syntax`, `denied`, `try_later` | The line isn't a request, the token is wrong, or too many were. The connection closes |
+
+The server may also end a connection with `BYE idle` (after 15 minutes), `BYE shutdown`, `BYE full` or `BYE too_long` (a line of over 512 bytes, or 128 KiB for staff).
+
+## The map
+
+maps/sample.json shows every field.
+
+- A **place** is in the area `public`, or in one of up to 64 `secure_areas`.
+- A **link** joins two places. It's a `corridor`, `elevator`, `stairs`, `escalator` or `checkpoint`, and its `seconds` include any wait. The last two are always one-way, and the others can be `one_way`.
+- A **checkpoint** clears a traveler for the area that it leads to and those in `also_clears`, in place of any earlier clearance. It has to be step-free. A **kiosk** starts them cleared for its own area and `also_cleared`.
+- A **gate**'s boarding pass admits them to its own area and `also_admits`. To enter a secure area, they have to be both cleared and admitted.
+- A **shop** is at a place, and has a category and a usual `visit_seconds`.
+
+There can be 10,000 shops and 125,000 links. A link counts again for each further clearance that covers it. At that size, a search takes tens of milliseconds and a session holds about 5 MB.
+
+## What's proved, checked and tested
+
+**Proved** of every route that the server builds:
+- Its legs' times add up exactly to its total, and each is the map's time at the traveler's pace.
+- A step-free one has no stairs or escalators.
+- Its legs join up from the kiosk to the gate, go the right way along one-way links, and enter only secure areas that the traveler is cleared for and admitted to.
+
+It's also proved that a session that has been marked stale stays so and gives no directions, and that a connection saves nothing before it has given a valid token.
+
+**Checked on every call:** each suggested stop has such a route, which visits that shop, uses nothing closed, and ends by boarding time. The search itself isn't proved. It proposes a route, which is then followed step by step, and it's proved that no suggestion gets past that check. If the search were wrong, the kiosk would lose its connection and not get a bad route.
+
+**Only tested:**
+- Against a slow model, on thousands of random terminals: that routes are the quickest, that every stop that fits is offered once and in order, and that a session that isn't marked stale still has the right answers.
+- On a simulated network and disk: that sessions are given the latest closures and time, that kiosks are told of batches, and that a batch is saved whole through crashes and power failures.
+- Reading the map and the requests, the sets that hold secure areas, and the text of the replies.
+- The largest maps and batches, and 500 kiosks at once, on the built server (test/largest.py).
