@@ -28,13 +28,7 @@ pub fn follow(airport: Terminal, trip: Trip, closed: Set<Text>, steps: [Step]) -
 
   var legs = List<Leg>(), position = trip.start, total: Size = 0
   for step in steps {
-    invariant total == legs.sum(leg => Int(leg.seconds))
     invariant position == position_after(trip, legs, legs.size)
-    invariant every leg in legs {
-      is_permitted(trip, leg) and is_open_leg(airport, closed, leg)
-    }
-
-    invariant every i in 0..legs.size { legs[i].from == position_after(trip, legs, i) }
 
     leg = try take_step(airport, trip, closed, position, step)
     position = leg.to

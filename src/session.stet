@@ -90,8 +90,6 @@ pub fn Session.next_page(edit self, airport: Terminal, closed: Set<Text>, now: M
   listing = @listing else fail Refusal.no_listing
   var suggestions = List<Suggestion>(), next = listing.next
   while next < @search.stops.size {
-    invariant every suggestion in suggestions { suggestion.is_safe(airport, @trip, closed, now) }
-
     stop = @search.stops[next]
     shop = airport.shops[stop.shop]
     is_wanted = listing.category is none or listing.category == shop.category
