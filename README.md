@@ -79,22 +79,25 @@ maps/sample.json shows every field.
 
 - A **place** is in the area `public`, or in one of up to 64 `secure_areas`.
 - A **link** joins two places. It's a `corridor`, `elevator`, `stairs`, `escalator` or `checkpoint`, and its `seconds` include any wait. The last two are always one-way, and the others can be `one_way`.
-- A **checkpoint** clears a traveler for the area that it leads to and those in `also_clears`, in place of any earlier clearance. It has to be step-free. A **kiosk** starts them cleared for its own area and `also_cleared`.
+- A **checkpoint** clears a traveler for the area that it leads to and those in `also_clears`, in place of any earlier clearance. It's taken to be step-free, so map any steps as a link of their own. A **kiosk** starts them cleared for its own area and `also_cleared`.
 - A **gate**'s boarding pass admits them to its own area and `also_admits`. To enter a secure area, they have to be both cleared and admitted.
 - A **shop** is at a place, and has a category and a usual `visit_seconds`.
 
-There can be 10,000 shops and 125,000 links. A link counts again for each further clearance that covers it. At that size, a search takes tens of milliseconds and a session holds about 5 MB.
+There can be 10,000 shops and 125,000 links. A link in a secure area counts once for each different set of areas, given by a checkpoint or a kiosk, that includes that area. At that size, a search takes tens of milliseconds and a session holds about 5 MB.
 
 ## What's proved, checked and tested
 
-**Proved** of every route that the server builds:
-- Its legs' times add up exactly to its total, and each is the map's time at the traveler's pace.
-- A step-free one has no stairs or escalators.
-- Its legs join up from the kiosk to the gate, go the right way along one-way links, and enter only secure areas that the traveler is cleared for and admitted to.
+**Proved:**
+- The times of a route's legs add up exactly to its total, and each is the map's time at the traveler's pace.
+- A session that has been marked stale gives no directions, until a new search replaces it.
+- A connection saves nothing before it has given a valid token.
 
-It's also proved that a session that has been marked stale stays so and gives no directions, and that a connection saves nothing before it has given a valid token.
+**Checked on every call.** The search isn't proved. It proposes a route, which is then followed step by step, and it's proved that no route or stop is given out unless these hold:
+- The legs join up from the kiosk to the gate, use nothing closed, go the right way along one-way links, and enter only secure areas that the traveler is cleared for and admitted to.
+- A step-free route has no stairs or escalators.
+- A suggested stop has such a route, which visits that shop and ends by boarding time.
 
-**Checked on every call:** each suggested stop has such a route, which visits that shop, uses nothing closed, and ends by boarding time. The search itself isn't proved. It proposes a route, which is then followed step by step, and it's proved that no suggestion gets past that check. If the search were wrong, the kiosk would lose its connection and not get a bad route.
+So if the search proposed a forbidden route, the kiosk would lose its connection, and the traveler wouldn't be sent along it.
 
 **Only tested:**
 - Against a slow model, on thousands of random terminals: that routes are the quickest, that every stop that fits is offered once and in order, and that a session that isn't marked stale still has the right answers.
