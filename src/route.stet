@@ -12,6 +12,12 @@ pub type Route { pub readonly trip: Trip, pub readonly legs: List<Leg>, pub read
   claim every leg in @legs { is_permitted(@trip, leg) }
   claim every i in 0..@legs.size { @legs[i].from == position_after(@trip, @legs, i) }
   claim position_after(@trip, @legs, @legs.size).place == @trip.gate.place
+  // Whatever the map says, nobody goes back through a checkpoint, or against an escalator.
+  claim every leg in @legs {
+    if leg.activity is :travel(link) and link.kind is :checkpoint | :escalator {
+      leg.from.place == link.from and leg.to.place == link.to
+    }
+  }
   // A step-free route has no stairs and no escalators.
   claim if @trip.needs.is_step_free {
     every leg in @legs {

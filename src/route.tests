@@ -1,4 +1,5 @@
 import ./sample { trip_to }
+import ./terminal { Link, Position }
 import ./trip { Needs }
 
 // The total time of a route through these links and shops, or none if it's refused.
@@ -31,6 +32,16 @@ test "a traveler who leaves by the exit has to go through security again" {
   trip = trip_to("A1", "k-plaza")
   expect total_of(trip, "exit chemist exit a-belt a1-way") is none
   expect total_of(trip, "exit chemist hall-way security plaza-way a-belt a1-way") == 810
+}
+
+test "a checkpoint or an escalator can't be taken backward, even if it isn't marked one-way" {
+  airport = sample.airport()
+  id = each("security", "exit", "passports", "escalator", "lift")
+  marked = airport.links.first_where(link => link.id == id) else panic("no such link")
+  link = Link { ..marked, is_one_way: false }
+  trip = trip_to("B1", "k-pier-b")
+  far_end = Position { ..trip.start, place: link.to }
+  expect (trip.cross(far_end, link) is not none) == (id == "lift")
 }
 
 test "a door into a secure area only lets in those who were cleared for it" {

@@ -26,7 +26,8 @@ pub fn Trip.cross(self, from: Position, link: Link) -> Position? {
 
   if @needs.is_step_free and link.kind is :stairs | :escalator { return none }
   is_forward = from.place == link.from
-  if not is_forward and (link.is_one_way or from.place != link.to) { return none }
+  is_two_way = not link.is_one_way and link.kind is not :checkpoint | :escalator
+  if not is_forward and not (is_two_way and from.place == link.to) { return none }
 
   place = if is_forward { link.to } else { link.from }
   area = place.area else return Position { place, cleared: no_areas }
@@ -53,6 +54,7 @@ pub fn Trip.seconds_on(self, link: Link) -> u32 {
 pub spec fn Trip.may_cross(self, from: Position, link: Link, to: Position) -> Bool {
   goes_forward = from.place == link.from and to.place == link.to
   goes_back = from.place == link.to and to.place == link.from
+  may_go_back = not link.is_one_way and link.kind != :checkpoint and link.kind != :escalator
   has_steps = link.kind == :stairs or link.kind == :escalator
   keeps_to_areas = match to.place.area {
     none => to.cleared == no_areas
@@ -60,7 +62,7 @@ pub spec fn Trip.may_cross(self, from: Position, link: Link, to: Position) -> Bo
       and (from.place.area == some(area) or (to.cleared.has(area) and @gate.admits.has(area)))
   }
 
-  (goes_forward or (goes_back and not link.is_one_way))
+  (goes_forward or (goes_back and may_go_back))
     and not (has_steps and @needs.is_step_free)
     and keeps_to_areas
 }
