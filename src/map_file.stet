@@ -45,8 +45,10 @@ pub data MapFile is Json {
 
 pub data BadMap { problem: Text }
 
+fn used_twice(id: Str) -> BadMap { BadMap { problem: "the id {id} is used twice" } }
+
 fn add_new<T>(edit known: Map<Text, T>, id: Str, take value: T) {
-  if known.has(id) { fail BadMap { problem: "the id {id} is used twice" } }
+  if known.has(id) { fail used_twice(id) }
   known[id] = value
 }
 
@@ -118,29 +120,15 @@ fn Names.link(self, entry: LinkEntry) -> Link {
 
 pub fn MapFile.to_terminal(self) -> Terminal fails BadMap {
   names = Names(self)
-  var built = Terminal {
-    labels: @places.map(entry => Label { id: entry.id, name: entry.name }),
-    links: @links.map(entry => names.link(entry)),
-    links_at: List.filled(@places.size, List<Size>()),
-    shops: [],
-    kiosks: Map(),
-    gates: Map(),
-    link_numbers: Map(),
-    shop_numbers: Map(),
+  var built = Terminal(@places.map(entry => Label { id: entry.id, name: entry.name }))
+  for entry in @links {
+    if not built.add_link(names.link(entry)) { fail used_twice(entry.id) }
   }
 
-  for number, link in built.links {
-    add_new(edit built.link_numbers, link.id, number)
-    for place in [link.from, link.to] { built.links_at[place.number].push(number) }
-  }
-
-  for number, entry in @shops {
+  for entry in @shops {
     ShopEntry { id, name, category, at, visit_seconds } = entry
-
-    // Staff close links and shops by their ids alone.
-    if built.link_numbers.has(id) { fail BadMap { problem: "the id {id} is used twice" } }
-    add_new(edit built.shop_numbers, id, number)
-    built.shops.push(Shop { id, name, category, place: names.place(at), visit_seconds })
+    shop = Shop { id, name, category, place: names.place(at), visit_seconds }
+    if not built.add_shop(shop) { fail used_twice(id) }
   }
 
   for entry in @kiosks {

@@ -21,6 +21,7 @@ test "a map that contradicts itself is refused, with the reason" {
   expect problem_after(`"area": "public"`, `"area": "open"`) == "there's no secure area open"
   expect problem_after(`"id": "lift"`, `"id": "stairs"`) == "the id stairs is used twice"
   expect problem_after(`"id": "beans"`, `"id": "lift"`) == "the id lift is used twice"
+  expect problem_after(`"id": "beans"`, `"id": "chemist"`) == "the id chemist is used twice"
   expect problem_after(`"id": "B1"`, `"id": "A1"`) == "the id A1 is used twice"
   expect problem_after(`["airside", `, `["public", "airside", `)
     == "a secure area can't be called public"

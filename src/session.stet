@@ -58,7 +58,9 @@ pub fn Session.direct_route(self, airport: Terminal, closed: Set<Text>) -> Route
 
 pub fn Session.route_by(self, airport: Terminal, id: Str, closed: Set<Text>, now: Moment) -> Route {
   claim if succeeds {
-    any shop in airport.shops { is_safe_stop(airport, @trip, closed, now, shop, result) }
+    any shop in airport.shops {
+      shop.id == id and is_safe_stop(airport, @trip, closed, now, shop, result)
+    }
   }
 
   claim if @is_stale { fails :stale }

@@ -30,18 +30,51 @@ pub data Shop { id: Text, name: Text, category: Text, place: Place, visit_second
 
 pub data Label { id: Text, name: Text }
 
-pub data Terminal {
-  labels: List<Label>,  // by place
-  links: List<Link>,
-  links_at: List<List<Size>>,  // by place, the links that begin or end there
-  shops: List<Shop>,
-  kiosks: Map<Text, Position>,
-  gates: Map<Text, Gate>,
-  link_numbers: Map<Text, Size>,
-  shop_numbers: Map<Text, Size>,
+pub type Terminal {
+  pub readonly labels: List<Label>,  // by place
+  pub readonly links: List<Link> = [],
+  pub readonly links_at: List<List<Size>>,  // by place, the links that begin or end there
+  pub readonly shops: List<Shop> = [],
+  pub kiosks: Map<Text, Position> = Map(),
+  pub gates: Map<Text, Gate> = Map(),
+  pub readonly link_numbers: Map<Text, Size> = Map(),
+  pub readonly shop_numbers: Map<Text, Size> = Map(),
+}
+  // An id finds the link or the shop that has it, and no two of them share one.
+  claim every id, number in @link_numbers { number < @links.size and @links[number].id == id }
+  claim every id, number in @shop_numbers { number < @shops.size and @shops[number].id == id }
+  claim every number, link in @links { @link_numbers.get(link.id) == some(number) }
+  claim every number, shop in @shops { @shop_numbers.get(shop.id) == some(number) }
+  claim every shop in @shops { not @link_numbers.has(shop.id) }
+
+// A terminal with these places, and nothing else yet.
+pub fn Terminal.new(take labels: List<Label>) -> Terminal {
+  links_at = List.filled(labels.size, List<Size>())
+  Terminal { labels, links_at }
 }
 
-pub fn Terminal.can_close(self, id: Str) -> Bool { @link_numbers.has(id) or @shop_numbers.has(id) }
+// Each of these returns false if the id is taken. Staff close links and shops by their ids alone.
+
+pub fn Terminal.add_link(edit self, take link: Link) -> Bool {
+  if @can_close(link.id) { return false }
+  @link_numbers[link.id] = @links.size
+  for place in [link.from, link.to] { @links_at[place.number].push(@links.size) }
+  @links.push(link)
+  true
+}
+
+pub fn Terminal.add_shop(edit self, take shop: Shop) -> Bool {
+  if @can_close(shop.id) { return false }
+  @shop_numbers[shop.id] = @shops.size
+  @shops.push(shop)
+  true
+}
+
+pub fn Terminal.can_close(self, id: Str) -> Bool {
+  claim result == (@links.any(link => link.id == id) or @shops.any(shop => shop.id == id))
+
+  @link_numbers.has(id) or @shop_numbers.has(id)
+}
 
 // The most steps that one search can try. It tries each end of a link once if that end is public,
 // and otherwise once for each different clearance that covers it.
