@@ -26,6 +26,9 @@ pub fn Kiosk.respond(
   snapshot: Snapshot,
   request: SessionRequest,
 ) -> Text {
+  proved require @is_on(airport)
+  claim @is_on(airport)
+
   news = @news(airport, snapshot)
   reply = @carry_out(airport, snapshot, request) catch Refusal(reason) { "ERR {reason.name}\n" }
   news + reply
@@ -37,6 +40,9 @@ fn Kiosk.carry_out(
   snapshot: Snapshot,
   request: SessionRequest,
 ) -> Text {
+  proved require @is_on(airport)
+  claim @is_on(airport)
+
   now = Clock.now()
   match request {
     :open(kiosk_id, gate_id, boarding, needs) => {
@@ -68,6 +74,8 @@ fn Kiosk.current(self) -> edit Session fails Refusal {
 }
 
 fn Kiosk.next_page(edit self, airport: Terminal, snapshot: Snapshot, now: Moment) -> Text {
+  proved require @is_on(airport)
+
   page = @current().next_page(airport, snapshot.closed, now)
   replies.stops(@current().trip, page, now)
 }
@@ -81,4 +89,9 @@ fn Kiosk.begin(edit self, airport: Terminal, snapshot: Snapshot, trip: Trip, now
   }
 
   "OK version={snapshot.version} {replies.times(trip, direct.total, now)}\n"
+}
+
+// Any session was opened on this map.
+pub spec fn Kiosk.is_on(self, airport: Terminal) -> Bool {
+  if @session is some(current) { current.is_on(airport) }
 }

@@ -5,7 +5,7 @@
 // time is the sum of two lookups.
 import graph { Network, ShortestPath, ShortestPaths }
 import ./route { Step }
-import ./terminal { Position, Terminal }
+import ./terminal { Position, Shop, Terminal }
 import ./trip { Trip }
 
 const kiosk_node = 0
@@ -49,6 +49,8 @@ fn explore(airport: Terminal, trip: Trip, closed: Set<Text>) -> Reach {
 pub data Stop { shop: Size, node: Size, added: Int, total: Size }
 
 pub type Search {
+  pub readonly airport: ProofOnly<Terminal>,  // the map that its numbers refer to
+  pub readonly direct_total: Int?,            // the time to the gate with no stop
   from_kiosk: ShortestPaths,
   to_gate: ShortestPaths,
   edge_links: List<u32>,
@@ -58,8 +60,12 @@ pub type Search {
   // The stops that there was time for, by added time and then by id.
   pub readonly stops: List<Stop> = [],
 }
+  claim @stops.is_empty()
+    or (@direct_total is some(direct) and are_ranked(@stops, @airport, direct))
 
 pub fn Search.new(airport: Terminal, trip: Trip, closed: Set<Text>, now: Moment) -> Search {
+  claim identical(result.airport, airport)
+
   Reach { nodes, edges, seconds, links, blocked_by } = explore(airport, trip, closed)
   network = Network.from_edges(nodes.size, edges) else panic("the map's size is limited")
   var gate_nodes = List<Int>()
@@ -67,19 +73,26 @@ pub fn Search.new(airport: Terminal, trip: Trip, closed: Set<Text>, now: Moment)
     if position.place == trip.gate.place { gate_nodes.push(node) }
   }
 
+  to_gate = network.reversed().shortest_paths(gate_nodes, seconds)
   var search = Search {
+    airport: proof_only(airport),
+    direct_total: to_gate.cost(kiosk_node),
     // allow(slow-guard): the guard's loop is over a list of one node.
     from_kiosk: network.shortest_paths([kiosk_node], seconds),
-    to_gate: network.reversed().shortest_paths(gate_nodes, seconds),
+    to_gate,
     edge_links: links,
     blocked_by,
     uses_link: List.filled(airport.links.size, false),
     uses_shop: List.filled(airport.shops.size, false),
   }
 
-  direct = search.to_gate.cost(kiosk_node) else return search
+  direct = search.direct_total else return search
   passes = search.quickest_passes(airport, nodes)
+  var stops = List<Stop>()
   for number, shop in airport.shops {
+    invariant every stop in stops { stop.shop < number and stop.adds_to(direct, airport) }
+    invariant are_distinct(stops)
+
     pass = passes[shop.place.number] else continue
     total: Size = pass.seconds + shop.visit_seconds
     if not trip.has_time_for(total, now) { continue }
@@ -89,14 +102,22 @@ pub fn Search.new(airport: Terminal, trip: Trip, closed: Set<Text>, now: Moment)
     }
 
     search.uses_shop[number] = true
-    search.stops.push(Stop { shop: number, node: pass.node, added: pass.seconds - direct, total })
+    stops.push(Stop { shop: number, node: pass.node, added: pass.seconds - direct, total })
   }
 
-  search.stops.sort_by(stop => (stop.added, airport.shops[stop.shop].id[..]))
+  search.stops = ranked(stops, airport, direct)
   ends = search.stops.map(stop => stop.node) + [kiosk_node]
   mark_links(edit search.uses_link, search.from_kiosk, search.edge_links, ends)
   mark_links(edit search.uses_link, search.to_gate, search.edge_links, ends)
   search
+}
+
+fn ranked(take stops: List<Stop>, airport: Terminal, direct: Int) -> List<Stop> {
+  proved require are_distinct(stops) and every stop in stops { stop.adds_to(direct, airport) }
+  claim are_ranked(result, airport, direct)
+
+  stops.sort_by(stop => (stop.added, airport.shops[stop.shop].id[..]))
+  stops
 }
 
 // Marks the links on the paths to these nodes. The paths form a tree, so each is only followed back
@@ -154,4 +175,33 @@ pub fn Search.steps_by(self, stop: Stop) -> List<Step> {
 
 fn Search.steps_of(self, path: ShortestPath) -> List<Step> {
   path.edges.map(edge => Step.link(@edge_links[edge]))
+}
+
+// ## The rules, as the claims state them
+
+// A stop adds what its route takes, less the visit and the direct route.
+spec fn Stop.adds_to(self, direct: Int, airport: Terminal) -> Bool {
+  @shop < airport.shops.size and @added == @total - airport.shops[@shop].visit_seconds - direct
+}
+
+spec fn are_distinct(stops: [Stop]) -> Bool {
+  every i in 0..stops.size {
+    every j in 0..stops.size { i == j or stops[i].shop != stops[j].shop }
+  }
+}
+
+// The least added time comes first, and then the least id.
+pub spec fn is_in_order(added: Int, shop: Shop, next_added: Int, next_shop: Shop) -> Bool {
+  added < next_added or (added == next_added and shop.id < next_shop.id)
+}
+
+spec fn are_ranked(stops: [Stop], airport: Terminal, direct: Int) -> Bool {
+  shops = airport.shops
+  (every stop in stops { stop.adds_to(direct, airport) })
+    and are_distinct(stops)
+    and every i in 0..stops.size {
+      every j in i + 1..stops.size {
+        is_in_order(stops[i].added, shops[stops[i].shop], stops[j].added, shops[stops[j].shop])
+      }
+    }
 }

@@ -1,8 +1,8 @@
 // One traveler's time at a kiosk. It searches once, and answers from that search. The search only
 // proposes: each route is followed again, with the closures and the time as they are, before it's
 // given out.
-import ./route { Activity, Route }
-import ./search { Search, Stop }
+import ./route { Activity, Route, Step }
+import ./search { Search, Stop, is_in_order }
 import ./terminal { Shop, Terminal }
 import ./trip { Trip }
 
@@ -21,19 +21,23 @@ pub type PageSize = Int where 1 <= it <= 50
 
 // `next` is a position in the search's stops, whose order never changes. So when time runs out for
 // some of them between two pages, none of the others is skipped or repeated.
-data Listing { page_size: PageSize, category: Text?, next: Size = 0 }
+pub data Listing { page_size: PageSize, category: Text?, next: Size = 0 }
 
 pub type Session {
   pub readonly trip: Trip,
-  search: Search,
+  pub readonly search: Search,
   pub readonly is_stale: Bool = false,
-  listing: Listing? = none,
+  pub readonly listing: Listing? = none,
 }
   // A session is for one trip, and once it's out of date, it stays so.
   claim every method { @trip == old @trip and (@is_stale or not old @is_stale) }
+  // All its answers come from one search.
+  claim every method { identical(@search, old @search) }
+  claim if @listing is some(listing) { listing.next <= @search.stops.size }
 
 pub fn Session.new(airport: Terminal, trip: Trip, closed: Set<Text>, now: Moment) -> Session {
-  claim result.trip == trip
+  claim result.trip == trip and result.is_on(airport)
+  claim not result.is_stale and result.listing is none
 
   Session { trip, search: Search(airport, trip, closed, now) }
 }
@@ -49,11 +53,12 @@ pub fn Session.notice(edit self, airport: Terminal, closed: Set<Text>) -> Bool {
 // A traveler who is late still gets this, since they need it most.
 pub fn Session.direct_route(self, airport: Terminal, closed: Set<Text>) -> Route {
   claim if succeeds { result.trip == @trip and result.is_open(airport, closed) }
+  claim if succeeds { @search.direct_total == some(result.total) }
   claim if @is_stale { fails :stale }
 
   if @is_stale { fail Refusal.stale }
   steps = @search.direct_steps() else fail Refusal.no_route
-  route.follow(airport, @trip, closed, steps) else panic("the search found a forbidden route")
+  @follow(airport, closed, steps, @search.direct_total)
 }
 
 pub fn Session.route_by(self, airport: Terminal, id: Str, closed: Set<Text>, now: Moment) -> Route {
@@ -78,20 +83,64 @@ pub data Page { suggestions: List<Suggestion>, has_more: Bool }
 
 // Starts the pages from the top, for one category or for all.
 pub fn Session.find(edit self, page_size: PageSize, category: Text?) {
+  claim @listing == some(Listing { page_size, category, next: 0 }) and @is_stale == old @is_stale
+
   @listing = Listing { page_size, category }
 }
 
 pub fn Session.next_page(edit self, airport: Terminal, closed: Set<Text>, now: Moment) -> Page {
+  proved require @is_on(airport)
+  claim if succeeds { @may_show(result, airport, closed, now) }
+
+  // The page has each stop that fits, from where the last one ended, and it's full if there's more.
   claim if succeeds {
-    every suggestion in result.suggestions { suggestion.is_safe(airport, @trip, closed, now) }
+    old @listing is some(before)
+      and @listing is some(after)
+      and after == Listing { ..before, next: after.next }
+      and before.next <= after.next
+      and lists_all_that_fit(
+        result.suggestions,
+        @search.stops[before.next..after.next],
+        airport,
+        @trip,
+        before,
+        now,
+      )
+      and result.has_more == (after.next < @search.stops.size)
+      and if result.has_more {
+        result.suggestions.size == before.page_size
+          and fits(@search.stops[after.next], airport, @trip, before, now)
+      }
   }
 
   claim if @is_stale { fails :stale }
+  claim fails == (@is_stale or @listing is none)
+  claim @is_stale == old @is_stale
 
   if @is_stale { fail Refusal.stale }
   listing = @listing else fail Refusal.no_listing
   var suggestions = List<Suggestion>(), next = listing.next
   while next < @search.stops.size {
+    invariant listing.next <= next <= @search.stops.size and suggestions.size <= listing.page_size
+    invariant lists_all_that_fit(
+      suggestions,
+      @search.stops[listing.next..next],
+      airport,
+      @trip,
+      listing,
+      now,
+    )
+    invariant every earlier in suggestions {
+      every later in next..@search.stops.size {
+        is_in_order(
+          earlier.added,
+          earlier.shop,
+          @search.stops[later].added,
+          airport.shops[@search.stops[later].shop],
+        )
+      }
+    }
+
     stop = @search.stops[next]
     shop = airport.shops[stop.shop]
     is_wanted = listing.category is none or listing.category == shop.category
@@ -122,12 +171,25 @@ fn Session.follow_stop(
 ) -> Route {
   proved require now.micros() + stop.total * 1_000_000 <= @trip.boarding.micros()
   claim is_safe_stop(airport, @trip, closed, now, airport.shops[stop.shop], result)
+  claim result.total == stop.total
 
   visit = Activity.visit(airport.shops[stop.shop])
-  followed = route.follow(airport, @trip, closed, @search.steps_by(stop))
-    else panic("the search found a forbidden route")
-  if followed.total != stop.total or not followed.legs.any(leg => leg.activity == visit) {
-    panic("the search's route isn't the one that it described")
+  followed = @follow(airport, closed, @search.steps_by(stop), stop.total)
+  if not followed.legs.any(leg => leg.activity == visit) {
+    panic("the search's route misses its shop")
+  }
+
+  followed
+}
+
+// Every route that a session gives comes from here. `total` is what the search said that it takes.
+fn Session.follow(self, airport: Terminal, closed: Set<Text>, steps: [Step], total: Int?) -> Route {
+  claim result.trip == @trip and result.is_open(airport, closed) and total == some(result.total)
+
+  followed =
+    route.follow(airport, @trip, closed, steps) else panic("the search found a forbidden route")
+  if total != some(followed.total) {
+    panic("the search's route doesn't take the time that it said")
   }
 
   followed
@@ -159,4 +221,50 @@ spec fn Suggestion.is_safe(
   now: Moment,
 ) -> Bool {
   @total == @route.total and is_safe_stop(airport, trip, closed, now, @shop, @route)
+}
+
+pub spec fn Session.is_on(self, airport: Terminal) -> Bool { identical(@search.airport, airport) }
+
+// Each stop is safe, is of the kind that was asked for, and adds the time that it says to the
+// direct route. They're in order, and there are no more than were asked for.
+pub spec fn Session.may_show(
+  self,
+  page: Page,
+  airport: Terminal,
+  closed: Set<Text>,
+  now: Moment,
+) -> Bool {
+  listing = @listing else return false
+  shown = page.suggestions
+  are_right = every each in shown {
+    each.is_safe(airport, @trip, closed, now)
+      and (listing.category is none or listing.category == some(each.shop.category))
+      and @search.direct_total == some(each.total - each.shop.visit_seconds - each.added)
+  }
+
+  are_in_order = every i in 1..shown.size {
+    is_in_order(shown[i - 1].added, shown[i - 1].shop, shown[i].added, shown[i].shop)
+  }
+
+  are_right and are_in_order and shown.size <= listing.page_size
+}
+
+spec fn fits(stop: Stop, airport: Terminal, trip: Trip, listing: Listing, now: Moment) -> Bool {
+  shop = airport.shops.get(stop.shop) else return false
+  (listing.category is none or listing.category == some(shop.category))
+    and now.micros() + stop.total * 1_000_000 <= trip.boarding.micros()
+}
+
+spec fn lists_all_that_fit(
+  shown: [Suggestion],
+  stops: [Stop],
+  airport: Terminal,
+  trip: Trip,
+  listing: Listing,
+  now: Moment,
+) -> Bool {
+  shown.map(each => some(each.shop))
+    == stops
+      .filter(stop => fits(stop, airport, trip, listing, now))
+      .map(stop => airport.shops.get(stop.shop))
 }

@@ -36,6 +36,8 @@ pub fn handle_connection(
 
   var kiosk = Kiosk(), seen_version = database.state().version
   loop {
+    invariant kiosk.is_on(airport)
+
     line = read_line_or_batch(edit connection, seen_version)
     snapshot = database.state().snapshot()
     seen_version = snapshot.version
