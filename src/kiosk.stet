@@ -15,6 +15,9 @@ pub fn Kiosk.new() -> Kiosk { Kiosk {} }
 
 // The line that tells the kiosk that its session has just gone out of date, or else nothing.
 pub fn Kiosk.news(edit self, airport: Terminal, snapshot: Snapshot) -> Text {
+  proved require @is_on(airport)
+  claim @is_on(airport)
+
   edit current = @session else return ""
   if current.notice(airport, snapshot.closed) { "STALE version={snapshot.version}\n" } else { "" }
 }

@@ -31,10 +31,12 @@ pub type Step = link(Size) | shop(Size)
 // Takes the steps in order. Returns none if one isn't allowed, or if they don't end at the gate.
 pub fn follow(airport: Terminal, trip: Trip, closed: Set<Text>, steps: [Step]) -> Route? {
   claim if result is some(route) { route.trip == trip and route.is_open(airport, closed) }
+  claim if result is some(route) { takes_steps(airport, route.legs, steps) }
 
   var legs = List<Leg>(), position = trip.start, total: Size = 0
-  for step in steps {
+  for done, step in steps {
     invariant position == position_after(trip, legs, legs.size)
+    invariant takes_steps(airport, legs, steps[..done])
 
     leg = try take_step(airport, trip, closed, position, step)
     position = leg.to
@@ -50,6 +52,8 @@ fn take_step(airport: Terminal, trip: Trip, closed: Set<Text>, from: Position, s
   claim if result is some(leg) {
     leg.from == from and is_permitted(trip, leg) and is_open_leg(airport, closed, leg)
   }
+
+  claim if result is some(leg) { takes_step(airport, leg, step) }
 
   match step {
     :link(number) => {
@@ -79,6 +83,25 @@ spec fn is_permitted(trip: Trip, leg: Leg) -> Bool {
 
 spec fn position_after(trip: Trip, legs: [Leg], count: Int) -> Position {
   if 1 <= count <= legs.size { legs[count - 1].to } else { trip.start }
+}
+
+spec fn takes_step(airport: Terminal, leg: Leg, step: Step) -> Bool {
+  match step {
+    :link(number) => number < airport.links.size and leg.activity == :travel(airport.links[number])
+    :shop(number) => number < airport.shops.size and leg.activity == :visit(airport.shops[number])
+  }
+}
+
+spec fn takes_steps(airport: Terminal, legs: [Leg], steps: [Step]) -> Bool {
+  legs.size == steps.size and every i in 0..legs.size { takes_step(airport, legs[i], steps[i]) }
+}
+
+// The id by which staff would close it.
+pub spec fn Leg.id(self) -> Text {
+  match @activity {
+    :travel(link) => link.id
+    :visit(shop) => shop.id
+  }
 }
 
 spec fn is_open_leg(airport: Terminal, closed: Set<Text>, leg: Leg) -> Bool {

@@ -62,6 +62,8 @@ pub type Search {
 }
   claim @stops.is_empty()
     or (@direct_total is some(direct) and are_ranked(@stops, @airport, direct))
+  claim @uses_link.size == @airport.links.size and @uses_shop.size == @airport.shops.size
+  claim every stop in @stops { stop.shop < @uses_shop.size and @uses_shop[stop.shop] }
 
 pub fn Search.new(airport: Terminal, trip: Trip, closed: Set<Text>, now: Moment) -> Search {
   claim identical(result.airport, airport)
@@ -92,6 +94,7 @@ pub fn Search.new(airport: Terminal, trip: Trip, closed: Set<Text>, now: Moment)
   for number, shop in airport.shops {
     invariant every stop in stops { stop.shop < number and stop.adds_to(direct, airport) }
     invariant are_distinct(stops)
+    invariant every stop in stops { search.uses_shop[stop.shop] }
 
     pass = passes[shop.place.number] else continue
     total: Size = pass.seconds + shop.visit_seconds
@@ -114,7 +117,7 @@ pub fn Search.new(airport: Terminal, trip: Trip, closed: Set<Text>, now: Moment)
 
 fn ranked(take stops: List<Stop>, airport: Terminal, direct: Int) -> List<Stop> {
   proved require are_distinct(stops) and every stop in stops { stop.adds_to(direct, airport) }
-  claim are_ranked(result, airport, direct)
+  claim are_ranked(result, airport, direct) and is_permutation(result, old stops)
 
   stops.sort_by(stop => (stop.added, airport.shops[stop.shop].id[..]))
   stops
@@ -137,12 +140,23 @@ fn mark_links(edit uses_link: List<Bool>, paths: ShortestPaths, edge_links: [u32
 
 // Whether any of the routes is now closed, or something has reopened that might give a better one.
 pub fn Search.is_affected_by(self, airport: Terminal, closed: Set<Text>) -> Bool {
+  proved require identical(@airport, airport)
+  claim result == (@was_blocked_outside(closed) or any id in closed { @watches(id) })
+
   not closed.has_all(@blocked_by) or closed.any(id => @uses(airport, id))
 }
 
 fn Search.uses(self, airport: Terminal, id: Str) -> Bool {
   if airport.link_numbers.get(id) is some(link) { return @uses_link[link] }
   airport.shop_numbers.get(id) is some(shop) and @uses_shop[shop]
+}
+
+// Whether closing this step's link or shop would affect the search.
+pub fn Search.uses_step(self, step: Step) -> Bool {
+  match step {
+    :link(number) => @uses_link[number]
+    :shop(number) => @uses_shop[number]
+  }
 }
 
 // A way from the kiosk to the gate that passes through a node.
@@ -178,6 +192,17 @@ fn Search.steps_of(self, path: ShortestPath) -> List<Step> {
 }
 
 // ## The rules, as the claims state them
+
+// The search has marked a link or a shop with this id as being on one of its routes.
+pub spec fn Search.watches(self, id: Str) -> Bool {
+  (any number, link in @airport.links { link.id == id and @uses_link[number] })
+    or (any number, shop in @airport.shops { shop.id == id and @uses_shop[number] })
+}
+
+// It was turned away by something that isn't among these closures.
+pub spec fn Search.was_blocked_outside(self, closed: Set<Text>) -> Bool {
+  any id in @blocked_by { not closed.has(id) }
+}
 
 // A stop adds what its route takes, less the visit and the direct route.
 spec fn Stop.adds_to(self, direct: Int, airport: Terminal) -> Bool {

@@ -45,6 +45,21 @@ pub fn Session.new(airport: Terminal, trip: Trip, closed: Set<Text>, now: Moment
 // Marks the session as out of date if the closures affect it. Returns true if that's news. Call it
 // with the latest closures before asking for directions.
 pub fn Session.notice(edit self, airport: Terminal, closed: Set<Text>) -> Bool {
+  proved require @is_on(airport)
+  claim @is_stale == (old @is_stale or @is_affected_by(closed))
+  claim result == (@is_stale and not old @is_stale)
+  claim @listing == old @listing
+
+  // Closing any of its stops marks it, whether or not that stop has been shown.
+  claim every stop in @search.stops {
+    if closed.has(airport.shops[stop.shop].id) { @is_stale }
+  }
+
+  // So does closing any leg of a route that it has given.
+  claim every way: Route {
+    if @watches(way) and any leg in way.legs { closed.has(leg.id()) } { @is_stale }
+  }
+
   if @is_stale { return false }
   @is_stale = @search.is_affected_by(airport, closed)
   @is_stale
@@ -52,8 +67,12 @@ pub fn Session.notice(edit self, airport: Terminal, closed: Set<Text>) -> Bool {
 
 // A traveler who is late still gets this, since they need it most.
 pub fn Session.direct_route(self, airport: Terminal, closed: Set<Text>) -> Route {
+  proved require @is_on(airport)
   claim if succeeds { result.trip == @trip and result.is_open(airport, closed) }
-  claim if succeeds { @search.direct_total == some(result.total) }
+  claim if succeeds {
+    @search.direct_total == some(result.total) and @watches(result)
+  }
+
   claim if @is_stale { fails :stale }
 
   if @is_stale { fail Refusal.stale }
@@ -62,6 +81,8 @@ pub fn Session.direct_route(self, airport: Terminal, closed: Set<Text>) -> Route
 }
 
 pub fn Session.route_by(self, airport: Terminal, id: Str, closed: Set<Text>, now: Moment) -> Route {
+  proved require @is_on(airport)
+  claim if succeeds { @watches(result) }
   claim if succeeds {
     any shop in airport.shops {
       shop.id == id and is_safe_stop(airport, @trip, closed, now, shop, result)
@@ -169,9 +190,10 @@ fn Session.follow_stop(
   closed: Set<Text>,
   now: Moment,
 ) -> Route {
+  proved require @is_on(airport)
   proved require now.micros() + stop.total * 1_000_000 <= @trip.boarding.micros()
   claim is_safe_stop(airport, @trip, closed, now, airport.shops[stop.shop], result)
-  claim result.total == stop.total
+  claim result.total == stop.total and @watches(result)
 
   visit = Activity.visit(airport.shops[stop.shop])
   followed = @follow(airport, closed, @search.steps_by(stop), stop.total)
@@ -184,7 +206,13 @@ fn Session.follow_stop(
 
 // Every route that a session gives comes from here. `total` is what the search said that it takes.
 fn Session.follow(self, airport: Terminal, closed: Set<Text>, steps: [Step], total: Int?) -> Route {
+  proved require @is_on(airport)
   claim result.trip == @trip and result.is_open(airport, closed) and total == some(result.total)
+  claim @watches(result)
+
+  if not steps.all(step => @search.uses_step(step)) {
+    panic("the search wouldn't notice if its route were closed")
+  }
 
   followed =
     route.follow(airport, @trip, closed, steps) else panic("the search found a forbidden route")
@@ -223,6 +251,16 @@ spec fn Suggestion.is_safe(
   @total == @route.total and is_safe_stop(airport, trip, closed, now, @shop, @route)
 }
 
+// Closing any leg of the route would mark the session.
+pub spec fn Session.watches(self, way: Route) -> Bool {
+  every leg in way.legs { @search.watches(leg.id()) }
+}
+
+// Something on its routes is closed, or something that turned its search away has reopened.
+pub spec fn Session.is_affected_by(self, closed: Set<Text>) -> Bool {
+  @search.was_blocked_outside(closed) or any id in closed { @search.watches(id) }
+}
+
 pub spec fn Session.is_on(self, airport: Terminal) -> Bool { identical(@search.airport, airport) }
 
 // Each stop is safe, is of the kind that was asked for, and adds the time that it says to the
@@ -238,6 +276,7 @@ pub spec fn Session.may_show(
   shown = page.suggestions
   are_right = every each in shown {
     each.is_safe(airport, @trip, closed, now)
+      and @watches(each.route)
       and (listing.category is none or listing.category == some(each.shop.category))
       and @search.direct_total == some(each.total - each.shop.visit_seconds - each.added)
   }
