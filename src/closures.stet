@@ -17,7 +17,16 @@ pub const database = saved_state.Database<State>.new()
 
 pub State is saved_state.Stored {
   fn rules(before: State, after: State, edit tx: saved_state.Tx) {
-    tx.guard_rule("the version never goes back", after.version >= before.version)
+    moves_on = tx.keeps_rule("the version never goes back", after.version >= before.version)
+    proved require moves_on
+
+    // Kiosks watch only the version, so they'd never hear of a change that left it alone.
+    is_new = after.version > before.version
+    is_announced = tx.keeps_rule(
+      "a change to the closures raises the version",
+      is_new or after.closures.all_changes(before.closures, (_, was, now) => was == now),
+    )
+    proved require is_announced
   }
 }
 
@@ -25,6 +34,8 @@ pub State is saved_state.Stored {
 pub data Snapshot { version: Int, closed: Set<Text> }
 
 pub fn State.snapshot(self) -> Snapshot {
+  claim result.is_of(self)
+
   Snapshot { version: @version, closed: Set.of(@closures.all().keys()) }
 }
 
@@ -37,6 +48,24 @@ pub type Rejection =
 // Applies a batch, and returns the new version. Closing what's closed, or reopening what's open,
 // does nothing, so it's safe to send a batch again.
 pub fn State.apply(edit self, airport: Terminal, batch: Batch, closure: Closure) -> Int {
+  claim succeeds == (old self).accepts(airport, batch)
+  claim if fails { identical(self, old self) }
+  claim if succeeds { result == @version and @version == old @version + 1 }
+
+  // It changes just what it names, and what's already closed keeps its first name and time.
+  claim if succeeds {
+    every id: Text {
+      was = (old self).closures.row(id)
+      if batch.reopen.has(id) {
+        @closures.row(id) is none
+      } else if batch.close.has(id) {
+        @closures.row(id) == some(was else closure)
+      } else {
+        @closures.row(id) == was
+      }
+    }
+  }
+
   to_close = Set.of(batch.close)
   for id in batch.close {
     if not airport.can_close(id) { fail Rejection.unknown_id(id) }
@@ -56,4 +85,17 @@ pub fn State.apply(edit self, airport: Terminal, batch: Batch, closure: Closure)
 
   @version += 1
   @version
+}
+
+// ## The rules, as the claims state them
+
+// It has the state's version, and just the ids that are closed there.
+pub spec fn Snapshot.is_of(self, state: State) -> Bool {
+  @version == state.version
+    and every id: Text { @closed.has(id) == (state.closures.row(id) is not none) }
+}
+
+spec fn State.accepts(self, airport: Terminal, batch: Batch) -> Bool {
+  (every id in batch.close { airport.can_close(id) and not batch.reopen.has(id) })
+    and every id in batch.reopen { airport.can_close(id) or @closures.row(id) is not none }
 }

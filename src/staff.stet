@@ -2,7 +2,8 @@
 import error
 import server/listener
 import server/rules
-import ./closures { Batch, Closure, Rejection, database }
+import server/saved_state
+import ./closures { Batch, Closure, Rejection, State, database }
 import ./protocol
 import ./replies
 import ./terminal { Terminal }
@@ -23,6 +24,10 @@ pub fn serve(edit connection: listener.Connection, airport: Terminal, name: Str)
 
 // Replies OK only once the batch is on disk.
 fn commit(airport: Terminal, batch: Batch, name: Str) -> Text {
+  claim saved_state.Database.change.calls.size == 1
+  claim if result.starts_with("OK") { saved_state.Database.change returned _ }
+  claim before State.apply(_, _, applied, closure) { applied == batch and closure.by == name }
+
   version = database.change(rules.no_caller(), (state, tx) => {
     tx.allow_when_full()  // Travelers mustn't be sent to a closed lift because memory is short.
     state.apply(airport, batch, Closure { by: name, since: tx.now })
