@@ -4,69 +4,84 @@ import cores
 import server/listener
 import ./closures { Snapshot }
 import ./protocol { SessionRequest }
-import ./replies
-import ./session { Refusal, Session }
+import ./route { Route }
+import ./session { Page, Refusal, Session }
 import ./terminal { Terminal }
 import ./trip { Trip }
 
-pub type Kiosk { session: Session? = none }
+pub type Kiosk {
+  session: Session? = none,
+  pub readonly seen_version: Int,  // of the closures that it last looked at
+}
 
-pub fn Kiosk.new() -> Kiosk { Kiosk {} }
+pub type Answer =
+  | searched(direct: Route?)
+  | stops(trip: Trip, page: Page)
+  | legs(Route)
+  | ended
+  | refused(Refusal)
 
-// The line that tells the kiosk that its session has just gone out of date, or else nothing.
-pub fn Kiosk.news(edit self, airport: Terminal, snapshot: Snapshot) -> Text {
+// `has_gone_stale` is news, since a batch may have arrived together with the request.
+pub data Reply { has_gone_stale: Bool, answer: Answer }
+
+pub fn Kiosk.new(version: Int) -> Kiosk { Kiosk { seen_version: version } }
+
+// Returns true if the session has just gone out of date.
+pub fn Kiosk.notice(edit self, airport: Terminal, snapshot: Snapshot) -> Bool {
   proved require @is_on(airport)
   claim @is_on(airport)
 
-  edit current = @session else return ""
-  if current.notice(airport, snapshot.closed) { "STALE version={snapshot.version}\n" } else { "" }
+  @seen_version = snapshot.version
+  edit current = @session else return false
+  current.notice(airport, snapshot.closed)
 }
 
-// The reply comes after any news, since a batch may have arrived together with the request.
 pub fn Kiosk.respond(
   edit self,
   airport: Terminal,
   snapshot: Snapshot,
   request: SessionRequest,
-) -> Text {
+  now: Moment,
+) -> Reply {
   proved require @is_on(airport)
   claim @is_on(airport)
 
-  news = @news(airport, snapshot)
-  reply = @carry_out(airport, snapshot, request) catch Refusal(reason) { "ERR {reason.name}\n" }
-  news + reply
+  has_gone_stale = @notice(airport, snapshot)
+  answer = @carry_out(airport, snapshot.closed, request, now) catch Refusal(reason) {
+    :refused(reason)
+  }
+
+  Reply { has_gone_stale, answer }
 }
 
 fn Kiosk.carry_out(
   edit self,
   airport: Terminal,
-  snapshot: Snapshot,
+  closed: Set<Text>,
   request: SessionRequest,
-) -> Text {
+  now: Moment,
+) -> Answer {
   proved require @is_on(airport)
   claim @is_on(airport)
 
-  now = Clock.now()
   match request {
     :open(kiosk_id, gate_id, boarding, needs) => {
       @session = none  // If this is refused, the traveler mustn't get the last one's routes.
       start = airport.kiosks.get(kiosk_id) else fail Refusal.unknown_kiosk
       gate = airport.gates.get(gate_id) else fail Refusal.unknown_gate
-      @begin(airport, snapshot, Trip { start, gate, boarding, needs }, now)
+      @begin(airport, closed, Trip { start, gate, boarding, needs }, now)
     }
     :find(page_size, category) => {
       @current().find(page_size, category)
-      @next_page(airport, snapshot, now)
+      @next_page(airport, closed, now)
     }
-    :more => @next_page(airport, snapshot, now)
-    :route => replies.legs(airport, @current().direct_route(airport, snapshot.closed), now)
-    :route_by(id) => {
-      replies.legs(airport, @current().route_by(airport, id, snapshot.closed, now), now)
-    }
-    :refresh => @begin(airport, snapshot, @current().trip, now)
+    :more => @next_page(airport, closed, now)
+    :route => :legs(@current().direct_route(airport, closed))
+    :route_by(id) => :legs(@current().route_by(airport, id, closed, now))
+    :refresh => @begin(airport, closed, @current().trip, now)
     :end => {
       @session = none
-      "OK\n"
+      :ended
     }
   }
 }
@@ -76,23 +91,22 @@ fn Kiosk.current(self) -> edit Session fails Refusal {
   current
 }
 
-fn Kiosk.next_page(edit self, airport: Terminal, snapshot: Snapshot, now: Moment) -> Text {
+fn Kiosk.next_page(edit self, airport: Terminal, closed: Set<Text>, now: Moment) -> Answer {
   proved require @is_on(airport)
 
-  page = @current().next_page(airport, snapshot.closed, now)
-  replies.stops(@current().trip, page, now)
+  page = @current().next_page(airport, closed, now)
+  :stops(@current().trip, page)
 }
 
-fn Kiosk.begin(edit self, airport: Terminal, snapshot: Snapshot, trip: Trip, now: Moment) -> Text {
+fn Kiosk.begin(edit self, airport: Terminal, closed: Set<Text>, trip: Trip, now: Moment) -> Answer {
   // On a helper thread, a search of a large map doesn't hold up other kiosks or staff.
-  @session = cores.compute(() => Session(airport, trip, snapshot.closed, now))
-    else fail listener.EndReason.full
-  direct = @current().direct_route(airport, snapshot.closed) catch :no_route {
-    return "OK version={snapshot.version} total=none\n"
-  }
-
-  "OK version={snapshot.version} {replies.times(trip, direct.total, now)}\n"
+  @session =
+    cores.compute(() => Session(airport, trip, closed, now)) else fail listener.EndReason.full
+  direct = @current().direct_route(airport, closed) catch :no_route { return :searched(none) }
+  :searched(direct)
 }
+
+// ## The rules, as the claims state them
 
 // Any session was opened on this map.
 pub spec fn Kiosk.is_on(self, airport: Terminal) -> Bool {

@@ -1,5 +1,6 @@
 // The text of each reply. One with several lines begins with how many follow.
 import ./closures { State }
+import ./kiosk { Reply }
 import ./route { Route }
 import ./session { Page, Suggestion }
 import ./terminal { Terminal }
@@ -7,12 +8,27 @@ import ./trip { Trip }
 
 pub const bad_syntax = "ERR syntax\n"
 
+pub fn stale(version: Int) -> Text { "STALE version={version}\n" }
+
+// The answer comes after any news.
+pub fn to_kiosk(airport: Terminal, version: Int, reply: Reply, now: Moment) -> Text {
+  news = if reply.has_gone_stale { stale(version) } else { "" }
+  news + match reply.answer {
+    :searched(some(direct)) => "OK version={version} {times(direct.trip, direct.total, now)}\n"
+    :searched(none) => "OK version={version} total=none\n"
+    :stops(trip, page) => stops(trip, page, now)
+    :legs(route) => legs(airport, route, now)
+    :ended => "OK\n"
+    :refused(reason) => "ERR {reason.name}\n"
+  }
+}
+
 // `spare` is how long before boarding the traveler would arrive, and is negative if they'd be late.
-pub fn times(trip: Trip, total: Size, now: Moment) -> Text {
+fn times(trip: Trip, total: Size, now: Moment) -> Text {
   "total={total} spare={trip.seconds_left(now) - total}"
 }
 
-pub fn stops(trip: Trip, page: Page, now: Moment) -> Text {
+fn stops(trip: Trip, page: Page, now: Moment) -> Text {
   var text = "OK {page.suggestions.size} {if page.has_more { "more" } else { "end" }}\n"
   for suggestion in page.suggestions {
     Suggestion { shop, added, total, .. } = suggestion
@@ -22,7 +38,7 @@ pub fn stops(trip: Trip, page: Page, now: Moment) -> Text {
   text
 }
 
-pub fn legs(airport: Terminal, route: Route, now: Moment) -> Text {
+fn legs(airport: Terminal, route: Route, now: Moment) -> Text {
   var text = "OK {route.legs.size} {times(route.trip, route.total, now)}\n"
   for leg in route.legs {
     place = airport.labels[leg.to.place.number]

@@ -6,7 +6,7 @@ import server/listener
 import server/saved_state
 import ./closures { database }
 import ./kiosk { Kiosk }
-import ./protocol
+import ./protocol { SessionRequest }
 import ./replies
 import ./staff
 import ./terminal { Terminal }
@@ -34,24 +34,45 @@ pub fn handle_connection(
     auth_throttle.verify_token_text returned :valid(_)
   }
 
-  var kiosk = Kiosk(), seen_version = database.state().version
+  var kiosk = Kiosk(database.state().version)
   loop {
     invariant kiosk.is_on(airport)
 
-    line = read_line_or_batch(edit connection, seen_version)
-    snapshot = database.state().snapshot()
-    seen_version = snapshot.version
-    if line is some(bytes) {
-      // A bad line closes the connection, since the client may be speaking some other protocol.
-      parsed = protocol.parse_kiosk(bytes) else return connection.send(replies.bad_syntax)
-      match parsed {
-        :session(request) => connection.send(kiosk.respond(airport, snapshot, request))
-        :sign_in(token) => return sign_in(edit connection, airport, token, tokens)
-      }
-    } else {
-      connection.send(kiosk.news(airport, snapshot))
+    line = read_line_or_batch(edit connection, kiosk.seen_version) else {
+      send_news(edit connection, edit kiosk, airport)
+      continue
+    }
+
+    // A bad line closes the connection, since the client may be speaking some other protocol.
+    parsed = protocol.parse_kiosk(line) else return connection.send(replies.bad_syntax)
+    match parsed {
+      :session(request) => answer(edit connection, edit kiosk, airport, request)
+      :sign_in(token) => return sign_in(edit connection, airport, token, tokens)
     }
   }
+}
+
+fn answer(
+  edit connection: listener.Connection,
+  edit kiosk: Kiosk,
+  airport: Terminal,
+  request: SessionRequest,
+) {
+  proved require kiosk.is_on(airport)
+  claim kiosk.is_on(airport)
+
+  snapshot = database.state().snapshot()
+  now = Clock.now()
+  reply = kiosk.respond(airport, snapshot, request, now)
+  connection.send(replies.to_kiosk(airport, snapshot.version, reply, now))
+}
+
+fn send_news(edit connection: listener.Connection, edit kiosk: Kiosk, airport: Terminal) {
+  proved require kiosk.is_on(airport)
+  claim kiosk.is_on(airport)
+
+  snapshot = database.state().snapshot()
+  if kiosk.notice(airport, snapshot) { connection.send(replies.stale(snapshot.version)) }
 }
 
 // Returns none if a batch after `seen_version` is committed first.
