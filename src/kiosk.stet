@@ -5,7 +5,7 @@ import server/listener
 import ./closures { Snapshot }
 import ./protocol { SessionRequest }
 import ./route { Route }
-import ./session { Page, Refusal, Session }
+import ./session { Listing, Page, Refusal, Session }
 import ./terminal { Terminal }
 import ./trip { Trip }
 
@@ -29,7 +29,10 @@ pub fn Kiosk.new(version: Int) -> Kiosk { Kiosk { seen_version: version } }
 // Returns true if the session has just gone out of date.
 pub fn Kiosk.notice(edit self, airport: Terminal, snapshot: Snapshot) -> Bool {
   proved require @is_on(airport)
-  claim @is_on(airport)
+  claim @is_on(airport) and @seen_version == snapshot.version
+  claim @trip() == (old self).trip() and @listing() == (old self).listing()
+  claim result == (old self).goes_stale(snapshot.closed)
+  claim @is_stale() == ((old self).is_stale() or result)
 
   @seen_version = snapshot.version
   edit current = @session else return false
@@ -44,7 +47,33 @@ pub fn Kiosk.respond(
   now: Moment,
 ) -> Reply {
   proved require @is_on(airport)
-  claim @is_on(airport)
+  claim @is_on(airport) and @seen_version == snapshot.version
+
+  // The session is that of the latest OPEN, and the answer is for it and for this request.
+  claim if succeeds { @trip() == trip_after((old self).trip(), request, airport) }
+  claim if succeeds {
+    @may_answer(request, result.answer, airport, snapshot.closed, now)
+  }
+
+  // The closures are noticed first. A kiosk that they affect is told, and gets no directions.
+  claim if succeeds {
+    result.has_gone_stale == (old self).goes_stale(snapshot.closed)
+  }
+
+  claim if succeeds and request is :find(_, _) | :more | :route | :route_by(_) {
+    @is_stale() == ((old self).is_stale() or result.has_gone_stale)
+  }
+
+  // A search is given these closures and this time.
+  claim before Session.new(_, _, closed, at) { identical(closed, snapshot.closed) and at == now }
+
+  // MORE goes on from the last page, whatever routes were asked for in between.
+  claim if succeeds and request is :route | :route_by(_) { @listing() == (old self).listing() }
+  claim if succeeds and request is :more and result.answer is :stops(_, page) {
+    (old self).listing() is some(before)
+      and @session is some(current)
+      and current.has_turned(before, page, airport, now)
+  }
 
   has_gone_stale = @notice(airport, snapshot)
   answer = @carry_out(airport, snapshot.closed, request, now) catch Refusal(reason) {
@@ -111,4 +140,65 @@ fn Kiosk.begin(edit self, airport: Terminal, closed: Set<Text>, trip: Trip, now:
 // Any session was opened on this map.
 pub spec fn Kiosk.is_on(self, airport: Terminal) -> Bool {
   if @session is some(current) { current.is_on(airport) }
+}
+
+spec fn Kiosk.trip(self) -> Trip? { @session?.trip }
+
+spec fn Kiosk.listing(self) -> Listing? { (try @session).listing }
+
+spec fn Kiosk.is_stale(self) -> Bool { @session is some(current) and current.is_stale }
+
+spec fn Kiosk.goes_stale(self, closed: Set<Text>) -> Bool {
+  @session is some(current) and not current.is_stale and current.is_affected_by(closed)
+}
+
+spec fn trip_after(before: Trip?, request: SessionRequest, airport: Terminal) -> Trip? {
+  match request {
+    :open(kiosk, gate, boarding, needs) => Trip {
+      start: try airport.kiosks.get(kiosk),
+      gate: try airport.gates.get(gate),
+      boarding,
+      needs,
+    }
+    :end => none
+    else => before
+  }
+}
+
+// Whether a kiosk may be given this answer, judging by how the request left it.
+spec fn Kiosk.may_answer(
+  self,
+  request: SessionRequest,
+  answer: Answer,
+  airport: Terminal,
+  closed: Set<Text>,
+  now: Moment,
+) -> Bool {
+  current = @session else return match request {
+    :open(kiosk, _, _, _) if not airport.kiosks.has(kiosk) => answer is :refused(:unknown_kiosk)
+    :open(_, _, _, _) => answer is :refused(:unknown_gate)
+    :end => answer is :ended
+    else => answer is :refused(:no_session)
+  }
+
+  if current.is_stale {
+    return answer is :refused(:stale) and request is :find(_, _) | :more | :route | :route_by(_)
+  }
+
+  match (request, answer) {
+    (:open(_, _, _, _) | :refresh, :searched(none)) | (:route, :refused(:no_route)) =>
+      current.search.direct_total is none
+    (:open(_, _, _, _) | :refresh, :searched(some(way))) | (:route, :legs(way)) =>
+      current.is_direct(way, airport, closed)
+    (:route_by(id), :legs(way)) => current.is_by(id, way, airport, closed, now)
+    (:route_by(id), :refused(:unknown_shop)) => not airport.shops.any(shop => shop.id == id)
+    (:route_by(id), :refused(:no_stop)) => not current.has_stop_at(id, airport, now)
+    (:find(page_size, category), :stops(trip, page)) => trip == current.trip
+      and current.may_show(page, airport, closed, now)
+      and current.has_turned(Listing { page_size, category }, page, airport, now)
+    (:more, :stops(trip, page)) =>
+      trip == current.trip and current.may_show(page, airport, closed, now)
+    (:more, :refused(:no_listing)) => current.listing is none
+    else => false
+  }
 }

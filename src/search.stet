@@ -62,6 +62,7 @@ pub type Search {
 }
   claim @stops.is_empty()
     or (@direct_total is some(direct) and are_ranked(@stops, @airport, direct))
+  claim (@direct_total is not none) == @to_gate.has_path(kiosk_node)
   claim @uses_link.size == @airport.links.size and @uses_shop.size == @airport.shops.size
   claim every stop in @stops { stop.shop < @uses_shop.size and @uses_shop[stop.shop] }
 

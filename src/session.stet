@@ -68,11 +68,8 @@ pub fn Session.notice(edit self, airport: Terminal, closed: Set<Text>) -> Bool {
 // A traveler who is late still gets this, since they need it most.
 pub fn Session.direct_route(self, airport: Terminal, closed: Set<Text>) -> Route {
   proved require @is_on(airport)
-  claim if succeeds { result.trip == @trip and result.is_open(airport, closed) }
-  claim if succeeds {
-    @search.direct_total == some(result.total) and @watches(result)
-  }
-
+  claim if succeeds { @is_direct(result, airport, closed) }
+  claim fails == (@is_stale or @search.direct_total is none)
   claim if @is_stale { fails :stale }
 
   if @is_stale { fail Refusal.stale }
@@ -82,13 +79,8 @@ pub fn Session.direct_route(self, airport: Terminal, closed: Set<Text>) -> Route
 
 pub fn Session.route_by(self, airport: Terminal, id: Str, closed: Set<Text>, now: Moment) -> Route {
   proved require @is_on(airport)
-  claim if succeeds { @watches(result) }
-  claim if succeeds {
-    any shop in airport.shops {
-      shop.id == id and is_safe_stop(airport, @trip, closed, now, shop, result)
-    }
-  }
-
+  claim if succeeds { @is_by(id, result, airport, closed, now) }
+  claim succeeds == (not @is_stale and @has_stop_at(id, airport, now))
   claim if @is_stale { fails :stale }
 
   if @is_stale { fail Refusal.stale }
@@ -112,26 +104,8 @@ pub fn Session.find(edit self, page_size: PageSize, category: Text?) {
 pub fn Session.next_page(edit self, airport: Terminal, closed: Set<Text>, now: Moment) -> Page {
   proved require @is_on(airport)
   claim if succeeds { @may_show(result, airport, closed, now) }
-
-  // The page has each stop that fits, from where the last one ended, and it's full if there's more.
   claim if succeeds {
-    old @listing is some(before)
-      and @listing is some(after)
-      and after == Listing { ..before, next: after.next }
-      and before.next <= after.next
-      and lists_all_that_fit(
-        result.suggestions,
-        @search.stops[before.next..after.next],
-        airport,
-        @trip,
-        before,
-        now,
-      )
-      and result.has_more == (after.next < @search.stops.size)
-      and if result.has_more {
-        result.suggestions.size == before.page_size
-          and fits(@search.stops[after.next], airport, @trip, before, now)
-      }
+    old @listing is some(before) and @has_turned(before, result, airport, now)
   }
 
   claim if @is_stale { fails :stale }
@@ -263,6 +237,35 @@ pub spec fn Session.is_affected_by(self, closed: Set<Text>) -> Bool {
 
 pub spec fn Session.is_on(self, airport: Terminal) -> Bool { identical(@search.airport, airport) }
 
+pub spec fn Session.is_direct(self, way: Route, airport: Terminal, closed: Set<Text>) -> Bool {
+  way.trip == @trip
+    and way.is_open(airport, closed)
+    and @search.direct_total == some(way.total)
+    and @watches(way)
+}
+
+// It's a safe route by the shop that has this id.
+pub spec fn Session.is_by(
+  self,
+  id: Str,
+  way: Route,
+  airport: Terminal,
+  closed: Set<Text>,
+  now: Moment,
+) -> Bool {
+  @watches(way) and any shop in airport.shops {
+    shop.id == id and is_safe_stop(airport, @trip, closed, now, shop, way)
+  }
+}
+
+// The search found a stop at this shop, and there's still time for it.
+pub spec fn Session.has_stop_at(self, id: Str, airport: Terminal, now: Moment) -> Bool {
+  any stop in @search.stops {
+    airport.shops.get(stop.shop)?.id == id
+      and now.micros() + stop.total * 1_000_000 <= @trip.boarding.micros()
+  }
+}
+
 // Each stop is safe, is of the kind that was asked for, and adds the time that it says to the
 // direct route. They're in order, and there are no more than were asked for.
 pub spec fn Session.may_show(
@@ -286,6 +289,33 @@ pub spec fn Session.may_show(
   }
 
   are_right and are_in_order and shown.size <= listing.page_size
+}
+
+// The page has each stop that fits, from where the last one ended, and it's full if there's more.
+pub spec fn Session.has_turned(
+  self,
+  before: Listing,
+  page: Page,
+  airport: Terminal,
+  now: Moment,
+) -> Bool {
+  after = @listing else return false
+  stops = @search.stops
+  after == Listing { ..before, next: after.next }
+    and before.next <= after.next <= stops.size
+    and lists_all_that_fit(
+      page.suggestions,
+      stops[before.next..after.next],
+      airport,
+      @trip,
+      before,
+      now,
+    )
+    and page.has_more == (after.next < stops.size)
+    and if page.has_more {
+      page.suggestions.size == before.page_size
+        and fits(stops[after.next], airport, @trip, before, now)
+    }
 }
 
 spec fn fits(stop: Stop, airport: Terminal, trip: Trip, listing: Listing, now: Moment) -> Bool {
