@@ -142,7 +142,7 @@ pub spec fn Kiosk.is_on(self, airport: Terminal) -> Bool {
   if @session is some(current) { current.is_on(airport) }
 }
 
-spec fn Kiosk.trip(self) -> Trip? { @session?.trip }
+pub spec fn Kiosk.trip(self) -> Trip? { @session?.trip }
 
 spec fn Kiosk.listing(self) -> Listing? { (try @session).listing }
 
@@ -152,7 +152,7 @@ spec fn Kiosk.goes_stale(self, closed: Set<Text>) -> Bool {
   @session is some(current) and not current.is_stale and current.is_affected_by(closed)
 }
 
-spec fn trip_after(before: Trip?, request: SessionRequest, airport: Terminal) -> Trip? {
+pub spec fn trip_after(before: Trip?, request: SessionRequest, airport: Terminal) -> Trip? {
   match request {
     :open(kiosk, gate, boarding, needs) => Trip {
       start: try airport.kiosks.get(kiosk),

@@ -4,12 +4,13 @@ import server/auth_throttle
 import server/config
 import server/listener
 import server/saved_state
-import ./closures { database }
-import ./kiosk { Kiosk }
+import ./closures { Snapshot, State, database }
+import ./kiosk { Kiosk, trip_after }
 import ./protocol { SessionRequest }
 import ./replies
 import ./staff
 import ./terminal { Terminal }
+import ./trip { Trip }
 
 const max_line_size = 512
 
@@ -34,9 +35,19 @@ pub fn handle_connection(
     auth_throttle.verify_token_text returned :valid(_)
   }
 
+  // What's answered is the request that was just read.
+  claim before protocol.parse_kiosk(line) {
+    last read_line_or_batch returned some(read) and read == line
+  }
+
+  claim before answer(_, _, _, request) {
+    last protocol.parse_kiosk returned some(:session(parsed)) and parsed == request
+  }
+
+  spec var latest_trip: Trip? = none
   var kiosk = Kiosk(database.state().version)
   loop {
-    invariant kiosk.is_on(airport)
+    invariant kiosk.is_on(airport) and kiosk.trip() == latest_trip
 
     line = read_line_or_batch(edit connection, kiosk.seen_version) else {
       send_news(edit connection, edit kiosk, airport)
@@ -46,7 +57,10 @@ pub fn handle_connection(
     // A bad line closes the connection, since the client may be speaking some other protocol.
     parsed = protocol.parse_kiosk(line) else return connection.send(replies.bad_syntax)
     match parsed {
-      :session(request) => answer(edit connection, edit kiosk, airport, request)
+      :session(request) => {
+        spec latest_trip = trip_after(latest_trip, request, airport)
+        answer(edit connection, edit kiosk, airport, request)
+      }
       :sign_in(token) => return sign_in(edit connection, airport, token, tokens)
     }
   }
@@ -60,6 +74,28 @@ fn answer(
 ) {
   proved require kiosk.is_on(airport)
   claim kiosk.is_on(airport)
+  claim if succeeds {
+    kiosk.trip() == trip_after((old kiosk).trip(), request, airport)
+  }
+
+  // The closures and the clock are read after the request has arrived.
+  claim before Kiosk.respond(_, _, snapshot, asked, now) {
+    asked == request and is_latest(snapshot) and last Clock.now returned time and time == now
+  }
+
+  // The kiosk is sent that reply, and nothing else.
+  claim before replies.to_kiosk(_, version, reply, at) {
+    last Kiosk.respond(_, _, snapshot, _, now) returned given
+      and identical(given, reply)
+      and version == snapshot.version
+      and at == now
+  }
+
+  claim before listener.Connection.send(_, bytes) {
+    last replies.to_kiosk returned text and bytes == text.bytes
+  }
+
+  claim if succeeds { listener.Connection.send.calls.size == 1 }
 
   snapshot = database.state().snapshot()
   now = Clock.now()
@@ -69,7 +105,12 @@ fn answer(
 
 fn send_news(edit connection: listener.Connection, edit kiosk: Kiosk, airport: Terminal) {
   proved require kiosk.is_on(airport)
-  claim kiosk.is_on(airport)
+  claim kiosk.is_on(airport) and kiosk.trip() == (old kiosk).trip()
+  claim before Kiosk.notice(_, _, snapshot) { is_latest(snapshot) }
+  claim if succeeds { Kiosk.notice called }
+  claim if succeeds {
+    (listener.Connection.send called) == (Kiosk.notice returned true)
+  }
 
   snapshot = database.state().snapshot()
   if kiosk.notice(airport, snapshot) { connection.send(replies.stale(snapshot.version)) }
@@ -112,4 +153,11 @@ pub fn send_goodbye(socket: net.Conn, reason: listener.EndReason) {
     :too_long => _ = Net.write(socket, "BYE too_long\n")
     :stopped(_) | :closed | :aborted => {}
   }
+}
+
+// ## The rules, as the claims state them
+
+// The snapshot is of the state that this call has just read from the store.
+spec fn is_latest(snapshot: Snapshot) -> Bool {
+  last saved_state.Database<State>.state returned state and snapshot.is_of(state)
 }
