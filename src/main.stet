@@ -7,13 +7,25 @@ import net
 import settings
 import system
 import tasks
+import server/auth_throttle
 import server/config
 import server/listener
 import server/saved_state
 import ./closures { database }
 import ./map_file { MapFile }
+import ./replies
 import ./talk
 import ./terminal { Terminal }
+
+// Nothing is saved for a client that hasn't given a valid token, and it isn't shown who closed
+// what.
+claim before saved_state.Database.change(_, _, _) inside talk.handle_connection {
+  auth_throttle.verify_token_text returned :valid(_)
+}
+
+claim before replies.closure_list(_) inside talk.handle_connection {
+  auth_throttle.verify_token_text returned :valid(_)
+}
 
 data Options is cli.Cli {
   listen: net.Address,  // where kiosks and staff connect

@@ -2,7 +2,7 @@
 import tasks
 import server/scenarios {
   checkpoint, power_loss, run_command, send_sigterm, set_disk_fault, start, wait, write_bytes,
-  write_file, close,
+  write_file, close, count_files_containing,
 }
 import ./sample
 
@@ -211,6 +211,31 @@ test "nobody commits without a valid token" {
     reply = write_bytes("guesser", "STAFF ann-0123456789abcdeg\nCOMMIT close=lift\n", 1s)
     expect reply.bytes() == "ERR denied\n" and reply.is_closed()
     expect closed_ids() == []
+  })
+}
+
+test "a wrong token gets the same answer however close it is, and no token is logged or saved" {
+  with_server(() => {
+    since = checkpoint()
+    for i, guess in [
+      "x", "ann", "ann-0123456789abcde", "ann-0123456789abcdef0", "cy-0123456789abcdef",
+    ] {
+      reply = write_bytes("guesser-{i}", "STAFF {guess}\nCLOSURES\n", 1s)
+      expect reply.bytes() == "ERR denied\n" and reply.is_closed()
+    }
+
+    sign_in("ann")
+    expect send("ann", "COMMIT close=lift") == "OK version=1"
+    expect send("ann", "STAFF bo-0123456789abcdef") == "ERR syntax"
+    expect since.places_reached("by ann") == [:log] and count_files_containing("lift") > 0
+    expect since.places_reached("0123456789") == [] and count_files_containing("0123456789") == 0
+  })
+}
+
+test "a kiosk can't list the closures" {
+  with_server(() => {
+    _ = open("kiosk", "k-plaza A1", 1h)
+    expect send("kiosk", "CLOSURES") == "ERR syntax"
   })
 }
 

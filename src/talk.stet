@@ -30,11 +30,6 @@ pub fn handle_connection(
   airport: Terminal,
   tokens: config.Tokens,
 ) {
-  // Nothing is saved for a client that hasn't given a valid token.
-  claim before saved_state.Database.change(_, _, _) {
-    auth_throttle.verify_token_text returned :valid(_)
-  }
-
   // What's answered is the request that was just read.
   claim before protocol.parse_kiosk(line) {
     last read_line_or_batch returned some(read) and read == line
@@ -134,6 +129,22 @@ fn sign_in(
   token: Str,
   tokens: config.Tokens,
 ) {
+  // The client is served as staff only if its own token is valid, and under that token's name.
+  claim before auth_throttle.verify_token_text(_, given, known) {
+    given == token and identical(known, tokens)
+  }
+
+  claim before staff.serve(_, _, name) {
+    last auth_throttle.verify_token_text returned :valid(owner) and owner == name
+  }
+
+  // Until then it hears one of two refusals, which say nothing about any token.
+  claim before listener.Connection.send(_, bytes) {
+    bytes == "ERR denied\n"
+      or bytes == "ERR try_later\n"
+      or auth_throttle.verify_token_text returned :valid(_)
+  }
+
   match auth_throttle.verify_token_text(connection.socket, token, tokens) {
     :valid(name) => {
       connection.send("OK\n")
