@@ -1,4 +1,5 @@
 // These tests run the real main on a simulated network, disk and clock.
+import net
 import tasks
 import server/scenarios {
   checkpoint, power_loss, run_command, send_sigterm, set_disk_fault, start, wait, write_bytes,
@@ -58,6 +59,37 @@ test "a line that isn't a request closes the connection, and later lines aren't 
     expect reply.bytes() == "ERR syntax\n"
     expect reply.is_closed()
     expect send("rambler", "x".repeat(600)) == "BYE too_long"
+  })
+}
+
+test "a staff line can have 128 KiB, and none of a longer one is carried out" {
+  with_server(() => {
+    sign_in("ann")
+    expect send("ann", "COMMIT close=lift".pad_end(128 << 10)) == "OK version=1"
+    expect send("ann", "COMMIT close=beans".pad_end((128 << 10) + 1)) == "BYE too_long"
+    expect closed_ids() == ["lift"]
+  })
+}
+
+test "a kiosk's line can have 512 bytes, and no more" {
+  with_server(() => {
+    expect send("kiosk", "END".pad_end(512)) == "OK"
+    expect send("kiosk", "END".pad_end(513)) == "BYE too_long"
+  })
+}
+
+test "batches don't keep a silent kiosk connected" {
+  with_server(() => {
+    _ = open("kiosk", "k-plaza A1", 1h)
+    sign_in("ann")
+    for _ in 0..2 {
+      wait(7m, jumps: 2)
+      expect send("ann", "COMMIT close=world-care").starts_with("OK ")
+    }
+
+    expect receive("kiosk") == ""
+    wait(2m, jumps: 2)
+    expect receive("kiosk") == "BYE idle"
   })
 }
 
@@ -229,6 +261,50 @@ test "a wrong token gets the same answer however close it is, and no token is lo
     expect send("ann", "STAFF bo-0123456789abcdef") == "ERR syntax"
     expect since.places_reached("by ann") == [:log] and count_files_containing("lift") > 0
     expect since.places_reached("0123456789") == [] and count_files_containing("0123456789") == 0
+  })
+}
+
+// The answer to a token, on a new connection.
+fn try_token(token: Str) -> Text {
+  reply = send("guesser", "STAFF {token}")
+  close("guesser")
+  reply
+}
+
+test "guesses from a private address aren't limited" {
+  with_server(() => {
+    for i in 0..50 { expect try_token("guess-{i}") == "ERR denied" }
+  })
+}
+
+// Makes every client seem to come from one public address.
+data PublicNet {}
+
+PublicNet is Net {
+  fn peer_key(self, _c: net.Conn) -> net.PeerKey? {
+    net.PeerKey { network: 1, subnet: 0, is_public: true }
+  }
+
+  forward listen, listen_as, accept, connect, connect_public, read, write, write_pieces
+  forward write_counted, read_some, peek, write_some, wait_for_any, wait_for_close, bytes_written
+  forward unacked_bytes, cancel_on_close, shutdown, cancel_holder, close, reset_on_close, is_open
+  forward keep_open, attach_to_task
+}
+
+fn main_in_public() -> u8 {
+  with Net = PublicNet {} { main() }
+}
+
+test "a public address that guesses too often is told to try later, but only for a short token" {
+  settings: List<Str> = ["--listen", "127.0.0.1:8090", "--map", "map.json", "{tokens},cy:short"]
+  scenarios.run(main_in_public, settings: settings, files: [("map.json", sample.map_json)], () => {
+    replies = List.filled_by(40, i => try_token("guess-{i}"))
+    expect replies[..30].all(reply => reply == "ERR denied") and replies.has("ERR try_later")
+    expect try_token("short") == "ERR try_later"
+    expect try_token("ann-0123456789abcdeg") == "ERR denied"
+    expect try_token("ann-0123456789abcdef") == "OK"
+    wait(1m)
+    expect try_token("short") == "OK"
   })
 }
 

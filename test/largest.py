@@ -5,6 +5,7 @@ The test runner sets PROGRAM and PORT, and starts this in an empty folder.
 """
 import json
 import os
+import resource
 import socket
 import subprocess
 import time
@@ -42,16 +43,17 @@ def grid(side):
     return across + [(i, i + side) for i in range(side * side - side)]
 
 
-def start(data):
+def start(data, max_files=None):
     command = [os.environ["PROGRAM"], "--listen", f"127.0.0.1:{PORT}", "--map", "map.json", "--data", data]
     environment = {**os.environ, "STAFF_TOKENS": f"ann:{TOKEN}"}
+    limit = max_files and (lambda: resource.setrlimit(resource.RLIMIT_NOFILE, (max_files, max_files)))
     with open("server.log", "a") as log:
-        return subprocess.Popen(command, env=environment, stdout=subprocess.PIPE, stderr=log)
+        return subprocess.Popen(command, env=environment, stdout=subprocess.PIPE, stderr=log, preexec_fn=limit)
 
 
 @contextmanager
-def serving(data):
-    server = start(data)
+def serving(data, max_files=None):
+    server = start(data, max_files)
     try:
         assert server.stdout.readline().startswith(b"listening"), open("server.log").read()
         yield server
@@ -122,6 +124,20 @@ def busy_airport():
         assert all(kiosk.line() == "BYE shutdown" for kiosk in kiosks)
 
 
+def full_house():
+    """With few files to open, the server has few slots. Those who have one keep it."""
+    write_map(2, [(0, 1)], shop_count=1)
+    with serving("full", max_files=128):
+        staff, kiosks = sign_in(), []
+        while (reply := (kiosk := Client()).ask(OPEN)).startswith("OK "):
+            kiosks.append(kiosk)
+            assert len(kiosks) < 128
+        assert reply == "BYE full" and kiosk.line() == "" and kiosks, reply
+        print(f"full after {len(kiosks)} kiosks", flush=True)
+        assert staff.ask("COMMIT close=l0") == "OK version=1"
+        assert all(kiosk.line() == "STALE version=1" for kiosk in kiosks)
+
+
 def largest_grid():
     write_map(250 * 250, grid(250))
     with serving("grid"):
@@ -166,6 +182,7 @@ def maps_that_are_too_large():
 
 
 busy_airport()
+full_house()
 largest_grid()
 longest_corridor()
 maps_that_are_too_large()
