@@ -1,21 +1,27 @@
 // These tests run the real main on a simulated network, disk and clock.
+import json
 import net
+import random
 import tasks
 import server/scenarios {
   checkpoint, power_loss, run_command, send_sigterm, set_disk_fault, start, wait, write_bytes,
   write_file, close, count_files_containing,
 }
+import ./model { World }
 import ./sample
+import ./trip { Needs }
 
 with scenarios
 
 const tokens = "STAFF_TOKENS=ann:ann-0123456789abcdef,bo:bo-0123456789abcdef"
 
-fn with_server(scenario: fn()) {
+fn with_server(scenario: fn()) { with_map(sample.map_json, scenario) }
+
+fn with_map(map: [u8], scenario: fn()) {
   scenarios.run(
     main,
     settings: ["--listen", "127.0.0.1:8090", "--map", "map.json", tokens],
-    files: [("map.json", sample.map_json)],
+    files: [("map.json", map)],
     scenario,
   )
 }
@@ -405,6 +411,27 @@ test "a batch marks just the sessions that it affects, and those give no directi
   })
 }
 
+test "a refresh keeps the kiosk, gate, boarding time and needs of the latest OPEN" {
+  with_server(() => {
+    sign_in("ann")
+    _ = open("kiosk", "k-hall B1", 1h)
+    expect open("kiosk", "k-plaza A1", 20m, "step-free slow") == "OK version=0 total=188 spare=1012"
+    _ = send("kiosk", "FIND 1")
+    _ = send("ann", "COMMIT close=a-belt")
+    wait(1m)
+    expect send("kiosk", "REFRESH") == "STALE version=1\nOK version=1 total=255 spare=885"
+    expect send("kiosk", "MORE") == "ERR no_listing"
+    expect send("kiosk", "ROUTE sky-meds") == """
+      OK 5 total=635 spare=505
+      LEG 70 elevator lift balcony Plaza balcony
+      LEG 240 visit sky-meds balcony Sky Meds
+      LEG 70 elevator lift plaza Central plaza
+      LEG 180 corridor a-way pier-a Pier A
+      LEG 75 corridor a1-way end-a Gate A1
+      """
+  })
+}
+
 test "a kiosk is told once, and undoing the closure doesn't bring its session back" {
   with_server(() => {
     _ = open("kiosk", "k-plaza A1", 1h)
@@ -460,5 +487,117 @@ test "a batch that arrives in the middle of a request's line doesn't lose the re
     _ = send("ann", "COMMIT close=a-belt")
     expect receive("kiosk") == "STALE version=1"
     expect send("kiosk", "RESH").starts_with("OK version=1 total=170 ")
+  })
+}
+
+// ## The whole server against the model
+
+// Sends a request at the next whole second, and leaves in `world` the time that's left then.
+fn ask(edit world: World, boarding: Moment, request: Str) -> Text {
+  wait(Duration.from_ms(1000 - Clock.now().ms().floor_mod(1000)))
+  world.seconds_left = (boarding - Clock.now()).ms().floor_div(1000)
+  send("kiosk", request)
+}
+
+fn times(world: World, total: Int) -> Text { "total={total} spare={world.seconds_left - total}" }
+
+// Routes can tie, so the model follows the one that was sent.
+fn expect_route(world: World, reply: Str, total: Int, shops: [Text]) {
+  lines = reply.lines().map(line => "{line}")
+  legs = lines[1..].map(line => line.words().map(word => "{word}"))
+  expect lines[0] == "OK {legs.size} {times(world, total)}"
+  expect world.leg_lines(legs.map(leg => leg[3])) == some(copy lines[1..])
+  expect legs.sum(leg => leg[1].to_int() else panic("not a time")) == total
+  expect legs.filter(leg => leg[2] == "visit").map(leg => leg[3]) == shops
+}
+
+// Asks for the direct route, a page and a shop's route. Returns how many stops were on the page.
+fn expect_directions(edit world: World, edit rng: random.Rng, boarding: Moment) -> Int {
+  direct = ask(edit world, boarding, "ROUTE")
+  match world.walking_time("p0") {
+    some(total) => expect_route(world, direct, total, [])
+    none => expect direct == "ERR no_route"
+  }
+
+  category = ["food", "pharmacy"][rng.below(2)]
+  page = ask(edit world, boarding, "FIND 3 {category}")
+  wanted = world.stops().filter(((_, id, _)) => {
+    world.file.shops.any(shop => shop.id == id and shop.category == category)
+  })
+
+  lines = wanted.first_items(3).map(((added, id, total)) => {
+    "STOP {id} {category} added={added} {times(world, total)} Shop"
+  })
+
+  heading = "OK {lines.size} {if wanted.size > 3 { "more" } else { "end" }}"
+  expect page == ([heading] + lines).join("\n")
+
+  asked = "s{rng.below(world.file.shops.size + 1)}"
+  by_shop = ask(edit world, boarding, "ROUTE {asked}")
+  if world.stops().first_where(((_, id, _)) => id == asked) is some((_, _, total)) {
+    expect_route(world, by_shop, total, [asked])
+  } else {
+    is_known = world.file.shops.any(shop => shop.id == asked)
+    expect by_shop == if is_known { "ERR no_stop" } else { "ERR unknown_shop" }
+  }
+
+  lines.size
+}
+
+// Closes or reopens a few links and shops, in the world and on the server.
+fn commit_some(edit world: World, edit rng: random.Rng, version: Int) {
+  ids = model.closable_ids(world.file)
+  var request = "COMMIT"
+  for id in Set.of(List.filled_by(3, _ => ids[rng.below(ids.size)])) {
+    if world.closed.add(id) {
+      request.add(" close={id}")
+    } else {
+      world.closed.swap_remove(id)
+      request.add(" reopen={id}")
+    }
+  }
+
+  expect send("ann", request) == "OK version={version}"
+  expect closed_ids() == world.closed.keys().sorted()
+}
+
+test "whatever staff do, what a kiosk is sent is the model's answer for its latest OPEN" {
+  set_time_limit(120s)
+  var rng = random.new(each(0..12)), world = model.random_world(edit rng)
+  while world.stops().size < 3 { world = model.random_world(edit rng) }
+  world.closed = Set()
+
+  with_map(json.encode(world.file), () => {
+    sign_in("ann")
+    var boarding = Clock.now(), stops_seen = 0
+    for version in 0..9 {
+      var search: Text? = none
+      if version > 0 { commit_some(edit world, edit rng, version) }
+      news = receive("kiosk")
+      if news != "" {
+        expect news == "STALE version={version}" and send("kiosk", "ROUTE") == "ERR stale"
+        search = "REFRESH"
+      }
+
+      if version % 3 == 0 {
+        world.needs = Needs { is_step_free: rng.below(3) == 0, is_slow: rng.below(2) == 0 }
+
+        // Half a second keeps the whole seconds that are left the same while a request travels.
+        boarding = Moment.from_seconds(Clock.now().seconds() + 20 + rng.below(40)) + 500ms
+        step_free = if world.needs.is_step_free { "step-free" } else { "" }
+        search =
+          "OPEN kiosk gate {boarding} {step_free} {if world.needs.is_slow { "slow" } else { "" }}"
+      }
+
+      if search is some(request) {
+        reply = ask(edit world, boarding, request)
+        direct = world.walking_time("p0").map(total => times(world, total)) else "total=none"
+        expect reply == "OK version={version} {direct}"
+      }
+
+      stops_seen += expect_directions(edit world, edit rng, boarding)
+    }
+
+    expect stops_seen > 0  // The world isn't trivial.
   })
 }

@@ -105,20 +105,44 @@ fn World.moved(self, walker: Walker, link: LinkEntry) -> Walker? {
   if may_enter { next } else { none }
 }
 
-// The least time on the move from the kiosk to the gate, by way of the place `via`.
-pub fn World.walking_time(self, via: Str) -> Int? {
+fn World.at_kiosk(self) -> Walker {
   kiosk = @file.kiosks[0]
   cleared = kiosk.also_cleared.map(id => "{id}") + [@area_of(kiosk.at)]
+  Walker { at: kiosk.at, cleared, has_stopped: false }
+}
+
+fn World.seconds_on(self, link: LinkEntry) -> Int {
+  is_slowed = @needs.is_slow and link.kind is :corridor | :stairs
+  if is_slowed { (link.seconds * 3).ceil_div(2) } else { link.seconds }
+}
+
+// The LEG lines of a route through these links and shops, or none if it's not a way to the gate.
+pub fn World.leg_lines(self, ids: [Text]) -> List<Text>? {
+  var walker = @at_kiosk(), lines = List<Text>()
+  for id in ids {
+    if @file.links.first_where(each => each.id == id) is some(link) {
+      walker = try @moved(walker, link)
+      lines.push("LEG {@seconds_on(link)} {link.kind.name} {id} {walker.at} Place")
+    } else {
+      shop = try @file.shops.first_where(each => each.id == id and each.at == walker.at)
+      lines.push("LEG {shop.visit_seconds} visit {id} {walker.at} Shop")
+    }
+  }
+
+  if walker.at == @file.gates[0].at { lines } else { none }
+}
+
+// The least time on the move from the kiosk to the gate, by way of the place `via`.
+pub fn World.walking_time(self, via: Str) -> Int? {
   var best = Map<Walker, Int>(), has_improved = true
-  best[Walker { at: kiosk.at, cleared, has_stopped: kiosk.at == via }] = 0
+  best[Walker { ..@at_kiosk(), has_stopped: @file.kiosks[0].at == via }] = 0
   while has_improved {
     has_improved = false
     for walker, so_far in copy best {
       for link in @file.links {
         var next = @moved(walker, link) else continue
         next.has_stopped = next.has_stopped or next.at == via
-        is_slowed = @needs.is_slow and link.kind is :corridor | :stairs
-        time = so_far + if is_slowed { (link.seconds * 3).ceil_div(2) } else { link.seconds }
+        time = so_far + @seconds_on(link)
         if best.get(next) is some(known) and known <= time { continue }
         best[next] = time
         has_improved = true
