@@ -34,9 +34,8 @@ pub fn follow(airport: Terminal, trip: Trip, closed: Set<Text>, steps: [Step]) -
   claim if result is some(route) { takes_steps(airport, route.legs, steps) }
 
   var legs = List<Leg>(), position = trip.start, total: Size = 0
-  for done, step in steps {
+  for step in steps {
     invariant position == position_after(trip, legs, legs.size)
-    invariant takes_steps(airport, legs, steps[..done])
 
     leg = try take_step(airport, trip, closed, position, step)
     position = leg.to

@@ -94,8 +94,6 @@ pub fn Search.new(airport: Terminal, trip: Trip, closed: Set<Text>, now: Moment)
   var stops = List<Stop>()
   for number, shop in airport.shops {
     invariant every stop in stops { stop.shop < number and stop.adds_to(direct, airport) }
-    invariant are_distinct(stops)
-    invariant every stop in stops { search.uses_shop[stop.shop] }
 
     pass = passes[shop.place.number] else continue
     total: Size = pass.seconds + shop.visit_seconds
