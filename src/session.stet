@@ -332,8 +332,8 @@ spec fn lists_all_that_fit(
   listing: Listing,
   now: Moment,
 ) -> Bool {
-  shown.map(each => some(each.shop))
+  shown.map(each => (some(each.shop), each.added))
     == stops
       .filter(stop => fits(stop, airport, trip, listing, now))
-      .map(stop => airport.shops.get(stop.shop))
+      .map(stop => (airport.shops.get(stop.shop), stop.added))
 }
