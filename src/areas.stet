@@ -11,7 +11,13 @@ pub const no_areas = Areas { bits: 0 }
 
 pub fn Areas.has(self, area: SecureArea) -> Bool { ((@bits >> area) & 1) == 1 }
 
-pub fn Areas.plus(self, area: SecureArea) -> Areas { Areas { bits: @bits | (u64(1) << area) } }
+pub fn Areas.plus(self, area: SecureArea) -> Areas {
+  claim every other: SecureArea { result.has(other) == (other == area or @has(other)) }
+
+  Areas { bits: @bits | (u64(1) << area) }
+}
+
+pub proof fn no_areas_is_empty(area: SecureArea) { claim not no_areas.has(area) }
 
 test "a set has the areas that were added, and no others" (added: List<SecureArea>) {
   var areas = no_areas
