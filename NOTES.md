@@ -13,17 +13,22 @@ SPEC.md is a short brief. These are the readings that the program takes.
 - **Which sessions does a batch affect?** Those with a route or a stop that it closes, shown yet or
   not, and those whose search was turned away by something that it reopens. So a reopening can mark
   a session whose answers turn out the same.
+- **Should the server limit guesses at a token, or refuse to start with a short one?** It does
+  neither on a private network, so a token that a person chose can be guessed from any kiosk's
+  socket. A limit would also let one faulty client lock staff out from its address.
 
 ## Rules that always hold
 1. If I'm offered a stop, I can visit it and still reach my gate by boarding time.
-2. I'm never sent through something that's closed, the wrong way through a checkpoint, or into a
-   secure area that I may not enter.
+2. I'm never sent through something that's closed, the wrong way through a checkpoint or along an
+   escalator or a one-way link, or into a secure area that I may not enter.
 3. If I asked for a step-free route, it has no stairs and no escalators.
 4. The times of my route's legs add up exactly to the total that I'm quoted.
 5. I'm offered every stop that fits, once each, with the least added walking first.
 6. When a batch affects my session, my kiosk is told, and gets no more directions until it refreshes.
 7. Only staff can close or reopen anything. A batch takes effect whole or not at all, and once it's
    confirmed, it survives a crash.
+8. My directions are for the kiosk, gate, boarding time and needs that I gave last, and go by the
+   shop that I asked for.
 
 ## Other rules
 - Stops with the same added time are in the order of their ids.
@@ -33,6 +38,7 @@ SPEC.md is a short brief. These are the readings that the program takes.
 - A traveler whose kiosk is in an area that their boarding pass doesn't admit may move about in it and
   leave it, but not come back.
 - An `OPEN` that's refused still ends the session before it.
+- After a `REFRESH`, the pages start again with a `FIND`.
 - A stale session stays stale even if the batch is undone.
 - Sessions aren't saved. They end with their connections.
 - Closing a shop doesn't close the place that it's at.

@@ -5,9 +5,12 @@ A TCP server for airport kiosks. It lists the shops that a traveler can visit on
 ## Running it
 
     stet build
-    STAFF_TOKENS=ann:0123456789abcdef tmp/main --listen 127.0.0.1:7000 --map maps/sample.json
+    TOKEN=$(openssl rand -hex 16)
+    STAFF_TOKENS=ann:$TOKEN tmp/main --listen 127.0.0.1:7000 --map maps/sample.json
 
-`STAFF_TOKENS` is `name:token` pairs with commas between them. Make real tokens from 16 random bytes. Closures are saved in `./data`, or the folder that `--data` names. The map is read at startup. Kiosks don't sign in and nothing is encrypted, so keep the server on a private network.
+`STAFF_TOKENS` is `name:token` pairs with commas between them. Closures are saved in `./data`, or the folder that `--data` names. The map and the tokens are read at startup, so it takes a restart to withdraw a token. Kiosks don't sign in and nothing is encrypted, so keep the server on a private network, where nobody else can read a token as it's sent.
+
+**Only its randomness keeps a token from being guessed,** so make each from 16 random bytes, as above. Anyone on a private or loopback address, or behind a proxy that has one, can guess without limit. A public address gets 30 wrong tries and then one every 2 seconds, but only guesses of under 16 bytes are held to that. The server accepts a token that short, with a warning in its log.
 
 Connect with any line client, such as `nc 127.0.0.1 7000`. Here `>` marks what you send, and it's 09:40 UTC:
 
@@ -27,7 +30,7 @@ Connect with any line client, such as `nc 127.0.0.1 7000`. Here `>` marks what y
 
 Staff then close the lift, on another connection:
 
-    > STAFF 0123456789abcdef
+    > STAFF <ann's token>
     OK
     > COMMIT close=lift
     OK version=1
@@ -69,7 +72,8 @@ When a batch affects a session, the server sends `STALE version=n` between repli
 | `no_stop` | The shop is closed or out of reach, or there's no time for it |
 | `conflict ID` | The batch both closes and reopens it |
 | `not_saved`, `unconfirmed` | The batch wasn't saved, or may not have been |
-| `syntax`, `denied`, `try_later` | The line isn't a request, the token is wrong, or too many were. The connection closes |
+| `syntax`, `denied` | The line isn't a request, or the token is wrong. The connection closes |
+| `try_later` | The token is under 16 bytes, and comes from a public address that's out of tries. The connection closes |
 
 The server may also end a connection with `BYE idle` (after 15 minutes), `BYE shutdown`, `BYE full` or `BYE too_long` (a line of over 512 bytes, or 128 KiB for staff).
 
@@ -87,20 +91,33 @@ There can be 10,000 shops and 125,000 links. A link in a secure area counts once
 
 ## What's proved, checked and tested
 
+The proofs begin at a parsed request and a loaded map. They end at the values in a reply, before those are written as text. They take the store, the listener, the token check and the graph library at their word, and don't rule out a panic, which ends that kiosk's connection.
+
 **Proved:**
 - The times of a route's legs add up exactly to its total, and each is the map's time at the traveler's pace.
-- A session that has been marked stale gives no directions, until a new search replaces it.
-- A connection saves nothing before it has given a valid token.
+- What a kiosk is sent is for the kiosk, gate, boarding time and needs of its latest `OPEN`, also after a `REFRESH`. An `END` or a refused `OPEN` leaves no session.
+- The closures and the clock are read after each request arrives, and the session is held against those closures before it answers.
+- Closing any of a session's stops, shown yet or not, marks it stale. So does reopening what its search recorded as being in its way. A stale session gives no directions until a new search replaces it.
+- Of the stops that the search found, the pages give each one that's in the category and still in time, once, by added time and then by id. A page is full if more follow, and is never larger than was asked.
+- A kiosk's request is refused only for the reason that's given. For `no_route` and `no_stop`, that means that the search found none, or that time has run out for the stop.
+- Applying a batch changes just the ids that it names, and raises the version by one. It's refused, with no change, exactly when it has an unknown id or a conflict. Its `OK` comes only after the store has saved it.
+- No change to the closures leaves the version as it was, and the version never goes back.
+- A connection commits nothing, and isn't shown the list of closures, before it has given a valid token. A wrong token gets just `denied` or `try_later`.
 
 **Checked on every call.** The search isn't proved. It proposes a route, which is then followed step by step, and it's proved that no route or stop is given out unless these hold:
 - The legs join up from the kiosk to the gate, use nothing closed, go the right way along one-way links, and enter only secure areas that the traveler is cleared for and admitted to.
+- No leg goes backward through a checkpoint or against an escalator, even if the link isn't marked one-way.
 - A step-free route has no stairs or escalators.
-- A suggested stop has such a route, which visits that shop and ends by boarding time.
+- A suggested stop has such a route, which visits that shop and ends by boarding time. For `ROUTE shop`, it's the shop with that id.
+- A stop's `added` is its route's total, less the visit and the direct route's total.
+- Closing any leg of the route will mark the session stale.
 
 So if the search proposed a forbidden route, the kiosk would lose its connection, and the traveler wouldn't be sent along it.
 
 **Only tested:**
-- Against a slow model, on thousands of random terminals: that routes are the quickest, that every stop that fits is offered once and in order, and that a session that isn't marked stale still has the right answers.
-- On a simulated network and disk: that sessions are given the latest closures and time, that kiosks are told of batches, and that a batch is saved whole through crashes and power failures.
-- Reading the map and the requests, the sets that hold secure areas, and the text of the replies.
-- The largest maps and batches, and 500 kiosks at once, on the built server (test/largest.py).
+- Against a slow model, on thousands of random terminals: that routes are the quickest, that the search finds every stop that fits, and that a session that isn't marked stale still has the right answers. That covers the routes that haven't been shown, and what the search records as being in its way. Also that a closure that's on none of a session's routes leaves it alone.
+- Against that model, through the whole server: the text of routes and pages, across batches, refreshes and new sessions.
+- On a simulated network and disk: that a waiting kiosk is woken and told of a batch, and that a batch is saved whole through crashes and power failures.
+- That no token reaches the log or the disk, when guesses are limited, and the longest lines.
+- Reading the map and the requests, and the text of the other replies.
+- The largest maps and batches, 500 kiosks at once, and `BYE full`, on the built server (test/largest.py).
