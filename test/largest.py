@@ -165,6 +165,22 @@ def largest_grid():
         assert len(sign_in().ask_list("CLOSURES")[1]) == 124_500
 
 
+def shutdown_during_searches():
+    """The kiosks ask for far more searches than the shutdown has time for."""
+    write_map(250 * 250, grid(250))
+    with serving("shutdown") as server:
+        kiosks = open_sessions(8, total=4980)
+        for kiosk in kiosks:
+            kiosk.send("\n".join(["REFRESH"] * 1000))
+        assert sign_in().ask("CLOSURES") == "OK 0 version=0"
+        server.terminate()
+        for kiosk in kiosks:
+            *replies, goodbye = kiosk.file.read().splitlines()
+            assert len(replies) < 1000 and all(" total=4980 " in reply for reply in replies)
+            assert goodbye == "BYE shutdown", goodbye
+        assert server.wait(20) == 0
+
+
 def longest_corridor():
     write_map(MAX_LINKS + 1, [(i, i + 1) for i in range(MAX_LINKS)])
     with serving("corridor"):
@@ -184,5 +200,6 @@ def maps_that_are_too_large():
 busy_airport()
 full_house()
 largest_grid()
+shutdown_during_searches()
 longest_corridor()
 maps_that_are_too_large()
