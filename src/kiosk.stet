@@ -49,6 +49,10 @@ pub fn Kiosk.respond(
   proved require @is_on(airport)
   claim @is_on(airport) and @seen_version == snapshot.version
 
+  // A request that gets no answer is put down to a shutdown. Only the listener, which gives out the
+  // slots, can tell a kiosk that the server is full or that it was idle.
+  claim if fails { fails :draining }
+
   // The session is that of the latest OPEN, and the answer is for it and for this request.
   claim if succeeds { @trip() == trip_after((old self).trip(), request, airport) }
   claim if succeeds {
