@@ -132,9 +132,10 @@ fn Kiosk.next_page(edit self, airport: Terminal, closed: Set<Text>, now: Moment)
 }
 
 fn Kiosk.begin(edit self, airport: Terminal, closed: Set<Text>, trip: Trip, now: Moment) -> Answer {
-  // On a helper thread, a search of a large map doesn't hold up other kiosks or staff.
+  // On a helper thread, a search of a large map doesn't hold up other kiosks or staff. A connection
+  // has no deadline, so its search is only dropped when a shutdown cancels it.
   @session =
-    cores.compute(() => Session(airport, trip, closed, now)) else fail listener.EndReason.full
+    cores.compute(() => Session(airport, trip, closed, now)) else fail listener.EndReason.draining
   direct = @current().direct_route(airport, closed) catch :no_route { return :searched(none) }
   :searched(direct)
 }
