@@ -277,6 +277,25 @@ fn try_token(token: Str) -> Text {
   reply
 }
 
+// Runs a server whose only member of staff has this token.
+fn with_token(token: Str, scenario: fn()) {
+  scenarios.run(
+    main,
+    settings: ["--listen", "127.0.0.1:8090", "--map", "map.json", "STAFF_TOKENS=cy:{token}"],
+    files: [("map.json", sample.map_json)],
+    scenario,
+  )
+}
+
+test "a token can be several words, and only the whole of it signs in" {
+  with_token("purple heron under gate nine", () => {
+    expect try_token("purple heron under gate nine") == "OK"
+    expect try_token("purple") == "ERR denied"
+    expect try_token("purple heron under gate nine ten") == "ERR denied"
+    expect try_token("purple  heron under gate nine") == "ERR denied"
+  })
+}
+
 test "guesses from a private address aren't limited" {
   with_server(() => {
     for i in 0..50 { expect try_token("guess-{i}") == "ERR denied" }
