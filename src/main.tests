@@ -277,11 +277,13 @@ fn try_token(token: Str) -> Text {
   reply
 }
 
-// Runs a server whose only member of staff has this token.
-fn with_token(token: Str, scenario: fn()) {
+// Runs a server whose only member of staff has this token. Only the JSON form holds every token.
+fn with_token(token: Text, scenario: fn()) {
+  quoted = json.encode(token).replace(`}`, `\u007d`)
+  setting = "STAFF_TOKENS=\{{quoted}:\"cy\"\}"
   scenarios.run(
     main,
-    settings: ["--listen", "127.0.0.1:8090", "--map", "map.json", "STAFF_TOKENS=cy:{token}"],
+    settings: ["--listen", "127.0.0.1:8090", "--map", "map.json", setting],
     files: [("map.json", sample.map_json)],
     scenario,
   )
@@ -294,6 +296,14 @@ test "a token can be several words, and only the whole of it signs in" {
     expect try_token("purple heron under gate nine ten") == "ERR denied"
     expect try_token("purple  heron under gate nine") == "ERR denied"
   })
+}
+
+// The server refuses to start with a control character in a token, or a space at either end.
+test "whatever characters a token has, and up to the longest that fits a line, it signs in" {
+  printable = List.filled_by(95, i => "{Char(u8(32 + i))}")
+  middles = printable + ["  ", " STAFF ", "é", "\u{a0}", "\u{2028}", "x".repeat(504)]
+  token = "a{middles[each(0..middles.size)]}z"
+  with_token(token, () => { expect try_token(token) == "OK" })
 }
 
 test "guesses from a private address aren't limited" {
