@@ -58,7 +58,7 @@ A kiosk's connection holds one session at a time.
 | `ROUTE [shop]` | The way to the gate, direct or by that shop: n of `LEG seconds kind id place name`, where `place` is where the leg ends |
 | `REFRESH` | Searches again with the latest closures, and replies as `OPEN` does |
 | `END` | Ends the session |
-| `STAFF token` | Makes this a staff connection, which takes only the two requests below |
+| `STAFF token` | Makes this a staff connection, which takes only the two requests below. The token is the rest of the line, so it can have spaces, and up to 506 bytes |
 | `COMMIT close=id reopen=id …` | Closes and reopens any links and shops as one batch. `OK` means that it's on disk. It's safe to send again |
 | `CLOSURES` | n of `CLOSED id since=time name`, with the name of who closed it |
 

@@ -19,7 +19,8 @@ pub type StaffRequest = commit(Batch) | closures
 // Each of these returns none if the line isn't a request.
 
 pub fn parse_kiosk(line: [u8]) -> KioskRequest? {
-  words = (try line.utf8()).words().list()
+  text = (try line.utf8()).trim()
+  words = text.words().list()
   match words {
     ["OPEN", kiosk, gate, boarding, ..] => {
       :session(:open(kiosk, gate, try time.parse(boarding), try parse_needs(words[4..])))
@@ -31,7 +32,7 @@ pub fn parse_kiosk(line: [u8]) -> KioskRequest? {
     ["ROUTE", shop] => :session(:route_by(shop))
     ["REFRESH"] => :session(:refresh)
     ["END"] => :session(:end)
-    ["STAFF", token] => :sign_in(token)
+    ["STAFF", _, ..] => :sign_in(text.trim_prefix("STAFF").trim())  // A token may have spaces.
     else => none
   }
 }
@@ -86,6 +87,9 @@ expect parse_kiosk(
 
 expect parse_kiosk("FIND 50 coffee") == some(:session(:find(50, "coffee")))
 expect parse_kiosk(each("FIND", "FIND 0", "FIND 51", "FIND coffee", "FIND 5 a b")) is none
+
+expect parse_kiosk(each("STAFF a  b", " STAFF\t a  b ")) == some(:sign_in("a  b"))
+expect parse_kiosk(each("STAFF", "STAFF ", "STAFFa b")) is none
 
 expect parse_staff("COMMIT close=a reopen=b close=c")
   == some(:commit(Batch { close: ["a", "c"], reopen: ["b"] }))
