@@ -11,6 +11,22 @@ import ./terminal { Terminal }
 const max_line_size = 128 << 10  // room for over a thousand of the longest ids
 
 pub fn serve(edit connection: listener.Connection, airport: Terminal, name: Str) {
+  // What's committed is the batch that was just read, under the name that signed in.
+  claim before protocol.parse_staff(line) {
+    last listener.Connection.read_line returned read and read == line
+  }
+
+  claim before commit(_, batch, by) {
+    last protocol.parse_staff returned some(:commit(parsed)) and parsed == batch and by == name
+  }
+
+  // A batch's reply is the one that its commit gave.
+  claim before listener.Connection.send(_, bytes) {
+    if last protocol.parse_staff returned some(:commit(asked)) {
+      last commit(_, batch, _) returned reply and batch == asked and bytes == reply.bytes
+    }
+  }
+
   loop {
     connection.mark_idle()
     line = connection.read_line(max_line_size)
@@ -25,10 +41,20 @@ pub fn serve(edit connection: listener.Connection, airport: Terminal, name: Str)
 // Replies OK only once the batch is on disk.
 fn commit(airport: Terminal, batch: Batch, name: Str) -> Text {
   claim saved_state.Database.change.calls.size == 1
-  claim if result.starts_with("OK") { saved_state.Database.change returned _ }
+  claim if result.starts_with("OK") {
+    last saved_state.Database<State>.change<Int> returned saved and result == "OK version={saved}\n"
+  }
+
   claim before State.apply(_, _, applied, closure) { applied == batch and closure.by == name }
 
   version = database.change(rules.no_caller(), (state, tx) => {
+    // What's saved has the whole batch in it, and the version that staff are told.
+    claim if succeeds {
+      result == state.version
+        and (every id in batch.close { state.closures.row(id) is not none })
+        and every id in batch.reopen { state.closures.row(id) is none }
+    }
+
     tx.allow_when_full()  // Travelers mustn't be sent to a closed lift because memory is short.
     state.apply(airport, batch, Closure { by: name, since: tx.now })
   }) catch e {
