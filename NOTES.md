@@ -15,7 +15,23 @@ SPEC.md is a short brief. These are the readings that the program takes.
   a session whose answers turn out the same.
 - **Should the server limit guesses at a token, or refuse to start with a short one?** It does
   neither on a private network, so a token that a person chose can be guessed from any kiosk's
-  socket. A limit would also let one faulty client lock staff out from its address.
+  socket, at over 10,000 guesses a second on loopback, with nothing in the log. A limit would also
+  let one faulty client lock staff out from its address.
+- **Should staff have a port of their own?** They share the kiosks' slots. Anyone who can reach the
+  server can hold them all, and then staff who aren't connected yet get `BYE full` and can close
+  nothing. A second listener would prevent that, but staff clients would need its address.
+- **Should a `COMMIT` be able to name the version that it expects?** The last batch wins. If Ann
+  reopens the lift, Bo closes it, and Ann repeats her batch because its reply was lost, the lift is
+  open and Bo isn't told. With a version in the request, the repeat could be refused.
+- **Should the server warn, or refuse to start, if a closure's id has left the map?** It does
+  neither. So if a new map renames a closed lift, travelers are sent to it, while `CLOSURES` still
+  lists the old id. Refusing would also stop a map from which the lift has really been removed.
+- **Will a checkpoint ever have steps?** It's taken to be step-free, and the map can't say otherwise.
+  Unless its steps are mapped as a link of their own, a step-free route goes over them.
+- **Will tens of thousands of things be closed at once?** Each kiosk copies the closures for each
+  request and each batch. With 500 kiosks connected, a batch keeps the server busy for 0.2 s if 5,000
+  ids are closed, and for 8 s if 124,000 are. One shared copy would be quicker, but the proof that a
+  request sees the latest closures would then have to trust that copy.
 
 ## Rules that always hold
 1. If I'm offered a stop, I can visit it and still reach my gate by boarding time.
@@ -33,7 +49,7 @@ SPEC.md is a short brief. These are the readings that the program takes.
 ## Other rules
 - Stops with the same added time are in the order of their ids.
 - Each page and route is judged by the clock when it's asked for, so a stop can drop out between two
-  pages. That doesn't make the session stale.
+  pages. That doesn't make the session stale. `spare` doesn't count the wait for the reply.
 - The direct route is given even if it's too late, with a negative `spare`.
 - A traveler whose kiosk is in an area that their boarding pass doesn't admit may move about in it and
   leave it, but not come back.

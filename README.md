@@ -8,7 +8,7 @@ A TCP server for airport kiosks. It lists the shops that a traveler can visit on
     TOKEN=$(openssl rand -hex 16)
     STAFF_TOKENS=ann:$TOKEN tmp/main --listen 127.0.0.1:7000 --map maps/sample.json
 
-`STAFF_TOKENS` is `name:token` pairs with commas between them. Closures are saved in `./data`, or the folder that `--data` names. The map and the tokens are read at startup, so it takes a restart to withdraw a token. Kiosks don't sign in and nothing is encrypted, so keep the server on a private network, where nobody else can read a token as it's sent.
+`STAFF_TOKENS` is `name:token` pairs with commas between them. Closures are saved in `./data`, or the folder that `--data` names. After the first start, set `DATA_THERE=1`, or a missing folder means that the server starts with everything open. The map and the tokens are read at startup, so it takes a restart to withdraw a token. Kiosks don't sign in and nothing is encrypted, so keep the server on a private network, where nobody else can read a token as it's sent.
 
 **Only its randomness keeps a token from being guessed,** so make each from 16 random bytes, as above. Anyone on a private or loopback address, or behind a proxy that has one, can guess without limit. A public address gets 30 wrong tries and then one every 2 seconds, but only guesses of under 16 bytes are held to that. The server accepts a token that short, with a warning in its log.
 
@@ -59,8 +59,10 @@ A kiosk's connection holds one session at a time.
 | `REFRESH` | Searches again with the latest closures, and replies as `OPEN` does |
 | `END` | Ends the session |
 | `STAFF token` | Makes this a staff connection, which takes only the two requests below. The token is the rest of the line, so it can have spaces, and up to 506 bytes |
-| `COMMIT close=id reopen=id …` | Closes and reopens any links and shops as one batch. `OK` means that it's on disk. It's safe to send again |
+| `COMMIT close=id reopen=id …` | Closes and reopens any links and shops as one batch. `OK` means that it's on disk |
 | `CLOSURES` | n of `CLOSED id since=time name`, with the name of who closed it |
+
+If a `COMMIT` gets `ERR unconfirmed` or no reply, look at `CLOSURES` before you send it again. A repeat is a new batch, so it undoes what anyone else has done to its ids in between.
 
 When a batch affects a session, the server sends `STALE version=n` between replies, once. `FIND`, `MORE` and `ROUTE` then get `ERR stale` until a `REFRESH` or an `OPEN`.
 
@@ -75,7 +77,7 @@ When a batch affects a session, the server sends `STALE version=n` between repli
 | `syntax`, `denied` | The line isn't a request, or the token is wrong. The connection closes |
 | `try_later` | The token is under 16 bytes, and comes from a public address that's out of tries. The connection closes |
 
-The server may also end a connection with `BYE idle` (after 15 minutes), `BYE shutdown`, `BYE full` or `BYE too_long` (a line of over 512 bytes, or 128 KiB for staff).
+The server may also end a connection with `BYE idle` (after 15 minutes, or 30 seconds in the middle of a line), `BYE shutdown`, `BYE full` or `BYE too_long` (a line of over 512 bytes, or 128 KiB for staff).
 
 ## The map
 
@@ -86,6 +88,8 @@ maps/sample.json shows every field.
 - A **checkpoint** clears a traveler for the area that it leads to and those in `also_clears`, in place of any earlier clearance. It's taken to be step-free, so map any steps as a link of their own. A **kiosk** starts them cleared for its own area and `also_cleared`.
 - A **gate**'s boarding pass admits them to its own area and `also_admits`. To enter a secure area, they have to be both cleared and admitted.
 - A **shop** is at a place, and has a category and a usual `visit_seconds`.
+
+Closures go by id. If you change the id of something that's closed, it's open again, though `CLOSURES` still lists the old id.
 
 There can be 10,000 shops and 125,000 links. A link in a secure area counts once for each different set of areas, given by a checkpoint or a kiosk, that includes that area. At that size, a search takes tens of milliseconds and a session holds about 5 MB.
 
@@ -100,7 +104,8 @@ The proofs begin at a parsed request and a loaded map. They end at the values in
 - Closing any of a session's stops, shown yet or not, marks it stale. So does reopening what its search recorded as being in its way. A stale session gives no directions until a new search replaces it.
 - Of the stops that the search found, the pages give each one that's in the category and still in time, once, by added time and then by id. A page is full if more follow, and is never larger than was asked.
 - A kiosk's request is refused only for the reason that's given. For `no_route` and `no_stop`, that means that the search found none, or that time has run out for the stop.
-- Applying a batch changes just the ids that it names, and raises the version by one. It's refused, with no change, exactly when it has an unknown id or a conflict. Its `OK` comes only after the store has saved it.
+- Applying a batch changes just the ids that it names, and raises the version by one. It's refused, with no change, exactly when it has an unknown id or a conflict.
+- A `COMMIT` gets `OK` only after the store has saved that batch, with all that it closes and reopens, at the version in the reply.
 - No change to the closures leaves the version as it was, and the version never goes back.
 - A connection commits nothing, and isn't shown the list of closures, before it has given a valid token. A wrong token gets just `denied` or `try_later`.
 
@@ -116,8 +121,8 @@ So if the search proposed a forbidden route, the kiosk would lose its connection
 
 **Only tested:**
 - Against a slow model, on thousands of random terminals: that routes are the quickest, that the search finds every stop that fits, and that a session that isn't marked stale still has the right answers. That covers the routes that haven't been shown, and what the search records as being in its way. Also that a closure that's on none of a session's routes leaves it alone.
-- Against that model, through the whole server: the text of routes and pages, across batches, refreshes and new sessions.
+- Against that model, through the whole server: `spare`, and the text of routes and pages, across batches, refreshes and new sessions.
 - On a simulated network and disk: that a waiting kiosk is woken and told of a batch, and that a batch is saved whole through crashes and power failures.
-- That no token reaches the log or the disk, when guesses are limited, and the longest lines.
+- That a valid token signs in, that no token reaches the log or the disk, when guesses are limited, and the longest lines.
 - Reading the map and the requests, and the text of the other replies.
-- The largest maps and batches, 500 kiosks at once, and `BYE full`, on the built server (test/largest.py).
+- The largest maps and batches, 500 kiosks at once, `BYE full`, and a shutdown during searches, on the built server (test/largest.py).

@@ -46,7 +46,7 @@ pub type Rejection =
   | conflict(Text)    // The batch both closes and reopens it.
 
 // Applies a batch, and returns the new version. Closing what's closed, or reopening what's open,
-// does nothing, so it's safe to send a batch again.
+// does nothing.
 pub fn State.apply(edit self, airport: Terminal, batch: Batch, closure: Closure) -> Int {
   claim succeeds == (old self).accepts(airport, batch)
   claim if fails { identical(self, old self) }
