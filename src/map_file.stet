@@ -41,6 +41,7 @@ pub data MapFile is Json {
   kiosks: List<KioskEntry>,
   gates: List<GateEntry>,
   shops: List<ShopEntry>,
+  retired: List<Id> = [],
 }
 
 pub data BadMap { problem: Text }
@@ -129,6 +130,14 @@ pub fn MapFile.to_terminal(self) -> Terminal fails BadMap {
     ShopEntry { id, name, category, at, visit_seconds } = entry
     shop = Shop { id, name, category, place: names.place(at), visit_seconds }
     if not built.add_shop(shop) { fail used_twice(id) }
+  }
+
+  for id in @retired {
+    if built.can_close(id) {
+      fail BadMap { problem: "{id} is retired, but is still on the map" }
+    }
+
+    built.retired.add(id)
   }
 
   for entry in @kiosks {

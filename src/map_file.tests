@@ -27,6 +27,17 @@ test "a map that contradicts itself is refused, with the reason" {
     == "a secure area can't be called public"
 }
 
+test "a map can retire any id but that of one of its own links or shops" {
+  for id in ["lift", "beans"] {
+    expect problem_after(`"shops":`, "\"retired\": [\"old-shop\", \"{id}\"], \"shops\":")
+      == "{id} is retired, but is still on the map"
+  }
+
+  airport = edited(`"shops":`, `"retired": ["old-shop", "plaza", "A1", "old-shop"], "shops":`)
+  expect airport.retired == Set.of(["old-shop", "plaza", "A1"])
+  expect sample.airport().retired.is_empty()
+}
+
 test "a map can't open a way around a checkpoint" {
   expect problem_after(`"seconds": 45`, `"seconds": 45, "one_way": false`)
     == "exit can only be one-way"

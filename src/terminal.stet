@@ -37,6 +37,7 @@ pub type Terminal {
   pub readonly shops: List<Shop> = [],
   pub kiosks: Map<Text, Position> = Map(),
   pub gates: Map<Text, Gate> = Map(),
+  pub retired: Set<Text> = Set(),  // the ids of links and shops that are gone for good
   pub readonly link_numbers: Map<Text, Size> = Map(),
   pub readonly shop_numbers: Map<Text, Size> = Map(),
 }
