@@ -4,9 +4,10 @@ import net
 import random
 import tasks
 import server/scenarios {
-  checkpoint, power_loss, run_command, send_sigterm, set_disk_fault, start, wait, write_bytes,
-  write_file, close, count_files_containing,
+  checkpoint, power_loss, run_command, send_sigterm, set_disk_fault, start, start_command, wait,
+  write_bytes, write_file, close, count_files_containing,
 }
+import ./map_file { ShopEntry }
 import ./model { World }
 import ./sample
 import ./trip { Needs }
@@ -412,6 +413,89 @@ test "a closure outlasts a power failure and a new map, and can still be reopene
     expect send("after", "COMMIT reopen=beans") == "OK version=2"
     expect send("after", "COMMIT close=beans") == "ERR unknown_id beans"
     expect closed_ids() == ["lift"]
+  })
+}
+
+// ## A new map
+
+const arguments = "--listen 127.0.0.1:8090 --map map.json"
+
+// Runs the server, which has to exit with this code before it listens. Returns what it logged.
+fn refusal(command: Str, exit_code: Int = 2) -> Text {
+  process = start_command(command)
+  expect process.wait_for_exit(5s) == some(exit_code)
+  expect process.stdout() == ""
+  process.stderr()
+}
+
+// Stops the server, and returns its reason for not starting on this map.
+fn refusal_of_map(map: [u8]) -> Text {
+  send_sigterm()
+  write_file("map.json", map)
+  refusal(arguments).lines().last() else panic("nothing was logged")
+}
+
+fn restart_on(map: [u8]) {
+  write_file("map.json", map)
+  start([])
+}
+
+fn retiring(map: [u8], ids: List<Text>) -> List<u8> {
+  map.replace(`"shops":`, "\"retired\": {json.encode(ids)}, \"shops\":")
+}
+
+fn sample_without_beans() -> List<u8> {
+  var file = json.decode_strict<MapFile>(sample.map_json)
+  file.shops.retain(shop => shop.id != "beans")
+  json.encode(file).replace(`,"retired":[]`, "").into_bytes()
+}
+
+test "the server doesn't start on a map that has lost something that's closed" {
+  with_server(() => {
+    sign_in("before")
+    expect send("before", "COMMIT close=lift close=beans") == "OK version=1"
+    listing = send("before", "CLOSURES")
+    wait(1m)
+
+    changed = sample_without_beans().replace(`"lift"`, `"lift-1"`)
+    expect refusal_of_map(changed).contains("(2 in all): beans lift.")
+    expect refusal_of_map(retiring(changed, ["beans"])).contains("(1 in all): lift.")
+
+    restart_on(sample.map_json)
+    sign_in("after")
+    expect listing.starts_with("OK 2 version=1\n") and send("after", "CLOSURES") == listing
+  })
+}
+
+test "the first 20 ids that are missing are named in full and in order, and all are counted" {
+  count = each(20, 21, 45)
+  ids = List.filled_by(count, i => "{i.zero_pad(2)}".pad_end(64, 'x'))
+  var file = json.decode_strict<MapFile>(sample.map_json)
+  for id in ids { file.shops.push(ShopEntry { ..file.shops[0], id }) }
+  with_map(json.encode(file), () => {
+    sign_in("ann")
+    batch = ids.reversed().map(id => "close={id}").join(" ")
+    expect send("ann", "COMMIT {batch} close=lift") == "OK version=1"
+    expect refusal_of_map(sample.map_json)
+      .replace(`"`, "")
+      .contains("({count} in all): {ids[..20].join(" ")}.")
+  })
+}
+
+test "a retired closure stays listed until it's reopened, and then the map can forget it" {
+  with_server(() => {
+    sign_in("before")
+    expect send("before", "COMMIT close=beans") == "OK version=1"
+    restart_on(retiring(sample_without_beans(), ["beans", "old-shop"]))
+    expect closed_ids() == ["beans"]
+
+    sign_in("after")
+    expect send("after", "COMMIT close=old-shop") == "ERR unknown_id old-shop"
+    expect send("after", "COMMIT reopen=old-shop") == "ERR unknown_id old-shop"
+    expect send("after", "COMMIT reopen=beans") == "OK version=2"
+    restart_on(sample_without_beans())
+    expect closed_ids() == []
+    expect refusal_of_map(retiring(sample.map_json, ["lift"])).contains("lift is retired")
   })
 }
 
