@@ -51,6 +51,7 @@ pub fn State.apply(edit self, airport: Terminal, batch: Batch, closure: Closure)
   claim succeeds == (old self).accepts(airport, batch)
   claim if fails { identical(self, old self) }
   claim if succeeds { result == @version and @version == old @version + 1 }
+  claim if (old self).fits(airport) { @fits(airport) }
 
   // It changes just what it names, and what's already closed keeps its first name and time.
   claim if succeeds {
@@ -93,6 +94,13 @@ pub fn State.apply(edit self, airport: Terminal, batch: Batch, closure: Closure)
 pub spec fn Snapshot.is_of(self, state: State) -> Bool {
   @version == state.version
     and every id: Text { @closed.has(id) == (state.closures.row(id) is not none) }
+}
+
+// Whatever is closed is a link or a shop of this map, unless the map retires it.
+pub spec fn State.fits(self, airport: Terminal) -> Bool {
+  every id: Text {
+    if @closures.row(id) is not none { airport.can_close(id) or airport.retired.has(id) }
+  }
 }
 
 spec fn State.accepts(self, airport: Terminal, batch: Batch) -> Bool {

@@ -11,7 +11,7 @@ import server/auth_throttle
 import server/config
 import server/listener
 import server/saved_state
-import ./closures { database }
+import ./closures { State, database }
 import ./map_file { MapFile }
 import ./replies
 import ./talk
@@ -27,6 +27,8 @@ claim before replies.closure_list(_) inside talk.handle_connection {
   auth_throttle.verify_token_text returned :valid(_)
 }
 
+claim never uses talk.handle_connection except [serve]
+
 data Options is cli.Cli {
   listen: net.Address,  // where kiosks and staff connect
   map: cli.File,        // the terminal's map, in JSON
@@ -39,16 +41,21 @@ fn load_map(file: Path) -> Terminal {
   }
 }
 
-fn serve(address: net.Address, airport: Terminal, tokens: config.Tokens) {
-  has_listened = listener.serve(
-    address.host,
-    address.port,
-    talk.options(airport),
-    port => Console.line("listening on {address.line_with_port(port)}"),
-    connection => talk.handle_connection(edit connection, airport, tokens),
-    talk.send_goodbye,
-  )
-  if not has_listened { tasks.quit(1) }
+fn serve(address: net.Address, airport: Terminal, tokens: config.Tokens, saved: ProofOnly<State>) {
+  // Nobody is served from a map that has lost track of a closure. State.apply keeps that true.
+  proved require saved.fits(airport)
+
+  database.upkeep().run(() => {
+    has_listened = listener.serve(
+      address.host,
+      address.port,
+      talk.options(airport),
+      port => Console.line("listening on {address.line_with_port(port)}"),
+      connection => talk.handle_connection(edit connection, airport, tokens),
+      talk.send_goodbye,
+    )
+    if not has_listened { tasks.quit(1) }
+  })
 }
 
 // The exit code is 2 for a bad setting, 3 if the data is in use, 4 if it's damaged, and 1 for any
@@ -62,6 +69,7 @@ fn main() {
 
   data: Path = options.data?.path() else "data"
   with saved_state.Store = database.open_in(data) {
-    database.upkeep().run(() => serve(options.listen, airport, tokens))
+    saved = database.state()
+    serve(options.listen, airport, tokens, proof_only(saved))
   }
 }
