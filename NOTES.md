@@ -23,9 +23,6 @@ SPEC.md is a short brief. These are the readings that the program takes.
 - **Should a `COMMIT` be able to name the version that it expects?** The last batch wins. If Ann
   reopens the lift, Bo closes it, and Ann repeats her batch because its reply was lost, the lift is
   open and Bo isn't told. With a version in the request, the repeat could be refused.
-- **Should the server warn, or refuse to start, if a closure's id has left the map?** It does
-  neither. So if a new map renames a closed lift, travelers are sent to it, while `CLOSURES` still
-  lists the old id. Refusing would also stop a map from which the lift has really been removed.
 - **Will a checkpoint ever have steps?** It's taken to be step-free, and the map can't say otherwise.
   Unless its steps are mapped as a link of their own, a step-free route goes over them.
 - **Will tens of thousands of things be closed at once?** Each kiosk copies the closures for each
@@ -45,6 +42,8 @@ SPEC.md is a short brief. These are the readings that the program takes.
    confirmed, it survives a crash.
 8. My directions are for the kiosk, gate, boarding time and needs that I gave last, and go by the
    shop that I asked for.
+9. The server never serves travelers while a closure's id is missing from the map, unless the map
+   retires it.
 
 ## Other rules
 - Stops with the same added time are in the order of their ids.
@@ -59,5 +58,4 @@ SPEC.md is a short brief. These are the readings that the program takes.
 - Sessions aren't saved. They end with their connections.
 - Closing a shop doesn't close the place that it's at.
 - Closing what's already closed keeps its first name and time. Every accepted batch raises the version.
-- A closure whose id has left the map stays listed, and applies again if the id returns, until staff
-  reopen it.
+- A retired closure applies again if its id returns to the map before staff have reopened it.

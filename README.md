@@ -81,7 +81,7 @@ The server may also end a connection with `BYE idle` (after 15 minutes, or 30 se
 
 ## The map
 
-maps/sample.json shows every field.
+maps/sample.json shows every field but `retired`, which is described below.
 
 - A **place** is in the area `public`, or in one of up to 64 `secure_areas`.
 - A **link** joins two places. It's a `corridor`, `elevator`, `stairs`, `escalator` or `checkpoint`, and its `seconds` include any wait. The last two are always one-way, and the others can be `one_way`.
@@ -89,9 +89,20 @@ maps/sample.json shows every field.
 - A **gate**'s boarding pass admits them to its own area and `also_admits`. To enter a secure area, they have to be both cleared and admitted.
 - A **shop** is at a place, and has a category and a usual `visit_seconds`.
 
-Closures go by id. If you change the id of something that's closed, it's open again, though `CLOSURES` still lists the old id.
-
 There can be 10,000 shops and 125,000 links. A link in a secure area counts once for each different set of areas, given by a checkpoint or a kiosk, that includes that area. At that size, a search takes tens of milliseconds and a session holds about 5 MB.
+
+### Changing a map while something is closed
+
+Closures go by id, and the server can't tell a renaming from a removal. So if a closure's id isn't a link or a shop of the map, it exits with code 2 before it listens, and changes no closure. It logs how many such ids there are, and the first 20 in order.
+
+**To remove something that's closed,** put its id in the map's optional list, as in `"retired": ["lift"]`. Its closure stays listed until staff reopen it, and after that the map needn't retire it. Retiring an id that isn't closed does nothing. A map that retires one of its own links or shops is refused.
+
+**To rename something that's closed,** retiring the old id isn't enough, since the new id starts open. Close it before any kiosk can connect:
+
+1. Stop the server. In the map, change `lift` to `lift-1`, and add `"retired": ["lift"]`.
+2. Start the server on the same data, at an address that no kiosk uses, such as `--listen 127.0.0.1:7999`.
+3. Sign in there, send `COMMIT close=lift-1 reopen=lift`, and wait for `OK`.
+4. Take `lift` out of `retired`, and restart at the usual address.
 
 ## What's proved, checked and tested
 

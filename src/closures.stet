@@ -39,6 +39,13 @@ pub fn State.snapshot(self) -> Snapshot {
   Snapshot { version: @version, closed: Set.of(@closures.all().keys()) }
 }
 
+// The ids that are closed, but that this map neither has nor retires, in order.
+pub fn State.missing_from(self, airport: Terminal) -> List<Text> {
+  claim result.is_empty() == @fits(airport)
+
+  @closures.all().keys().filter(id => not airport.can_close(id) and not airport.retired.has(id))
+}
+
 pub data Batch { close: List<Text>, reopen: List<Text> }
 
 pub type Rejection =
@@ -75,7 +82,7 @@ pub fn State.apply(edit self, airport: Terminal, batch: Batch, closure: Closure)
   for id in batch.reopen {
     if to_close.has(id) { fail Rejection.conflict(id) }
 
-    // A closure may be left from an earlier map.
+    // A closure may be of something that the map has retired.
     if not airport.can_close(id) and not @closures.has(id) { fail Rejection.unknown_id(id) }
   }
 

@@ -4,8 +4,8 @@ import net
 import random
 import tasks
 import server/scenarios {
-  checkpoint, power_loss, run_command, send_sigterm, set_disk_fault, start, start_command, wait,
-  write_bytes, write_file, close, count_files_containing,
+  checkpoint, connect_to, power_loss, program_is_running, run_command, send_sigterm, set_disk_fault,
+  start, start_command, wait, write_bytes, write_file, close, count_files_containing,
 }
 import ./map_file { ShopEntry }
 import ./model { World }
@@ -402,7 +402,7 @@ test "whatever fails, a batch is saved whole or not at all, and a confirmed one 
 
 test "a closure outlasts a power failure and a new map, and can still be reopened" {
   with_server(() => {
-    write_file("map.json", sample.map_json.replace(`"beans"`, `"brew"`))
+    write_file("map.json", retiring(sample.map_json.replace(`"beans"`, `"brew"`), ["beans"]))
     sign_in("before")
     expect send("before", "COMMIT close=beans close=lift") == "OK version=1"
     power_loss()
@@ -428,9 +428,9 @@ fn refusal(command: Str, exit_code: Int = 2) -> Text {
   process.stderr()
 }
 
-// Stops the server, and returns its reason for not starting on this map.
+// Stops the server if it's running, and returns its reason for not starting on this map.
 fn refusal_of_map(map: [u8]) -> Text {
-  send_sigterm()
+  if program_is_running() { send_sigterm() }
   write_file("map.json", map)
   refusal(arguments).lines().last() else panic("nothing was logged")
 }
@@ -496,6 +496,29 @@ test "a retired closure stays listed until it's reopened, and then the map can f
     restart_on(sample_without_beans())
     expect closed_ids() == []
     expect refusal_of_map(retiring(sample.map_json, ["lift"])).contains("lift is retired")
+  })
+}
+
+test "something that's closed can be renamed as README.md says, and is never offered" {
+  with_server(() => {
+    sign_in("before")
+    expect send("before", "COMMIT close=lift") == "OK version=1"
+
+    renamed = sample.map_json.replace(`"lift"`, `"lift-1"`)
+    write_file("map.json", retiring(renamed, ["lift"]))
+    send_sigterm()
+    hidden = start_command("--listen 127.0.0.1:8099 --map map.json")
+    wait(1s)
+    expect write_bytes("early-kiosk", "END\n", 1s).end is :refused
+    connect_to("ann", 8099)
+    sign_in("ann")
+    expect send("ann", "COMMIT close=lift-1 reopen=lift") == "OK version=2"
+    hidden.signal(:term)
+    expect hidden.wait_for_exit(5s) == some(0)
+
+    restart_on(renamed)
+    _ = open("kiosk", "k-plaza A1", 1h, "step-free")
+    expect send("kiosk", "ROUTE sky-meds") == "ERR no_stop"
   })
 }
 
