@@ -416,6 +416,77 @@ test "a closure outlasts a power failure and a new map, and can still be reopene
   })
 }
 
+// ## Batches that name a version
+
+test "a repeated batch that names its version doesn't undo a colleague's" {
+  with_server(() => {
+    sign_in("ann")
+    sign_in("bo", "bo")
+    expect send("ann", "COMMIT if-version=0 close=lift") == "OK version=1"
+    expect send("ann", "COMMIT if-version=1 reopen=lift") == "OK version=2"
+    expect send("bo", "COMMIT close=lift") == "OK version=3"
+    _ = open("kiosk", "k-plaza A1", 1h, "step-free")
+
+    expect send("ann", "COMMIT if-version=1 reopen=lift") == "ERR changed version=3"
+    expect send("ann", "CLOSURES").starts_with("OK 1 version=3\nCLOSED lift ")
+    expect receive("kiosk") == ""
+    expect send("kiosk", "ROUTE sky-meds") == "ERR no_stop"
+  })
+}
+
+test "a batch's version is judged before its ids, however many digits it has" {
+  with_server(() => {
+    sign_in("ann")
+    expect send("ann", "COMMIT if-version=7 close=nothing") == "ERR changed version=0"
+    expect send("ann", "COMMIT if-version=7 close=lift reopen=lift") == "ERR changed version=0"
+    expect send("ann", "COMMIT if-version=0 close=nothing") == "ERR unknown_id nothing"
+    expect send("ann", "COMMIT if-version=0 close=lift reopen=lift") == "ERR conflict lift"
+    for huge in ["9223372036854775807", "18446744073709551616", "9".repeat(1000)] {
+      expect send("ann", "COMMIT if-version={huge} close=lift") == "ERR changed version=0"
+    }
+
+    expect send("ann", "COMMIT if-version={"0".repeat(40)} close=lift") == "OK version=1"
+    expect send("ann", "COMMIT if-version={"0".repeat(40)}1 close=beans") == "OK version=2"
+  })
+}
+
+test "a version that's malformed, isn't first or has no change after it is a syntax error" {
+  with_server(() => {
+    for i, words in [
+      "if-version=0",
+      "if-version=-1 close=lift",
+      "if-version= close=lift",
+      "close=lift if-version=0",
+      "if-version=+0 close=lift",
+      "if-version=0x close=lift",
+      "if-version close=lift",
+      "if-version=0 if-version=0 close=lift",
+      "if-version=99999999999999999999x close=lift",
+    ] {
+      sign_in("ann-{i}")
+      reply = write_bytes("ann-{i}", "COMMIT {words}\n", 1s)
+      expect reply.bytes() == "ERR syntax\n" and reply.is_closed()
+    }
+
+    expect closed_ids() == []
+  })
+}
+
+test "of two batches that name the same version at once, just one takes effect" {
+  with_server(() => {
+    ids = ["lift", "stairs"]
+    for id in ids { sign_in(id) }
+    replies =
+      simulate(only: [], () => tasks.map(ids, id => send(id, "COMMIT if-version=0 close={id}")))
+    expect replies.sorted() == ["ERR changed version=1", "OK version=1"]
+
+    winner = if replies[0] == "OK version=1" { "lift" } else { "stairs" }
+    expect closed_ids() == [winner]
+    start([])
+    expect closed_ids() == [winner]
+  })
+}
+
 // ## A new map
 
 const arguments = "--listen 127.0.0.1:8090 --map map.json"
