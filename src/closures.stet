@@ -46,7 +46,10 @@ pub fn State.missing_from(self, airport: Terminal) -> List<Text> {
   @closures.all().keys().filter(id => not airport.can_close(id) and not airport.retired.has(id))
 }
 
-pub data Batch { close: List<Text>, reopen: List<Text> }
+// The version that a batch is meant for. One that's `too_large` for an Int is never reached.
+pub type Expected = any_version | version(Int) | too_large
+
+pub data Batch { close: List<Text>, reopen: List<Text>, expected: Expected = :any_version }
 
 pub type Rejection =
   | unknown_id(Text)  // It's not a link or a shop.
@@ -110,7 +113,16 @@ pub spec fn State.fits(self, airport: Terminal) -> Bool {
   }
 }
 
+spec fn State.is_as_expected(self, batch: Batch) -> Bool {
+  match batch.expected {
+    :any_version => true
+    :version(named) => named == @version
+    :too_large => false
+  }
+}
+
 spec fn State.accepts(self, airport: Terminal, batch: Batch) -> Bool {
-  (every id in batch.close { airport.can_close(id) and not batch.reopen.has(id) })
+  @is_as_expected(batch)
+    and (every id in batch.close { airport.can_close(id) and not batch.reopen.has(id) })
     and every id in batch.reopen { airport.can_close(id) or @closures.row(id) is not none }
 }

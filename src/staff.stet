@@ -55,6 +55,9 @@ fn commit(airport: Terminal, batch: Batch, name: Str) -> Text {
         and every id in batch.reopen { state.closures.row(id) is none }
     }
 
+    // A batch that names a version is saved as the very next one, so no other came between.
+    claim if succeeds and batch.expected is :version(named) { state.version == named + 1 }
+
     tx.allow_when_full()  // Travelers mustn't be sent to a closed lift because memory is short.
     state.apply(airport, batch, Closure { by: name, since: tx.now })
   }) catch e {
