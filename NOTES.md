@@ -20,9 +20,6 @@ SPEC.md is a short brief. These are the readings that the program takes.
 - **Should staff have a port of their own?** They share the kiosks' slots. Anyone who can reach the
   server can hold them all, and then staff who aren't connected yet get `BYE full` and can close
   nothing. A second listener would prevent that, but staff clients would need its address.
-- **Should a `COMMIT` be able to name the version that it expects?** The last batch wins. If Ann
-  reopens the lift, Bo closes it, and Ann repeats her batch because its reply was lost, the lift is
-  open and Bo isn't told. With a version in the request, the repeat could be refused.
 - **Will a checkpoint ever have steps?** It's taken to be step-free, and the map can't say otherwise.
   Unless its steps are mapped as a link of their own, a step-free route goes over them.
 - **Will tens of thousands of things be closed at once?** Each kiosk copies the closures for each
@@ -44,6 +41,8 @@ SPEC.md is a short brief. These are the readings that the program takes.
    shop that I asked for.
 9. The server never serves travelers while a closure's id is missing from the map, unless the map
    retires it.
+10. If I name a version, my batch takes effect only on exactly that version, even when a colleague
+    commits at the same moment.
 
 ## Other rules
 - Stops with the same added time are in the order of their ids.
@@ -58,4 +57,6 @@ SPEC.md is a short brief. These are the readings that the program takes.
 - Sessions aren't saved. They end with their connections.
 - Closing a shop doesn't close the place that it's at.
 - Closing what's already closed keeps its first name and time. Every accepted batch raises the version.
+- `if-version` takes any number of decimal digits. Leading zeros don't count, and a number that's too
+  large to be a version gets `ERR changed`.
 - A retired closure applies again if its id returns to the map before staff have reopened it.

@@ -59,10 +59,10 @@ A kiosk's connection holds one session at a time.
 | `REFRESH` | Searches again with the latest closures, and replies as `OPEN` does |
 | `END` | Ends the session |
 | `STAFF token` | Makes this a staff connection, which takes only the two requests below. The token is the rest of the line, so it can have spaces, and up to 506 bytes |
-| `COMMIT close=id reopen=id …` | Closes and reopens any links and shops as one batch. `OK` means that it's on disk |
+| `COMMIT [if-version=N] close=id reopen=id …` | Closes and reopens any links and shops as one batch. `OK` means that it's on disk. With `if-version`, which has to come first, the batch takes effect only on exactly that version |
 | `CLOSURES` | n of `CLOSED id since=time name`, with the name of who closed it |
 
-If a `COMMIT` gets `ERR unconfirmed` or no reply, look at `CLOSURES` before you send it again. A repeat is a new batch, so it undoes what anyone else has done to its ids in between.
+If a `COMMIT` with `if-version` gets `ERR unconfirmed` or no reply, it's safe to send again. `ERR changed` then means that some batch got there first, yours or a colleague's, and `CLOSURES` shows how things stand. Without `if-version`, a repeat is a new batch, so it undoes what anyone else has done to its ids in between.
 
 When a batch affects a session, the server sends `STALE version=n` between replies, once. `FIND`, `MORE` and `ROUTE` then get `ERR stale` until a `REFRESH` or an `OPEN`.
 
@@ -72,6 +72,7 @@ When a batch affects a session, the server sends `STALE version=n` between repli
 | `no_session`, `no_listing` | Send `OPEN`, or `FIND`, first |
 | `no_route` | There's no permitted way to the gate |
 | `no_stop` | The shop is closed or out of reach, or there's no time for it |
+| `changed version=n` | The version is n, and not the one that the batch named. Nothing changes. This comes before `unknown_id` and `conflict` |
 | `conflict ID` | The batch both closes and reopens it |
 | `not_saved`, `unconfirmed` | The batch wasn't saved, or may not have been |
 | `syntax`, `denied` | The line isn't a request, or the token is wrong. The connection closes |

@@ -52,6 +52,7 @@ pub type Expected = any_version | version(Int) | too_large
 pub data Batch { close: List<Text>, reopen: List<Text>, expected: Expected = :any_version }
 
 pub type Rejection =
+  | changed(Int)      // This is the version, and the batch is meant for another.
   | unknown_id(Text)  // It's not a link or a shop.
   | conflict(Text)    // The batch both closes and reopens it.
 
@@ -77,6 +78,27 @@ pub fn State.apply(edit self, airport: Terminal, batch: Batch, closure: Closure)
     }
   }
 
+  @check(airport, batch)
+  for id in batch.reopen { @closures.remove(id) }
+  for id in batch.close {
+    if not @closures.has(id) { @closures.insert(id, closure) }
+  }
+
+  @version += 1
+  @version
+}
+
+fn State.check(self, airport: Terminal, batch: Batch) {
+  claim succeeds == @accepts(airport, batch)
+
+  // The wrong version is reported before any other mistake, along with the right one.
+  claim (fails :changed(_)) == not @is_as_expected(batch)
+  claim if fails :changed(current) { current == @version }
+
+  if batch.expected != :any_version and batch.expected != :version(@version) {
+    fail Rejection.changed(@version)
+  }
+
   to_close = Set.of(batch.close)
   for id in batch.close {
     if not airport.can_close(id) { fail Rejection.unknown_id(id) }
@@ -88,14 +110,6 @@ pub fn State.apply(edit self, airport: Terminal, batch: Batch, closure: Closure)
     // A closure may be of something that the map has retired.
     if not airport.can_close(id) and not @closures.has(id) { fail Rejection.unknown_id(id) }
   }
-
-  for id in batch.reopen { @closures.remove(id) }
-  for id in batch.close {
-    if not @closures.has(id) { @closures.insert(id, closure) }
-  }
-
-  @version += 1
-  @version
 }
 
 // ## The rules, as the claims state them

@@ -487,6 +487,26 @@ test "of two batches that name the same version at once, just one takes effect" 
   })
 }
 
+test "whatever fails, only one batch takes effect on a version, and a refused one never does" {
+  with_server(() => {
+    ids = ["lift", "stairs"]
+    for id in ids { sign_in(id) }
+    replies = simulate(() => tasks.map(ids, id => send(id, "COMMIT if-version=0 close={id}")))
+
+    closed = closed_ids()
+    expect closed.size <= 1
+    for at, id in ids {
+      reply = replies[at].trim_suffix("BYE shutdown").trim_end()  // One of the faults is a SIGTERM.
+      match reply {
+        "OK version=1" => expect closed == [id]
+        "ERR changed version=1" => expect closed == [ids[1 - at]]
+        "ERR not_saved" => expect closed != [id]
+        else => expect reply is "" | "ERR unconfirmed"
+      }
+    }
+  })
+}
+
 // ## A new map
 
 const arguments = "--listen 127.0.0.1:8090 --map map.json"

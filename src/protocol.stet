@@ -1,6 +1,6 @@
 // Reads a request from its line.
 import time
-import ./closures { Batch }
+import ./closures { Batch, Expected }
 import ./session { PageSize }
 import ./trip { Needs }
 
@@ -64,8 +64,10 @@ pub fn parse_staff(line: [u8]) -> StaffRequest? {
 
 fn parse_batch(words: [Str]) -> Batch? {
   var batch = Batch { close: [], reopen: [] }
-  for word in words {
+  for at, word in words {
     match word.cut('=') {
+      ("if-version", some(digits)) if at == 0 and words.size > 1 =>
+        batch.expected = try parse_expected(digits)
       ("close", some(id)) if id != "" => batch.close.push(id)
       ("reopen", some(id)) if id != "" => batch.reopen.push(id)
       else => return none
@@ -73,6 +75,11 @@ fn parse_batch(words: [Str]) -> Batch? {
   }
 
   batch
+}
+
+fn parse_expected(digits: Str) -> Expected? {
+  if digits == "" or not digits.bytes.all(byte => byte.is_digit()) { return none }
+  if digits.parse_digits(10) is some(number) { :version(number) } else { :too_large }
 }
 
 expect parse_kiosk("OPEN k g 1970-01-01T02:00:00+01:00 slow step-free")
@@ -95,6 +102,11 @@ expect parse_staff("COMMIT close=a reopen=b close=c")
   == some(:commit(Batch { close: ["a", "c"], reopen: ["b"] }))
 
 expect parse_staff(each("COMMIT", "COMMIT a", "COMMIT close=a shut=b", "COMMIT close=")) is none
+
+test "a batch is for the version that it names" (version: Size) {
+  expect parse_staff("COMMIT if-version={version} reopen=a")
+    == some(:commit(Batch { close: [], reopen: ["a"], expected: :version(version) }))
+}
 
 test "no line makes a parser panic" (line: List<u8>) {
   _ = parse_kiosk(line)

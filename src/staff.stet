@@ -62,6 +62,7 @@ fn commit(airport: Terminal, batch: Batch, name: Str) -> Text {
     state.apply(airport, batch, Closure { by: name, since: tx.now })
   }) catch e {
     return match e {
+      Rejection(:changed(current)) => "ERR changed version={current}\n"
       Rejection(:unknown_id(id)) => "ERR unknown_id {id}\n"
       Rejection(:conflict(id)) => "ERR conflict {id}\n"
       error.Error(failure) => {
