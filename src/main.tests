@@ -613,6 +613,67 @@ test "something that's closed can be renamed as README.md says, and is never off
   })
 }
 
+// ## The staff address
+
+fn with_staff_address(scenario: fn()) {
+  with_server(() => {
+    start("{arguments} --staff-listen 127.0.0.1:7001".words().map(word => "{word}"))
+    scenario()
+  })
+}
+
+test "staff can sign in at either address, and a shutdown ends both" {
+  with_staff_address(() => {
+    _ = open("kiosk", "k-plaza A1", 1h, "step-free")
+    for name in ["ann", "silent"] { connect_to(name, 7001) }
+    expect receive("silent") == ""
+    sign_in("ann")
+    sign_in("bo", "bo")
+    expect send("ann", "COMMIT close=lift".pad_end(128 << 10)) == "OK version=1"
+    expect receive("kiosk") == "STALE version=1"
+    expect send("bo", "COMMIT if-version=1 close=beans") == "OK version=2"
+    expect send("ann", "CLOSURES").starts_with("OK 2 version=2\n")
+
+    since = checkpoint()
+    start([])
+    expect since.exit_codes() == [0]
+    expect ["kiosk", "ann", "bo", "silent"].all(name => receive(name) == "BYE shutdown")
+    expect since.output() == "listening on 127.0.0.1:8090\nstaff listening on 127.0.0.1:7001\n"
+  })
+}
+
+test "the staff address closes a connection whose first line isn't a valid sign-in" {
+  with_staff_address(() => {
+    for line, answer in Map.of_pairs([
+      ("OPEN k-plaza A1 2027-03-01T10:00:00Z", "ERR syntax"),
+      ("END", "ERR syntax"),
+      ("CLOSURES", "ERR syntax"),
+      ("COMMIT close=lift", "ERR syntax"),
+      ("STAFF", "ERR syntax"),
+      ("", "ERR syntax"),
+      ("POST / HTTP/1.1", "ERR syntax"),
+      ("STAFF ann-0123456789abcdeg", "ERR denied"),
+      ("STAFF {"x".repeat(507)}", "BYE too_long"),
+    ]) {
+      connect_to("stranger", 7001)
+      reply = write_bytes("stranger", "{line}\nSTAFF ann-0123456789abcdef\nCOMMIT close=lift\n", 1s)
+      expect reply.bytes() == "{answer}\n".bytes and reply.is_closed()
+    }
+
+    expect closed_ids() == []
+  })
+}
+
+test "if either address can't be used, the server exits with 1 and leaves nothing listening" {
+  (kiosks, staff) = each((8090, 7002), (7002, 8090), (7002, 7002))
+  with_server(() => {
+    addresses = "--listen 127.0.0.1:{kiosks} --staff-listen 127.0.0.1:{staff}"
+    expect refusal("{addresses} --map map.json --data other", exit_code: 1).contains("in use")
+    connect_to("client", 7002)
+    expect write_bytes("client", "END\n", 1s).end is :refused
+  })
+}
+
 // ## Sessions that go out of date
 
 test "a batch marks just the sessions that it affects, and those give no directions until refreshed" {

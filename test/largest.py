@@ -43,8 +43,8 @@ def grid(side):
     return across + [(i, i + side) for i in range(side * side - side)]
 
 
-def start(data, max_files=None):
-    command = [os.environ["PROGRAM"], "--listen", f"127.0.0.1:{PORT}", "--map", "map.json", "--data", data]
+def start(data, max_files=None, flags=()):
+    command = [os.environ["PROGRAM"], "--listen", f"127.0.0.1:{PORT}", "--map", "map.json", "--data", data, *flags]
     environment = {**os.environ, "STAFF_TOKENS": f"ann:{TOKEN}"}
     limit = max_files and (lambda: resource.setrlimit(resource.RLIMIT_NOFILE, (max_files, max_files)))
     with open("server.log", "a") as log:
@@ -52,14 +52,23 @@ def start(data, max_files=None):
 
 
 @contextmanager
-def serving(data, max_files=None):
-    server = start(data, max_files)
+def serving(data, **settings):
+    server = start(data, **settings)
     try:
         assert server.stdout.readline().startswith(b"listening"), open("server.log").read()
         yield server
     finally:
         server.kill()
         server.wait()
+
+
+@contextmanager
+def serving_staff(data, **settings):
+    """Gives the server, and the port that it picked for the staff address."""
+    with serving(data, flags=["--staff-listen", "127.0.0.1:0"], **settings) as server:
+        words, _, port = server.stdout.readline().rpartition(b":")
+        assert words == b"staff listening on 127.0.0.1", words
+        yield server, int(port)
 
 
 @contextmanager
@@ -70,8 +79,8 @@ def timed(what):
 
 
 class Client:
-    def __init__(self):
-        self.socket = socket.create_connection(("127.0.0.1", PORT), timeout=120)
+    def __init__(self, port=PORT):
+        self.socket = socket.create_connection(("127.0.0.1", port), timeout=120)
         self.file = self.socket.makefile()
 
     def send(self, request):
@@ -90,8 +99,8 @@ class Client:
         return head, [self.line().split() for _ in range(int(head[1]))]
 
 
-def sign_in():
-    staff = Client()
+def sign_in(port=PORT):
+    staff = Client(port)
     assert staff.ask(f"STAFF {TOKEN}") == "OK"
     return staff
 
@@ -104,6 +113,17 @@ def open_sessions(count, total):
         reply = kiosk.line()
         assert f" total={total} " in reply, reply
     return kiosks
+
+
+def fill_slots(request):
+    """Connects clients that send this and stay, until one is turned away."""
+    clients = []
+    while (reply := (client := Client()).ask(request)).startswith("OK"):
+        clients.append(client)
+        assert len(clients) < 128
+    assert reply == "BYE full" and client.line() == "" and clients, reply
+    print(f"full after {len(clients)} clients", flush=True)
+    return clients
 
 
 def check_route(kiosk, shop, total):
@@ -128,14 +148,21 @@ def full_house():
     """With few files to open, the server has few slots. Those who have one keep it."""
     write_map(2, [(0, 1)], shop_count=1)
     with serving("full", max_files=128):
-        staff, kiosks = sign_in(), []
-        while (reply := (kiosk := Client()).ask(OPEN)).startswith("OK "):
-            kiosks.append(kiosk)
-            assert len(kiosks) < 128
-        assert reply == "BYE full" and kiosk.line() == "" and kiosks, reply
-        print(f"full after {len(kiosks)} kiosks", flush=True)
+        staff, kiosks = sign_in(), fill_slots(OPEN)
         assert staff.ask("COMMIT close=l0") == "OK version=1"
         assert all(kiosk.line() == "STALE version=1" for kiosk in kiosks)
+
+
+def staff_come_to_a_full_house():
+    write_map(2, [(0, 1)], shop_count=1)
+    with serving_staff("staff", max_files=128) as (server, staff_port):
+        kiosks = fill_slots(OPEN)
+        staff = [sign_in(staff_port) for _ in range(8)]
+        assert staff[7].ask("COMMIT close=l0") == "OK version=1"
+        assert all(kiosk.line() == "STALE version=1" for kiosk in kiosks)
+        server.terminate()
+        assert server.wait(20) == 0
+        assert all(client.line() == "BYE shutdown" for client in kiosks + staff)
 
 
 def largest_grid():
@@ -199,6 +226,7 @@ def maps_that_are_too_large():
 
 busy_airport()
 full_house()
+staff_come_to_a_full_house()
 largest_grid()
 shutdown_during_searches()
 longest_corridor()
