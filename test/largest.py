@@ -8,8 +8,10 @@ import os
 import resource
 import socket
 import subprocess
+import threading
 import time
-from contextlib import contextmanager
+from collections import deque
+from contextlib import contextmanager, suppress
 
 PORT = int(os.environ["PORT"])
 TOKEN = "0123456789abcdef0123456789abcdef"
@@ -43,9 +45,9 @@ def grid(side):
     return across + [(i, i + side) for i in range(side * side - side)]
 
 
-def start(data, max_files=None, flags=()):
+def start(data, max_files=None, memory=None, flags=()):
     command = [os.environ["PROGRAM"], "--listen", f"127.0.0.1:{PORT}", "--map", "map.json", "--data", data, *flags]
-    environment = {**os.environ, "STAFF_TOKENS": f"ann:{TOKEN}"}
+    environment = {**os.environ, "STAFF_TOKENS": f"ann:{TOKEN}", **({"STET_MEMORY": memory} if memory else {})}
     limit = max_files and (lambda: resource.setrlimit(resource.RLIMIT_NOFILE, (max_files, max_files)))
     with open("server.log", "a") as log:
         return subprocess.Popen(command, env=environment, stdout=subprocess.PIPE, stderr=log, preexec_fn=limit)
@@ -165,6 +167,56 @@ def staff_come_to_a_full_house():
         assert all(client.line() == "BYE shutdown" for client in kiosks + staff)
 
 
+@contextmanager
+def crowd(greeting, count):
+    """Clients keep coming to the kiosks' address and sending this. The first `count` never leave."""
+    def arrive():
+        client = socket.create_connection(("127.0.0.1", PORT), timeout=120)
+        with suppress(ConnectionError):  # In a flood, those who are turned away may be reset.
+            client.sendall(greeting.encode())
+        return client
+
+    def keep_coming():
+        while not is_over.wait(0.002):
+            with suppress(ConnectionError):
+                latecomers.append(arrive())
+
+    first, latecomers, is_over = [arrive() for _ in range(count)], deque(maxlen=300), threading.Event()
+    thread = threading.Thread(target=keep_coming)
+    thread.start()
+    try:
+        yield
+    finally:
+        is_over.set()
+        thread.join()
+        for client in [*first, *latecomers]:
+            client.close()
+
+
+def no_crowd_keeps_staff_out():
+    """Whatever runs short, and whatever the clients at the kiosks' address are doing."""
+    shortages = {
+        "64 files": (2, {"max_files": 64}),
+        "256 files": (2, {"max_files": 256}),
+        "memory": (100, {"memory": "128M"}),
+    }
+    greetings = {
+        "are silent": "",
+        "stop in the middle of a line": "OPEN kio",
+        "open sessions": f"{OPEN}\n",
+        "search and never read": f"{OPEN}\n" + "REFRESH\nROUTE\n" * 200,
+        "sign in": f"STAFF {TOKEN}\n",
+    }
+    for shortage, (side, limit) in shortages.items():
+        write_map(side * side, grid(side), shop_count=side)
+        for what, greeting in greetings.items():
+            with serving_staff(f"{shortage} {what}", **limit) as (_, staff_port), crowd(greeting, 300):
+                with timed(f"8 staff commit, short of {shortage}, while others {what}"):
+                    staff = [sign_in(staff_port) for _ in range(8)]
+                    for version, member in enumerate(staff, 1):
+                        assert member.ask("COMMIT close=s0") == f"OK version={version}"
+
+
 def largest_grid():
     write_map(250 * 250, grid(250))
     with serving("grid"):
@@ -227,6 +279,7 @@ def maps_that_are_too_large():
 busy_airport()
 full_house()
 staff_come_to_a_full_house()
+no_crowd_keeps_staff_out()
 largest_grid()
 shutdown_during_searches()
 longest_corridor()
