@@ -17,9 +17,6 @@ SPEC.md is a short brief. These are the readings that the program takes.
   neither on a private network, so a token that a person chose can be guessed from any kiosk's
   socket, at over 10,000 guesses a second on loopback, with nothing in the log. A limit would also
   let one faulty client lock staff out from its address.
-- **Should staff have a port of their own?** They share the kiosks' slots. Anyone who can reach the
-  server can hold them all, and then staff who aren't connected yet get `BYE full` and can close
-  nothing. A second listener would prevent that, but staff clients would need its address.
 - **Will a checkpoint ever have steps?** It's taken to be step-free, and the map can't say otherwise.
   Unless its steps are mapped as a link of their own, a step-free route goes over them.
 - **Will tens of thousands of things be closed at once?** Each kiosk copies the closures for each
@@ -43,6 +40,7 @@ SPEC.md is a short brief. These are the readings that the program takes.
    retires it.
 10. If I name a version, my batch takes effect only on exactly that version, even when a colleague
     commits at the same moment.
+11. However many kiosks are connected, I can sign in at the staff address and close something.
 
 ## Other rules
 - Stops with the same added time are in the order of their ids.
@@ -59,4 +57,8 @@ SPEC.md is a short brief. These are the readings that the program takes.
 - Closing what's already closed keeps its first name and time. Every accepted batch raises the version.
 - `if-version` takes any number of decimal digits. Leading zeros don't count, and a number that's too
   large to be a version gets `ERR changed`.
+- The staff address has the same `BYE`s as the kiosks', so a first line of over 512 bytes gets
+  `BYE too_long` there, and not `ERR syntax`.
+- With a staff address, and fewer than 16 files to spare, a client that gets `BYE full` at the kiosks'
+  address is disconnected at once, so it may see a reset after that line.
 - A retired closure applies again if its id returns to the map before staff have reopened it.

@@ -6,9 +6,13 @@ A TCP server for airport kiosks. It lists the shops that a traveler can visit on
 
     stet build
     TOKEN=$(openssl rand -hex 16)
-    STAFF_TOKENS=ann:$TOKEN tmp/main --listen 127.0.0.1:7000 --map maps/sample.json
+    STAFF_TOKENS=ann:$TOKEN tmp/main --listen 127.0.0.1:7000 --staff-listen 127.0.0.1:7001 --map maps/sample.json
 
 `STAFF_TOKENS` is `name:token` pairs with commas between them. Closures are saved in `./data`, or the folder that `--data` names. After the first start, set `DATA_THERE=1`, or a missing folder means that the server starts with everything open. The map and the tokens are read at startup, so it takes a restart to withdraw a token. Kiosks don't sign in and nothing is encrypted, so keep the server on a private network, where nobody else can read a token as it's sent.
+
+**`--staff-listen` gives staff an address of their own,** with room for 16 connections however full the kiosks' address is. It's optional, but without it kiosks can hold every slot. Its first line must be `STAFF token`, and any other gets `ERR syntax`. `STAFF` works at the kiosks' address too. Once both are ready, the server prints `listening on …` and then `staff listening on …`. If either can't be used, it exits with code 1.
+
+The staff's slots come out of the kiosks'. A process that's short of files or memory has fewer of both, so allow it at least 48 open files and 32 MB for staff to have 8 or more.
 
 **Only its randomness keeps a token from being guessed,** so make each from 16 random bytes, as above. Anyone on a private or loopback address, or behind a proxy that has one, can guess without limit. A public address gets 30 wrong tries and then one every 2 seconds, but only guesses of under 16 bytes are held to that. The server accepts a token that short, with a warning in its log.
 

@@ -1,4 +1,4 @@
-// directions --listen HOST:PORT --map FILE [--data DIR]
+// directions --listen HOST:PORT [--staff-listen HOST:PORT] --map FILE [--data DIR]
 //
 // Walking directions for airport kiosks. README.md describes the protocol. STAFF_TOKENS holds
 // the staff's `name:token` pairs, with commas between them.
@@ -14,25 +14,27 @@ import server/saved_state
 import ./closures { State, database }
 import ./map_file { MapFile }
 import ./replies
-import ./talk
+import ./talk { Door }
 import ./terminal { Terminal }
 
 // Nothing is saved for a client that hasn't given a valid token, and it isn't shown who closed
 // what.
-claim before saved_state.Database.change(_, _, _) inside talk.handle_connection {
+claim before saved_state.Database.change(_, _, _) inside talk.sign_in {
   auth_throttle.verify_token_text returned :valid(_)
 }
 
-claim before replies.closure_list(_) inside talk.handle_connection {
+claim before replies.closure_list(_) inside talk.sign_in {
   auth_throttle.verify_token_text returned :valid(_)
 }
 
+// Kiosks are only answered under `serve`, whose rule covers the map.
 claim never uses talk.handle_connection except [serve]
 
 data Options is cli.Cli {
-  listen: net.Address,  // where kiosks and staff connect
-  map: cli.File,        // the terminal's map, in JSON
-  data: cli.File?,      // the folder that holds the closures (data by default)
+  listen: net.Address,         // where kiosks and staff connect
+  staff_listen: net.Address?,  // where only staff connect, however many kiosks there are
+  map: cli.File,               // the terminal's map, in JSON
+  data: cli.File?,             // the folder that holds the closures (data by default)
 }
 
 fn load_map(file: Path) -> Terminal {
@@ -54,21 +56,69 @@ fn check_closures(saved: State, airport: Terminal) {
   fail config.exit_error(2, message)
 }
 
-fn serve(address: net.Address, airport: Terminal, tokens: config.Tokens, saved: ProofOnly<State>) {
+fn serve(options: Options, airport: Terminal, tokens: config.Tokens, saved: ProofOnly<State>) {
   // Nobody is served from a map that has lost track of a closure. State.apply keeps that true.
   proved require saved.fits(airport)
 
-  database.upkeep().run(() => {
-    has_listened = listener.serve(
-      address.host,
-      address.port,
-      talk.options(airport),
-      port => Console.line("listening on {address.line_with_port(port)}"),
-      connection => talk.handle_connection(edit connection, airport, tokens),
-      talk.send_goodbye,
-    )
-    if not has_listened { tasks.quit(1) }
+  database.upkeep().run(() => match options.staff_listen {
+    some(staff_address) => listen_at_both(options.listen, staff_address, airport, tokens)
+    none => listen(options.listen, :only, airport, tokens, port => announce(options.listen, port))
   })
+}
+
+// The staff address's port, once it's listening.
+type PortSlot { number: Int? = none }
+shared port StaffPort = PortSlot { get, set }
+
+fn PortSlot.get(self) -> Int? { @number }
+fn PortSlot.set(edit self, number: Int) { @number = number }
+
+// Neither address is announced, and no kiosk is served, until both are listening.
+fn listen_at_both(
+  address: net.Address,
+  staff_address: net.Address,
+  airport: Terminal,
+  tokens: config.Tokens,
+) {
+  staff_ready = tasks.Notify.new()
+  with StaffPort = PortSlot {} {
+    _ = tasks.all(
+      () => listen(address, :kiosks, airport, tokens, port => {
+        :ok(staff_port) = staff_ready.wait_for_item(() => StaffPort.get()) else return
+        announce(address, port)
+        Console.line("staff listening on {staff_address.line_with_port(staff_port)}")
+      }),
+      () => listen(staff_address, :staff, airport, tokens, port => {
+        StaffPort.set(port)
+        staff_ready.wake_all()
+      }),
+    )
+  }
+}
+
+fn announce(address: net.Address, port: Int) {
+  Console.line("listening on {address.line_with_port(port)}")
+}
+
+fn listen(
+  address: net.Address,
+  door: Door,
+  airport: Terminal,
+  tokens: config.Tokens,
+  on_ready: concurrent fn(Int),
+) {
+  has_listened = listener.serve(
+    address.host,
+    address.port,
+    talk.options(door, airport),
+    on_ready,
+    connection => match door {
+      :only | :kiosks => talk.handle_connection(edit connection, airport, tokens)
+      :staff => talk.handle_staff_connection(edit connection, airport, tokens)
+    },
+    (socket, reason) => talk.send_goodbye(door, socket, reason),
+  )
+  if not has_listened { tasks.quit(1) }
 }
 
 // The exit code is 2 for a bad setting, 3 if the data is in use, 4 if it's damaged, and 1 for any
@@ -84,6 +134,6 @@ fn main() {
   with saved_state.Store = database.open_in(data) {
     saved = database.state()
     check_closures(saved, airport)
-    serve(options.listen, airport, tokens, proof_only(saved))
+    serve(options, airport, tokens, proof_only(saved))
   }
 }

@@ -1,5 +1,6 @@
 // Handles one connection: it reads each line, carries it out, and sends the reply.
 import net
+import runtime
 import server/auth_throttle
 import server/config
 import server/listener
@@ -14,14 +15,31 @@ import ./trip { Trip }
 
 const max_line_size = 512
 
-pub fn options(airport: Terminal) -> listener.Options {
-  listener.Options {
+const staff_slots = 16  // One public address may hold half of them, which is 8.
+
+// Which address a client came to. It's the `only` one if staff have none of their own.
+pub type Door = only | kiosks | staff
+
+pub fn options(door: Door, airport: Terminal) -> listener.Options {
+  for_kiosks = listener.Options {
     idle_timeout: 15m,
     request_read_timeout: 30s,
     shutdown_timeout: 4s,
     files_per_connection: 0,
     // A session keeps its search, which measured about 5 MB on the largest map.
     memory_per_connection: (32 << 10) + 32 * airport.search_size() + 64 * airport.shops.size,
+  }
+
+  if door is not :staff { return for_kiosks }
+
+  listener.Options {
+    ..for_kiosks,
+    max_connections: staff_slots,  // These come out of the kiosks' share.
+    memory_per_connection: 512 << 10,
+    // Staff aren't held back or turned away because kiosks keep the server busy.
+    queues_new_callers: false,
+    accept_queue_timeout: forever,
+    http: true,  // A browser's first line is refused like any other that isn't a sign-in.
   }
 }
 
@@ -122,6 +140,19 @@ fn read_line_or_batch(edit connection: listener.Connection, seen_version: Int) -
   connection.read_line_or(max_line_size, batch.key, () => batch.is_due())
 }
 
+// At the staff address, the first line has to sign in.
+pub fn handle_staff_connection(
+  edit connection: listener.Connection,
+  airport: Terminal,
+  tokens: config.Tokens,
+) {
+  connection.mark_idle()  // A shutdown doesn't wait for a client that has yet to speak.
+  match protocol.parse_kiosk(connection.read_line(max_line_size)) {
+    some(:sign_in(token)) => sign_in(edit connection, airport, token, tokens)
+    else => connection.send(replies.bad_syntax)
+  }
+}
+
 // The connection belongs to staff from here on, or else ends.
 fn sign_in(
   edit connection: listener.Connection,
@@ -156,14 +187,32 @@ fn sign_in(
 }
 
 // The listener calls this whenever a connection ends, unless handle_connection returned normally.
-pub fn send_goodbye(socket: net.Conn, reason: listener.EndReason) {
+pub fn send_goodbye(door: Door, socket: net.Conn, reason: listener.EndReason) {
   match reason {
-    :full => _ = Net.write(socket, "BYE full\n")
+    :full => {
+      _ = Net.write(socket, "BYE full\n")
+
+      // The listener would wait a while for this client to hang up, so a stream of them could hold
+      // the files that staff need to connect.
+      if door is :kiosks and is_short_of_files() { hang_up(socket) }
+    }
     :idle => _ = Net.write(socket, "BYE idle\n")
     :draining => _ = Net.write(socket, "BYE shutdown\n")
     :too_long => _ = Net.write(socket, "BYE too_long\n")
     :stopped(_) | :closed | :aborted => {}
   }
+}
+
+fn is_short_of_files() -> Bool {
+  runtime.read(:handles) is some(limit)
+    and runtime.read(:handles_open) is some(open)
+    and limit - open < staff_slots
+}
+
+fn hang_up(socket: net.Conn) {
+  var unread = List<u8>()
+  _ = Net.read_some(socket, edit unread, 4 << 10)  // Closing with input unread would be a reset.
+  Net.close(socket)
 }
 
 // ## The rules, as the claims state them

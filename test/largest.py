@@ -197,6 +197,7 @@ def no_crowd_keeps_staff_out():
     """Whatever runs short, and whatever the clients at the kiosks' address are doing."""
     shortages = {
         "64 files": (2, {"max_files": 64}),
+        "128 files": (2, {"max_files": 128}),
         "256 files": (2, {"max_files": 256}),
         "memory": (100, {"memory": "128M"}),
     }
@@ -212,7 +213,9 @@ def no_crowd_keeps_staff_out():
         for what, greeting in greetings.items():
             with serving_staff(f"{shortage} {what}", **limit) as (_, staff_port), crowd(greeting, 300):
                 with timed(f"8 staff commit, short of {shortage}, while others {what}"):
+                    began = time.monotonic()
                     staff = [sign_in(staff_port) for _ in range(8)]
+                    assert time.monotonic() - began < 10
                     for version, member in enumerate(staff, 1):
                         assert member.ask("COMMIT close=s0") == f"OK version={version}"
 
