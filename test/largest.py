@@ -262,6 +262,9 @@ def shutdown_during_searches():
             assert goodbye == "BYE shutdown", goodbye
         assert server.wait(20) == 0
 
+    # A session that's still busy at the listener's deadline is sometimes killed, with no goodbye.
+    assert "the time for shutting down ran out" not in open("server.log").read()
+
 
 def longest_corridor():
     write_map(MAX_LINKS + 1, [(i, i + 1) for i in range(MAX_LINKS)])
