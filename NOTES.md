@@ -61,4 +61,6 @@ SPEC.md is a short brief. These are the readings that the program takes.
   `BYE too_long` there, and not `ERR syntax`.
 - With a staff address, and fewer than 16 files to spare, a client that gets `BYE full` at the kiosks'
   address is disconnected at once, so it may see a reset after that line.
+- At a shutdown, a search that isn't done within 2 seconds is dropped, and its kiosk gets just
+  `BYE shutdown`.
 - A retired closure applies again if its id returns to the map before staff have reopened it.

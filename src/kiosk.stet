@@ -1,6 +1,8 @@
 // Carries out a kiosk's requests. A kiosk serves one traveler at a time, so its session is kept
 // with its connection.
 import cores
+import runtime
+import tasks
 import server/listener
 import ./closures { Snapshot }
 import ./protocol { SessionRequest }
@@ -133,11 +135,20 @@ fn Kiosk.next_page(edit self, airport: Terminal, closed: Set<Text>, now: Moment)
 
 fn Kiosk.begin(edit self, airport: Terminal, closed: Set<Text>, trip: Trip, now: Moment) -> Answer {
   // On a helper thread, a search of a large map doesn't hold up other kiosks or staff. A connection
-  // has no deadline, so its search is only dropped when a shutdown cancels it.
-  @session =
-    cores.compute(() => Session(airport, trip, closed, now)) else fail listener.EndReason.draining
+  // has no deadline, so its search is only dropped for a shutdown.
+  @session = tasks.cancel_when(
+    () => cores.compute(() => Session(airport, trip, closed, now)),
+    wait_for_end_of_searches,
+  ) else fail listener.EndReason.draining
   direct = @current().direct_route(airport, closed) catch :no_route { return :searched(none) }
   :searched(direct)
+}
+
+// Searches get the first half of a shutdown's 4 seconds. One that ran on to the listener's deadline
+// could be killed there, and its kiosk would get no goodbye.
+fn wait_for_end_of_searches() {
+  :stop = Signal.wait_for_term() else return
+  _ = tasks.sleep(2s - Duration.from_ms(runtime.read(:since_sigterm_ms) else 0))
 }
 
 // ## The rules, as the claims state them
