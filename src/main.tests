@@ -307,6 +307,33 @@ test "whatever characters a token has, and up to the longest that fits a line, i
   with_token(token, () => { expect try_token(token) == "OK" })
 }
 
+fn without_server(setting: Str, scenario: fn()) {
+  scenarios.run(
+    main,
+    autostart: false,
+    settings: ["STAFF_TOKENS={setting}"],
+    files: [("map.json", sample.map_json)],
+    scenario,
+  )
+}
+
+test "a token of 16 bytes signs in, and so does one of 506" {
+  token = "q".repeat(each(16, 506))
+  with_token(token, () => {
+    expect try_token(token) == "OK"
+    expect try_token("{token}\r") == "OK"
+  })
+}
+
+test "the server doesn't start with a token that's too short or too long, and doesn't print it" {
+  token = "q".repeat(each(15, 507))
+  without_server("{each("", "ann:ann-0123456789abcdef,")}cy:{token}", () => {
+    logged = refusal(arguments)
+    expect logged.contains("16 to 506 bytes")
+    expect not logged.contains("qqq") and not logged.contains("0123456789")
+  })
+}
+
 test "guesses from a private address aren't limited" {
   with_server(() => {
     for i in 0..50 { expect try_token("guess-{i}") == "ERR denied" }
