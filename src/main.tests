@@ -334,6 +334,55 @@ test "the server doesn't start with a token that's too short or too long, and do
   })
 }
 
+// A token of this many bytes, some of which are `part`.
+fn token_of(size: Size, part: Str) -> Text {
+  start = if size >= 12 { "qqq{part.repeat(3)}" } else { "" }
+  start + "q".repeat(size - start.size)
+}
+
+fn escaped(token: Str) -> Text { token.char_list().map(c => "\\u{Int(c).hex(4)}").join("") }
+
+test "however the tokens are written, the server starts only if all are long enough and can sign in" {
+  set_time_limit(120s)
+  size = each(0, 1, 15, 16, 506, 507, 20_000)
+  token = token_of(size, each("q", "é", ":", " "))
+  good = "ann-0123456789abcdef"
+  setting = match each(0..4) {
+    0 => "cy:{token},ann:{good}"
+    1 => "ann:{good},{"c".repeat(30)}:{token}"
+    2 => " \{\"{good}\": \"ann\", \"{token}\": \"{"c".repeat(30)}\"\}"
+    else => "\{\"{escaped(token)}\":\"cy\",\"{good}\":\"ann\"\}"
+  }
+
+  without_server(setting, () => {
+    if 16 <= size <= 506 {
+      start(arguments.words().map(word => "{word}"))
+      expect try_token(token) == "OK" and try_token(good) == "OK"
+    } else {
+      logged = refusal(arguments)
+      expect logged.contains("16 to 506 bytes")
+      expect ["qqq", "u0071", "0123456789"].all(part => not logged.contains(part))
+    }
+  })
+}
+
+// A token that's put in the wrong place may be read as a name.
+test "no part of a mistaken STAFF_TOKENS is printed" {
+  token = "ann-0123456789abcdef"
+  setting = each(
+    "{token}:ann",
+    "\{\"ann\":\"{token}\"\}",
+    "\{\"{token}\":7\}",
+    "\{\"{token}\":\"ann\",\"{token}\":\"bo\"\}",
+    "\{{token}",
+    "{token}",
+  )
+  without_server(setting, () => {
+    logged = refusal(arguments)
+    expect logged.contains("STAFF_TOKENS") and not logged.contains("0123456789")
+  })
+}
+
 test "guesses from a private address aren't limited" {
   with_server(() => {
     for i in 0..50 { expect try_token("guess-{i}") == "ERR denied" }
