@@ -13,10 +13,6 @@ SPEC.md is a short brief. These are the readings that the program takes.
 - **Which sessions does a batch affect?** Those with a route or a stop that it closes, shown yet or
   not, and those whose search was turned away by something that it reopens. So a reopening can mark
   a session whose answers turn out the same.
-- **Should the server limit guesses at a token, or refuse to start with a short one?** It does
-  neither on a private network, so a token that a person chose can be guessed from any kiosk's
-  socket, at over 10,000 guesses a second on loopback, with nothing in the log. A limit would also
-  let one faulty client lock staff out from its address.
 - **Will a checkpoint ever have steps?** It's taken to be step-free, and the map can't say otherwise.
   Unless its steps are mapped as a link of their own, a step-free route goes over them.
 - **Will tens of thousands of things be closed at once?** Each kiosk copies the closures for each
@@ -41,6 +37,7 @@ SPEC.md is a short brief. These are the readings that the program takes.
 10. If I name a version, my batch takes effect only on exactly that version, even when a colleague
     commits at the same moment.
 11. However many kiosks are connected, I can sign in at the staff address and close something.
+12. The server doesn't start with a token of under 16 or over 506 bytes, and never prints a token.
 
 ## Other rules
 - Stops with the same added time are in the order of their ids.

@@ -8,13 +8,13 @@ A TCP server for airport kiosks. It lists the shops that a traveler can visit on
     TOKEN=$(openssl rand -hex 16)
     STAFF_TOKENS=ann:$TOKEN tmp/main --listen 127.0.0.1:7000 --staff-listen 127.0.0.1:7001 --map maps/sample.json
 
-`STAFF_TOKENS` is `name:token` pairs with commas between them. Closures are saved in `./data`, or the folder that `--data` names. After the first start, set `DATA_THERE=1`, or a missing folder means that the server starts with everything open. The map and the tokens are read at startup, so it takes a restart to withdraw a token. Kiosks don't sign in and nothing is encrypted, so keep the server on a private network, where nobody else can read a token as it's sent.
+`STAFF_TOKENS` is `name:token` pairs with commas between them. If any token is under 16 or over 506 bytes, the server exits with code 2 before it listens. Closures are saved in `./data`, or the folder that `--data` names. After the first start, set `DATA_THERE=1`, or a missing folder means that the server starts with everything open. The map and the tokens are read at startup, so it takes a restart to withdraw a token. Kiosks don't sign in and nothing is encrypted, so keep the server on a private network, where nobody else can read a token as it's sent.
 
 **`--staff-listen` gives staff an address of their own,** with room for 16 connections however full the kiosks' address is. It's optional, but without it kiosks can hold every slot. Its first line must be `STAFF token`, and any other gets `ERR syntax`. `STAFF` works at the kiosks' address too. Once both are ready, the server prints `listening on …` and then `staff listening on …`. If either can't be used, it exits with code 1.
 
 The staff's slots come out of the kiosks'. A process that's short of files or memory has fewer of both, so allow it at least 48 open files and 32 MB for staff to have 8 or more.
 
-**Only its randomness keeps a token from being guessed,** so make each from 16 random bytes, as above. Anyone on a private or loopback address, or behind a proxy that has one, can guess without limit. A public address gets 30 wrong tries and then one every 2 seconds, but only guesses of under 16 bytes are held to that. The server accepts a token that short, with a warning in its log.
+**Only its randomness keeps a token from being guessed,** so make each from 16 random bytes, as above. Anyone on a private or loopback address, or behind a proxy that has one, can guess without limit. A public address gets 30 wrong tries and then one every 2 seconds, but only guesses of under 16 bytes are held to that. Wrong guesses aren't logged.
 
 Connect with any line client, such as `nc 127.0.0.1 7000`. Here `>` marks what you send, and it's 09:40 UTC:
 
@@ -62,7 +62,7 @@ A kiosk's connection holds one session at a time.
 | `ROUTE [shop]` | The way to the gate, direct or by that shop: n of `LEG seconds kind id place name`, where `place` is where the leg ends |
 | `REFRESH` | Searches again with the latest closures, and replies as `OPEN` does |
 | `END` | Ends the session |
-| `STAFF token` | Makes this a staff connection, which takes only the two requests below. The token is the rest of the line, so it can have spaces, and up to 506 bytes |
+| `STAFF token` | Makes this a staff connection, which takes only the two requests below. The token is the rest of the line, so it can have spaces |
 | `COMMIT [if-version=N] close=id reopen=id …` | Closes and reopens any links and shops as one batch. `OK` means that it's on disk. With `if-version`, which has to come first, the batch takes effect only on exactly that version |
 | `CLOSURES` | n of `CLOSED id since=time name`, with the name of who closed it |
 
@@ -80,7 +80,7 @@ When a batch affects a session, the server sends `STALE version=n` between repli
 | `conflict ID` | The batch both closes and reopens it |
 | `not_saved`, `unconfirmed` | The batch wasn't saved, or may not have been |
 | `syntax`, `denied` | The line isn't a request, or the token is wrong. The connection closes |
-| `try_later` | The token is under 16 bytes, and comes from a public address that's out of tries. The connection closes |
+| `try_later` | The token is under 16 bytes, so it's wrong, and comes from a public address that's out of tries. The connection closes |
 
 The server may also end a connection with `BYE idle` (after 15 minutes, or 30 seconds in the middle of a line), `BYE shutdown`, `BYE full` or `BYE too_long` (a line of over 512 bytes, or 128 KiB for staff).
 

@@ -14,6 +14,7 @@ import server/saved_state
 import ./closures { State, database }
 import ./map_file { MapFile }
 import ./replies
+import ./staff_tokens
 import ./talk { Door }
 import ./terminal { Terminal }
 
@@ -126,7 +127,7 @@ fn listen(
 fn main() {
   system.private_file_modes()  // so that this machine's other users can't read what it saves
   options = cli.read<Options>("directions")
-  tokens = config.tokens_from_env("STAFF_TOKENS")
+  tokens = staff_tokens.load()
   airport = load_map(options.map.path())
   Log.line("the map has {airport.links.size} links and {airport.shops.size} shops")
 

@@ -302,8 +302,8 @@ test "a token can be several words, and only the whole of it signs in" {
 // The server refuses to start with a control character in a token, or a space at either end.
 test "whatever characters a token has, and up to the longest that fits a line, it signs in" {
   printable = List.filled_by(95, i => "{Char(u8(32 + i))}")
-  middles = printable + ["  ", " STAFF ", "é", "\u{a0}", "\u{2028}", "x".repeat(504)]
-  token = "a{middles[each(0..middles.size)]}z"
+  middles = printable + ["  ", " STAFF ", "é", "\u{a0}", "\u{2028}", "x".repeat(490)]
+  token = "abcdefgh{middles[each(0..middles.size)]}stuvwxyz"
   with_token(token, () => { expect try_token(token) == "OK" })
 }
 
@@ -407,8 +407,8 @@ fn main_in_public() -> u8 {
   with Net = PublicNet {} { main() }
 }
 
-test "a public address that guesses too often is told to try later, but only for a short token" {
-  settings: List<Str> = ["--listen", "127.0.0.1:8090", "--map", "map.json", "{tokens},cy:short"]
+test "a public address that guesses too often is told to try later, but only for a short guess" {
+  settings: List<Str> = ["--listen", "127.0.0.1:8090", "--map", "map.json", tokens]
   scenarios.run(main_in_public, settings: settings, files: [("map.json", sample.map_json)], () => {
     replies = List.filled_by(40, i => try_token("guess-{i}"))
     expect replies[..30].all(reply => reply == "ERR denied") and replies.has("ERR try_later")
@@ -416,7 +416,7 @@ test "a public address that guesses too often is told to try later, but only for
     expect try_token("ann-0123456789abcdeg") == "ERR denied"
     expect try_token("ann-0123456789abcdef") == "OK"
     wait(1m)
-    expect try_token("short") == "OK"
+    expect try_token("short") == "ERR denied"
   })
 }
 

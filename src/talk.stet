@@ -13,7 +13,7 @@ import ./staff
 import ./terminal { Terminal }
 import ./trip { Trip }
 
-const max_line_size = 512
+pub const max_line_size = 512
 
 const staff_slots = 16  // One public address may hold half of them, which is 8.
 
