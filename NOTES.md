@@ -1,24 +1,7 @@
 # Notes
 
 ## Open questions
-SPEC.md is a short brief. These are the readings that the program takes.
-
-- **What does "in time" mean?** The traveler leaves the kiosk now, spends the shop's usual visit
-  time there, and is at the gate no later than the boarding time. There's no further margin.
-- **Who says which secure areas a traveler may enter?** The map, and not the kiosk. It takes both a
-  boarding pass that admits them, which follows from their gate, and clearance from the last
-  checkpoint that they passed. Stepping into a public area loses that clearance.
-- **Do queues and rides count as "walking time"?** Yes. Added walking time is all that a stop adds
-  to the quickest way to the gate, apart from the visit itself.
-- **Which sessions does a batch affect?** Those with a route or a stop that it closes, shown yet or
-  not, and those whose search was turned away by something that it reopens. So a reopening can mark
-  a session whose answers turn out the same.
-- **Will a checkpoint ever have steps?** It's taken to be step-free, and the map can't say otherwise.
-  Unless its steps are mapped as a link of their own, a step-free route goes over them.
-- **Will tens of thousands of things be closed at once?** Each kiosk copies the closures for each
-  request and each batch. With 500 kiosks connected, a batch keeps the server busy for 0.2 s if 5,000
-  ids are closed, and for 8 s if 124,000 are. One shared copy would be quicker, but the proof that a
-  request sees the latest closures would then have to trust that copy.
+None.
 
 ## Rules that always hold
 1. If I'm offered a stop, I can visit it and still reach my gate by boarding time.
@@ -40,6 +23,16 @@ SPEC.md is a short brief. These are the readings that the program takes.
 12. The server doesn't start with a token of under 16 or over 506 bytes, and never prints a token.
 
 ## Other rules
+- "In time" means that the traveler leaves the kiosk now, spends the shop's usual visit time there,
+  and is at the gate no later than the boarding time. There's no further margin.
+- The map, and not the kiosk, says which secure areas a traveler may enter. It takes both a boarding
+  pass that admits them, which follows from their gate, and clearance from the last checkpoint that
+  they passed. Stepping into a public area loses that clearance.
+- Queues and rides count as walking time. Added walking time is all that a stop adds to the quickest
+  way to the gate, apart from the visit itself.
+- A batch affects the sessions with a route or a stop that it closes, shown yet or not, and those
+  whose search was turned away by something that it reopens. So a reopening can mark a session whose
+  answers turn out the same.
 - Stops with the same added time are in the order of their ids.
 - Each page and route is judged by the clock when it's asked for, so a stop can drop out between two
   pages. That doesn't make the session stale. `spare` doesn't count the wait for the reply.

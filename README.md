@@ -12,7 +12,7 @@ A TCP server for airport kiosks. It lists the shops that a traveler can visit on
 
 **`--staff-listen` gives staff an address of their own,** with room for 16 connections however full the kiosks' address is. It's optional, but without it kiosks can hold every slot. Its first line must be `STAFF token`, and any other gets `ERR syntax`. `STAFF` works at the kiosks' address too. Once both are ready, the server prints `listening on …` and then `staff listening on …`. If either can't be used, it exits with code 1.
 
-The staff's slots come out of the kiosks'. A process that's short of files or memory has fewer of both, so allow it at least 48 open files and 32 MB for staff to have 8 or more.
+The staff's slots come out of the kiosks'. A process that's short of files or memory has fewer of both, so allow it at least 48 open files and 32 MB for staff to have 8 or more. Staff share the processor with kiosks, so on a very busy server their replies are slower.
 
 **Only its randomness keeps a token from being guessed,** so make each from 16 random bytes, as above. Anyone on a private or loopback address, or behind a proxy that has one, can guess without limit. A public address gets 30 wrong tries and then one every 2 seconds, but only guesses of under 16 bytes are held to that. Wrong guesses aren't logged.
 
@@ -96,6 +96,8 @@ maps/sample.json shows every field but `retired`, which is described below.
 
 There can be 10,000 shops and 125,000 links. A link in a secure area counts once for each different set of areas, given by a checkpoint or a kiosk, that includes that area. At that size, a search takes tens of milliseconds and a session holds about 5 MB.
 
+The server isn't meant for tens of thousands of closures at once. Each kiosk copies them, so with 500 kiosks a batch keeps it busy for 0.2 s if 5,000 ids are closed, and for 8 s if 124,000 are.
+
 ### Changing a map while something is closed
 
 Closures go by id, and the server can't tell a renaming from a removal. So if a closure's id isn't a link or a shop of the map, it exits with code 2 before it listens, and changes no closure. It logs how many such ids there are, and the first 20 in order.
@@ -120,7 +122,9 @@ The proofs begin at a parsed request and a loaded map. They end at the values in
 - Closing any of a session's stops, shown yet or not, marks it stale. So does reopening what its search recorded as being in its way. A stale session gives no directions until a new search replaces it.
 - Of the stops that the search found, the pages give each one that's in the category and still in time, once, by added time and then by id. A page is full if more follow, and is never larger than was asked.
 - A kiosk's request is refused only for the reason that's given. For `no_route` and `no_stop`, that means that the search found none, or that time has run out for the stop.
-- Applying a batch changes just the ids that it names, and raises the version by one. It's refused, with no change, exactly when it has an unknown id or a conflict.
+- Applying a batch changes just the ids that it names, and raises the version by one. It's refused, with no change, exactly when it names another version, or has an unknown id or a conflict.
+- A batch that names a version is only ever saved as the next one after it, whatever else is being committed.
+- The server serves travelers only if each closure that it loaded is a link or a shop of the map, or is retired by it. The check at startup refuses no other map, and no batch makes that untrue.
 - A `COMMIT` gets `OK` only after the store has saved that batch, with all that it closes and reopens, at the version in the reply.
 - No change to the closures leaves the version as it was, and the version never goes back.
 - A connection commits nothing, and isn't shown the list of closures, before it has given a valid token. A wrong token gets just `denied` or `try_later`.
@@ -138,7 +142,9 @@ So if the search proposed a forbidden route, the kiosk would lose its connection
 **Only tested:**
 - Against a slow model, on thousands of random terminals: that routes are the quickest, that the search finds every stop that fits, and that a session that isn't marked stale still has the right answers. That covers the routes that haven't been shown, and what the search records as being in its way. Also that a closure that's on none of a session's routes leaves it alone.
 - Against that model, through the whole server: `spare`, and the text of routes and pages, across batches, refreshes and new sessions.
-- On a simulated network and disk: that a waiting kiosk is woken and told of a batch, and that a batch is saved whole through crashes and power failures.
-- That a valid token signs in, that no token reaches the log or the disk, when guesses are limited, and the longest lines.
+- On a simulated network and disk: that a waiting kiosk is woken and told of a batch, and that a batch is saved whole through crashes and power failures. Also that of two batches for the same version, just one takes effect.
+- Which ids the server names when it refuses a map, and the steps for renaming something that's closed.
+- The staff address: its replies, its start and its shutdown. On the built server, that 8 staff can sign in and commit while crowds of kiosks leave it short of files or memory.
+- The limits on a token's size, that a valid token signs in, that no token reaches the log or the disk, when guesses are limited, and the longest lines.
 - Reading the map and the requests, and the text of the other replies.
 - The largest maps and batches, 500 kiosks at once, `BYE full`, and a shutdown during searches, on the built server (test/largest.py).
