@@ -4,35 +4,44 @@
 None.
 
 ## Rules that always hold
-1. If I'm offered a stop, I can visit it and still reach my gate by boarding time.
+1. If I'm offered a stop, I can visit it and still reach my gate by boarding time, counting the
+   reported queues.
 2. I'm never sent through something that's closed, the wrong way through a checkpoint or along an
    escalator or a one-way link, or into a secure area that I may not enter.
 3. If I asked for a step-free route, it has no stairs and no escalators.
-4. The times of my route's legs add up exactly to the total that I'm quoted.
+4. The times of my route's legs, waits included, add up exactly to the total that I'm quoted.
 5. I'm offered every stop that fits, once each, with the least added walking first.
 6. When a batch affects my session, my kiosk is told, and gets no more directions until it refreshes.
-7. Only staff can close or reopen anything. A batch takes effect whole or not at all, and once it's
-   confirmed, it survives a crash.
+7. Only staff can close or reopen anything, or set a wait. A batch takes effect whole or not at all,
+   and once it's confirmed, it survives a crash.
 8. My directions are for the kiosk, gate, boarding time and needs that I gave last, and go by the
    shop that I asked for.
-9. The server never serves travelers while a closure's id is missing from the map, unless the map
-   retires it.
+9. The server never serves travelers while the id of a closure or a wait is missing from the map,
+   unless the map retires it.
 10. If I name a version, my batch takes effect only on exactly that version, even when a colleague
     commits at the same moment.
 11. However many kiosks are connected, I can sign in at the staff address and close something.
 12. The server doesn't start with a token of under 16 or over 506 bytes, and never prints a token.
+13. Every time that I'm quoted includes each wait now in force on that route, once for each time that
+    I'd meet it.
+14. A wait that's raised off my routes, or set to what it was, doesn't interrupt me. Nor does one
+    that's lowered where I couldn't go.
 
 ## Other rules
-- "In time" means that the traveler leaves the kiosk now, spends the shop's usual visit time there,
-  and is at the gate no later than the boarding time. There's no further margin.
+- "In time" means that the traveler leaves the kiosk now, spends the shop's wait and its usual visit
+  time there, and is at the gate no later than the boarding time. There's no further margin.
 - The map, and not the kiosk, says which secure areas a traveler may enter. It takes both a boarding
   pass that admits them, which follows from their gate, and clearance from the last checkpoint that
   they passed. Stepping into a public area loses that clearance.
-- Queues and rides count as walking time. Added walking time is all that a stop adds to the quickest
-  way to the gate, apart from the visit itself.
+- Rides, and queues at links, count as walking time. Added walking time is all that a stop adds to
+  the quickest way to the gate, apart from the visit itself and the shop's own wait.
 - A batch affects the sessions with a route or a stop that it closes, shown yet or not, and those
   whose search was turned away by something that it reopens. So a reopening can mark a session whose
   answers turn out the same.
+- A batch also affects a session if it changes a wait on one of its routes, or takes a wait elsewhere
+  below what its search counted. That has to be at a link that's on some open and permitted way from
+  the kiosk to the gate, however long, or at an open shop on such a way that would then have fitted.
+  If something's closed that keeps the traveler from it, the session is marked when that reopens.
 - Stops with the same added time are in the order of their ids.
 - Each page and route is judged by the clock when it's asked for, so a stop can drop out between two
   pages. That doesn't make the session stale. `spare` doesn't count the wait for the reply.
@@ -45,6 +54,9 @@ None.
 - Sessions aren't saved. They end with their connections.
 - Closing a shop doesn't close the place that it's at.
 - Closing what's already closed keeps its first name and time. Every accepted batch raises the version.
+- A batch's closures and reopenings are checked before its waits, so their mistake is the one that's
+  reported. A wait's seconds can have leading zeros.
+- `wait=ID:0` for a retired id that has no wait gets `ERR unknown_id`, as reopening an open one does.
 - `if-version` takes any number of decimal digits. Leading zeros don't count, and a number that's too
   large to be a version gets `ERR changed`.
 - The staff address has the same `BYE`s as the kiosks', so a first line of over 512 bytes gets
@@ -53,4 +65,5 @@ None.
   address is disconnected at once, so it may see a reset after that line.
 - At a shutdown, a search that isn't done within 2 seconds is dropped, and its kiosk gets just
   `BYE shutdown`.
-- A retired closure applies again if its id returns to the map before staff have reopened it.
+- A retired closure or wait applies again if its id returns to the map before staff have reopened or
+  cleared it.
