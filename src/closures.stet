@@ -1,14 +1,18 @@
-// What staff have closed. It's the only data that the server saves.
+// What staff have closed, and the waits that they've reported. It's all that the server saves.
 import server/saved_state
 import server/store
-import ./terminal { Terminal }
+import ./terminal { Seconds, Terminal }
 
 pub data Closure { by: Text, since: Moment }
+
+// A queue at a link or a shop, on top of the map's time.
+pub data Wait { seconds: Seconds, by: Text, since: Moment }
 
 pub type State {
   pub readonly version: Int = 0,  // how many batches have been committed
   // The key is the id of a link or a shop, which stays the same when the map is edited.
   pub readonly closures: store.Table<Text, Closure> = store.Table(),
+  pub readonly waits: store.Table<Text, Wait> = store.Table(),
 }
 
 pub State is store.Tables
@@ -27,6 +31,12 @@ pub State is saved_state.Stored {
       is_new or after.closures.all_changes(before.closures, (_, was, now) => was == now),
     )
     proved require is_announced
+
+    are_waits_announced = tx.keeps_rule(
+      "a change to the waits raises the version",
+      is_new or after.waits.all_changes(before.waits, (_, was, now) => was == now),
+    )
+    proved require are_waits_announced
   }
 }
 
@@ -49,15 +59,23 @@ pub fn State.missing_from(self, airport: Terminal) -> List<Text> {
 // The version that a batch is meant for. One that's `too_large` for an Int is never reached.
 pub type Expected = any_version | version(Int) | too_large
 
-pub data Batch { close: List<Text>, reopen: List<Text>, expected: Expected = :any_version }
+// A wait to set. One with no `seconds` is cleared.
+pub data Report { id: Text, seconds: Seconds? }
+
+pub data Batch {
+  close: List<Text>,
+  reopen: List<Text>,
+  waits: List<Report> = [],
+  expected: Expected = :any_version,
+}
 
 pub type Rejection =
   | changed(Int)      // This is the version, and the batch is meant for another.
   | unknown_id(Text)  // It's not a link or a shop.
-  | conflict(Text)    // The batch both closes and reopens it.
+  | conflict(Text)    // The batch both closes and reopens it, or gives it two different waits.
 
 // Applies a batch, and returns the new version. Closing what's closed, or reopening what's open,
-// does nothing.
+// does nothing. `closure` has the batch's name and time, which its waits get too.
 pub fn State.apply(edit self, airport: Terminal, batch: Batch, closure: Closure) -> Int {
   claim succeeds == (old self).accepts(airport, batch)
   claim if fails { identical(self, old self) }
@@ -78,10 +96,28 @@ pub fn State.apply(edit self, airport: Terminal, batch: Batch, closure: Closure)
     }
   }
 
+  // A wait replaces the one before, along with its name and time. The others are left alone.
+  claim if succeeds {
+    every report in batch.waits { @waits.row(report.id) == report.to_wait(closure) }
+  }
+
+  claim if succeeds {
+    every id: Text {
+      batch.waits.any(report => report.id == id) or @waits.row(id) == (old self).waits.row(id)
+    }
+  }
+
   @check(airport, batch)
   for id in batch.reopen { @closures.remove(id) }
   for id in batch.close {
     if not @closures.has(id) { @closures.insert(id, closure) }
+  }
+
+  for report in batch.waits {
+    match report.seconds {
+      some(seconds) => @waits.put(report.id, Wait { seconds, by: closure.by, since: closure.since })
+      none => @waits.remove(report.id)
+    }
   }
 
   @version += 1
@@ -109,6 +145,17 @@ fn State.check(self, airport: Terminal, batch: Batch) {
 
     // A closure may be of something that the map has retired.
     if not airport.can_close(id) and not @closures.has(id) { fail Rejection.unknown_id(id) }
+  }
+
+  var reported = Map<Text, Seconds?>()
+  for report in batch.waits {
+    Report { id, seconds } = report
+
+    // So may a wait, and then it can only be cleared.
+    is_cleared = seconds is none and @waits.has(id)
+    if not airport.can_close(id) and not is_cleared { fail Rejection.unknown_id(id) }
+    if reported.get(id) is some(earlier) and earlier != seconds { fail Rejection.conflict(id) }
+    reported[id] = seconds
   }
 }
 
@@ -138,5 +185,14 @@ spec fn State.is_as_expected(self, batch: Batch) -> Bool {
 spec fn State.accepts(self, airport: Terminal, batch: Batch) -> Bool {
   @is_as_expected(batch)
     and (every id in batch.close { airport.can_close(id) and not batch.reopen.has(id) })
-    and every id in batch.reopen { airport.can_close(id) or @closures.row(id) is not none }
+    and (every id in batch.reopen { airport.can_close(id) or @closures.row(id) is not none })
+    and every report in batch.waits {
+      (airport.can_close(report.id)
+          or (report.seconds is none and @waits.row(report.id) is not none))
+        and every other in batch.waits { other.id != report.id or other.seconds == report.seconds }
+    }
+}
+
+spec fn Report.to_wait(self, stamp: Closure) -> Wait? {
+  Wait { seconds: try @seconds, by: stamp.by, since: stamp.since }
 }

@@ -19,12 +19,16 @@ import ./talk { Door }
 import ./terminal { Terminal }
 
 // Nothing is saved for a client that hasn't given a valid token, and it isn't shown who closed
-// what.
+// or reported what.
 claim before saved_state.Database.change(_, _, _) inside talk.sign_in {
   auth_throttle.verify_token_text returned :valid(_)
 }
 
 claim before replies.closure_list(_) inside talk.sign_in {
+  auth_throttle.verify_token_text returned :valid(_)
+}
+
+claim before replies.wait_list(_) inside talk.sign_in {
   auth_throttle.verify_token_text returned :valid(_)
 }
 
@@ -35,7 +39,7 @@ data Options is cli.Cli {
   listen: net.Address,         // where kiosks and staff connect
   staff_listen: net.Address?,  // where only staff connect, however many kiosks there are
   map: cli.File,               // the terminal's map, in JSON
-  data: cli.File?,             // the folder that holds the closures (data by default)
+  data: cli.File?,             // the folder that holds the closures and waits (data by default)
 }
 
 fn load_map(file: Path) -> Terminal {

@@ -3,6 +3,7 @@ import json
 import net
 import random
 import tasks
+import time
 import server/scenarios {
   checkpoint, connect_to, power_loss, program_is_running, run_command, send_sigterm, set_disk_fault,
   start, start_command, wait, write_bytes, write_file, close, count_files_containing,
@@ -580,6 +581,123 @@ test "whatever fails, only one batch takes effect on a version, and a refused on
         else => expect reply is "" | "ERR unconfirmed"
       }
     }
+  })
+}
+
+// ## Reporting waits
+
+// Asks for the waits on a new connection, and returns them as `id:seconds`.
+fn listed_waits() -> List<Text> {
+  sign_in("auditor")
+  listing = send("auditor", "WAITS")
+  close("auditor")
+  listing.lines()[1..].map(line => {
+    words = line.words().list()
+    "{words[1]}:{words[2].trim_prefix("seconds=")}"
+  })
+}
+
+test "a wait replaces the one before, lasts until it's cleared, and is apart from any closure" {
+  with_server(() => {
+    sign_in("ann")
+    expect send("ann", "COMMIT wait=lift:30 close=lift wait=beans:5") == "OK version=1"
+    expect send("ann", "COMMIT wait=beans:90 reopen=lift close=beans") == "OK version=2"
+    expect listed_waits() == ["beans:90", "lift:30"]
+    expect send("ann", "COMMIT wait=beans:0") == "OK version=3"
+    expect listed_waits() == ["lift:30"] and closed_ids() == ["beans"]
+  })
+}
+
+test "a batch with a mistaken wait changes nothing, but the same wait twice is fine" {
+  with_server(() => {
+    sign_in("ann")
+    expect send("ann", "COMMIT close=lift wait=plaza:5") == "ERR unknown_id plaza"
+    expect send("ann", "COMMIT wait=lift:5 wait=plaza:0") == "ERR unknown_id plaza"
+    expect send("ann", "COMMIT wait=lift:5 close=plaza") == "ERR unknown_id plaza"
+    expect send("ann", "COMMIT close=lift wait=stairs:5 wait=stairs:0") == "ERR conflict stairs"
+    expect send("ann", "COMMIT wait=lift:0 wait=beans:5 wait=lift:6") == "ERR conflict lift"
+    expect send("ann", "COMMIT if-version=3 wait=nothing:5") == "ERR changed version=0"
+    expect send("ann", "CLOSURES") == "OK 0 version=0" and send("ann", "WAITS") == "OK 0 version=0"
+
+    expect send("ann", "COMMIT if-version=0 wait=lift:86400 wait=lift:86400 wait=stairs:0")
+      == "OK version=1"
+    expect listed_waits() == ["lift:86400"]
+  })
+}
+
+test "a malformed wait is a syntax error, and a kiosk can neither set nor list waits" {
+  with_server(() => {
+    for i, words in [
+      "wait=lift",
+      "wait=lift:",
+      "wait=:5",
+      "wait=lift:-1",
+      "wait=lift:1.5",
+      "wait=lift:86401",
+      "wait=lift:+5",
+      "wait=lift:5:5",
+      "wait=lift:18446744073709551621",
+      "wait=lift:5 if-version=0",
+    ] {
+      sign_in("ann-{i}")
+      expect send("ann-{i}", "COMMIT {words}") == "ERR syntax"
+    }
+
+    expect send("kiosk", "WAITS") == "ERR syntax"
+    expect send("stranger", "COMMIT wait=lift:5") == "ERR syntax"
+    expect listed_waits() == []
+  })
+}
+
+test "a wait outlasts a power failure, with the name and time of the latest batch that set it" {
+  with_server(() => {
+    sign_in("ann")
+    sign_in("bo", "bo")
+    expect send("ann", "COMMIT wait=security:600 wait=lift:30 close=lift") == "OK version=1"
+    wait(1m)
+    expect send("bo", "COMMIT wait=security:600") == "OK version=2"
+    expect send("bo", "COMMIT wait=security:5 wait=plaza:5") == "ERR unknown_id plaza"
+    power_loss()
+    start([])
+
+    sign_in("after")
+    ann_time = send("after", "CLOSURES").words().list()[5].trim_prefix("since=")
+    listing = send("after", "WAITS")
+    bo_time = listing.words().list()[11].trim_prefix("since=")
+    expect listing == """
+      OK 2 version=2
+      WAIT lift seconds=30 since={ann_time} ann
+      WAIT security seconds=600 since={bo_time} bo
+      """
+    expect time.parse(ann_time) is some(first)
+      and time.parse(bo_time) is some(second)
+      and 1m <= second - first < 61s
+  })
+}
+
+test "of waits that are reported at once, the one with the later version stands" {
+  with_server(() => {
+    names = ["ann", "bo"]
+    for name in names { sign_in(name, name) }
+    replies =
+      simulate(only: [], () => tasks.map_index(2, i => send(names[i], "COMMIT wait=lift:{i + 1}")))
+    expect replies.sorted() == ["OK version=1", "OK version=2"]
+    expect listed_waits() == [if replies[0] == "OK version=2" { "lift:1" } else { "lift:2" }]
+  })
+}
+
+test "whatever fails, waits are saved together with their batch, and confirmed ones are kept" {
+  with_server(() => {
+    sign_in("ann")
+    expect send("ann", "COMMIT wait=beans:60") == "OK version=1"
+    received = simulate(() => send("ann", "COMMIT wait=lift:30 close=stairs wait=beans:0"))
+    reply = received.trim_suffix("BYE shutdown").trim_end()  // One of the faults is a SIGTERM.
+
+    saved = listed_waits() + closed_ids()
+    is_unconfirmed = reply is "" | "ERR unconfirmed"
+    was_saved = saved == ["lift:30", "stairs"] and (reply == "OK version=2" or is_unconfirmed)
+    was_dropped = saved == ["beans:60"] and (reply == "ERR not_saved" or is_unconfirmed)
+    expect was_saved or was_dropped
   })
 }
 

@@ -1,7 +1,8 @@
 // Reads a request from its line.
 import time
-import ./closures { Batch, Expected }
+import ./closures { Batch, Expected, Report }
 import ./session { PageSize }
+import ./terminal { Seconds }
 import ./trip { Needs }
 
 pub type SessionRequest =
@@ -14,7 +15,7 @@ pub type SessionRequest =
   | end
 
 pub type KioskRequest = session(SessionRequest) | sign_in(token: Text)
-pub type StaffRequest = commit(Batch) | closures
+pub type StaffRequest = commit(Batch) | closures | waits
 
 // Each of these returns none if the line isn't a request.
 
@@ -58,6 +59,7 @@ pub fn parse_staff(line: [u8]) -> StaffRequest? {
   match words {
     ["COMMIT", _, ..] => :commit(try parse_batch(words[1..]))
     ["CLOSURES"] => :closures
+    ["WAITS"] => :waits
     else => none
   }
 }
@@ -70,11 +72,19 @@ fn parse_batch(words: [Str]) -> Batch? {
         batch.expected = try parse_expected(digits)
       ("close", some(id)) if id != "" => batch.close.push(id)
       ("reopen", some(id)) if id != "" => batch.reopen.push(id)
+      ("wait", some(report)) => batch.waits.push(try parse_report(report))
       else => return none
     }
   }
 
   batch
+}
+
+fn parse_report(text: Str) -> Report? {
+  (id, digits) = text.cut(':')
+  if id == "" { return none }
+  number = try (try digits).parse_digits(10)
+  Report { id, seconds: if number == 0 { none } else { try Seconds.of(number) } }
 }
 
 fn parse_expected(digits: Str) -> Expected? {
@@ -106,6 +116,12 @@ expect parse_staff(each("COMMIT", "COMMIT a", "COMMIT close=a shut=b", "COMMIT c
 test "a batch is for the version that it names" (version: Size) {
   expect parse_staff("COMMIT if-version={version} reopen=a")
     == some(:commit(Batch { close: [], reopen: ["a"], expected: :version(version) }))
+}
+
+test "a wait has the seconds that it names, and 0 clears it" (seconds: Seconds) {
+  waits: List<Report> = [Report { id: "a", seconds }, Report { id: "b", seconds: none }]
+  expect parse_staff("COMMIT wait=a:{seconds.zero_pad(each(1, 40))} wait=b:0")
+    == some(:commit(Batch { close: [], reopen: [], waits }))
 }
 
 test "no line makes a parser panic" (line: List<u8>) {

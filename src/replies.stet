@@ -59,3 +59,13 @@ pub fn closure_list(state: State) -> Text {
 
   text
 }
+
+pub fn wait_list(state: State) -> Text {
+  var text = "OK {state.waits.size()} version={state.version}\n"
+  for row in state.waits.all() {
+    wait = row.value()
+    text.add("WAIT {row.key()} seconds={wait.seconds} since={wait.since} {wait.by}\n")
+  }
+
+  text
+}

@@ -34,6 +34,7 @@ pub fn serve(edit connection: listener.Connection, airport: Terminal, name: Str)
     match request {
       :commit(batch) => connection.send(commit(airport, batch, name))
       :closures => connection.send(replies.closure_list(database.state()))
+      :waits => connection.send(replies.wait_list(database.state()))
     }
   }
 }
@@ -52,7 +53,8 @@ fn commit(airport: Terminal, batch: Batch, name: Str) -> Text {
     claim if succeeds {
       result == state.version
         and (every id in batch.close { state.closures.row(id) is not none })
-        and every id in batch.reopen { state.closures.row(id) is none }
+        and (every id in batch.reopen { state.closures.row(id) is none })
+        and every report in batch.waits { state.waits.row(report.id)?.seconds == report.seconds }
     }
 
     // A batch that names a version is saved as the very next one, so no other came between.
@@ -75,5 +77,10 @@ fn commit(airport: Terminal, batch: Batch, name: Str) -> Text {
   Log.line(
     "version {version} by {name}: closed {batch.close.join(" ")}, reopened {batch.reopen.join(" ")}"
   )
+  if not batch.waits.is_empty() {
+    waits = batch.waits.map(report => "{report.id}:{report.seconds else 0}")
+    Log.line("version {version} by {name}: waits {waits.join(" ")}")
+  }
+
   "OK version={version}\n"
 }
