@@ -49,11 +49,12 @@ pub fn State.snapshot(self) -> Snapshot {
   Snapshot { version: @version, closed: Set.of(@closures.all().keys()) }
 }
 
-// The ids that are closed, but that this map neither has nor retires, in order.
+// The ids that are closed or have a wait, but that this map neither has nor retires, in order.
 pub fn State.missing_from(self, airport: Terminal) -> List<Text> {
   claim result.is_empty() == @fits(airport)
 
-  @closures.all().keys().filter(id => not airport.can_close(id) and not airport.retired.has(id))
+  ids = @closures.all().keys() + @waits.all().keys().filter(id => not @closures.has(id))
+  ids.filter(id => not airport.can_close(id) and not airport.retired.has(id)).sorted()
 }
 
 // The version that a batch is meant for. One that's `too_large` for an Int is never reached.
@@ -167,10 +168,12 @@ pub spec fn Snapshot.is_of(self, state: State) -> Bool {
     and every id: Text { @closed.has(id) == (state.closures.row(id) is not none) }
 }
 
-// Whatever is closed is a link or a shop of this map, unless the map retires it.
+// Whatever is closed or has a wait is a link or a shop of this map, unless the map retires it.
 pub spec fn State.fits(self, airport: Terminal) -> Bool {
   every id: Text {
-    if @closures.row(id) is not none { airport.can_close(id) or airport.retired.has(id) }
+    if @closures.row(id) is not none or @waits.row(id) is not none {
+      airport.can_close(id) or airport.retired.has(id)
+    }
   }
 }
 

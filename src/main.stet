@@ -48,21 +48,23 @@ fn load_map(file: Path) -> Terminal {
   }
 }
 
-// What's missing may have been renamed and not removed, and then it would be open to travelers.
+// What's missing may have been renamed and not removed, and then it would be open to travelers,
+// with no wait.
 fn check_closures(saved: State, airport: Terminal) {
   claim succeeds == saved.fits(airport)
 
   missing = saved.missing_from(airport)
   if missing.is_empty() { return }
 
-  var message: LogLine = "the map lacks ids that are closed ({missing.size} in all):"
+  var message: LogLine = "the map lacks ids that are closed or have waits ({missing.size} in all):"
   for id in missing.first_items(20) { message.add(" {id}") }
   message.add(". Put them back or list them as retired, as README.md describes")
   fail config.exit_error(2, message)
 }
 
 fn serve(options: Options, airport: Terminal, tokens: config.Tokens, saved: ProofOnly<State>) {
-  // Nobody is served from a map that has lost track of a closure. State.apply keeps that true.
+  // Nobody is served from a map that has lost track of a closure or a wait. State.apply keeps
+  // that true.
   proved require saved.fits(airport)
 
   database.upkeep().run(() => match options.staff_listen {

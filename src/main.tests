@@ -784,6 +784,32 @@ test "a retired closure stays listed until it's reopened, and then the map can f
   })
 }
 
+test "a wait whose id has left the map stops the start, and if it's retired can only be cleared" {
+  var file = json.decode_strict<MapFile>(sample_without_beans())
+  file.links.retain(link => link.id != "lift")
+  smaller = json.encode(file).replace(`,"retired":[]`, "").into_bytes()
+  with_server(() => {
+    sign_in("before")
+    expect send("before", "COMMIT wait=beans:60 wait=lift:30 close=lift") == "OK version=1"
+    expect refusal_of_map(smaller).contains("(2 in all): beans lift.")
+    expect refusal_of_map(retiring(smaller, ["lift"])).contains("(1 in all): beans.")
+
+    restart_on(retiring(smaller, ["beans", "lift"]))
+    expect listed_waits() == ["beans:60", "lift:30"]
+    expect open("kiosk", "k-plaza A1", 1h) == "OK version=1 total=125 spare=3475"
+    sign_in("after")
+    for words in ["wait=beans:90", "wait=beans:60", "reopen=beans"] {
+      expect send("after", "COMMIT {words}") == "ERR unknown_id beans"
+    }
+
+    expect send("after", "COMMIT wait=beans:0 wait=lift:0 reopen=lift") == "OK version=2"
+    expect send("after", "COMMIT wait=beans:0") == "ERR unknown_id beans"
+    expect receive("kiosk") == ""
+    restart_on(smaller)
+    expect listed_waits() == []
+  })
+}
+
 test "something that's closed can be renamed as README.md says, and is never offered" {
   with_server(() => {
     sign_in("before")
