@@ -1,6 +1,7 @@
 // What staff have closed, and the waits that they've reported. It's all that the server saves.
 import server/saved_state
 import server/store
+import ./conditions { Conditions }
 import ./terminal { Seconds, Terminal }
 
 pub data Closure { by: Text, since: Moment }
@@ -40,13 +41,13 @@ pub State is saved_state.Stored {
   }
 }
 
-// The ids that were closed at one version.
-pub data Snapshot { version: Int, closed: Set<Text> }
+// How things stood at one version.
+pub data Snapshot { version: Int, conditions: Conditions }
 
 pub fn State.snapshot(self) -> Snapshot {
   claim result.is_of(self)
 
-  Snapshot { version: @version, closed: Set.of(@closures.all().keys()) }
+  Snapshot { version: @version, conditions: Conditions { closed: Set.of(@closures.all().keys()) } }
 }
 
 // The ids that are closed or have a wait, but that this map neither has nor retires, in order.
@@ -164,8 +165,9 @@ fn State.check(self, airport: Terminal, batch: Batch) {
 
 // It has the state's version, and just the ids that are closed there.
 pub spec fn Snapshot.is_of(self, state: State) -> Bool {
-  @version == state.version
-    and every id: Text { @closed.has(id) == (state.closures.row(id) is not none) }
+  @version == state.version and every id: Text {
+    @conditions.closed.has(id) == (state.closures.row(id) is not none)
+  }
 }
 
 // Whatever is closed or has a wait is a link or a shop of this map, unless the map retires it.

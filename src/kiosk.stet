@@ -5,6 +5,7 @@ import runtime
 import tasks
 import server/listener
 import ./closures { Snapshot }
+import ./conditions { Conditions }
 import ./protocol { SessionRequest }
 import ./route { Route }
 import ./session { Listing, Page, Refusal, Session }
@@ -33,12 +34,12 @@ pub fn Kiosk.notice(edit self, airport: Terminal, snapshot: Snapshot) -> Bool {
   proved require @is_on(airport)
   claim @is_on(airport) and @seen_version == snapshot.version
   claim @trip() == (old self).trip() and @listing() == (old self).listing()
-  claim result == (old self).goes_stale(snapshot.closed)
+  claim result == (old self).goes_stale(snapshot.conditions)
   claim @is_stale() == ((old self).is_stale() or result)
 
   @seen_version = snapshot.version
   edit current = @session else return false
-  current.notice(airport, snapshot.closed)
+  current.notice(airport, snapshot.conditions)
 }
 
 pub fn Kiosk.respond(
@@ -58,12 +59,12 @@ pub fn Kiosk.respond(
   // The session is that of the latest OPEN, and the answer is for it and for this request.
   claim if succeeds { @trip() == trip_after((old self).trip(), request, airport) }
   claim if succeeds {
-    @may_answer(request, result.answer, airport, snapshot.closed, now)
+    @may_answer(request, result.answer, airport, snapshot.conditions, now)
   }
 
   // The closures are noticed first. A kiosk that they affect is told, and gets no directions.
   claim if succeeds {
-    result.has_gone_stale == (old self).goes_stale(snapshot.closed)
+    result.has_gone_stale == (old self).goes_stale(snapshot.conditions)
   }
 
   claim if succeeds and request is :find(_, _) | :more | :route | :route_by(_) {
@@ -71,7 +72,9 @@ pub fn Kiosk.respond(
   }
 
   // A search is given these closures and this time.
-  claim before Session.new(_, _, closed, at) { identical(closed, snapshot.closed) and at == now }
+  claim before Session.new(_, _, conditions, at) {
+    identical(conditions, snapshot.conditions) and at == now
+  }
 
   // MORE goes on from the last page, whatever routes were asked for in between.
   claim if succeeds and request is :route | :route_by(_) { @listing() == (old self).listing() }
@@ -82,7 +85,7 @@ pub fn Kiosk.respond(
   }
 
   has_gone_stale = @notice(airport, snapshot)
-  answer = @carry_out(airport, snapshot.closed, request, now) catch Refusal(reason) {
+  answer = @carry_out(airport, snapshot.conditions, request, now) catch Refusal(reason) {
     :refused(reason)
   }
 
@@ -92,7 +95,7 @@ pub fn Kiosk.respond(
 fn Kiosk.carry_out(
   edit self,
   airport: Terminal,
-  closed: Set<Text>,
+  conditions: Conditions,
   request: SessionRequest,
   now: Moment,
 ) -> Answer {
@@ -104,16 +107,16 @@ fn Kiosk.carry_out(
       @session = none  // If this is refused, the traveler mustn't get the last one's routes.
       start = airport.kiosks.get(kiosk_id) else fail Refusal.unknown_kiosk
       gate = airport.gates.get(gate_id) else fail Refusal.unknown_gate
-      @begin(airport, closed, Trip { start, gate, boarding, needs }, now)
+      @begin(airport, conditions, Trip { start, gate, boarding, needs }, now)
     }
     :find(page_size, category) => {
       @current().find(page_size, category)
-      @next_page(airport, closed, now)
+      @next_page(airport, conditions, now)
     }
-    :more => @next_page(airport, closed, now)
-    :route => :legs(@current().direct_route(airport, closed))
-    :route_by(id) => :legs(@current().route_by(airport, id, closed, now))
-    :refresh => @begin(airport, closed, @current().trip, now)
+    :more => @next_page(airport, conditions, now)
+    :route => :legs(@current().direct_route(airport, conditions))
+    :route_by(id) => :legs(@current().route_by(airport, id, conditions, now))
+    :refresh => @begin(airport, conditions, @current().trip, now)
     :end => {
       @session = none
       :ended
@@ -126,21 +129,27 @@ fn Kiosk.current(self) -> edit Session fails Refusal {
   current
 }
 
-fn Kiosk.next_page(edit self, airport: Terminal, closed: Set<Text>, now: Moment) -> Answer {
+fn Kiosk.next_page(edit self, airport: Terminal, conditions: Conditions, now: Moment) -> Answer {
   proved require @is_on(airport)
 
-  page = @current().next_page(airport, closed, now)
+  page = @current().next_page(airport, conditions, now)
   :stops(@current().trip, page)
 }
 
-fn Kiosk.begin(edit self, airport: Terminal, closed: Set<Text>, trip: Trip, now: Moment) -> Answer {
+fn Kiosk.begin(
+  edit self,
+  airport: Terminal,
+  conditions: Conditions,
+  trip: Trip,
+  now: Moment,
+) -> Answer {
   // On a helper thread, a search of a large map doesn't hold up other kiosks or staff. A connection
   // has no deadline, so its search is only dropped for a shutdown.
   @session = tasks.cancel_when(
-    () => cores.compute(() => Session(airport, trip, closed, now)),
+    () => cores.compute(() => Session(airport, trip, conditions, now)),
     wait_for_end_of_searches,
   ) else fail listener.EndReason.draining
-  direct = @current().direct_route(airport, closed) catch :no_route { return :searched(none) }
+  direct = @current().direct_route(airport, conditions) catch :no_route { return :searched(none) }
   :searched(direct)
 }
 
@@ -164,8 +173,8 @@ spec fn Kiosk.listing(self) -> Listing? { (try @session).listing }
 
 spec fn Kiosk.is_stale(self) -> Bool { @session is some(current) and current.is_stale }
 
-spec fn Kiosk.goes_stale(self, closed: Set<Text>) -> Bool {
-  @session is some(current) and not current.is_stale and current.is_affected_by(closed)
+spec fn Kiosk.goes_stale(self, conditions: Conditions) -> Bool {
+  @session is some(current) and not current.is_stale and current.is_affected_by(conditions)
 }
 
 pub spec fn trip_after(before: Trip?, request: SessionRequest, airport: Terminal) -> Trip? {
@@ -187,7 +196,7 @@ spec fn Kiosk.may_answer(
   request: SessionRequest,
   answer: Answer,
   airport: Terminal,
-  closed: Set<Text>,
+  conditions: Conditions,
   now: Moment,
 ) -> Bool {
   current = @session else return match request {
@@ -205,15 +214,15 @@ spec fn Kiosk.may_answer(
     (:open(_, _, _, _) | :refresh, :searched(none)) | (:route, :refused(:no_route)) =>
       current.search.direct_total is none
     (:open(_, _, _, _) | :refresh, :searched(some(way))) | (:route, :legs(way)) =>
-      current.is_direct(way, airport, closed)
-    (:route_by(id), :legs(way)) => current.is_by(id, way, airport, closed, now)
+      current.is_direct(way, airport, conditions)
+    (:route_by(id), :legs(way)) => current.is_by(id, way, airport, conditions, now)
     (:route_by(id), :refused(:unknown_shop)) => not airport.shops.any(shop => shop.id == id)
     (:route_by(id), :refused(:no_stop)) => not current.has_stop_at(id, airport, now)
     (:find(page_size, category), :stops(trip, page)) => trip == current.trip
-      and current.may_show(page, airport, closed, now)
+      and current.may_show(page, airport, conditions, now)
       and current.has_turned(Listing { page_size, category }, page, airport, now)
     (:more, :stops(trip, page)) =>
-      trip == current.trip and current.may_show(page, airport, closed, now)
+      trip == current.trip and current.may_show(page, airport, conditions, now)
     (:more, :refused(:no_listing)) => current.listing is none
     else => false
   }

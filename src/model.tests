@@ -1,6 +1,7 @@
 // Small random terminals, and a slow model of the rules. The model works on the map file's own
 // words, and calls none of the server's code.
 import random
+import ./conditions { Conditions }
 import ./map_file { GateEntry, KioskEntry, LinkEntry, MapFile, PlaceEntry, ShopEntry }
 import ./terminal { LinkKind, Terminal }
 import ./trip { Needs, Trip }
@@ -72,6 +73,8 @@ pub fn World.trip(self, airport: Terminal) -> Trip {
     needs: @needs,
   }
 }
+
+pub fn World.conditions(self) -> Conditions { Conditions { closed: @closed } }
 
 // ## The model
 

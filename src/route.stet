@@ -1,4 +1,5 @@
 // A route from a kiosk to a gate. Only `follow` makes one, so no search can get around its rules.
+import ./conditions { Conditions }
 import ./terminal { Link, Position, Shop, Terminal }
 import ./trip { Trip }
 
@@ -29,15 +30,15 @@ pub type Route { pub readonly trip: Trip, pub readonly legs: List<Leg>, pub read
 pub type Step = link(Size) | shop(Size)
 
 // Takes the steps in order. Returns none if one isn't allowed, or if they don't end at the gate.
-pub fn follow(airport: Terminal, trip: Trip, closed: Set<Text>, steps: [Step]) -> Route? {
-  claim if result is some(route) { route.trip == trip and route.is_open(airport, closed) }
+pub fn follow(airport: Terminal, trip: Trip, conditions: Conditions, steps: [Step]) -> Route? {
+  claim if result is some(route) { route.trip == trip and route.is_open(airport, conditions) }
   claim if result is some(route) { takes_steps(airport, route.legs, steps) }
 
   var legs = List<Leg>(), position = trip.start, total: Size = 0
   for step in steps {
     invariant position == position_after(trip, legs, legs.size)
 
-    leg = try take_step(airport, trip, closed, position, step)
+    leg = try take_step(airport, trip, conditions, position, step)
     position = leg.to
     total += Int(leg.seconds)
     legs.push(leg)
@@ -47,9 +48,15 @@ pub fn follow(airport: Terminal, trip: Trip, closed: Set<Text>, steps: [Step]) -
   Route { trip, legs, total }
 }
 
-fn take_step(airport: Terminal, trip: Trip, closed: Set<Text>, from: Position, step: Step) -> Leg? {
+fn take_step(
+  airport: Terminal,
+  trip: Trip,
+  conditions: Conditions,
+  from: Position,
+  step: Step,
+) -> Leg? {
   claim if result is some(leg) {
-    leg.from == from and is_permitted(trip, leg) and is_open_leg(airport, closed, leg)
+    leg.from == from and is_permitted(trip, leg) and is_open_leg(airport, conditions, leg)
   }
 
   claim if result is some(leg) { takes_step(airport, leg, step) }
@@ -57,13 +64,13 @@ fn take_step(airport: Terminal, trip: Trip, closed: Set<Text>, from: Position, s
   match step {
     :link(number) => {
       link = airport.links[number]
-      if closed.has(link.id) { return none }
+      if conditions.closed.has(link.id) { return none }
       to = try trip.cross(from, link)
       Leg { activity: :travel(link), from, to, seconds: trip.seconds_on(link) }
     }
     :shop(number) => {
       shop = airport.shops[number]
-      if closed.has(shop.id) or shop.place != from.place { return none }
+      if conditions.closed.has(shop.id) or shop.place != from.place { return none }
       Leg { activity: :visit(shop), from, to: from, seconds: u32(shop.visit_seconds) }
     }
   }
@@ -103,14 +110,14 @@ pub spec fn Leg.id(self) -> Text {
   }
 }
 
-spec fn is_open_leg(airport: Terminal, closed: Set<Text>, leg: Leg) -> Bool {
+spec fn is_open_leg(airport: Terminal, conditions: Conditions, leg: Leg) -> Bool {
   match leg.activity {
-    :travel(link) => airport.links.has(link) and not closed.has(link.id)
-    :visit(shop) => airport.shops.has(shop) and not closed.has(shop.id)
+    :travel(link) => airport.links.has(link) and not conditions.closed.has(link.id)
+    :visit(shop) => airport.shops.has(shop) and not conditions.closed.has(shop.id)
   }
 }
 
 // All that the route uses is on the map, and none of it is closed.
-pub spec fn Route.is_open(self, airport: Terminal, closed: Set<Text>) -> Bool {
-  every leg in @legs { is_open_leg(airport, closed, leg) }
+pub spec fn Route.is_open(self, airport: Terminal, conditions: Conditions) -> Bool {
+  every leg in @legs { is_open_leg(airport, conditions, leg) }
 }

@@ -10,7 +10,7 @@ fn total_of(trip: Trip, ids: Str, closed: [Text] = []) -> Int? {
     none => Step.shop(airport.shop_numbers.get(id) else panic("no such id"))
   })
 
-  (try follow(airport, trip, Set.of(closed), steps)).total
+  (try follow(airport, trip, Conditions { closed: Set.of(closed) }, steps)).total
 }
 
 test "a route has to join up, visit a shop where it is, and end at the gate" {

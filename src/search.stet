@@ -4,6 +4,7 @@
 // their clearance. One search goes out from the kiosk and another back from the gate, so a shop's
 // time is the sum of two lookups.
 import graph { Network, ShortestPath, ShortestPaths }
+import ./conditions { Conditions }
 import ./route { Step }
 import ./terminal { Position, Shop, Terminal }
 import ./trip { Trip }
@@ -19,7 +20,7 @@ data Reach {
   blocked_by: Set<Text> = Set(),
 }
 
-fn explore(airport: Terminal, trip: Trip, closed: Set<Text>) -> Reach {
+fn explore(airport: Terminal, trip: Trip, conditions: Conditions) -> Reach {
   var reach = Reach { nodes: [trip.start] }, numbers = Map<Position, Int>(), next = kiosk_node
   numbers[trip.start] = kiosk_node
   while next < reach.nodes.size {
@@ -27,7 +28,7 @@ fn explore(airport: Terminal, trip: Trip, closed: Set<Text>) -> Reach {
     for number in airport.links_at[from.place.number] {
       link = airport.links[number]
       to = trip.cross(from, link) else continue
-      if closed.has(link.id) {
+      if conditions.closed.has(link.id) {
         reach.blocked_by.add(link.id)
         continue
       }
@@ -66,10 +67,10 @@ pub type Search {
   claim @uses_link.size == @airport.links.size and @uses_shop.size == @airport.shops.size
   claim every stop in @stops { stop.shop < @uses_shop.size and @uses_shop[stop.shop] }
 
-pub fn Search.new(airport: Terminal, trip: Trip, closed: Set<Text>, now: Moment) -> Search {
+pub fn Search.new(airport: Terminal, trip: Trip, conditions: Conditions, now: Moment) -> Search {
   claim identical(result.airport, airport)
 
-  Reach { nodes, edges, seconds, links, blocked_by } = explore(airport, trip, closed)
+  Reach { nodes, edges, seconds, links, blocked_by } = explore(airport, trip, conditions)
   network = Network.from_edges(nodes.size, edges) else panic("the map's size is limited")
   var gate_nodes = List<Int>()
   for node, position in nodes {
@@ -98,7 +99,7 @@ pub fn Search.new(airport: Terminal, trip: Trip, closed: Set<Text>, now: Moment)
     pass = passes[shop.place.number] else continue
     total: Size = pass.seconds + shop.visit_seconds
     if not trip.has_time_for(total, now) { continue }
-    if closed.has(shop.id) {
+    if conditions.closed.has(shop.id) {
       search.blocked_by.add(shop.id)
       continue
     }
@@ -138,11 +139,12 @@ fn mark_links(edit uses_link: List<Bool>, paths: ShortestPaths, edge_links: [u32
 }
 
 // Whether any of the routes is now closed, or something has reopened that might give a better one.
-pub fn Search.is_affected_by(self, airport: Terminal, closed: Set<Text>) -> Bool {
+pub fn Search.is_affected_by(self, airport: Terminal, conditions: Conditions) -> Bool {
   proved require identical(@airport, airport)
-  claim result == (@was_blocked_outside(closed) or any id in closed { @watches(id) })
+  claim result
+    == (@was_blocked_outside(conditions.closed) or any id in conditions.closed { @watches(id) })
 
-  not closed.has_all(@blocked_by) or closed.any(id => @uses(airport, id))
+  not conditions.closed.has_all(@blocked_by) or conditions.closed.any(id => @uses(airport, id))
 }
 
 fn Search.uses(self, airport: Terminal, id: Str) -> Bool {

@@ -5,7 +5,7 @@ import ./trip { Needs }
 
 fn stops_of(trip: Trip, closed: [Text] = []) -> Text {
   airport = sample.airport()
-  search = Search(airport, trip, Set.of(closed), Moment.epoch())
+  search = Search(airport, trip, Conditions { closed: Set.of(closed) }, Moment.epoch())
   search.stops.map(stop => "{airport.shops[stop.shop].id}+{stop.added}").join(" ")
 }
 
@@ -32,7 +32,7 @@ fn expect_right_answers(search: Search, world: model.World) {
   airport = world.file.to_terminal()
   trip = world.trip(airport)
   direct = search.direct_steps().map(steps => {
-    Int((route.follow(airport, trip, world.closed, steps) else panic("not permitted")).total)
+    Int((route.follow(airport, trip, world.conditions(), steps) else panic("not permitted")).total)
   })
 
   expect direct == world.walking_time("p0")
@@ -40,7 +40,8 @@ fn expect_right_answers(search: Search, world: model.World) {
   found = search.stops.map(stop => (stop.added, airport.shops[stop.shop].id, Int(stop.total)))
   expect found == world.stops()
   for stop in search.stops {
-    expect route.follow(airport, trip, world.closed, search.steps_by(stop))?.total == stop.total
+    expect route.follow(airport, trip, world.conditions(), search.steps_by(stop))?.total
+      == stop.total
   }
 }
 
@@ -49,7 +50,7 @@ test "the search agrees with the model" {
   for _ in 0..3_000 {
     world = model.random_world(edit rng)
     airport = world.file.to_terminal()
-    search = Search(airport, world.trip(airport), world.closed, Moment.epoch())
+    search = Search(airport, world.trip(airport), world.conditions(), Moment.epoch())
     expect_right_answers(search, world)
     detours += search.stops.count(stop => stop.added > 0)
   }
@@ -63,14 +64,14 @@ test "a search that isn't affected by a batch still has the right answers" {
     var world = model.random_world(edit rng)
     airport = world.file.to_terminal()
     trip = world.trip(airport)
-    search = Search(airport, trip, world.closed, Moment.epoch())
-    expect not search.is_affected_by(airport, world.closed)
+    search = Search(airport, trip, world.conditions(), Moment.epoch())
+    expect not search.is_affected_by(airport, world.conditions())
 
     for id in model.closable_ids(world.file).filter(_ => rng.below(8) == 0) {
       if not world.closed.add(id) { world.closed.swap_remove(id) }
     }
 
-    if search.is_affected_by(airport, world.closed) { continue }
+    if search.is_affected_by(airport, world.conditions()) { continue }
     unaffected += 1
     expect_right_answers(search, world)
   }
@@ -83,7 +84,7 @@ test "closing something affects a search exactly when one of its routes uses it"
   for _ in 0..500 {
     world = model.random_world(edit rng)
     airport = world.file.to_terminal()
-    search = Search(airport, world.trip(airport), world.closed, Moment.epoch())
+    search = Search(airport, world.trip(airport), world.conditions(), Moment.epoch())
     steps = (search.direct_steps() else []) + search.stops.flat_map(stop => search.steps_by(stop))
     used = steps.map(step => match step {
       :link(number) => airport.links[number].id
@@ -91,7 +92,9 @@ test "closing something affects a search exactly when one of its routes uses it"
     })
 
     for id in model.closable_ids(world.file) {
-      expect search.is_affected_by(airport, world.closed.union(Set.of([id]))) == used.has(id)
+      var changed = world.conditions()
+      changed.closed.add(id)
+      expect search.is_affected_by(airport, changed) == used.has(id)
     }
   }
 }

@@ -1,6 +1,7 @@
 // One traveler's time at a kiosk. It searches once, and answers from that search. The search only
 // proposes: each route is followed again, with the closures and the time as they are, before it's
 // given out.
+import ./conditions { Conditions }
 import ./route { Activity, Route, Step }
 import ./search { Search, Stop, is_in_order }
 import ./terminal { Shop, Terminal }
@@ -35,51 +36,57 @@ pub type Session {
   claim every method { identical(@search, old @search) }
   claim if @listing is some(listing) { listing.next <= @search.stops.size }
 
-pub fn Session.new(airport: Terminal, trip: Trip, closed: Set<Text>, now: Moment) -> Session {
+pub fn Session.new(airport: Terminal, trip: Trip, conditions: Conditions, now: Moment) -> Session {
   claim result.trip == trip and result.is_on(airport)
   claim not result.is_stale and result.listing is none
 
-  Session { trip, search: Search(airport, trip, closed, now) }
+  Session { trip, search: Search(airport, trip, conditions, now) }
 }
 
 // Marks the session as out of date if the closures affect it. Returns true if that's news. Call it
 // with the latest closures before asking for directions.
-pub fn Session.notice(edit self, airport: Terminal, closed: Set<Text>) -> Bool {
+pub fn Session.notice(edit self, airport: Terminal, conditions: Conditions) -> Bool {
   proved require @is_on(airport)
-  claim @is_stale == (old @is_stale or @is_affected_by(closed))
+  claim @is_stale == (old @is_stale or @is_affected_by(conditions))
   claim result == (@is_stale and not old @is_stale)
   claim @listing == old @listing
 
   // Closing any of its stops marks it, whether or not that stop has been shown.
   claim every stop in @search.stops {
-    if closed.has(airport.shops[stop.shop].id) { @is_stale }
+    if conditions.closed.has(airport.shops[stop.shop].id) { @is_stale }
   }
 
   // So does closing any leg of a route that it has given.
   claim every way: Route {
-    if @watches(way) and any leg in way.legs { closed.has(leg.id()) } { @is_stale }
+    if @watches(way) and any leg in way.legs { conditions.closed.has(leg.id()) } { @is_stale }
   }
 
   if @is_stale { return false }
-  @is_stale = @search.is_affected_by(airport, closed)
+  @is_stale = @search.is_affected_by(airport, conditions)
   @is_stale
 }
 
 // A traveler who is late still gets this, since they need it most.
-pub fn Session.direct_route(self, airport: Terminal, closed: Set<Text>) -> Route {
+pub fn Session.direct_route(self, airport: Terminal, conditions: Conditions) -> Route {
   proved require @is_on(airport)
-  claim if succeeds { @is_direct(result, airport, closed) }
+  claim if succeeds { @is_direct(result, airport, conditions) }
   claim fails == (@is_stale or @search.direct_total is none)
   claim if @is_stale { fails :stale }
 
   if @is_stale { fail Refusal.stale }
   steps = @search.direct_steps() else fail Refusal.no_route
-  @follow(airport, closed, steps, @search.direct_total)
+  @follow(airport, conditions, steps, @search.direct_total)
 }
 
-pub fn Session.route_by(self, airport: Terminal, id: Str, closed: Set<Text>, now: Moment) -> Route {
+pub fn Session.route_by(
+  self,
+  airport: Terminal,
+  id: Str,
+  conditions: Conditions,
+  now: Moment,
+) -> Route {
   proved require @is_on(airport)
-  claim if succeeds { @is_by(id, result, airport, closed, now) }
+  claim if succeeds { @is_by(id, result, airport, conditions, now) }
   claim succeeds == (not @is_stale and @has_stop_at(id, airport, now))
   claim if @is_stale { fails :stale }
 
@@ -87,7 +94,7 @@ pub fn Session.route_by(self, airport: Terminal, id: Str, closed: Set<Text>, now
   number = airport.shop_numbers.get(id) else fail Refusal.unknown_shop
   stop = @search.stops.first_where(each => each.shop == number) else fail Refusal.no_stop
   if not @trip.has_time_for(stop.total, now) { fail Refusal.no_stop }
-  @follow_stop(airport, stop, closed, now)
+  @follow_stop(airport, stop, conditions, now)
 }
 
 // A page doesn't show the routes, and on a large map they would take far more memory than it does.
@@ -101,9 +108,14 @@ pub fn Session.find(edit self, page_size: PageSize, category: Text?) {
   @listing = Listing { page_size, category }
 }
 
-pub fn Session.next_page(edit self, airport: Terminal, closed: Set<Text>, now: Moment) -> Page {
+pub fn Session.next_page(
+  edit self,
+  airport: Terminal,
+  conditions: Conditions,
+  now: Moment,
+) -> Page {
   proved require @is_on(airport)
-  claim if succeeds { @may_show(result, airport, closed, now) }
+  claim if succeeds { @may_show(result, airport, conditions, now) }
   claim if succeeds {
     old @listing is some(before) and @has_turned(before, result, airport, now)
   }
@@ -141,7 +153,7 @@ pub fn Session.next_page(edit self, airport: Terminal, closed: Set<Text>, now: M
     is_wanted = listing.category is none or listing.category == shop.category
     if is_wanted and @trip.has_time_for(stop.total, now) {
       if suggestions.size == listing.page_size { break }
-      way = @follow_stop(airport, stop, closed, now)
+      way = @follow_stop(airport, stop, conditions, now)
       suggestions.push(Suggestion {
         shop,
         added: stop.added,
@@ -161,16 +173,16 @@ fn Session.follow_stop(
   self,
   airport: Terminal,
   stop: Stop,
-  closed: Set<Text>,
+  conditions: Conditions,
   now: Moment,
 ) -> Route {
   proved require @is_on(airport)
   proved require now.micros() + stop.total * 1_000_000 <= @trip.boarding.micros()
-  claim is_safe_stop(airport, @trip, closed, now, airport.shops[stop.shop], result)
+  claim is_safe_stop(airport, @trip, conditions, now, airport.shops[stop.shop], result)
   claim result.total == stop.total and @watches(result)
 
   visit = Activity.visit(airport.shops[stop.shop])
-  followed = @follow(airport, closed, @search.steps_by(stop), stop.total)
+  followed = @follow(airport, conditions, @search.steps_by(stop), stop.total)
   if not followed.legs.any(leg => leg.activity == visit) {
     panic("the search's route misses its shop")
   }
@@ -179,9 +191,15 @@ fn Session.follow_stop(
 }
 
 // Every route that a session gives comes from here. `total` is what the search said that it takes.
-fn Session.follow(self, airport: Terminal, closed: Set<Text>, steps: [Step], total: Int?) -> Route {
+fn Session.follow(
+  self,
+  airport: Terminal,
+  conditions: Conditions,
+  steps: [Step],
+  total: Int?,
+) -> Route {
   proved require @is_on(airport)
-  claim result.trip == @trip and result.is_open(airport, closed) and total == some(result.total)
+  claim result.trip == @trip and result.is_open(airport, conditions) and total == some(result.total)
   claim @watches(result)
 
   if not steps.all(step => @search.uses_step(step)) {
@@ -189,7 +207,7 @@ fn Session.follow(self, airport: Terminal, closed: Set<Text>, steps: [Step], tot
   }
 
   followed =
-    route.follow(airport, @trip, closed, steps) else panic("the search found a forbidden route")
+    route.follow(airport, @trip, conditions, steps) else panic("the search found a forbidden route")
   if total != some(followed.total) {
     panic("the search's route doesn't take the time that it said")
   }
@@ -204,13 +222,13 @@ fn Session.follow(self, airport: Terminal, closed: Set<Text>, steps: [Step], tot
 spec fn is_safe_stop(
   airport: Terminal,
   trip: Trip,
-  closed: Set<Text>,
+  conditions: Conditions,
   now: Moment,
   shop: Shop,
   way: Route,
 ) -> Bool {
   way.trip == trip
-    and way.is_open(airport, closed)
+    and way.is_open(airport, conditions)
     and now.micros() + way.total * 1_000_000 <= trip.boarding.micros()
     and any leg in way.legs { leg.activity == :visit(shop) }
 }
@@ -219,10 +237,10 @@ spec fn Suggestion.is_safe(
   self,
   airport: Terminal,
   trip: Trip,
-  closed: Set<Text>,
+  conditions: Conditions,
   now: Moment,
 ) -> Bool {
-  @total == @route.total and is_safe_stop(airport, trip, closed, now, @shop, @route)
+  @total == @route.total and is_safe_stop(airport, trip, conditions, now, @shop, @route)
 }
 
 // Closing any leg of the route would mark the session.
@@ -231,15 +249,16 @@ pub spec fn Session.watches(self, way: Route) -> Bool {
 }
 
 // Something on its routes is closed, or something that turned its search away has reopened.
-pub spec fn Session.is_affected_by(self, closed: Set<Text>) -> Bool {
-  @search.was_blocked_outside(closed) or any id in closed { @search.watches(id) }
+pub spec fn Session.is_affected_by(self, conditions: Conditions) -> Bool {
+  @search.was_blocked_outside(conditions.closed)
+    or any id in conditions.closed { @search.watches(id) }
 }
 
 pub spec fn Session.is_on(self, airport: Terminal) -> Bool { identical(@search.airport, airport) }
 
-pub spec fn Session.is_direct(self, way: Route, airport: Terminal, closed: Set<Text>) -> Bool {
+pub spec fn Session.is_direct(self, way: Route, airport: Terminal, conditions: Conditions) -> Bool {
   way.trip == @trip
-    and way.is_open(airport, closed)
+    and way.is_open(airport, conditions)
     and @search.direct_total == some(way.total)
     and @watches(way)
 }
@@ -250,11 +269,11 @@ pub spec fn Session.is_by(
   id: Str,
   way: Route,
   airport: Terminal,
-  closed: Set<Text>,
+  conditions: Conditions,
   now: Moment,
 ) -> Bool {
   @watches(way) and any shop in airport.shops {
-    shop.id == id and is_safe_stop(airport, @trip, closed, now, shop, way)
+    shop.id == id and is_safe_stop(airport, @trip, conditions, now, shop, way)
   }
 }
 
@@ -272,13 +291,13 @@ pub spec fn Session.may_show(
   self,
   page: Page,
   airport: Terminal,
-  closed: Set<Text>,
+  conditions: Conditions,
   now: Moment,
 ) -> Bool {
   listing = @listing else return false
   shown = page.suggestions
   are_right = every each in shown {
-    each.is_safe(airport, @trip, closed, now)
+    each.is_safe(airport, @trip, conditions, now)
       and @watches(each.route)
       and (listing.category is none or listing.category == some(each.shop.category))
       and @search.direct_total == some(each.total - each.shop.visit_seconds - each.added)

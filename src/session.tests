@@ -9,7 +9,7 @@ test "as time passes, pages skip and repeat nothing, and offer nothing that no l
     airport = world.file.to_terminal()
     page_size: PageSize = 1 + rng.below(3)
     category: Text? = if rng.below(2) == 0 { "food" } else { none }
-    var session = Session(airport, world.trip(airport), world.closed, Moment.epoch())
+    var session = Session(airport, world.trip(airport), world.conditions(), Moment.epoch())
     session.find(page_size, category)
 
     var unseen = world.stops().filter(((_, id, _)) => {
@@ -18,7 +18,7 @@ test "as time passes, pages skip and repeat nothing, and offer nothing that no l
 
     var elapsed_ms = 0
     loop {
-      page = session.next_page(airport, world.closed, Moment.from_ms(elapsed_ms))
+      page = session.next_page(airport, world.conditions(), Moment.from_ms(elapsed_ms))
       unseen.retain(((_, _, total)) => elapsed_ms + total * 1000 <= world.seconds_left * 1000)
       shown = page.suggestions.map(each => (each.added, each.shop.id, Int(each.total)))
       expect shown == unseen.first_items(page_size)
