@@ -47,7 +47,9 @@ pub data Snapshot { version: Int, conditions: Conditions }
 pub fn State.snapshot(self) -> Snapshot {
   claim result.is_of(self)
 
-  Snapshot { version: @version, conditions: Conditions { closed: Set.of(@closures.all().keys()) } }
+  closed = Set.of(@closures.all().keys())
+  waits = Map.of(@waits.all().to_list(), ((id, wait)) => (id, wait.seconds))
+  Snapshot { version: @version, conditions: Conditions { closed, waits } }
 }
 
 // The ids that are closed or have a wait, but that this map neither has nor retires, in order.
@@ -163,10 +165,11 @@ fn State.check(self, airport: Terminal, batch: Batch) {
 
 // ## The rules, as the claims state them
 
-// It has the state's version, and just the ids that are closed there.
+// It has the state's version, just the ids that are closed there, and just its waits.
 pub spec fn Snapshot.is_of(self, state: State) -> Bool {
   @version == state.version and every id: Text {
     @conditions.closed.has(id) == (state.closures.row(id) is not none)
+      and @conditions.wait_at(id) == (state.waits.row(id)?.seconds else 0)
   }
 }
 

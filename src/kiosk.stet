@@ -14,7 +14,7 @@ import ./trip { Trip }
 
 pub type Kiosk {
   session: Session? = none,
-  pub readonly seen_version: Int,  // of the closures that it last looked at
+  pub readonly seen_version: Int,  // of the conditions that it last looked at
 }
 
 pub type Answer =
@@ -62,7 +62,7 @@ pub fn Kiosk.respond(
     @may_answer(request, result.answer, airport, snapshot.conditions, now)
   }
 
-  // The closures are noticed first. A kiosk that they affect is told, and gets no directions.
+  // The conditions are noticed first. A kiosk that they affect is told, and gets no directions.
   claim if succeeds {
     result.has_gone_stale == (old self).goes_stale(snapshot.conditions)
   }
@@ -71,7 +71,7 @@ pub fn Kiosk.respond(
     @is_stale() == ((old self).is_stale() or result.has_gone_stale)
   }
 
-  // A search is given these closures and this time.
+  // A search is given these conditions and this time.
   claim before Session.new(_, _, conditions, at) {
     identical(conditions, snapshot.conditions) and at == now
   }

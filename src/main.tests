@@ -968,10 +968,11 @@ test "reopening the stairs doesn't affect a step-free session, or one that has e
 test "a session that opens during a commit either sees the batch or is told of it" {
   with_server(() => {
     sign_in("ann")
+    change = each("close=a-belt", "wait=a-belt:46")
     (_, heard) = simulate(
       only: [],
       () => tasks.all(
-        () => send("ann", "COMMIT close=a-belt"),
+        () => send("ann", "COMMIT {change}"),
         () => tasks.map_index(3, i => open("kiosk-{i}", "k-plaza A1", 1h)),
       ),
     )
@@ -998,6 +999,117 @@ test "a batch that arrives in the middle of a request's line doesn't lose the re
   })
 }
 
+// ## Directions with waits
+
+test "a queue at security rules out the shop outside, but not the way to the gate" {
+  with_server(() => {
+    sign_in("ann")
+    expect send("ann", "COMMIT wait=security:1200") == "OK version=1"
+    expect open("kiosk", "k-plaza A1", 20m, "step-free") == "OK version=1 total=125 spare=1075"
+    expect send("kiosk", "FIND 5 pharmacy") == """
+      OK 1 end
+      STOP sky-meds pharmacy added=140 total=505 spare=695 Sky Meds
+      """
+    expect send("kiosk", "ROUTE chemist") == "ERR no_stop"
+
+    _ = open("kiosk", "k-plaza A1", 1h, "step-free")
+    expect send("kiosk", "FIND 5 pharmacy") == """
+      OK 2 end
+      STOP sky-meds pharmacy added=140 total=505 spare=3095 Sky Meds
+      STOP chemist pharmacy added=1645 total=2010 spare=1590 Arrivals Chemist
+      """
+    expect send("kiosk", "ROUTE chemist") == """
+      OK 8 total=2010 spare=1590
+      LEG 45 checkpoint exit arrivals Arrivals
+      LEG 240 visit chemist arrivals Arrivals Chemist
+      LEG 60 corridor hall-way hall Check-in hall
+      LEG 1200 wait security hall Check-in hall
+      LEG 300 checkpoint security screening After security
+      LEG 40 corridor plaza-way plaza Central plaza
+      LEG 75 corridor a-belt pier-a Pier A
+      LEG 50 corridor a1-way end-a Gate A1
+      """
+
+    expect open("kiosk", "k-hall A1", 20m) == "OK version=1 total=1665 spare=-465"
+    expect send("kiosk", "ROUTE").starts_with("OK 5 total=1665 spare=-465\n")
+    expect send("kiosk", "FIND 5") == "OK 0 end"
+  })
+}
+
+test "a link's wait is paid each way, a shop's only on a visit, and neither is longer if slow" {
+  with_server(() => {
+    sign_in("ann")
+    _ = send("ann", "COMMIT wait=lift:100 wait=sky-meds:60")
+    expect open("kiosk", "k-plaza A1", 1h, "step-free slow") == "OK version=1 total=188 spare=3412"
+    expect send("kiosk", "FIND 5").contains("STOP sky-meds pharmacy added=340 total=828 ")
+    expect send("kiosk", "ROUTE sky-meds") == """
+      OK 8 total=828 spare=2772
+      LEG 100 wait lift plaza Central plaza
+      LEG 70 elevator lift balcony Plaza balcony
+      LEG 60 wait sky-meds balcony Sky Meds
+      LEG 240 visit sky-meds balcony Sky Meds
+      LEG 100 wait lift balcony Plaza balcony
+      LEG 70 elevator lift plaza Central plaza
+      LEG 113 corridor a-belt pier-a Pier A
+      LEG 75 corridor a1-way end-a Gate A1
+      """
+    expect open("kiosk", "k-plaza B1", 1h) == "OK version=1 total=350 spare=3250"
+  })
+}
+
+test "travelers are led round a queue just when that's quicker, and the stops' order follows" {
+  with_server(() => {
+    sign_in("ann")
+    _ = send("ann", "COMMIT wait=a-belt:46")
+    expect open("kiosk", "k-plaza A1", 1h) == "OK version=1 total=170 spare=3430"
+    expect send("kiosk", "ROUTE").lines()[1..]
+      == ["LEG 120 corridor a-way pier-a Pier A", "LEG 50 corridor a1-way end-a Gate A1"]
+
+    _ = send("ann", "COMMIT wait=a-belt:44")
+    expect receive("kiosk") == "STALE version=2"
+    expect send("kiosk", "REFRESH").starts_with("OK version=2 total=169 ")
+    expect send("kiosk", "ROUTE").lines()[1] == "LEG 44 wait a-belt plaza Central plaza"
+
+    _ = send("ann", "COMMIT wait=stairs:500 wait=lift:500")
+    expect send("kiosk", "REFRESH").starts_with("STALE version=3\nOK version=3 total=169 ")
+    expect send("kiosk", "FIND 5").lines().map(line => "{line.cut_text(" spare=").0}") == [
+      "OK 3 end",
+      "STOP beans coffee added=0 total=469",
+      "STOP chemist pharmacy added=445 total=854",
+      "STOP sky-meds pharmacy added=545 total=954",
+    ]
+  })
+}
+
+test "a shorter wait that lets a stop fit marks the session" {
+  with_server(() => {
+    sign_in("ann")
+    _ = send("ann", "COMMIT wait=beans:3600")
+    _ = open("kiosk", "k-plaza A1", 1h)
+    expect send("kiosk", "FIND 5 coffee") == "OK 0 end"
+    _ = send("ann", "COMMIT wait=beans:600")
+    expect receive("kiosk") == "STALE version=2"
+    _ = send("kiosk", "REFRESH")
+    expect send("kiosk", "FIND 5 coffee").contains("STOP beans coffee added=0 total=1025 ")
+  })
+}
+
+test "a closed lift keeps its wait through a crash, and has it when it's reopened" {
+  with_server(() => {
+    sign_in("before")
+    _ = send("before", "COMMIT wait=security:600 wait=lift:30 close=lift")
+    power_loss()
+    start([])
+    _ = open("kiosk", "k-plaza A1", 1h, "step-free")
+    expect send("kiosk", "ROUTE sky-meds") == "ERR no_stop"
+
+    sign_in("after")
+    _ = send("after", "COMMIT reopen=lift")
+    expect send("kiosk", "REFRESH").starts_with("STALE version=2\nOK version=2 ")
+    expect send("kiosk", "ROUTE sky-meds").starts_with("OK 7 total=565 ")
+  })
+}
+
 // ## The whole server against the model
 
 // Sends a request at the next whole second, and leaves in `world` the time that's left then.
@@ -1014,7 +1126,8 @@ fn expect_route(world: World, reply: Str, total: Int, shops: [Text]) {
   lines = reply.lines().map(line => "{line}")
   legs = lines[1..].map(line => line.words().map(word => "{word}"))
   expect lines[0] == "OK {legs.size} {times(world, total)}"
-  expect world.leg_lines(legs.map(leg => leg[3])) == some(copy lines[1..])
+  expect world.leg_lines(legs.filter(leg => leg[2] != "wait").map(leg => leg[3]))
+    == some(copy lines[1..])
   expect legs.sum(leg => leg[1].to_int() else panic("not a time")) == total
   expect legs.filter(leg => leg[2] == "visit").map(leg => leg[3]) == shops
 }
@@ -1052,12 +1165,16 @@ fn expect_directions(edit world: World, edit rng: random.Rng, boarding: Moment) 
   lines.size
 }
 
-// Closes or reopens a few links and shops, in the world and on the server.
-fn commit_some(edit world: World, edit rng: random.Rng, version: Int) {
+// Closes or reopens a few links and shops, or else sets their waits, in the world and on the
+// server.
+fn commit_some(edit world: World, edit rng: random.Rng, version: Int, has_waits: Bool) {
   ids = model.closable_ids(world.file)
   var request = "COMMIT"
   for id in Set.of(List.filled_by(3, _ => ids[rng.below(ids.size)])) {
-    if world.closed.add(id) {
+    if has_waits and rng.below(4) > 0 {
+      world.set_wait(id, rng.below(8))
+      request.add(" wait={id}:{world.wait(id)}")
+    } else if world.closed.add(id) {
       request.add(" close={id}")
     } else {
       world.closed.swap_remove(id)
@@ -1067,6 +1184,7 @@ fn commit_some(edit world: World, edit rng: random.Rng, version: Int) {
 
   expect send("ann", request) == "OK version={version}"
   expect closed_ids() == world.closed.keys().sorted()
+  expect listed_waits() == world.waits.keys().sorted().map(id => "{id}:{world.wait(id)}")
 }
 
 test "whatever staff do, what a kiosk is sent is the model's answer for its latest OPEN" {
@@ -1074,13 +1192,14 @@ test "whatever staff do, what a kiosk is sent is the model's answer for its late
   var rng = random.new(each(0..12)), world = model.random_world(edit rng)
   while world.stops().size < 3 { world = model.random_world(edit rng) }
   world.closed = Set()
+  has_waits = each(false, true)
 
   with_map(json.encode(world.file), () => {
     sign_in("ann")
     var boarding = Clock.now(), stops_seen = 0
     for version in 0..9 {
       var search: Text? = none
-      if version > 0 { commit_some(edit world, edit rng, version) }
+      if version > 0 { commit_some(edit world, edit rng, version, has_waits) }
       news = receive("kiosk")
       if news != "" {
         expect news == "STALE version={version}" and send("kiosk", "ROUTE") == "ERR stale"

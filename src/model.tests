@@ -3,14 +3,20 @@
 import random
 import ./conditions { Conditions }
 import ./map_file { GateEntry, KioskEntry, LinkEntry, MapFile, PlaceEntry, ShopEntry }
-import ./terminal { LinkKind, Terminal }
+import ./terminal { LinkKind, Seconds, Terminal }
 import ./trip { Needs, Trip }
 
 // A map with one kiosk and one gate, and a traveler who has `seconds_left` at the epoch.
-pub data World { file: MapFile, needs: Needs, seconds_left: Int, closed: Set<Text> }
+pub data World {
+  file: MapFile,
+  needs: Needs,
+  seconds_left: Int,
+  closed: Set<Text>,
+  waits: Map<Text, Seconds> = Map(),
+}
 
 // Times are short so that there are many ties.
-pub fn random_world(edit rng: random.Rng) -> World {
+pub fn random_world(edit rng: random.Rng, has_waits: Bool = false) -> World {
   places = List.filled_by(2 + rng.below(7), i => PlaceEntry {
     id: "p{i}",
     name: "Place",
@@ -53,7 +59,19 @@ pub fn random_world(edit rng: random.Rng) -> World {
 
   needs = Needs { is_step_free: rng.below(3) == 0, is_slow: rng.below(3) == 0 }
   closed = Set.of(closable_ids(file).filter(_ => rng.below(6) == 0))
-  World { file, needs, seconds_left: rng.below(50), closed }
+  var world = World { file, needs, seconds_left: rng.below(50), closed }
+  if not has_waits { return world }
+
+  world.seconds_left += 10
+  for id in closable_ids(file) {
+    if rng.below(3) == 0 { world.set_wait(id, 1 + rng.below(12)) }
+  }
+
+  world
+}
+
+pub fn World.set_wait(edit self, id: Str, seconds: Int) {
+  if seconds == 0 { @waits.swap_remove(id) } else { @waits[id] = seconds }
 }
 
 fn some_areas(edit rng: random.Rng, may_have_any: Bool) -> List<map_file.Id> {
@@ -74,7 +92,7 @@ pub fn World.trip(self, airport: Terminal) -> Trip {
   }
 }
 
-pub fn World.conditions(self) -> Conditions { Conditions { closed: @closed } }
+pub fn World.conditions(self) -> Conditions { Conditions { closed: @closed, waits: @waits } }
 
 // ## The model
 
@@ -119,15 +137,19 @@ fn World.seconds_on(self, link: LinkEntry) -> Int {
   if is_slowed { (link.seconds * 3).ceil_div(2) } else { link.seconds }
 }
 
+pub fn World.wait(self, id: Str) -> Int { @waits.get(id) else 0 }
+
 // The LEG lines of a route through these links and shops, or none if it's not a way to the gate.
 pub fn World.leg_lines(self, ids: [Text]) -> List<Text>? {
   var walker = @at_kiosk(), lines = List<Text>()
   for id in ids {
     if @file.links.first_where(each => each.id == id) is some(link) {
+      if @wait(id) > 0 { lines.push("LEG {@wait(id)} wait {id} {walker.at} Place") }
       walker = try @moved(walker, link)
       lines.push("LEG {@seconds_on(link)} {link.kind.name} {id} {walker.at} Place")
     } else {
       shop = try @file.shops.first_where(each => each.id == id and each.at == walker.at)
+      if @wait(id) > 0 { lines.push("LEG {@wait(id)} wait {id} {walker.at} Shop") }
       lines.push("LEG {shop.visit_seconds} visit {id} {walker.at} Shop")
     }
   }
@@ -135,7 +157,8 @@ pub fn World.leg_lines(self, ids: [Text]) -> List<Text>? {
   if walker.at == @file.gates[0].at { lines } else { none }
 }
 
-// The least time on the move from the kiosk to the gate, by way of the place `via`.
+// The least time on the move, or waiting to move, from the kiosk to the gate, by way of the place
+// `via`.
 pub fn World.walking_time(self, via: Str) -> Int? {
   var best = Map<Walker, Int>(), has_improved = true
   best[Walker { ..@at_kiosk(), has_stopped: @file.kiosks[0].at == via }] = 0
@@ -145,7 +168,7 @@ pub fn World.walking_time(self, via: Str) -> Int? {
       for link in @file.links {
         var next = @moved(walker, link) else continue
         next.has_stopped = next.has_stopped or next.at == via
-        time = so_far + @seconds_on(link)
+        time = so_far + @wait(link.id) + @seconds_on(link)
         if best.get(next) is some(known) and known <= time { continue }
         best[next] = time
         has_improved = true
@@ -166,7 +189,7 @@ pub fn World.stops(self) -> List<(Int, Text, Int)> {
   var found = List<(Int, Text, Int)>()
   for shop in @file.shops {
     walking = @walking_time(shop.at) else continue
-    total = walking + shop.visit_seconds
+    total = walking + @wait(shop.id) + shop.visit_seconds
     if total <= @seconds_left and not @closed.has(shop.id) {
       found.push((walking - direct, shop.id, total))
     }

@@ -1,7 +1,7 @@
 // The text of each reply. One with several lines begins with how many follow.
 import ./closures { State }
 import ./kiosk { Reply }
-import ./route { Route }
+import ./route { Leg, Route }
 import ./session { Page, Suggestion }
 import ./terminal { Terminal }
 import ./trip { Trip }
@@ -39,8 +39,10 @@ fn stops(trip: Trip, page: Page, now: Moment) -> Text {
 }
 
 fn legs(airport: Terminal, route: Route, now: Moment) -> Text {
-  var text = "OK {route.legs.size} {times(route.trip, route.total, now)}\n"
+  count = route.legs.size + route.legs.count(leg => leg.wait > 0)
+  var text = "OK {count} {times(route.trip, route.total, now)}\n"
   for leg in route.legs {
+    if leg.wait > 0 { text.add(wait_before(airport, leg)) }
     place = airport.labels[leg.to.place.number]
     text.add(match leg.activity {
       :travel(link) => "LEG {leg.seconds} {link.kind.name} {link.id} {place.id} {place.name}\n"
@@ -49,6 +51,14 @@ fn legs(airport: Terminal, route: Route, now: Moment) -> Text {
   }
 
   text
+}
+
+fn wait_before(airport: Terminal, leg: Leg) -> Text {
+  place = airport.labels[leg.from.place.number]
+  match leg.activity {
+    :travel(link) => "LEG {leg.wait} wait {link.id} {place.id} {place.name}\n"
+    :visit(shop) => "LEG {leg.wait} wait {shop.id} {place.id} {shop.name}\n"
+  }
 }
 
 pub fn closure_list(state: State) -> Text {

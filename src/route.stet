@@ -4,11 +4,14 @@ import ./terminal { Link, Position, Shop, Terminal }
 import ./trip { Trip }
 
 pub type Activity = travel(Link) | visit(Shop)
-pub data Leg { activity: Activity, from: Position, to: Position, seconds: u32 }
+
+// The traveler stands at `from` for `wait` seconds, and then the activity takes `seconds`. A reply
+// shows the wait as a leg of its own.
+pub data Leg { activity: Activity, from: Position, to: Position, wait: u32, seconds: u32 }
 
 pub type Route { pub readonly trip: Trip, pub readonly legs: List<Leg>, pub readonly total: Size }
-  // The legs' times add up exactly to the total.
-  claim @total == @legs.sum(leg => Int(leg.seconds))
+  // The legs' times, waits included, add up exactly to the total.
+  claim @total == @legs.sum(leg => Int(leg.wait) + leg.seconds)
   // Each leg is permitted, and they join up from the kiosk to the gate.
   claim every leg in @legs { is_permitted(@trip, leg) }
   claim every i in 0..@legs.size { @legs[i].from == position_after(@trip, @legs, i) }
@@ -32,6 +35,7 @@ pub type Step = link(Size) | shop(Size)
 // Takes the steps in order. Returns none if one isn't allowed, or if they don't end at the gate.
 pub fn follow(airport: Terminal, trip: Trip, conditions: Conditions, steps: [Step]) -> Route? {
   claim if result is some(route) { route.trip == trip and route.is_open(airport, conditions) }
+  claim if result is some(route) { route.has_waits_of(conditions) }
   claim if result is some(route) { takes_steps(airport, route.legs, steps) }
 
   var legs = List<Leg>(), position = trip.start, total: Size = 0
@@ -40,7 +44,7 @@ pub fn follow(airport: Terminal, trip: Trip, conditions: Conditions, steps: [Ste
 
     leg = try take_step(airport, trip, conditions, position, step)
     position = leg.to
-    total += Int(leg.seconds)
+    total += Int(leg.wait) + leg.seconds
     legs.push(leg)
   }
 
@@ -60,18 +64,21 @@ fn take_step(
   }
 
   claim if result is some(leg) { takes_step(airport, leg, step) }
+  claim if result is some(leg) { leg.wait == conditions.wait_at(leg.id()) }
 
   match step {
     :link(number) => {
       link = airport.links[number]
       if conditions.closed.has(link.id) { return none }
       to = try trip.cross(from, link)
-      Leg { activity: :travel(link), from, to, seconds: trip.seconds_on(link) }
+      wait = conditions.wait_at(link.id)
+      Leg { activity: :travel(link), from, to, wait, seconds: trip.seconds_on(link) }
     }
     :shop(number) => {
       shop = airport.shops[number]
       if conditions.closed.has(shop.id) or shop.place != from.place { return none }
-      Leg { activity: :visit(shop), from, to: from, seconds: u32(shop.visit_seconds) }
+      wait = conditions.wait_at(shop.id)
+      Leg { activity: :visit(shop), from, to: from, wait, seconds: u32(shop.visit_seconds) }
     }
   }
 }
@@ -102,7 +109,7 @@ spec fn takes_steps(airport: Terminal, legs: [Leg], steps: [Step]) -> Bool {
   legs.size == steps.size and every i in 0..legs.size { takes_step(airport, legs[i], steps[i]) }
 }
 
-// The id by which staff would close it.
+// The id by which staff would close it, or report a wait.
 pub spec fn Leg.id(self) -> Text {
   match @activity {
     :travel(link) => link.id
@@ -120,4 +127,9 @@ spec fn is_open_leg(airport: Terminal, conditions: Conditions, leg: Leg) -> Bool
 // All that the route uses is on the map, and none of it is closed.
 pub spec fn Route.is_open(self, airport: Terminal, conditions: Conditions) -> Bool {
   every leg in @legs { is_open_leg(airport, conditions, leg) }
+}
+
+// Each time that the route meets a link or a shop, it has the wait that's in force there.
+pub spec fn Route.has_waits_of(self, conditions: Conditions) -> Bool {
+  every leg in @legs { leg.wait == conditions.wait_at(leg.id()) }
 }

@@ -36,7 +36,7 @@ fn explore(airport: Terminal, trip: Trip, conditions: Conditions) -> Reach {
       target: Int = numbers.get_or_insert(to, reach.nodes.size)
       if target == reach.nodes.size { reach.nodes.push(to) }
       reach.edges.push((next, target))
-      reach.seconds.push(trip.seconds_on(link))
+      reach.seconds.push(conditions.wait_at(link.id) + trip.seconds_on(link))
       reach.links.push(u32(number))
     }
 
@@ -46,12 +46,14 @@ fn explore(airport: Terminal, trip: Trip, conditions: Conditions) -> Reach {
   reach
 }
 
-// `added` is the time that the stop adds to the way to the gate, and `total` includes the visit.
-pub data Stop { shop: Size, node: Size, added: Int, total: Size }
+// `added` is the time that the stop adds to the way to the gate, and `total` includes the visit and
+// the shop's `wait`.
+pub data Stop { shop: Size, node: Size, added: Int, wait: u32, total: Size }
 
 pub type Search {
   pub readonly airport: ProofOnly<Terminal>,  // the map that its numbers refer to
   pub readonly direct_total: Int?,            // the time to the gate with no stop
+  pub readonly counted: Conditions,           // the waits that it counted, without the closures
   from_kiosk: ShortestPaths,
   to_gate: ShortestPaths,
   edge_links: List<u32>,
@@ -68,7 +70,7 @@ pub type Search {
   claim every stop in @stops { stop.shop < @uses_shop.size and @uses_shop[stop.shop] }
 
 pub fn Search.new(airport: Terminal, trip: Trip, conditions: Conditions, now: Moment) -> Search {
-  claim identical(result.airport, airport)
+  claim identical(result.airport, airport) and identical(result.counted.waits, conditions.waits)
 
   Reach { nodes, edges, seconds, links, blocked_by } = explore(airport, trip, conditions)
   network = Network.from_edges(nodes.size, edges) else panic("the map's size is limited")
@@ -81,6 +83,7 @@ pub fn Search.new(airport: Terminal, trip: Trip, conditions: Conditions, now: Mo
   var search = Search {
     airport: proof_only(airport),
     direct_total: to_gate.cost(kiosk_node),
+    counted: Conditions { waits: conditions.waits },
     // allow(slow-guard): the guard's loop is over a list of one node.
     from_kiosk: network.shortest_paths([kiosk_node], seconds),
     to_gate,
@@ -97,7 +100,8 @@ pub fn Search.new(airport: Terminal, trip: Trip, conditions: Conditions, now: Mo
     invariant every stop in stops { stop.shop < number and stop.adds_to(direct, airport) }
 
     pass = passes[shop.place.number] else continue
-    total: Size = pass.seconds + shop.visit_seconds
+    wait = conditions.wait_at(shop.id)
+    total: Size = pass.seconds + wait + shop.visit_seconds
     if not trip.has_time_for(total, now) { continue }
     if conditions.closed.has(shop.id) {
       search.blocked_by.add(shop.id)
@@ -105,7 +109,7 @@ pub fn Search.new(airport: Terminal, trip: Trip, conditions: Conditions, now: Mo
     }
 
     search.uses_shop[number] = true
-    stops.push(Stop { shop: number, node: pass.node, added: pass.seconds - direct, total })
+    stops.push(Stop { shop: number, node: pass.node, added: pass.seconds - direct, wait, total })
   }
 
   search.stops = ranked(stops, airport, direct)
@@ -138,13 +142,33 @@ fn mark_links(edit uses_link: List<Bool>, paths: ShortestPaths, edge_links: [u32
   }
 }
 
-// Whether any of the routes is now closed, or something has reopened that might give a better one.
+// Whether any of the routes is now closed or has a different wait, or there might be a better one,
+// since something has reopened or has a shorter wait.
 pub fn Search.is_affected_by(self, airport: Terminal, conditions: Conditions) -> Bool {
   proved require identical(@airport, airport)
   claim result
-    == (@was_blocked_outside(conditions.closed) or any id in conditions.closed { @watches(id) })
+    == (@was_blocked_outside(conditions.closed)
+      or (any id in conditions.closed { @watches(id) })
+      or @watches_new_wait(conditions)
+      or @has_shorter_queue(airport, conditions))
 
-  not conditions.closed.has_all(@blocked_by) or conditions.closed.any(id => @uses(airport, id))
+  not conditions.closed.has_all(@blocked_by)
+    or conditions.closed.any(id => @uses(airport, id))
+    or @uses_new_wait(airport, conditions)
+    or @has_shorter_queue(airport, conditions)
+}
+
+fn Search.uses_new_wait(self, airport: Terminal, conditions: Conditions) -> Bool {
+  proved require identical(@airport, airport)
+  claim result == @watches_new_wait(conditions)
+
+  conditions.waits.any((id, seconds) => seconds != @counted.wait_at(id) and @uses(airport, id))
+    or @counted.waits.any((id, _) => not conditions.waits.has(id) and @uses(airport, id))
+}
+
+// Whether a wait has been lowered, which might give a quicker route or let a stop fit.
+pub fn Search.has_shorter_queue(self, airport: Terminal, conditions: Conditions) -> Bool {
+  @counted.waits.any((id, seconds) => conditions.wait_at(id) < seconds and airport.can_close(id))
 }
 
 fn Search.uses(self, airport: Terminal, id: Str) -> Bool {
@@ -205,9 +229,17 @@ pub spec fn Search.was_blocked_outside(self, closed: Set<Text>) -> Bool {
   any id in @blocked_by { not closed.has(id) }
 }
 
-// A stop adds what its route takes, less the visit and the direct route.
+// A wait on one of its routes isn't the one that it counted.
+pub spec fn Search.watches_new_wait(self, conditions: Conditions) -> Bool {
+  any id: Text {
+    @watches(id) and conditions.wait_at(id) != @counted.wait_at(id)
+  }
+}
+
+// A stop adds what its route takes, less the visit, the shop's wait and the direct route.
 spec fn Stop.adds_to(self, direct: Int, airport: Terminal) -> Bool {
-  @shop < airport.shops.size and @added == @total - airport.shops[@shop].visit_seconds - direct
+  @shop < airport.shops.size
+    and @added == @total - @wait - airport.shops[@shop].visit_seconds - direct
 }
 
 spec fn are_distinct(stops: [Stop]) -> Bool {

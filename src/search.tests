@@ -47,8 +47,9 @@ fn expect_right_answers(search: Search, world: model.World) {
 
 test "the search agrees with the model" {
   var rng = random.new(1), detours = 0
+  has_waits = each(false, true)
   for _ in 0..3_000 {
-    world = model.random_world(edit rng)
+    world = model.random_world(edit rng, has_waits)
     airport = world.file.to_terminal()
     search = Search(airport, world.trip(airport), world.conditions(), Moment.epoch())
     expect_right_answers(search, world)
@@ -79,10 +80,35 @@ test "a search that isn't affected by a batch still has the right answers" {
   expect unaffected > 1_000
 }
 
-test "closing something affects a search exactly when one of its routes uses it" {
+test "a search that isn't affected as waits and closures come and go still has the right answers" {
+  var rng = random.new(5), unaffected = 0
+  for _ in 0..3_000 {
+    var world = model.random_world(edit rng, has_waits: true)
+    airport = world.file.to_terminal()
+    ids = model.closable_ids(world.file)
+    search = Search(airport, world.trip(airport), world.conditions(), Moment.epoch())
+    expect not search.is_affected_by(airport, world.conditions())
+
+    for _ in 0..4 {
+      for id in ids {
+        if rng.below(ids.size) == 0 { world.set_wait(id, rng.below(2) * rng.below(12)) }
+        if rng.below(ids.size) == 0 and not world.closed.add(id) { world.closed.swap_remove(id) }
+      }
+
+      if search.is_affected_by(airport, world.conditions()) { break }
+      unaffected += 1
+      expect_right_answers(search, world)
+    }
+  }
+
+  expect unaffected > 1_000
+}
+
+test "closing something, or raising its wait, affects a search exactly when one of its routes uses it" {
   var rng = random.new(3)
+  has_waits = each(false, true)
   for _ in 0..500 {
-    world = model.random_world(edit rng)
+    world = model.random_world(edit rng, has_waits)
     airport = world.file.to_terminal()
     search = Search(airport, world.trip(airport), world.conditions(), Moment.epoch())
     steps = (search.direct_steps() else []) + search.stops.flat_map(stop => search.steps_by(stop))
@@ -94,6 +120,10 @@ test "closing something affects a search exactly when one of its routes uses it"
     for id in model.closable_ids(world.file) {
       var changed = world.conditions()
       changed.closed.add(id)
+      expect search.is_affected_by(airport, changed) == used.has(id)
+
+      changed = world.conditions()
+      changed.waits[id] = world.wait(id) + 1
       expect search.is_affected_by(airport, changed) == used.has(id)
     }
   }

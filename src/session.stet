@@ -1,6 +1,6 @@
 // One traveler's time at a kiosk. It searches once, and answers from that search. The search only
-// proposes: each route is followed again, with the closures and the time as they are, before it's
-// given out.
+// proposes: each route is followed again, with the closures, the waits and the time as they are,
+// before it's given out.
 import ./conditions { Conditions }
 import ./route { Activity, Route, Step }
 import ./search { Search, Stop, is_in_order }
@@ -43,8 +43,8 @@ pub fn Session.new(airport: Terminal, trip: Trip, conditions: Conditions, now: M
   Session { trip, search: Search(airport, trip, conditions, now) }
 }
 
-// Marks the session as out of date if the closures affect it. Returns true if that's news. Call it
-// with the latest closures before asking for directions.
+// Marks the session as out of date if the conditions affect it. Returns true if that's news. Call
+// it with the latest conditions before asking for directions.
 pub fn Session.notice(edit self, airport: Terminal, conditions: Conditions) -> Bool {
   proved require @is_on(airport)
   claim @is_stale == (old @is_stale or @is_affected_by(conditions))
@@ -59,6 +59,18 @@ pub fn Session.notice(edit self, airport: Terminal, conditions: Conditions) -> B
   // So does closing any leg of a route that it has given.
   claim every way: Route {
     if @watches(way) and any leg in way.legs { conditions.closed.has(leg.id()) } { @is_stale }
+  }
+
+  // So does any change to the wait at one of those stops or legs.
+  claim every stop in @search.stops {
+    id = airport.shops[stop.shop].id
+    if conditions.wait_at(id) != @search.counted.wait_at(id) { @is_stale }
+  }
+
+  claim every way: Route {
+    if @watches(way) and way.has_waits_of(@search.counted) and not way.has_waits_of(conditions) {
+      @is_stale
+    }
   }
 
   if @is_stale { return false }
@@ -180,11 +192,12 @@ fn Session.follow_stop(
   proved require now.micros() + stop.total * 1_000_000 <= @trip.boarding.micros()
   claim is_safe_stop(airport, @trip, conditions, now, airport.shops[stop.shop], result)
   claim result.total == stop.total and @watches(result)
+  claim stop.wait == conditions.wait_at(airport.shops[stop.shop].id)
 
   visit = Activity.visit(airport.shops[stop.shop])
   followed = @follow(airport, conditions, @search.steps_by(stop), stop.total)
-  if not followed.legs.any(leg => leg.activity == visit) {
-    panic("the search's route misses its shop")
+  if not followed.legs.any(leg => leg.activity == visit and leg.wait == stop.wait) {
+    panic("the search's route misses its shop, or has another wait there")
   }
 
   followed
@@ -200,7 +213,7 @@ fn Session.follow(
 ) -> Route {
   proved require @is_on(airport)
   claim result.trip == @trip and result.is_open(airport, conditions) and total == some(result.total)
-  claim @watches(result)
+  claim result.has_waits_of(conditions) and @watches(result)
 
   if not steps.all(step => @search.uses_step(step)) {
     panic("the search wouldn't notice if its route were closed")
@@ -217,8 +230,8 @@ fn Session.follow(
 
 // ## The rules, as the claims state them
 
-// The route goes by way of the shop, uses nothing that's closed, and ends by boarding time. That
-// it's permitted, and ends at the trip's gate, is true of every Route.
+// The route goes by way of the shop, uses nothing that's closed, and ends by boarding time with
+// every wait counted. That it's permitted, and ends at the trip's gate, is true of every Route.
 spec fn is_safe_stop(
   airport: Terminal,
   trip: Trip,
@@ -229,6 +242,7 @@ spec fn is_safe_stop(
 ) -> Bool {
   way.trip == trip
     and way.is_open(airport, conditions)
+    and way.has_waits_of(conditions)
     and now.micros() + way.total * 1_000_000 <= trip.boarding.micros()
     and any leg in way.legs { leg.activity == :visit(shop) }
 }
@@ -248,10 +262,13 @@ pub spec fn Session.watches(self, way: Route) -> Bool {
   every leg in way.legs { @search.watches(leg.id()) }
 }
 
-// Something on its routes is closed, or something that turned its search away has reopened.
+// Something on its routes is closed or has a different wait, something that turned its search away
+// has reopened, or a queue that held it back is shorter.
 pub spec fn Session.is_affected_by(self, conditions: Conditions) -> Bool {
   @search.was_blocked_outside(conditions.closed)
-    or any id in conditions.closed { @search.watches(id) }
+    or (any id in conditions.closed { @search.watches(id) })
+    or @search.watches_new_wait(conditions)
+    or @search.has_shorter_queue(@search.airport, conditions)
 }
 
 pub spec fn Session.is_on(self, airport: Terminal) -> Bool { identical(@search.airport, airport) }
@@ -259,6 +276,7 @@ pub spec fn Session.is_on(self, airport: Terminal) -> Bool { identical(@search.a
 pub spec fn Session.is_direct(self, way: Route, airport: Terminal, conditions: Conditions) -> Bool {
   way.trip == @trip
     and way.is_open(airport, conditions)
+    and way.has_waits_of(conditions)
     and @search.direct_total == some(way.total)
     and @watches(way)
 }
@@ -300,7 +318,9 @@ pub spec fn Session.may_show(
     each.is_safe(airport, @trip, conditions, now)
       and @watches(each.route)
       and (listing.category is none or listing.category == some(each.shop.category))
-      and @search.direct_total == some(each.total - each.shop.visit_seconds - each.added)
+      and @search.direct_total == some(
+        each.total - conditions.wait_at(each.shop.id) - each.shop.visit_seconds - each.added
+      )
   }
 
   are_in_order = every i in 1..shown.size {

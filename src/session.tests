@@ -4,8 +4,9 @@ import ./model
 // A page holds the first stops, in the model's order, that fit by then and haven't been shown.
 test "as time passes, pages skip and repeat nothing, and offer nothing that no longer fits" {
   var rng = random.new(4), later_stops = 0
+  has_waits = each(false, true)
   for _ in 0..2_000 {
-    world = model.random_world(edit rng)
+    world = model.random_world(edit rng, has_waits)
     airport = world.file.to_terminal()
     page_size: PageSize = 1 + rng.below(3)
     category: Text? = if rng.below(2) == 0 { "food" } else { none }

@@ -91,7 +91,7 @@ fn answer(
     kiosk.trip() == trip_after((old kiosk).trip(), request, airport)
   }
 
-  // The closures and the clock are read after the request has arrived.
+  // The closures, the waits and the clock are read after the request has arrived.
   claim before Kiosk.respond(_, _, snapshot, asked, now) {
     asked == request and is_latest(snapshot) and last Clock.now returned time and time == now
   }

@@ -15,7 +15,7 @@ pub data Link {
   kind: LinkKind,
   from: Place,
   to: Place,
-  seconds: Seconds,  // including any queue or wait
+  seconds: Seconds,  // including the usual queue, but no wait that staff report
   is_one_way: Bool,
   clears: Areas,  // where a traveler may go after this link, if it's a checkpoint
 }
