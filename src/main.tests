@@ -1081,6 +1081,38 @@ test "travelers are led round a queue just when that's quicker, and the stops' o
   })
 }
 
+test "a kiosk hears nothing of waits that it can't meet, that rise elsewhere or that stay the same" {
+  with_server(() => {
+    sign_in("ann")
+    _ = send("ann", "COMMIT wait=stairs:100 wait=world-care:60")
+    _ = open("kiosk", "k-plaza A1", 1h, "step-free")
+    for words in ["wait=stairs:0 wait=world-care:0", "wait=a-way:30"] {
+      expect send("ann", "COMMIT {words}").starts_with("OK ") and receive("kiosk") == ""
+    }
+
+    _ = send("ann", "COMMIT wait=lift:10")
+    expect receive("kiosk") == "STALE version=4"
+    expect send("kiosk", "FIND 5") == "ERR stale"
+    expect send("kiosk", "REFRESH").starts_with("OK version=4 ")
+    expect send("ann", "COMMIT wait=lift:10") == "OK version=5"
+    expect receive("kiosk") == ""
+  })
+}
+
+test "a shorter wait at something that's closed only marks a session once that reopens" {
+  id = each("beans", "a-belt")
+  is_closed_first = each(true, false)
+  with_server(() => {
+    sign_in("ann")
+    _ = send("ann", "COMMIT wait={id}:3600 {if is_closed_first { "close={id}" } else { "" }}")
+    _ = open("kiosk", "k-plaza A1", 1h)
+    expect send("ann", "COMMIT close={id} wait={id}:0") == "OK version=2"
+    expect receive("kiosk") == ""
+    _ = send("ann", "COMMIT reopen={id}")
+    expect receive("kiosk") == "STALE version=3"
+  })
+}
+
 test "a shorter wait that lets a stop fit marks the session" {
   with_server(() => {
     sign_in("ann")

@@ -158,7 +158,7 @@ pub fn World.leg_lines(self, ids: [Text]) -> List<Text>? {
 }
 
 // The least time on the move, or waiting to move, from the kiosk to the gate, by way of the place
-// `via`.
+// or link `via`.
 pub fn World.walking_time(self, via: Str) -> Int? {
   var best = Map<Walker, Int>(), has_improved = true
   best[Walker { ..@at_kiosk(), has_stopped: @file.kiosks[0].at == via }] = 0
@@ -167,7 +167,7 @@ pub fn World.walking_time(self, via: Str) -> Int? {
     for walker, so_far in copy best {
       for link in @file.links {
         var next = @moved(walker, link) else continue
-        next.has_stopped = next.has_stopped or next.at == via
+        next.has_stopped = next.has_stopped or next.at == via or link.id == via
         time = so_far + @wait(link.id) + @seconds_on(link)
         if best.get(next) is some(known) and known <= time { continue }
         best[next] = time

@@ -32,6 +32,13 @@ pub type Route { pub readonly trip: Trip, pub readonly legs: List<Leg>, pub read
 // A link or a shop, by its position in the map.
 pub type Step = link(Size) | shop(Size)
 
+pub fn Step.id(self, airport: Terminal) -> Str {
+  match self {
+    :link(number) => airport.links[number].id
+    :shop(number) => airport.shops[number].id
+  }
+}
+
 // Takes the steps in order. Returns none if one isn't allowed, or if they don't end at the gate.
 pub fn follow(airport: Terminal, trip: Trip, conditions: Conditions, steps: [Step]) -> Route? {
   claim if result is some(route) { route.trip == trip and route.is_open(airport, conditions) }

@@ -11,6 +11,10 @@ import ./trip { Trip }
 
 const kiosk_node = 0
 
+// A wait that the traveler could meet at the node `from`, and go on from at `to`. It can only do
+// them any good by falling below `limit`.
+data Queue { step: Step, limit: u32, from: u32, to: u32 }
+
 // All that the traveler can reach. `seconds` and `links` have an item for each edge.
 data Reach {
   nodes: List<Position>,
@@ -18,6 +22,7 @@ data Reach {
   seconds: List<u32> = [],
   links: List<u32> = [],
   blocked_by: Set<Text> = Set(),
+  queues: List<Queue> = [],
 }
 
 fn explore(airport: Terminal, trip: Trip, conditions: Conditions) -> Reach {
@@ -36,8 +41,17 @@ fn explore(airport: Terminal, trip: Trip, conditions: Conditions) -> Reach {
       target: Int = numbers.get_or_insert(to, reach.nodes.size)
       if target == reach.nodes.size { reach.nodes.push(to) }
       reach.edges.push((next, target))
-      reach.seconds.push(conditions.wait_at(link.id) + trip.seconds_on(link))
+      wait = conditions.wait_at(link.id)
+      reach.seconds.push(wait + trip.seconds_on(link))
       reach.links.push(u32(number))
+      if wait > 0 {
+        reach.queues.push(Queue {
+          step: :link(number),
+          limit: wait,
+          from: u32(next),
+          to: u32(target),
+        })
+      }
     }
 
     next += 1
@@ -58,6 +72,7 @@ pub type Search {
   to_gate: ShortestPaths,
   edge_links: List<u32>,
   blocked_by: Set<Text>,  // the closed links and shops that it would otherwise have tried
+  queues: List<Queue>,    // those on some way to the gate, and those that keep a stop from fitting
   uses_link: List<Bool>,  // by link, whether it's on any of the routes
   uses_shop: List<Bool>,
   // The stops that there was time for, by added time and then by id.
@@ -72,7 +87,7 @@ pub type Search {
 pub fn Search.new(airport: Terminal, trip: Trip, conditions: Conditions, now: Moment) -> Search {
   claim identical(result.airport, airport) and identical(result.counted.waits, conditions.waits)
 
-  Reach { nodes, edges, seconds, links, blocked_by } = explore(airport, trip, conditions)
+  Reach { nodes, edges, seconds, links, blocked_by, queues } = explore(airport, trip, conditions)
   network = Network.from_edges(nodes.size, edges) else panic("the map's size is limited")
   var gate_nodes = List<Int>()
   for node, position in nodes {
@@ -80,6 +95,7 @@ pub fn Search.new(airport: Terminal, trip: Trip, conditions: Conditions, now: Mo
   }
 
   to_gate = network.reversed().shortest_paths(gate_nodes, seconds)
+  passable_queues = queues.filter(queue => to_gate.cost(queue.to) is not none)
   var search = Search {
     airport: proof_only(airport),
     direct_total: to_gate.cost(kiosk_node),
@@ -89,6 +105,7 @@ pub fn Search.new(airport: Terminal, trip: Trip, conditions: Conditions, now: Mo
     to_gate,
     edge_links: links,
     blocked_by,
+    queues: passable_queues,
     uses_link: List.filled(airport.links.size, false),
     uses_shop: List.filled(airport.shops.size, false),
   }
@@ -102,7 +119,22 @@ pub fn Search.new(airport: Terminal, trip: Trip, conditions: Conditions, now: Mo
     pass = passes[shop.place.number] else continue
     wait = conditions.wait_at(shop.id)
     total: Size = pass.seconds + wait + shop.visit_seconds
-    if not trip.has_time_for(total, now) { continue }
+    if not trip.has_time_for(total, now) {
+      // This goes for a closed shop too, which may be reopened with a shorter wait.
+      longest_wait = trip.seconds_left(now) - (total - wait)
+      if longest_wait >= 0 {
+        node = u32(pass.node)
+        search.queues.push(Queue {
+          step: :shop(number),
+          limit: u32(longest_wait + 1),
+          from: node,
+          to: node,
+        })
+      }
+
+      continue
+    }
+
     if conditions.closed.has(shop.id) {
       search.blocked_by.add(shop.id)
       continue
@@ -166,9 +198,12 @@ fn Search.uses_new_wait(self, airport: Terminal, conditions: Conditions) -> Bool
     or @counted.waits.any((id, _) => not conditions.waits.has(id) and @uses(airport, id))
 }
 
-// Whether a wait has been lowered, which might give a quicker route or let a stop fit.
+// Whether a wait has been lowered where it might give a quicker route, or let a stop fit.
 pub fn Search.has_shorter_queue(self, airport: Terminal, conditions: Conditions) -> Bool {
-  @counted.waits.any((id, seconds) => conditions.wait_at(id) < seconds and airport.can_close(id))
+  @queues.any(queue => {
+    id = queue.step.id(airport)
+    conditions.wait_at(id) < queue.limit and not conditions.closed.has(id)
+  })
 }
 
 fn Search.uses(self, airport: Terminal, id: Str) -> Bool {

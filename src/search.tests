@@ -128,3 +128,30 @@ test "closing something, or raising its wait, affects a search exactly when one 
     }
   }
 }
+
+// Whether lowering the wait at an id that's on none of the routes may interrupt the traveler.
+fn is_of_use(lowered: model.World, id: Str) -> Bool {
+  if lowered.file.shops.any(shop => shop.id == id) {
+    return lowered.stops().any(((_, stop, _)) => stop == id)
+  }
+
+  lowered.walking_time(id) is not none
+}
+
+test "a lowered wait affects a search just at a link that can be used, or a shop that then fits" {
+  var rng = random.new(6), affected = 0, unaffected = 0
+  for _ in 0..1_000 {
+    world = model.random_world(edit rng, has_waits: true)
+    airport = world.file.to_terminal()
+    search = Search(airport, world.trip(airport), world.conditions(), Moment.epoch())
+    for id, seconds in world.waits {
+      var lowered = copy world
+      lowered.set_wait(id, rng.below(seconds))
+      is_affected = search.is_affected_by(airport, lowered.conditions())
+      expect is_affected == is_of_use(lowered, id)
+      if is_affected { affected += 1 } else { unaffected += 1 }
+    }
+  }
+
+  expect affected > 1_000 and unaffected > 1_000
+}
