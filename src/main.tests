@@ -1113,6 +1113,20 @@ test "a shorter wait at something that's closed only marks a session once that r
   })
 }
 
+test "a shorter wait that a later closure has cut off only marks a session once that reopens" {
+  with_server(() => {
+    sign_in("ann")
+    _ = send("ann", "COMMIT wait=security:1200")
+    _ = open("kiosk", "k-plaza A1", 20m)
+    _ = send("ann", "COMMIT close=exit")
+    _ = send("ann", "COMMIT wait=security:0")
+    expect send("kiosk", "ROUTE chemist") == "ERR no_stop"
+    _ = send("ann", "COMMIT reopen=exit")
+    expect send("kiosk", "REFRESH").starts_with("STALE version=4\nOK version=4 ")
+    expect send("kiosk", "ROUTE chemist").starts_with("OK 7 total=810 ")
+  })
+}
+
 test "a shorter wait that lets a stop fit marks the session" {
   with_server(() => {
     sign_in("ann")

@@ -68,6 +68,8 @@ pub type Search {
   pub readonly airport: ProofOnly<Terminal>,  // the map that its numbers refer to
   pub readonly direct_total: Int?,            // the time to the gate with no stop
   pub readonly counted: Conditions,           // the waits that it counted, without the closures
+  trip: Trip,
+  made_at: Moment,
   from_kiosk: ShortestPaths,
   to_gate: ShortestPaths,
   edge_links: List<u32>,
@@ -100,6 +102,8 @@ pub fn Search.new(airport: Terminal, trip: Trip, conditions: Conditions, now: Mo
     airport: proof_only(airport),
     direct_total: to_gate.cost(kiosk_node),
     counted: Conditions { waits: conditions.waits },
+    trip,
+    made_at: now,
     // allow(slow-guard): the guard's loop is over a list of one node.
     from_kiosk: network.shortest_paths([kiosk_node], seconds),
     to_gate,
@@ -200,7 +204,19 @@ fn Search.uses_new_wait(self, airport: Terminal, conditions: Conditions) -> Bool
 
 // Whether a wait has been lowered where it might give a quicker route, or let a stop fit.
 pub fn Search.has_shorter_queue(self, airport: Terminal, conditions: Conditions) -> Bool {
-  @queues.any(queue => {
+  queue = @first_shorter_queue(airport, conditions) else return false
+  there = @from_kiosk.path(queue.from) else panic("a queue can be reached")
+  onward = @to_gate.path(queue.to) else panic("a queue has a way to the gate")
+  steps = @steps_of(there) + @steps_of(onward)
+  if steps.all(step => not conditions.closed.has(step.id(airport))) { return true }
+
+  // The way by that queue has been closed since, and it takes a search to tell if there's another.
+  again = Search(airport, @trip, Conditions { ..@counted, closed: conditions.closed }, @made_at)
+  again.first_shorter_queue(airport, conditions) is not none
+}
+
+fn Search.first_shorter_queue(self, airport: Terminal, conditions: Conditions) -> Queue? {
+  @queues.first_where(queue => {
     id = queue.step.id(airport)
     conditions.wait_at(id) < queue.limit and not conditions.closed.has(id)
   })

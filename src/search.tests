@@ -140,10 +140,17 @@ fn is_of_use(lowered: model.World, id: Str) -> Bool {
 
 test "a lowered wait affects a search just at a link that can be used, or a shop that then fits" {
   var rng = random.new(6), affected = 0, unaffected = 0
+  closes_more = each(false, true)
   for _ in 0..1_000 {
-    world = model.random_world(edit rng, has_waits: true)
+    var world = model.random_world(edit rng, has_waits: true)
     airport = world.file.to_terminal()
     search = Search(airport, world.trip(airport), world.conditions(), Moment.epoch())
+
+    // What's closed after the search, without affecting it, may cut a queue off.
+    for id in model.closable_ids(world.file) {
+      if closes_more and rng.below(2) == 0 and not search.uses(airport, id) { world.closed.add(id) }
+    }
+
     for id, seconds in world.waits {
       var lowered = copy world
       lowered.set_wait(id, rng.below(seconds))
