@@ -275,6 +275,49 @@ def longest_corridor():
         check_route(kiosk, "s5000", total=10 * MAX_LINKS + 60)
 
 
+def report_waits(staff, ids, seconds):
+    """In batches that are nearly as long as a line can be."""
+    for first in range(0, len(ids), 6_800):
+        batch = " ".join(f"wait={id}:{seconds}" for id in ids[first:first + 6_800])
+        assert staff.ask(f"COMMIT {batch}").startswith("OK ")
+
+
+def queues_at_a_busy_airport():
+    """The kiosk reaches the grid by l4900. No route takes l4901, which runs beside another link."""
+    write_map(50 * 50 + 1, [(a + 1, b + 1) for a, b in grid(50)] + [(0, 1), (1, 2)], shop_count=500)
+    with serving("queues"):
+        staff = sign_in()
+        assert staff.ask("COMMIT wait=l4900:100 wait=l4901:100") == "OK version=1"
+        kiosks = open_sessions(500, total=1090)
+        with timed("500 kiosks pass over a raised wait, and hear of a lowered one"):
+            assert staff.ask("COMMIT wait=l4901:200") == "OK version=2"
+            assert staff.ask("COMMIT wait=l4901:0") == "OK version=3"
+            assert all(kiosk.line() == "STALE version=3" for kiosk in kiosks)
+
+
+def longest_waits_everywhere():
+    """The total is far more than 32 bits hold."""
+    write_map(MAX_LINKS + 1, [(i, i + 1) for i in range(MAX_LINKS)])
+    ids = [f"l{i}" for i in range(MAX_LINKS)] + [f"s{i}" for i in range(MAX_SHOPS)]
+    direct = 86_410 * MAX_LINKS
+    with serving("waits"):
+        with timed("staff report a wait at every link and shop"):
+            report_waits(sign_in(), ids, 86_400)
+
+    # The server was killed.
+    with serving("waits"):
+        staff = sign_in()
+        assert [wait[1] for wait in staff.ask_list("WAITS")[1]] == sorted(ids)
+        with timed("8 kiosks open sessions with 135,000 waits"):
+            kiosks = open_sessions(8, total=direct)
+        with timed("a page of 50 routes with 125,000 waits each"):
+            stops = kiosks[0].ask_list("FIND 50")[1]
+        assert [stop[3:5] for stop in stops] == [["added=0", f"total={direct + 86_460}"]] * 50
+        check_route(kiosks[0], "s5000", total=direct + 86_460)
+        assert staff.ask("COMMIT wait=l124999:0") == "OK version=21"
+        assert all(kiosk.line() == "STALE version=21" for kiosk in kiosks)
+
+
 def maps_that_are_too_large():
     write_map(2, [(0, 1)] * (MAX_LINKS + 1))
     assert start("unused").wait(60) == 2
@@ -289,4 +332,6 @@ no_crowd_keeps_staff_out()
 largest_grid()
 shutdown_during_searches()
 longest_corridor()
+queues_at_a_busy_airport()
+longest_waits_everywhere()
 maps_that_are_too_large()
