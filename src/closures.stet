@@ -151,11 +151,21 @@ fn State.check(self, airport: Terminal, batch: Batch) {
     if not airport.can_close(id) and not @closures.has(id) { fail Rejection.unknown_id(id) }
   }
 
+  @check_waits(airport, batch.waits)
+}
+
+fn State.check_waits(self, airport: Terminal, reports: [Report]) {
+  claim succeeds == @accepts_waits(airport, reports)
+  claim never (fails :changed(_))
+
   var reported = Map<Text, Seconds?>()
-  for report in batch.waits {
+  for at, report in reports {
+    invariant every earlier in reports[..at] { reported.get(earlier.id) == some(earlier.seconds) }
+    invariant every id, seconds in reported { reports[..at].has(Report { id, seconds }) }
+
     Report { id, seconds } = report
 
-    // So may a wait, and then it can only be cleared.
+    // A wait at something that the map has retired can only be cleared.
     is_cleared = seconds is none and @waits.has(id)
     if not airport.can_close(id) and not is_cleared { fail Rejection.unknown_id(id) }
     if reported.get(id) is some(earlier) and earlier != seconds { fail Rejection.conflict(id) }
@@ -194,11 +204,15 @@ spec fn State.accepts(self, airport: Terminal, batch: Batch) -> Bool {
   @is_as_expected(batch)
     and (every id in batch.close { airport.can_close(id) and not batch.reopen.has(id) })
     and (every id in batch.reopen { airport.can_close(id) or @closures.row(id) is not none })
-    and every report in batch.waits {
-      (airport.can_close(report.id)
-          or (report.seconds is none and @waits.row(report.id) is not none))
-        and every other in batch.waits { other.id != report.id or other.seconds == report.seconds }
-    }
+    and @accepts_waits(airport, batch.waits)
+}
+
+spec fn State.accepts_waits(self, airport: Terminal, reports: [Report]) -> Bool {
+  every report in reports {
+    clears_one = report.seconds is none and @waits.row(report.id) is not none
+    (airport.can_close(report.id) or clears_one)
+      and every other in reports { other.id != report.id or other.seconds == report.seconds }
+  }
 }
 
 spec fn Report.to_wait(self, stamp: Closure) -> Wait? {

@@ -188,10 +188,10 @@ pub fn Search.is_affected_by(self, airport: Terminal, conditions: Conditions) ->
       or @watches_new_wait(conditions)
       or @has_shorter_queue(airport, conditions))
 
-  not conditions.closed.has_all(@blocked_by)
-    or conditions.closed.any(id => @uses(airport, id))
-    or @uses_new_wait(airport, conditions)
-    or @has_shorter_queue(airport, conditions)
+  if not conditions.closed.has_all(@blocked_by) { return true }
+  if conditions.closed.any(id => @uses(airport, id)) { return true }
+  if conditions.waits == @counted.waits { return false }  // This is usual, and quicker to tell.
+  @uses_new_wait(airport, conditions) or @has_shorter_queue(airport, conditions)
 }
 
 fn Search.uses_new_wait(self, airport: Terminal, conditions: Conditions) -> Bool {
@@ -204,6 +204,9 @@ fn Search.uses_new_wait(self, airport: Terminal, conditions: Conditions) -> Bool
 
 // Whether a wait has been lowered where it might give a quicker route, or let a stop fit.
 pub fn Search.has_shorter_queue(self, airport: Terminal, conditions: Conditions) -> Bool {
+  claim if result { @counts_more_than(conditions) }
+
+  if @counted.waits.all((id, seconds) => conditions.wait_at(id) >= seconds) { return false }
   queue = @first_shorter_queue(airport, conditions) else return false
   there = @from_kiosk.path(queue.from) else panic("a queue can be reached")
   onward = @to_gate.path(queue.to) else panic("a queue has a way to the gate")
@@ -285,6 +288,11 @@ pub spec fn Search.watches_new_wait(self, conditions: Conditions) -> Bool {
   any id: Text {
     @watches(id) and conditions.wait_at(id) != @counted.wait_at(id)
   }
+}
+
+// Some wait is now shorter than the one that it counted.
+pub spec fn Search.counts_more_than(self, conditions: Conditions) -> Bool {
+  any id: Text { conditions.wait_at(id) < @counted.wait_at(id) }
 }
 
 // A stop adds what its route takes, less the visit, the shop's wait and the direct route.

@@ -73,6 +73,13 @@ pub fn Session.notice(edit self, airport: Terminal, conditions: Conditions) -> B
     }
   }
 
+  // A wait that's raised elsewhere, or set to what it was, is never the cause.
+  claim if result and not @search.watches_new_wait(conditions) {
+    @search.counts_more_than(conditions)
+      or @search.was_blocked_outside(conditions.closed)
+      or any id in conditions.closed { @search.watches(id) }
+  }
+
   if @is_stale { return false }
   @is_stale = @search.is_affected_by(airport, conditions)
   @is_stale
