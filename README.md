@@ -1,6 +1,6 @@
 # Terminal walking directions
 
-A TCP server for airport kiosks. It lists the shops that a traveler can visit on the way to a gate, least added walking first, and gives the route leg by leg. It respects one-way checkpoints, secure areas, closures and step-free needs.
+A TCP server for airport kiosks. It lists the shops that a traveler can visit on the way to a gate, least added walking first, and gives the route leg by leg. It respects one-way checkpoints, secure areas, closures and step-free needs, and counts the queues that staff report.
 
 ## Running it
 
@@ -8,7 +8,7 @@ A TCP server for airport kiosks. It lists the shops that a traveler can visit on
     TOKEN=$(openssl rand -hex 16)
     STAFF_TOKENS=ann:$TOKEN tmp/main --listen 127.0.0.1:7000 --staff-listen 127.0.0.1:7001 --map maps/sample.json
 
-`STAFF_TOKENS` is `name:token` pairs with commas between them. If any token is under 16 or over 506 bytes, the server exits with code 2 before it listens. Closures are saved in `./data`, or the folder that `--data` names. After the first start, set `DATA_THERE=1`, or a missing folder means that the server starts with everything open. The map and the tokens are read at startup, so it takes a restart to withdraw a token. Kiosks don't sign in and nothing is encrypted, so keep the server on a private network, where nobody else can read a token as it's sent.
+`STAFF_TOKENS` is `name:token` pairs with commas between them. If any token is under 16 or over 506 bytes, the server exits with code 2 before it listens. Closures and waits are saved in `./data`, or the folder that `--data` names. After the first start, set `DATA_THERE=1`, or a missing folder means that the server starts with everything open and no waits. The map and the tokens are read at startup, so it takes a restart to withdraw a token. Kiosks don't sign in and nothing is encrypted, so keep the server on a private network, where nobody else can read a token as it's sent.
 
 **`--staff-listen` gives staff an address of their own,** with room for 16 connections however full the kiosks' address is. It's optional, but without it kiosks can hold every slot. Its first line must be `STAFF token`, and any other gets `ERR syntax`. `STAFF` works at the kiosks' address too. Once both are ready, the server prints `listening on …` and then `staff listening on …`. If either can't be used, it exits with code 1.
 
@@ -48,9 +48,40 @@ The kiosk is told at once:
     OK 1 end
     STOP chemist pharmacy added=445 total=810 spare=390 Arrivals Chemist
 
+The queue at security is 5 minutes longer than the map allows for, so staff report a **wait**:
+
+    > COMMIT wait=security:300
+    OK version=2
+    > WAITS
+    OK 1 version=2
+    WAIT security seconds=300 since=2027-01-07T09:40:00Z ann
+
+The way back from the chemist goes through it:
+
+    STALE version=2
+    > REFRESH
+    OK version=2 total=125 spare=1075
+    > ROUTE chemist
+    OK 8 total=1110 spare=90
+    LEG 45 checkpoint exit arrivals Arrivals
+    LEG 240 visit chemist arrivals Arrivals Chemist
+    LEG 60 corridor hall-way hall Check-in hall
+    LEG 300 wait security hall Check-in hall
+    LEG 300 checkpoint security screening After security
+    LEG 40 corridor plaza-way plaza Central plaza
+    LEG 75 corridor a-belt pier-a Pier A
+    LEG 50 corridor a1-way end-a Gate A1
+
+A wait lasts until staff change it, so they clear it when the queue has gone:
+
+    > COMMIT wait=security:0
+    OK version=3
+    > WAITS
+    OK 0 version=3
+
 ## The protocol
 
-A request is one line of words. A reply is `ERR reason`, `OK …`, or for a list `OK n …` and then n lines. Times are in seconds. `total` includes the visit, `added` doesn't, and `spare` is how long before boarding the traveler would arrive. `version` counts the staff's batches.
+A request is one line of words. A reply is `ERR reason`, `OK …`, or for a list `OK n …` and then n lines. Times are in seconds. `total` includes the visit and any wait at the shop, `added` doesn't, and `spare` is how long before boarding the traveler would arrive. `version` counts the staff's batches.
 
 A kiosk's connection holds one session at a time.
 
@@ -59,16 +90,19 @@ A kiosk's connection holds one session at a time.
 | `OPEN kiosk gate boarding [step-free] [slow]` | Starts a session, and gives the times of the quickest way to the gate, or `total=none`. `boarding` is in RFC 3339. `slow` takes half as long again on corridors and stairs |
 | `FIND size [category]` | The first page of 1 to 50 stops: `OK n more` or `OK n end`, and n of `STOP shop category added= total= spare= name` |
 | `MORE` | The next page |
-| `ROUTE [shop]` | The way to the gate, direct or by that shop: n of `LEG seconds kind id place name`, where `place` is where the leg ends |
-| `REFRESH` | Searches again with the latest closures, and replies as `OPEN` does |
+| `ROUTE [shop]` | The way to the gate, direct or by that shop: n of `LEG seconds kind id place name`, where `place` is where the leg ends. A wait is a leg of the kind `wait`, just before the one that it delays |
+| `REFRESH` | Searches again with the latest closures and waits, and replies as `OPEN` does |
 | `END` | Ends the session |
-| `STAFF token` | Makes this a staff connection, which takes only the two requests below. The token is the rest of the line, so it can have spaces |
-| `COMMIT [if-version=N] close=id reopen=id …` | Closes and reopens any links and shops as one batch. `OK` means that it's on disk. With `if-version`, which has to come first, the batch takes effect only on exactly that version |
+| `STAFF token` | Makes this a staff connection, which takes only the three requests below. The token is the rest of the line, so it can have spaces |
+| `COMMIT [if-version=N] close=id reopen=id wait=id:seconds …` | Closes, reopens and sets the waits of any links and shops, as one batch. A wait is 0 to 86400 seconds, and 0 clears it. `OK` means that it's on disk. With `if-version`, which has to come first, the batch takes effect only on exactly that version |
 | `CLOSURES` | n of `CLOSED id since=time name`, with the name of who closed it |
+| `WAITS` | n of `WAIT id seconds= since=time name`, in order of id, with the time and name of the latest batch that set it |
 
-If a `COMMIT` with `if-version` gets `ERR unconfirmed` or no reply, it's safe to send again. `ERR changed` then means that some batch got there first, yours or a colleague's, and `CLOSURES` shows how things stand. Without `if-version`, a repeat is a new batch, so it undoes what anyone else has done to its ids in between.
+A wait is on top of the map's time, and `slow` doesn't lengthen it. A link's is paid each time that it's taken, in either direction, and a shop's only on a visit. Routes go round a queue when that's quicker. Closing or reopening something leaves its wait as it is.
 
-When a batch affects a session, the server sends `STALE version=n` between replies, once. `FIND`, `MORE` and `ROUTE` then get `ERR stale` until a `REFRESH` or an `OPEN`.
+If a `COMMIT` with `if-version` gets `ERR unconfirmed` or no reply, it's safe to send again. `ERR changed` then means that some batch got there first, yours or a colleague's, and `CLOSURES` and `WAITS` show how things stand. Without `if-version`, a repeat is a new batch, so it undoes what anyone else has done to its ids in between.
+
+When a batch affects a session, the server sends `STALE version=n` between replies, once. `FIND`, `MORE` and `ROUTE` then get `ERR stale` until a `REFRESH` or an `OPEN`. A wait affects a session if it changes on one of its routes, or is lowered somewhere that this traveler could use.
 
 | Reason | Meaning |
 |-|-|
@@ -77,7 +111,7 @@ When a batch affects a session, the server sends `STALE version=n` between repli
 | `no_route` | There's no permitted way to the gate |
 | `no_stop` | The shop is closed or out of reach, or there's no time for it |
 | `changed version=n` | The version is n, and not the one that the batch named. Nothing changes. This comes before `unknown_id` and `conflict` |
-| `conflict ID` | The batch both closes and reopens it |
+| `conflict ID` | The batch both closes and reopens it, or gives it two different waits |
 | `not_saved`, `unconfirmed` | The batch wasn't saved, or may not have been |
 | `syntax`, `denied` | The line isn't a request, or the token is wrong. The connection closes |
 | `try_later` | The token is under 16 bytes, so it's wrong, and comes from a public address that's out of tries. The connection closes |
@@ -89,7 +123,7 @@ The server may also end a connection with `BYE idle` (after 15 minutes, or 30 se
 maps/sample.json shows every field but `retired`, which is described below.
 
 - A **place** is in the area `public`, or in one of up to 64 `secure_areas`.
-- A **link** joins two places. It's a `corridor`, `elevator`, `stairs`, `escalator` or `checkpoint`, and its `seconds` include any wait. The last two are always one-way, and the others can be `one_way`.
+- A **link** joins two places. It's a `corridor`, `elevator`, `stairs`, `escalator` or `checkpoint`, and its `seconds` include the usual queue. The last two are always one-way, and the others can be `one_way`.
 - A **checkpoint** clears a traveler for the area that it leads to and those in `also_clears`, in place of any earlier clearance. It's taken to be step-free, so map any steps as a link of their own. A **kiosk** starts them cleared for its own area and `also_cleared`.
 - A **gate**'s boarding pass admits them to its own area and `also_admits`. To enter a secure area, they have to be both cleared and admitted.
 - A **shop** is at a place, and has a category and a usual `visit_seconds`.
@@ -98,11 +132,13 @@ There can be 10,000 shops and 125,000 links. A link in a secure area counts once
 
 The server isn't meant for tens of thousands of closures at once. Each kiosk copies them, so with 500 kiosks a batch keeps it busy for 0.2 s if 5,000 ids are closed, and for 8 s if 124,000 are.
 
-### Changing a map while something is closed
+Each kiosk copies the waits too, and its session keeps them. On the largest map, 5,000 waits add about 3 ms to a request and 1 MB to a session. A wait at every link and shop adds 30 ms and 20 MB, which the number of slots doesn't allow for. If a wait is lowered where a closure has cut a traveler off since their search, that session costs a search at each batch and request, until it's refreshed.
 
-Closures go by id, and the server can't tell a renaming from a removal. So if a closure's id isn't a link or a shop of the map, it exits with code 2 before it listens, and changes no closure. It logs how many such ids there are, and the first 20 in order.
+### Changing a map while something is closed or has a wait
 
-**To remove something that's closed,** put its id in the map's optional list, as in `"retired": ["lift"]`. Its closure stays listed until staff reopen it, and after that the map needn't retire it. Retiring an id that isn't closed does nothing. A map that retires one of its own links or shops is refused.
+Closures and waits go by id, and the server can't tell a renaming from a removal. So if such an id isn't a link or a shop of the map, it exits with code 2 before it listens, and changes nothing. It logs how many such ids there are, and the first 20 in order.
+
+**To remove something that's closed,** put its id in the map's optional list, as in `"retired": ["lift"]`. Its closure stays listed until staff reopen it, and after that the map needn't retire it. A wait stays listed in the same way, and can be cleared but not set. Retiring an id that has neither does nothing. A map that retires one of its own links or shops is refused.
 
 **To rename something that's closed,** retiring the old id isn't enough, since the new id starts open. Close it before any kiosk can connect:
 
@@ -111,40 +147,44 @@ Closures go by id, and the server can't tell a renaming from a removal. So if a 
 3. Sign in there, send `COMMIT close=lift-1 reopen=lift`, and wait for `OK`.
 4. Take `lift` out of `retired`, and restart at the usual address.
 
+If it has a wait, move that in step 3 too, as in `wait=lift-1:30 wait=lift:0`.
+
 ## What's proved, checked and tested
 
 The proofs begin at a parsed request and a loaded map. They end at the values in a reply, before those are written as text. They take the store, the listener, the token check and the graph library at their word, and don't rule out a panic, which ends that kiosk's connection.
 
 **Proved:**
-- The times of a route's legs add up exactly to its total, and each is the map's time at the traveler's pace.
+- The times of a route's legs, waits included, add up exactly to its total, and each is the map's time at the traveler's pace, or a wait.
+- Every route and stop that's given out counts the wait in force at each link that it takes and the shop that it visits, once for each time, and no other.
 - What a kiosk is sent is for the kiosk, gate, boarding time and needs of its latest `OPEN`, also after a `REFRESH`. An `END` or a refused `OPEN` leaves no session.
-- The closures and the clock are read after each request arrives, and the session is held against those closures before it answers.
-- Closing any of a session's stops, shown yet or not, marks it stale. So does reopening what its search recorded as being in its way. A stale session gives no directions until a new search replaces it.
+- The closures, the waits and the clock are read after each request arrives, and the session is held against them before it answers.
+- Closing any of a session's stops, shown yet or not, or changing its wait, marks it stale. So does reopening what its search recorded as being in its way. A stale session gives no directions until a new search replaces it.
+- Waits only mark a session if one differs where its search recorded a route, or one is shorter than the search counted.
 - Of the stops that the search found, the pages give each one that's in the category and still in time, once, by added time and then by id. A page is full if more follow, and is never larger than was asked.
 - A kiosk's request is refused only for the reason that's given. For `no_route` and `no_stop`, that means that the search found none, or that time has run out for the stop.
-- Applying a batch changes just the ids that it names, and raises the version by one. It's refused, with no change, exactly when it names another version, or has an unknown id or a conflict.
+- Applying a batch changes just the ids that it names, and raises the version by one. A wait gets that batch's seconds, name and time. A batch is refused, with no change, exactly when it names another version, or has an unknown id or a conflict.
 - A batch that names a version is only ever saved as the next one after it, whatever else is being committed.
-- The server serves travelers only if each closure that it loaded is a link or a shop of the map, or is retired by it. The check at startup refuses no other map, and no batch makes that untrue.
-- A `COMMIT` gets `OK` only after the store has saved that batch, with all that it closes and reopens, at the version in the reply.
-- No change to the closures leaves the version as it was, and the version never goes back.
-- A connection commits nothing, and isn't shown the list of closures, before it has given a valid token. A wrong token gets just `denied` or `try_later`.
+- The server serves travelers only if each closure and wait that it loaded is at a link or a shop of the map, or is retired by it. The check at startup refuses no other map, and no batch makes that untrue.
+- A `COMMIT` gets `OK` only after the store has saved that batch, with all that it closes and reopens and each of its waits, at the version in the reply.
+- No change to the closures or the waits leaves the version as it was, and the version never goes back.
+- A connection commits nothing, and isn't shown the closures or the waits, before it has given a valid token. A wrong token gets just `denied` or `try_later`.
 
 **Checked on every call.** The search isn't proved. It proposes a route, which is then followed step by step, and it's proved that no route or stop is given out unless these hold:
 - The legs join up from the kiosk to the gate, use nothing closed, go the right way along one-way links, and enter only secure areas that the traveler is cleared for and admitted to.
 - No leg goes backward through a checkpoint or against an escalator, even if the link isn't marked one-way.
 - A step-free route has no stairs or escalators.
-- A suggested stop has such a route, which visits that shop and ends by boarding time. For `ROUTE shop`, it's the shop with that id.
-- A stop's `added` is its route's total, less the visit and the direct route's total.
-- Closing any leg of the route will mark the session stale.
+- A suggested stop has such a route, which visits that shop and ends by boarding time, waits included. For `ROUTE shop`, it's the shop with that id.
+- A stop's `added` is its route's total, less the visit, the shop's wait and the direct route's total.
+- Closing any leg of the route, or changing its wait, will mark the session stale.
 
 So if the search proposed a forbidden route, the kiosk would lose its connection, and the traveler wouldn't be sent along it.
 
 **Only tested:**
-- Against a slow model, on thousands of random terminals: that routes are the quickest, that the search finds every stop that fits, and that a session that isn't marked stale still has the right answers. That covers the routes that haven't been shown, and what the search records as being in its way. Also that a closure that's on none of a session's routes leaves it alone.
-- Against that model, through the whole server: `spare`, and the text of routes and pages, across batches, refreshes and new sessions.
+- Against a slow model, on thousands of random terminals, with and without waits: that routes are the quickest, that the search finds every stop that fits, and that a session that isn't marked stale still has the right answers. That covers the routes that haven't been shown, and what the search records as being in its way. Also that a closure or a raised wait that's on none of a session's routes leaves it alone, and that a lowered wait marks it just when it's at a link that the traveler could use, or a shop that then fits.
+- Against that model, through the whole server: `spare`, and the text of routes and pages, with their wait legs, across batches, refreshes and new sessions.
 - On a simulated network and disk: that a waiting kiosk is woken and told of a batch, and that a batch is saved whole through crashes and power failures. Also that of two batches for the same version, just one takes effect.
 - Which ids the server names when it refuses a map, and the steps for renaming something that's closed.
 - The staff address: its replies, its start and its shutdown. On the built server, that 8 staff can sign in and commit while crowds of kiosks leave it short of files or memory.
 - The limits on a token's size, that a valid token signs in, that no token reaches the log or the disk, when guesses are limited, and the longest lines.
 - Reading the map and the requests, and the text of the other replies.
-- The largest maps and batches, 500 kiosks at once, `BYE full`, and a shutdown during searches, on the built server (test/largest.py).
+- The largest maps and batches, the longest wait at every link and shop, 500 kiosks at once, `BYE full`, and a shutdown during searches, on the built server (test/largest.py).
