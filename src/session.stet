@@ -147,7 +147,10 @@ pub fn Session.next_page(
   listing = @listing else fail Refusal.no_listing
   var suggestions = List<Suggestion>(), next = listing.next
   while next < @search.stops.size {
+    // The page is never over its size.
     invariant listing.next <= next <= @search.stops.size and suggestions.size <= listing.page_size
+
+    // It has just those of the stops so far that fit.
     invariant lists_all_that_fit(
       suggestions,
       @search.stops[listing.next..next],
