@@ -1,7 +1,10 @@
 # Notes
 
 ## Open questions
-None.
+- Should a small change of wait interrupt a kiosk when it makes what the kiosk was sent wrong? Today
+  it does in two cases, since silence would break rules 1 and 5: a stop that was offered no longer
+  fits, or the pages so far would have passed over one that does. Never interrupting would take
+  weaker rules.
 
 ## Rules that always hold
 1. If I'm offered a stop, I can visit it and still reach my gate by boarding time, counting the
@@ -26,6 +29,9 @@ None.
     I'd meet it.
 14. A wait that's raised off my routes, or set to what it was, doesn't interrupt me. Nor does one
     that's lowered where I couldn't go.
+15. A queue that has barely moved isn't in itself a reason to interrupt me. With `--quiet-seconds` at
+    0, no change is that small.
+16. A closure on one of my routes reaches my kiosk at once, whatever the queues have done.
 
 ## Other rules
 - "In time" means that the traveler leaves the kiosk now, spends the shop's wait and its usual visit
@@ -38,10 +44,23 @@ None.
 - A batch affects the sessions with a route or a stop that it closes, shown yet or not, and those
   whose search was turned away by something that it reopens. So a reopening can mark a session whose
   answers turn out the same.
-- A batch also affects a session if it changes a wait on one of its routes, or takes a wait elsewhere
-  below what its search counted. That has to be at a link that's on some open and permitted way from
+- A wait has had a small change if it's within `--quiet-seconds` of what it was at the session's latest
+  `OPEN` or `REFRESH`. Each link and shop is measured by itself, and no wait counts as 0.
+- A batch also affects a session if it makes a larger change to a wait on one of its routes, or a
+  larger change downward elsewhere. That has to be at a link that's on some open and permitted way from
   the kiosk to the gate, however long, or at an open shop on such a way that would then have fitted.
   If something's closed that keeps the traveler from it, the session is marked when that reopens.
+- After a small change, a session's answers are those of a new search, so its times, routes and stops
+  can change without a `STALE`. `MORE` gives the stops that haven't been shown since the `FIND`.
+- A session's routes are all that it has had since its `OPEN` or `REFRESH`, including those that a
+  small change has replaced. Reopenings, and waits lowered elsewhere, are judged by the search that
+  the `OPEN` or `REFRESH` made.
+- A small change marks a session if it leaves no time for a stop that was still in time, and that a
+  page or a `ROUTE` has offered since the `OPEN` or `REFRESH`.
+- It also marks one if the latest `FIND`'s pages would have passed over a stop: one that fits and
+  hasn't been shown now comes before one that has and still fits, or the pages have said `end`.
+  A new order among just the shown stops, or just the others, doesn't mark it.
+- `--quiet-seconds` can have leading zeros, but no sign.
 - Stops with the same added time are in the order of their ids.
 - Each page and route is judged by the clock when it's asked for, so a stop can drop out between two
   pages. That doesn't make the session stale. `spare` doesn't count the wait for the reply.
