@@ -139,6 +139,16 @@ fn World.seconds_on(self, link: LinkEntry) -> Int {
 
 pub fn World.wait(self, id: Str) -> Int { @waits.get(id) else 0 }
 
+// This world, but with each wait that's within `quiet` seconds of the one in `opened` put back.
+pub fn World.without_small_changes(self, opened: World, quiet: Int) -> World {
+  var world = copy self
+  for id in closable_ids(@file) {
+    if (@wait(id) - opened.wait(id)).abs() <= quiet { world.set_wait(id, opened.wait(id)) }
+  }
+
+  world
+}
+
 // The LEG lines of a route through these links and shops, or none if it's not a way to the gate.
 pub fn World.leg_lines(self, ids: [Text]) -> List<Text>? {
   var walker = @at_kiosk(), lines = List<Text>()

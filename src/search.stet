@@ -4,7 +4,7 @@
 // their clearance. One search goes out from the kiosk and another back from the gate, so a shop's
 // time is the sum of two lookups.
 import graph { Network, ShortestPath, ShortestPaths }
-import ./conditions { Conditions }
+import ./conditions { Conditions, QuietSeconds }
 import ./route { Step }
 import ./terminal { Position, Shop, Terminal }
 import ./trip { Trip }
@@ -75,7 +75,7 @@ pub type Search {
   edge_links: List<u32>,
   blocked_by: Set<Text>,  // the closed links and shops that it would otherwise have tried
   queues: List<Queue>,    // those on some way to the gate, and those that keep a stop from fitting
-  uses_link: List<Bool>,  // by link, whether it's on any of the routes
+  uses_link: List<Bool>,  // by link, whether it's on any of its routes, or of those it replaced
   uses_shop: List<Bool>,
   // The stops that there was time for, by added time and then by id.
   pub readonly stops: List<Stop> = [],
@@ -155,6 +155,27 @@ pub fn Search.new(airport: Terminal, trip: Trip, conditions: Conditions, now: Mo
   search
 }
 
+// A search to replace this one. It goes on watching this one's routes, since the traveler may have
+// been given them.
+pub fn Search.again(self, airport: Terminal, conditions: Conditions) -> Search {
+  proved require identical(@airport, airport)
+  claim identical(result.airport, airport) and identical(result.counted.waits, conditions.waits)
+  claim every id: Text {
+    if @watches(id) { result.watches(id) }
+  }
+
+  search = Search(airport, @trip, conditions, @made_at)
+  uses_link = either(search.uses_link, @uses_link)
+  uses_shop = either(search.uses_shop, @uses_shop)
+  Search { ..search, uses_link, uses_shop }
+}
+
+fn either(these: [Bool], those: [Bool]) -> List<Bool> {
+  proved require these.size == those.size
+
+  List.filled_by(these.size, i => these[i] or those[i])
+}
+
 fn ranked(take stops: List<Stop>, airport: Terminal, direct: Int) -> List<Stop> {
   proved require are_distinct(stops) and every stop in stops { stop.adds_to(direct, airport) }
   claim are_ranked(result, airport, direct) and is_permutation(result, old stops)
@@ -182,32 +203,72 @@ fn mark_links(edit uses_link: List<Bool>, paths: ShortestPaths, edge_links: [u32
 // since something has reopened or has a shorter wait.
 pub fn Search.is_affected_by(self, airport: Terminal, conditions: Conditions) -> Bool {
   proved require identical(@airport, airport)
-  claim result
-    == (@was_blocked_outside(conditions.closed)
-      or (any id in conditions.closed { @watches(id) })
-      or @watches_new_wait(conditions)
-      or @has_shorter_queue(airport, conditions))
 
-  if not conditions.closed.has_all(@blocked_by) { return true }
-  if conditions.closed.any(id => @uses(airport, id)) { return true }
-  if conditions.waits == @counted.waits { return false }  // This is usual, and quicker to tell.
-  @uses_new_wait(airport, conditions) or @has_shorter_queue(airport, conditions)
+  @is_affected_beyond(0, self, airport, conditions)
 }
 
-fn Search.uses_new_wait(self, airport: Terminal, conditions: Conditions) -> Bool {
+// The same, but passes over each wait that's within `quiet` of what the search `first` counted.
+// That is this search or one that it replaced, and it also judges what happens off the routes.
+pub fn Search.is_affected_beyond(
+  self,
+  quiet: QuietSeconds,
+  first: Search,
+  airport: Terminal,
+  conditions: Conditions,
+) -> Bool {
   proved require identical(@airport, airport)
-  claim result == @watches_new_wait(conditions)
+  claim result
+    == (first.was_blocked_outside(conditions.closed)
+      or (any id in conditions.closed { @watches(id) })
+      or @watches_new_wait(quiet, first, conditions)
+      or first.has_shorter_queue(quiet, airport, conditions))
 
-  conditions.waits.any((id, seconds) => seconds != @counted.wait_at(id) and @uses(airport, id))
-    or @counted.waits.any((id, _) => not conditions.waits.has(id) and @uses(airport, id))
+  if not conditions.closed.has_all(first.blocked_by) { return true }
+  if conditions.closed.any(id => @uses(airport, id)) { return true }
+
+  // This is usual, and quicker to tell.
+  if conditions.waits == first.counted.waits { return false }
+  @uses_new_wait(quiet, first, airport, conditions)
+    or first.has_shorter_queue(quiet, airport, conditions)
 }
 
-// Whether a wait has been lowered where it might give a quicker route, or let a stop fit.
-pub fn Search.has_shorter_queue(self, airport: Terminal, conditions: Conditions) -> Bool {
-  claim if result { @counts_more_than(conditions) }
+fn Search.uses_new_wait(
+  self,
+  quiet: QuietSeconds,
+  first: Search,
+  airport: Terminal,
+  conditions: Conditions,
+) -> Bool {
+  proved require identical(@airport, airport)
+  claim result == @watches_new_wait(quiet, first, conditions)
 
-  if @counted.waits.all((id, seconds) => conditions.wait_at(id) >= seconds) { return false }
-  queue = @first_shorter_queue(airport, conditions) else return false
+  conditions.waits.any((id, seconds) => {
+    seconds != @counted.wait_at(id)
+      and first.is_off_by_over(quiet, id, seconds)
+      and @uses(airport, id)
+  })
+    or @counted.waits.any((id, _) => {
+      not conditions.waits.has(id) and first.is_off_by_over(quiet, id, 0) and @uses(airport, id)
+    })
+}
+
+// Whether this wait is further than `quiet` from the one that it counted.
+fn Search.is_off_by_over(self, quiet: QuietSeconds, id: Str, seconds: Int) -> Bool {
+  (seconds - @counted.wait_at(id)).abs() > quiet
+}
+
+// Whether a wait has been lowered, by more than `quiet`, where it might give a quicker route or let
+// a stop fit.
+pub fn Search.has_shorter_queue(
+  self,
+  quiet: QuietSeconds,
+  airport: Terminal,
+  conditions: Conditions,
+) -> Bool {
+  claim if result { @counts_more_than(quiet, conditions) }
+
+  if @counted.waits.all((id, seconds) => conditions.wait_at(id) >= seconds - quiet) { return false }
+  queue = @first_shorter_queue(quiet, airport, conditions) else return false
   there = @from_kiosk.path(queue.from) else panic("a queue can be reached")
   onward = @to_gate.path(queue.to) else panic("a queue has a way to the gate")
   steps = @steps_of(there) + @steps_of(onward)
@@ -215,13 +276,19 @@ pub fn Search.has_shorter_queue(self, airport: Terminal, conditions: Conditions)
 
   // The way by that queue has been closed since, and it takes a search to tell if there's another.
   again = Search(airport, @trip, Conditions { ..@counted, closed: conditions.closed }, @made_at)
-  again.first_shorter_queue(airport, conditions) is not none
+  again.first_shorter_queue(quiet, airport, conditions) is not none
 }
 
-fn Search.first_shorter_queue(self, airport: Terminal, conditions: Conditions) -> Queue? {
+fn Search.first_shorter_queue(
+  self,
+  quiet: QuietSeconds,
+  airport: Terminal,
+  conditions: Conditions,
+) -> Queue? {
   @queues.first_where(queue => {
     id = queue.step.id(airport)
-    conditions.wait_at(id) < queue.limit and not conditions.closed.has(id)
+    wait = conditions.wait_at(id)
+    wait < queue.limit and @is_off_by_over(quiet, id, wait) and not conditions.closed.has(id)
   })
 }
 
@@ -283,16 +350,29 @@ pub spec fn Search.was_blocked_outside(self, closed: Set<Text>) -> Bool {
   any id in @blocked_by { not closed.has(id) }
 }
 
-// A wait on one of its routes isn't the one that it counted.
-pub spec fn Search.watches_new_wait(self, conditions: Conditions) -> Bool {
+// A wait on one of its routes isn't the one that it counted, and has had more than a small change
+// since the search `first`.
+pub spec fn Search.watches_new_wait(
+  self,
+  quiet: Int,
+  first: Search,
+  conditions: Conditions,
+) -> Bool {
   any id: Text {
-    @watches(id) and conditions.wait_at(id) != @counted.wait_at(id)
+    @watches(id)
+      and conditions.wait_at(id) != @counted.wait_at(id)
+      and not first.sees_small_change(quiet, id, conditions)
   }
 }
 
-// Some wait is now shorter than the one that it counted.
-pub spec fn Search.counts_more_than(self, conditions: Conditions) -> Bool {
-  any id: Text { conditions.wait_at(id) < @counted.wait_at(id) }
+// The wait is within `quiet` seconds, up or down, of the one that it counted.
+pub spec fn Search.sees_small_change(self, quiet: Int, id: Text, conditions: Conditions) -> Bool {
+  @counted.wait_at(id) - quiet <= conditions.wait_at(id) <= @counted.wait_at(id) + quiet
+}
+
+// Some wait is now shorter than the one that it counted, by more than `quiet`.
+pub spec fn Search.counts_more_than(self, quiet: Int, conditions: Conditions) -> Bool {
+  any id: Text { conditions.wait_at(id) + quiet < @counted.wait_at(id) }
 }
 
 // A stop adds what its route takes, less the visit, the shop's wait and the direct route.

@@ -104,6 +104,14 @@ test "a search that isn't affected as waits and closures come and go still has t
   expect unaffected > 1_000
 }
 
+fn ids_on_routes(search: Search, airport: Terminal) -> List<Text> {
+  steps = (search.direct_steps() else []) + search.stops.flat_map(stop => search.steps_by(stop))
+  steps.map(step => match step {
+    :link(number) => airport.links[number].id
+    :shop(number) => airport.shops[number].id
+  })
+}
+
 test "closing something, or raising its wait, affects a search exactly when one of its routes uses it" {
   var rng = random.new(3)
   has_waits = each(false, true)
@@ -111,12 +119,7 @@ test "closing something, or raising its wait, affects a search exactly when one 
     world = model.random_world(edit rng, has_waits)
     airport = world.file.to_terminal()
     search = Search(airport, world.trip(airport), world.conditions(), Moment.epoch())
-    steps = (search.direct_steps() else []) + search.stops.flat_map(stop => search.steps_by(stop))
-    used = steps.map(step => match step {
-      :link(number) => airport.links[number].id
-      :shop(number) => airport.shops[number].id
-    })
-
+    used = ids_on_routes(search, airport)
     for id in model.closable_ids(world.file) {
       var changed = world.conditions()
       changed.closed.add(id)
@@ -161,4 +164,56 @@ test "a lowered wait affects a search just at a link that can be used, or a shop
   }
 
   expect affected > 1_000 and unaffected > 1_000
+}
+
+test "beyond the quiet seconds, a batch affects a search just as it would without its small changes" {
+  var rng = random.new(7), affected = 0, spared = 0
+  for _ in 0..5_000 {
+    opened = model.random_world(edit rng, has_waits: true)
+    airport = opened.file.to_terminal()
+    search = Search(airport, opened.trip(airport), opened.conditions(), Moment.epoch())
+    quiet: QuietSeconds = rng.below(8)
+
+    var world = copy opened
+    ids = model.closable_ids(world.file)
+    for id in ids {
+      if rng.below(ids.size) < 3 { world.set_wait(id, rng.below(2) * rng.below(12)) }
+      if rng.below(ids.size) == 0 and not world.closed.add(id) { world.closed.swap_remove(id) }
+    }
+
+    is_affected = search.is_affected_beyond(quiet, search, airport, world.conditions())
+    expect is_affected
+      == search.is_affected_by(airport, world.without_small_changes(opened, quiet).conditions())
+    if is_affected {
+      affected += 1
+    } else if search.is_affected_by(airport, world.conditions()) {
+      spared += 1
+    }
+  }
+
+  expect affected > 500 and spared > 200
+}
+
+test "a search that replaces others has the right answers, and watches just their routes and its own" {
+  var rng = random.new(8), replaced = 0
+  for _ in 0..300 {
+    var world = model.random_world(edit rng, has_waits: true)
+    airport = world.file.to_terminal()
+    ids = model.closable_ids(world.file)
+    var search = Search(airport, world.trip(airport), world.conditions(), Moment.epoch())
+    var used = Set.of(ids_on_routes(search, airport))
+    for _ in 0..2 {
+      for id in ids { world.set_wait(id, rng.below(2) * rng.below(12)) }
+      search = search.again(airport, world.conditions())
+      expect_right_answers(search, world)
+      expect not search.is_affected_by(airport, world.conditions())
+
+      used_now = Set.of(ids_on_routes(search, airport))
+      used.add_all(used_now)
+      replaced += used.size - used_now.size
+      expect ids.all(id => search.uses(airport, id) == used.has(id))
+    }
+  }
+
+  expect replaced > 100
 }

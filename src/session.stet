@@ -74,8 +74,8 @@ pub fn Session.notice(edit self, airport: Terminal, conditions: Conditions) -> B
   }
 
   // A wait that's raised elsewhere, or set to what it was, is never the cause.
-  claim if result and not @search.watches_new_wait(conditions) {
-    @search.counts_more_than(conditions)
+  claim if result and not @search.watches_new_wait(0, @search, conditions) {
+    @search.counts_more_than(0, conditions)
       or @search.was_blocked_outside(conditions.closed)
       or any id in conditions.closed { @search.watches(id) }
   }
@@ -277,8 +277,8 @@ pub spec fn Session.watches(self, way: Route) -> Bool {
 pub spec fn Session.is_affected_by(self, conditions: Conditions) -> Bool {
   @search.was_blocked_outside(conditions.closed)
     or (any id in conditions.closed { @search.watches(id) })
-    or @search.watches_new_wait(conditions)
-    or @search.has_shorter_queue(@search.airport, conditions)
+    or @search.watches_new_wait(0, @search, conditions)
+    or @search.has_shorter_queue(0, @search.airport, conditions)
 }
 
 pub spec fn Session.is_on(self, airport: Terminal) -> Bool { identical(@search.airport, airport) }
