@@ -74,6 +74,13 @@ pub fn World.set_wait(edit self, id: Str, seconds: Int) {
   if seconds == 0 { @waits.swap_remove(id) } else { @waits[id] = seconds }
 }
 
+// Moves some of the waits, each to within `quiet` seconds of the one in `opened`.
+pub fn World.make_small_changes(edit self, edit rng: random.Rng, opened: World, quiet: Int) {
+  for id in closable_ids(@file).filter(_ => rng.below(4) == 0) {
+    @set_wait(id, max(opened.wait(id) - quiet + rng.below(2 * quiet + 1), 0))
+  }
+}
+
 fn some_areas(edit rng: random.Rng, may_have_any: Bool) -> List<map_file.Id> {
   areas: List<map_file.Id> = ["x", "y"]
   areas.filter(_ => may_have_any and rng.below(3) > 0)

@@ -1,7 +1,7 @@
-// One traveler's time at a kiosk. It searches once, and answers from that search. The search only
-// proposes: each route is followed again, with the closures, the waits and the time as they are,
-// before it's given out.
-import ./conditions { Conditions }
+// One traveler's time at a kiosk. It answers from a search, which is only made again after a small
+// change of wait. The search only proposes: each route is followed again, with the closures, the
+// waits and the time as they are, before it's given out.
+import ./conditions { Conditions, QuietSeconds }
 import ./route { Activity, Route, Step }
 import ./search { Search, Stop, is_in_order }
 import ./terminal { Shop, Terminal }
@@ -21,26 +21,47 @@ pub type Refusal =
 pub type PageSize = Int where 1 <= it <= 50
 
 // `next` is a position in the search's stops, whose order never changes. So when time runs out for
-// some of them between two pages, none of the others is skipped or repeated.
-pub data Listing { page_size: PageSize, category: Text?, next: Size = 0 }
+// some of them between two pages, none of the others is skipped or repeated. A new search may have
+// another order, and then the pages go on by the shops that have been `shown`.
+pub data Listing {
+  page_size: PageSize,
+  category: Text?,
+  next: Size = 0,
+  shown: Set<Size> = Set(),
+  has_ended: Bool = false,  // The latest page said that no more would follow.
+}
 
 pub type Session {
   pub readonly trip: Trip,
-  pub readonly search: Search,
+  pub readonly quiet_seconds: QuietSeconds,
+  pub readonly first_search: Frozen<Search>,  // Changes are measured from this one.
+  pub readonly search: Frozen<Search>,        // The answers come from this one.
   pub readonly is_stale: Bool = false,
   pub readonly listing: Listing? = none,
+  offered: Set<Size> = Set(),  // the shops of every page and route so far
+  has_misled: Bool = false,    // A new search has shown that what the kiosk was sent won't do.
 }
   // A session is for one trip, and once it's out of date, it stays so.
   claim every method { @trip == old @trip and (@is_stale or not old @is_stale) }
-  // All its answers come from one search.
+  // Only `caught_up` gives it another search.
   claim every method { identical(@search, old @search) }
+  claim every method {
+    identical(@first_search, old @first_search) and @quiet_seconds == old @quiet_seconds
+  }
   claim if @listing is some(listing) { listing.next <= @search.stops.size }
 
-pub fn Session.new(airport: Terminal, trip: Trip, conditions: Conditions, now: Moment) -> Session {
+pub fn Session.new(
+  airport: Terminal,
+  trip: Trip,
+  conditions: Conditions,
+  now: Moment,
+  quiet_seconds: QuietSeconds = 0,
+) -> Session {
   claim result.trip == trip and result.is_on(airport)
   claim not result.is_stale and result.listing is none
 
-  Session { trip, search: Search(airport, trip, conditions, now) }
+  search = Frozen.of(Search(airport, trip, conditions, now))
+  Session { trip, quiet_seconds, first_search: search, search }
 }
 
 // Marks the session as out of date if the conditions affect it. Returns true if that's news. Call
@@ -61,28 +82,96 @@ pub fn Session.notice(edit self, airport: Terminal, conditions: Conditions) -> B
     if @watches(way) and any leg in way.legs { conditions.closed.has(leg.id()) } { @is_stale }
   }
 
-  // So does any change to the wait at one of those stops or legs.
+  // So does any change to the wait at one of those stops or legs, unless it's small.
   claim every stop in @search.stops {
     id = airport.shops[stop.shop].id
-    if conditions.wait_at(id) != @search.counted.wait_at(id) { @is_stale }
+    if conditions.wait_at(id) != @search.counted.wait_at(id) {
+      @is_stale or @has_small_change(id, conditions)
+    }
   }
 
   claim every way: Route {
-    if @watches(way) and way.has_waits_of(@search.counted) and not way.has_waits_of(conditions) {
-      @is_stale
+    if @watches(way) and way.has_waits_of(@search.counted) and not @is_stale {
+      every leg in way.legs {
+        leg.wait == conditions.wait_at(leg.id()) or @has_small_change(leg.id(), conditions)
+      }
     }
   }
 
   // A wait that's raised elsewhere, or set to what it was, is never the cause.
-  claim if result and not @search.watches_new_wait(0, @search, conditions) {
-    @search.counts_more_than(0, conditions)
-      or @search.was_blocked_outside(conditions.closed)
-      or any id in conditions.closed { @search.watches(id) }
+  claim if result and not @search.watches_new_wait(@quiet_seconds, @first_search, conditions) {
+    @first_search.counts_more_than(@quiet_seconds, conditions)
+      or @has_misled
+      or @minds_closures(conditions)
+  }
+
+  // Nor are small changes in themselves, however many there are.
+  claim if result and every id: Text { @has_small_change(id, conditions) } {
+    @has_misled or @minds_closures(conditions)
   }
 
   if @is_stale { return false }
-  @is_stale = @search.is_affected_by(airport, conditions)
+  @is_stale = @must_be_marked(airport, conditions)
   @is_stale
+}
+
+fn Session.must_be_marked(self, airport: Terminal, conditions: Conditions) -> Bool {
+  proved require @is_on(airport)
+  claim result == @is_affected_by(conditions)
+
+  @has_misled or @search.is_affected_beyond(@quiet_seconds, @first_search, airport, conditions)
+}
+
+// Whether the conditions leave it unmarked, but may change its answers. Then it has to be
+// `caught_up` before it gives any.
+pub fn Session.is_behind(self, airport: Terminal, conditions: Conditions) -> Bool {
+  proved require @is_on(airport)
+
+  @quiet_seconds > 0
+    and not @is_stale
+    and @search.is_affected_by(airport, conditions)
+    and not @must_be_marked(airport, conditions)
+}
+
+// The session with a new search, and its pages where they were. If the traveler can no longer rely
+// on what they've been sent, the next `notice` marks it.
+pub fn Session.caught_up(self, airport: Terminal, conditions: Conditions, now: Moment) -> Session {
+  proved require @is_on(airport)
+
+  search = Frozen.of(@search.again(airport, conditions))
+  has_misled = @loses_offer(search.stops, now)
+    or (@listing is some(listing) and @has_passed_over(listing, search.stops, airport, now))
+  listing = @listing.map(before => Listing { ..before, next: 0 })
+  Session { ..self, search, listing, has_misled }
+}
+
+// Whether a stop that was offered is in time by its search, but not among these.
+fn Session.loses_offer(self, stops: [Stop], now: Moment) -> Bool {
+  in_time = Set.of(stops.filter(stop => @trip.has_time_for(stop.total, now)).map(stop => stop.shop))
+  @search.stops.any(stop => {
+    @offered.has(stop.shop) and @trip.has_time_for(stop.total, now) and not in_time.has(stop.shop)
+  })
+}
+
+// Whether one of these stops is still to be shown, though the pages have gone past its place.
+fn Session.has_passed_over(
+  self,
+  listing: Listing,
+  stops: [Stop],
+  airport: Terminal,
+  now: Moment,
+) -> Bool {
+  next = stops.find_where(stop => @is_to_show(listing, stop, airport, now)) else return false
+  listing.has_ended
+    or stops[next..].any(
+      stop => listing.shown.has(stop.shop) and @trip.has_time_for(stop.total, now)
+    )
+}
+
+fn Session.is_to_show(self, listing: Listing, stop: Stop, airport: Terminal, now: Moment) -> Bool {
+  (listing.category is none or listing.category == airport.shops[stop.shop].category)
+    and @trip.has_time_for(stop.total, now)
+    and not listing.shown.has(stop.shop)
 }
 
 // A traveler who is late still gets this, since they need it most.
@@ -98,7 +187,7 @@ pub fn Session.direct_route(self, airport: Terminal, conditions: Conditions) -> 
 }
 
 pub fn Session.route_by(
-  self,
+  edit self,
   airport: Terminal,
   id: Str,
   conditions: Conditions,
@@ -108,11 +197,13 @@ pub fn Session.route_by(
   claim if succeeds { @is_by(id, result, airport, conditions, now) }
   claim succeeds == (not @is_stale and @has_stop_at(id, airport, now))
   claim if @is_stale { fails :stale }
+  claim @is_stale == old @is_stale and @listing == old @listing
 
   if @is_stale { fail Refusal.stale }
   number = airport.shop_numbers.get(id) else fail Refusal.unknown_shop
   stop = @search.stops.first_where(each => each.shop == number) else fail Refusal.no_stop
   if not @trip.has_time_for(stop.total, now) { fail Refusal.no_stop }
+  @offered.add(number)
   @follow_stop(airport, stop, conditions, now)
 }
 
@@ -145,7 +236,7 @@ pub fn Session.next_page(
 
   if @is_stale { fail Refusal.stale }
   listing = @listing else fail Refusal.no_listing
-  var suggestions = List<Suggestion>(), next = listing.next
+  var suggestions = List<Suggestion>(), shops = List<Size>(), next = listing.next
   while next < @search.stops.size {
     // The page is never over its size.
     invariant listing.next <= next <= @search.stops.size and suggestions.size <= listing.page_size
@@ -171,13 +262,12 @@ pub fn Session.next_page(
     }
 
     stop = @search.stops[next]
-    shop = airport.shops[stop.shop]
-    is_wanted = listing.category is none or listing.category == shop.category
-    if is_wanted and @trip.has_time_for(stop.total, now) {
+    if @is_to_show(listing, stop, airport, now) {
       if suggestions.size == listing.page_size { break }
       way = @follow_stop(airport, stop, conditions, now)
+      shops.push(stop.shop)
       suggestions.push(Suggestion {
-        shop,
+        shop: airport.shops[stop.shop],
         added: stop.added,
         total: way.total,
         route: proof_only(way),
@@ -187,8 +277,12 @@ pub fn Session.next_page(
     next += 1
   }
 
-  @listing = Listing { ..listing, next }
-  Page { suggestions, has_more: next < @search.stops.size }
+  has_more = next < @search.stops.size
+  var after = Listing { ..listing, next, has_ended: not has_more }
+  after.shown.extend(shops)
+  @listing = after
+  @offered.extend(shops)
+  Page { suggestions, has_more }
 }
 
 fn Session.follow_stop(
@@ -272,13 +366,23 @@ pub spec fn Session.watches(self, way: Route) -> Bool {
   every leg in way.legs { @search.watches(leg.id()) }
 }
 
-// Something on its routes is closed or has a different wait, something that turned its search away
-// has reopened, or a queue that held it back is shorter.
+// The closures affect it, a wait on its routes has had more than a small change, a queue that held
+// it back is shorter by as much, or what the kiosk was sent won't do.
 pub spec fn Session.is_affected_by(self, conditions: Conditions) -> Bool {
-  @search.was_blocked_outside(conditions.closed)
-    or (any id in conditions.closed { @search.watches(id) })
-    or @search.watches_new_wait(0, @search, conditions)
-    or @search.has_shorter_queue(0, @search.airport, conditions)
+  @minds_closures(conditions)
+    or @search.watches_new_wait(@quiet_seconds, @first_search, conditions)
+    or @first_search.has_shorter_queue(@quiet_seconds, @search.airport, conditions)
+    or @has_misled
+}
+
+// Something on its routes is closed, or something that turned its first search away has reopened.
+spec fn Session.minds_closures(self, conditions: Conditions) -> Bool {
+  @first_search.was_blocked_outside(conditions.closed)
+    or any id in conditions.closed { @search.watches(id) }
+}
+
+spec fn Session.has_small_change(self, id: Text, conditions: Conditions) -> Bool {
+  @first_search.sees_small_change(@quiet_seconds, id, conditions)
 }
 
 pub spec fn Session.is_on(self, airport: Terminal) -> Bool { identical(@search.airport, airport) }
@@ -350,7 +454,9 @@ pub spec fn Session.has_turned(
 ) -> Bool {
   after = @listing else return false
   stops = @search.stops
-  after == Listing { ..before, next: after.next }
+  after.page_size == before.page_size
+    and after.category == before.category
+    and after.has_ended == not page.has_more
     and before.next <= after.next <= stops.size
     and lists_all_that_fit(
       page.suggestions,
@@ -371,6 +477,7 @@ spec fn fits(stop: Stop, airport: Terminal, trip: Trip, listing: Listing, now: M
   shop = airport.shops.get(stop.shop) else return false
   (listing.category is none or listing.category == some(shop.category))
     and now.micros() + stop.total * 1_000_000 <= trip.boarding.micros()
+    and not listing.shown.has(stop.shop)
 }
 
 spec fn lists_all_that_fit(

@@ -34,3 +34,178 @@ test "as time passes, pages skip and repeat nothing, and offer nothing that no l
 
   expect later_stops > 500
 }
+
+// ## Small changes of wait
+
+// What a kiosk has been sent, as ids. `shown` and `has_ended` are of its latest FIND.
+data Screen {
+  category: Text? = none,
+  shown: Set<Text> = Set(),
+  has_ended: Bool = false,
+  offered: Set<Text> = Set(),
+}
+
+// The model's stops that there's time for, as (added time, id, total time).
+type Stops = List<(Int, Text, Int)>
+
+fn in_time(stops: Stops, seconds_left: Int) -> Stops {
+  stops.filter(((_, _, total)) => total <= seconds_left)
+}
+
+fn Screen.wanted(self, stops: Stops, world: model.World) -> Stops {
+  category = @category else return stops
+  stops.filter(((_, id, _)) => {
+    world.file.shops.any(shop => shop.id == id and shop.category == category)
+  })
+}
+
+fn Screen.loses_offer(self, before: Stops, after: Stops) -> Bool {
+  before.any(((_, id, _)) => @offered.has(id) and after.all(((_, left, _)) => left != id))
+}
+
+// The pages so far should be the start of the list, or all of it if they've ended.
+fn Screen.skips_stop(self, stops: Stops, world: model.World) -> Bool {
+  are_shown = @wanted(stops, world).map(((_, id, _)) => @shown.has(id))
+  if @has_ended { are_shown.has(false) } else { not are_shown.reversed().is_sorted() }
+}
+
+// Asks for a shop's route, a first page or the next one, and holds the answer against `stops`.
+fn Screen.ask(
+  edit self,
+  edit session: Session,
+  edit rng: random.Rng,
+  world: model.World,
+  stops: Stops,
+  now: Moment,
+) {
+  airport = world.file.to_terminal()
+  if rng.below(4) == 0 and rng.choice(stops) is some((_, id, total)) {
+    expect session.route_by(airport, id, world.conditions(), now).total == total
+    @offered.add(id)
+    return
+  }
+
+  if session.listing is none or rng.below(4) == 0 {
+    self = Screen { category: if rng.below(2) == 0 { "food" } else { none }, offered: @offered }
+    session.find(2, @category)
+  }
+
+  page = session.next_page(airport, world.conditions(), now)
+  unseen = @wanted(stops, world).filter(((_, id, _)) => not @shown.has(id))
+  expect page.suggestions.map(each => (each.added, each.shop.id, Int(each.total)))
+    == unseen.first_items(2)
+  expect page.has_more == (unseen.size > 2)
+  @shown.extend(page.suggestions.map(each => each.shop.id))
+  @offered.add_all(@shown)
+  @has_ended = not page.has_more
+}
+
+// It has stops with several added times, so that their order can change.
+fn world_with_stops(edit rng: random.Rng) -> model.World {
+  loop {
+    world = model.random_world(edit rng, has_waits: true)
+    if Set.of(world.stops().map(((added, _, _)) => added)).size >= 3 { return world }
+  }
+}
+
+// Plays one session until it's marked. Returns what came of each batch.
+fn play_small_changes(opened: model.World, edit rng: random.Rng) -> List<Text> {
+  airport = opened.file.to_terminal()
+  quiet: QuietSeconds = 1 + rng.below(8)
+  var session = Session(airport, opened.trip(airport), opened.conditions(), Moment.epoch(), quiet)
+  var world = copy opened, stops = world.stops(), screen = Screen {}, elapsed = 0
+  var outcomes = List<Text>()
+  while outcomes.size < 6 and not session.is_stale {
+    screen.ask(edit session, edit rng, world, stops, Moment.from_seconds(elapsed))
+    elapsed += rng.below(3)
+    world.make_small_changes(edit rng, opened, quiet)
+    before = in_time(stops, world.seconds_left - elapsed)
+    stops = in_time(world.stops(), world.seconds_left - elapsed)
+
+    is_behind = session.is_behind(airport, world.conditions())
+    if is_behind {
+      session = session.caught_up(airport, world.conditions(), Moment.from_seconds(elapsed))
+    }
+
+    loses_offer = screen.loses_offer(before, stops)
+    skips_stop = screen.skips_stop(stops, world)
+    expect session.notice(airport, world.conditions()) == (loses_offer or skips_stop)
+    if session.is_stale {
+      outcomes.push(if loses_offer { "lost" } else { "skipped" })
+    } else {
+      outcomes.push(if is_behind { "spared" } else { "untouched" })
+      expect world.walking_time("p0") == session.direct_route(airport, world.conditions()).total
+    }
+  }
+
+  outcomes
+}
+
+test "small changes only mark a session that loses an offer or skips a stop, and others stay right" {
+  set_time_limit(120s)
+  var rng = random.new(9), counts = Map<Text, Int>()
+  for _ in 0..40 {
+    opened = world_with_stops(edit rng)
+    for _ in 0..8 {
+      for outcome in play_small_changes(opened, edit rng) { counts.increment(outcome) }
+    }
+  }
+
+  expect counts["spared"] > 1_000 and counts["lost"] > 50 and counts["skipped"] > 50
+}
+
+// The ids on each route that the session would give.
+fn ids_on_routes(take session: Session, world: model.World) -> List<Text> {
+  airport = world.file.to_terminal()
+  var routes: List<Route> = [session.direct_route(airport, world.conditions())]
+  for (_, id, _) in world.stops() {
+    routes.push(session.route_by(airport, id, world.conditions(), Moment.epoch()))
+  }
+
+  routes.flat_map(way => way.legs.map(leg => match leg.activity {
+    :travel(link) => link.id
+    :visit(shop) => shop.id
+  }))
+}
+
+fn is_marked(take session: Session, airport: Terminal, world: model.World) -> Bool {
+  session.notice(airport, world.conditions())
+}
+
+test "after small changes, another batch marks a session as before, and on any route it has had" {
+  set_time_limit(120s)
+  var rng = random.new(10), on_later_routes = 0
+  for _ in 0..120 {
+    opened = world_with_stops(edit rng)
+    airport = opened.file.to_terminal()
+    quiet: QuietSeconds = 1 + rng.below(8)
+    trip = opened.trip(airport)
+    strict = Session(airport, trip, opened.conditions(), Moment.epoch())
+    var session = Session(airport, trip, opened.conditions(), Moment.epoch(), quiet)
+    var world = copy opened, used = Set.of(ids_on_routes(session, world))
+    for _ in 0..3 {
+      world.make_small_changes(edit rng, opened, quiet)
+      if session.is_behind(airport, world.conditions()) {
+        session = session.caught_up(airport, world.conditions(), Moment.epoch())
+      }
+
+      used.extend(ids_on_routes(session, world))
+    }
+
+    for id in model.closable_ids(world.file) {
+      var changed = copy world
+      wait = opened.wait(id) + [quiet + 1, -quiet - 1][rng.below(2)]
+      if wait >= 0 and rng.below(2) == 0 {
+        changed.set_wait(id, wait)
+      } else if not changed.closed.add(id) {
+        changed.closed.swap_remove(id)
+      }
+
+      as_before = is_marked(strict, airport, changed.without_small_changes(opened, quiet))
+      expect is_marked(session, airport, changed) == (as_before or used.has(id))
+      if used.has(id) and not as_before { on_later_routes += 1 }
+    }
+  }
+
+  expect on_later_routes > 50
+}
