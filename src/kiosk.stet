@@ -5,7 +5,7 @@ import runtime
 import tasks
 import server/listener
 import ./closures { Snapshot }
-import ./conditions { Conditions }
+import ./conditions { Conditions, QuietSeconds }
 import ./protocol { SessionRequest }
 import ./route { Route }
 import ./session { Listing, Page, Refusal, Session }
@@ -13,6 +13,7 @@ import ./terminal { Terminal }
 import ./trip { Trip }
 
 pub type Kiosk {
+  quiet_seconds: QuietSeconds,
   session: Session? = none,
   pub readonly seen_version: Int,  // of the conditions that it last looked at
 }
@@ -27,7 +28,22 @@ pub type Answer =
 // `has_gone_stale` is news, since a batch may have arrived together with the request.
 pub data Reply { has_gone_stale: Bool, answer: Answer }
 
-pub fn Kiosk.new(version: Int) -> Kiosk { Kiosk { seen_version: version } }
+pub fn Kiosk.new(version: Int, quiet_seconds: QuietSeconds = 0) -> Kiosk {
+  Kiosk { quiet_seconds, seen_version: version }
+}
+
+// Searches again if small changes may have altered the session's answers. Call it before `notice`,
+// and before asking for directions.
+pub fn Kiosk.catch_up(edit self, airport: Terminal, conditions: Conditions) {
+  proved require @is_on(airport)
+  claim @is_on(airport) and @trip() == (old self).trip()
+  claim if fails { fails :draining }
+
+  current = @session else return
+  if not current.is_behind(airport, conditions) { return }
+  now = Clock.now()
+  @session = search_on_helper(() => current.caught_up(airport, conditions, now))
+}
 
 // Returns true if the session has just gone out of date.
 pub fn Kiosk.notice(edit self, airport: Terminal, snapshot: Snapshot) -> Bool {
@@ -72,8 +88,8 @@ pub fn Kiosk.respond(
   }
 
   // A search is given these conditions and this time.
-  claim before Session.new(_, _, conditions, at) {
-    identical(conditions, snapshot.conditions) and at == now
+  claim before Session.new(_, _, conditions, at, quiet) {
+    identical(conditions, snapshot.conditions) and at == now and quiet == old @quiet_seconds
   }
 
   // MORE goes on from the last page, whatever routes were asked for in between.
@@ -143,14 +159,16 @@ fn Kiosk.begin(
   trip: Trip,
   now: Moment,
 ) -> Answer {
-  // On a helper thread, a search of a large map doesn't hold up other kiosks or staff. A connection
-  // has no deadline, so its search is only dropped for a shutdown.
-  @session = tasks.cancel_when(
-    () => cores.compute(() => Session(airport, trip, conditions, now)),
-    wait_for_end_of_searches,
-  ) else fail listener.EndReason.draining
+  @session = search_on_helper(() => Session(airport, trip, conditions, now, @quiet_seconds))
   direct = @current().direct_route(airport, conditions) catch :no_route { return :searched(none) }
   :searched(direct)
+}
+
+// On a helper thread, a search of a large map doesn't hold up other kiosks or staff. A connection
+// has no deadline, so its search is only dropped for a shutdown.
+fn search_on_helper(search: pure fn() -> Session) -> Session {
+  tasks.cancel_when(() => cores.compute(search), wait_for_end_of_searches)
+    else fail listener.EndReason.draining
 }
 
 // Searches get the first half of a shutdown's 4 seconds. One that ran on to the listener's deadline

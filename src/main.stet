@@ -1,4 +1,5 @@
 // directions --listen HOST:PORT [--staff-listen HOST:PORT] --map FILE [--data DIR]
+//   [--quiet-seconds N]
 //
 // Walking directions for airport kiosks. README.md describes the protocol. STAFF_TOKENS holds
 // the staff's `name:token` pairs, with commas between them.
@@ -12,6 +13,7 @@ import server/config
 import server/listener
 import server/saved_state
 import ./closures { State, database }
+import ./conditions { QuietSeconds }
 import ./map_file { MapFile }
 import ./replies
 import ./staff_tokens
@@ -40,6 +42,12 @@ data Options is cli.Cli {
   staff_listen: net.Address?,  // where only staff connect, however many kiosks there are
   map: cli.File,               // the terminal's map, in JSON
   data: cli.File?,             // the folder that holds the closures and waits (data by default)
+  quiet_seconds: Text = "0",   // how far a wait may move without interrupting a kiosk, up to 600
+}
+
+// The option is text, since a number on a command line could have a sign.
+fn parse_quiet_seconds(digits: Str) -> QuietSeconds? {
+  QuietSeconds.of(try digits.parse_digits(10))
 }
 
 fn load_map(file: Path) -> Terminal {
@@ -62,14 +70,21 @@ fn check_closures(saved: State, airport: Terminal) {
   fail config.exit_error(2, message)
 }
 
-fn serve(options: Options, airport: Terminal, tokens: config.Tokens, saved: ProofOnly<State>) {
+fn serve(
+  options: Options,
+  airport: Terminal,
+  tokens: config.Tokens,
+  quiet: QuietSeconds,
+  saved: ProofOnly<State>,
+) {
   // Nobody is served from a map that has lost track of a closure or a wait. State.apply keeps
   // that true.
   proved require saved.fits(airport)
 
   database.upkeep().run(() => match options.staff_listen {
-    some(staff_address) => listen_at_both(options.listen, staff_address, airport, tokens)
-    none => listen(options.listen, :only, airport, tokens, port => announce(options.listen, port))
+    some(staff_address) => listen_at_both(options.listen, staff_address, airport, tokens, quiet)
+    none =>
+      listen(options.listen, :only, airport, tokens, quiet, port => announce(options.listen, port))
   })
 }
 
@@ -86,16 +101,17 @@ fn listen_at_both(
   staff_address: net.Address,
   airport: Terminal,
   tokens: config.Tokens,
+  quiet: QuietSeconds,
 ) {
   staff_ready = tasks.Notify.new()
   with StaffPort = PortSlot {} {
     _ = tasks.all(
-      () => listen(address, :kiosks, airport, tokens, port => {
+      () => listen(address, :kiosks, airport, tokens, quiet, port => {
         :ok(staff_port) = staff_ready.wait_for_item(() => StaffPort.get()) else return
         announce(address, port)
         Console.line("staff listening on {staff_address.line_with_port(staff_port)}")
       }),
-      () => listen(staff_address, :staff, airport, tokens, port => {
+      () => listen(staff_address, :staff, airport, tokens, quiet, port => {
         StaffPort.set(port)
         staff_ready.wake_all()
       }),
@@ -112,15 +128,16 @@ fn listen(
   door: Door,
   airport: Terminal,
   tokens: config.Tokens,
+  quiet: QuietSeconds,
   on_ready: concurrent fn(Int),
 ) {
   has_listened = listener.serve(
     address.host,
     address.port,
-    talk.options(door, airport),
+    talk.options(door, airport, quiet),
     on_ready,
     connection => match door {
-      :only | :kiosks => talk.handle_connection(edit connection, airport, tokens)
+      :only | :kiosks => talk.handle_connection(edit connection, airport, tokens, quiet)
       :staff => talk.handle_staff_connection(edit connection, airport, tokens)
     },
     (socket, reason) => talk.send_goodbye(door, socket, reason),
@@ -133,6 +150,8 @@ fn listen(
 fn main() {
   system.private_file_modes()  // so that this machine's other users can't read what it saves
   options = cli.read<Options>("directions")
+  quiet = parse_quiet_seconds(options.quiet_seconds)
+    else fail cli.invalid("directions", "--quiet-seconds must be decimal digits, from 0 to 600")
   tokens = staff_tokens.load()
   airport = load_map(options.map.path())
   Log.line("the map has {airport.links.size} links and {airport.shops.size} shops")
@@ -141,6 +160,6 @@ fn main() {
   with saved_state.Store = database.open_in(data) {
     saved = database.state()
     check_closures(saved, airport)
-    serve(options, airport, tokens, proof_only(saved))
+    serve(options, airport, tokens, quiet, proof_only(saved))
   }
 }

@@ -6,6 +6,7 @@ import server/config
 import server/listener
 import server/saved_state
 import ./closures { Snapshot, State, database }
+import ./conditions { QuietSeconds }
 import ./kiosk { Kiosk, trip_after }
 import ./protocol { SessionRequest }
 import ./replies
@@ -20,14 +21,17 @@ const staff_slots = 16  // One public address may hold half of them, which is 8.
 // Which address a client came to. It's the `only` one if staff have none of their own.
 pub type Door = only | kiosks | staff
 
-pub fn options(door: Door, airport: Terminal) -> listener.Options {
+pub fn options(door: Door, airport: Terminal, quiet_seconds: QuietSeconds) -> listener.Options {
+  // A session keeps its search, which measured about 5 MB on the largest map. After a small change
+  // it keeps a second.
+  searches = if quiet_seconds > 0 { 2 } else { 1 }
+  search_bytes = 32 * airport.search_size() + 64 * airport.shops.size
   for_kiosks = listener.Options {
     idle_timeout: 15m,
     request_read_timeout: 30s,
     shutdown_timeout: 4s,
     files_per_connection: 0,
-    // A session keeps its search, which measured about 5 MB on the largest map.
-    memory_per_connection: (32 << 10) + 32 * airport.search_size() + 64 * airport.shops.size,
+    memory_per_connection: (32 << 10) + searches * search_bytes,
   }
 
   if door is not :staff { return for_kiosks }
@@ -47,6 +51,7 @@ pub fn handle_connection(
   edit connection: listener.Connection,
   airport: Terminal,
   tokens: config.Tokens,
+  quiet_seconds: QuietSeconds,
 ) {
   // What's answered is the request that was just read.
   claim before protocol.parse_kiosk(line) {
@@ -58,7 +63,7 @@ pub fn handle_connection(
   }
 
   spec var latest_trip: Trip? = none
-  var kiosk = Kiosk(database.state().version)
+  var kiosk = Kiosk(database.state().version, quiet_seconds)
   loop {
     invariant kiosk.is_on(airport) and kiosk.trip() == latest_trip
 
@@ -111,6 +116,10 @@ fn answer(
   claim if succeeds { listener.Connection.send.calls.size == 1 }
 
   snapshot = database.state().snapshot()
+  if request is :find(_, _) | :more | :route | :route_by(_) {
+    kiosk.catch_up(airport, snapshot.conditions)
+  }
+
   now = Clock.now()
   reply = kiosk.respond(airport, snapshot, request, now)
   connection.send(replies.to_kiosk(airport, snapshot.version, reply, now))
@@ -126,6 +135,7 @@ fn send_news(edit connection: listener.Connection, edit kiosk: Kiosk, airport: T
   }
 
   snapshot = database.state().snapshot()
+  kiosk.catch_up(airport, snapshot.conditions)
   if kiosk.notice(airport, snapshot) { connection.send(replies.stale(snapshot.version)) }
 }
 
