@@ -32,15 +32,20 @@ pub fn Kiosk.new(version: Int, quiet_seconds: QuietSeconds = 0) -> Kiosk {
   Kiosk { quiet_seconds, seen_version: version }
 }
 
-// Searches again if small changes may have altered the session's answers. Call it before `notice`,
-// and before asking for directions.
+// Whether small changes may have altered the session's answers. If so, call `catch_up` before
+// `notice`, and before asking for directions.
+pub fn Kiosk.is_behind(self, airport: Terminal, conditions: Conditions) -> Bool {
+  proved require @is_on(airport)
+
+  @session is some(current) and current.is_behind(airport, conditions)
+}
+
 pub fn Kiosk.catch_up(edit self, airport: Terminal, conditions: Conditions) {
   proved require @is_on(airport)
   claim @is_on(airport) and @trip() == (old self).trip()
   claim if fails { fails :draining }
 
   current = @session else return
-  if not current.is_behind(airport, conditions) { return }
   now = Clock.now()
   @session = search_on_helper(() => current.caught_up(airport, conditions, now))
 }
@@ -165,7 +170,7 @@ fn Kiosk.begin(
 }
 
 // On a helper thread, a search of a large map doesn't hold up other kiosks or staff. A connection
-// has no deadline, so its search is only dropped for a shutdown.
+// has no deadline, so its search is only dropped for a shutdown, or if its caller cancels it.
 fn search_on_helper(search: pure fn() -> Session) -> Session {
   tasks.cancel_when(() => cores.compute(search), wait_for_end_of_searches)
     else fail listener.EndReason.draining

@@ -1335,6 +1335,27 @@ test "a new order only marks a session if an unshown stop has overtaken a shown 
   })
 }
 
+test "a request that arrives together with a small change is answered, with one wait or the other" {
+  with_quiet(scenario: () => {
+    for i in 0..3 { _ = open("kiosk-{i}", "k-hall A1", 1h) }
+    (_, routes) = simulate(
+      only: [],
+      () => tasks.all(
+        () => send("ann", "COMMIT wait=security:20\nCOMMIT wait=security:30"),
+        () => tasks.map_index(3, i => send("kiosk-{i}", "ROUTE")),
+      ),
+    )
+
+    wait(1s)
+    for i, route in routes {
+      expect ["OK 4 total=465 ", "OK 5 total=485 ", "OK 5 total=495 "].any(
+        head => route.starts_with(head)
+      )
+      expect send("kiosk-{i}", "ROUTE").starts_with("OK 5 total=495 ")
+    }
+  })
+}
+
 // ## The whole server against the model
 
 // Sends a request at the next whole second, and leaves in `world` the time that's left then.
@@ -1417,10 +1438,9 @@ test "whatever staff do, what a kiosk is sent is the model's answer for its late
   var rng = random.new(each(0..12)), world = model.random_world(edit rng)
   while world.stops().size < 3 { world = model.random_world(edit rng) }
   world.closed = Set()
-  has_waits = each(false, true)
+  (has_waits, quiet) = each((false, "0"), (true, "0"), (true, "5"))
 
-  with_map(json.encode(world.file), () => {
-    sign_in("ann")
+  with_quiet(quiet, json.encode(world.file), () => {
     var boarding = Clock.now(), stops_seen = 0
     for version in 0..9 {
       var search: Text? = none

@@ -1,6 +1,7 @@
 // Handles one connection: it reads each line, carries it out, and sends the reply.
 import net
 import runtime
+import tasks
 import server/auth_throttle
 import server/config
 import server/listener
@@ -116,7 +117,8 @@ fn answer(
   claim if succeeds { listener.Connection.send.calls.size == 1 }
 
   snapshot = database.state().snapshot()
-  if request is :find(_, _) | :more | :route | :route_by(_) {
+  wants_directions = request is :find(_, _) | :more | :route | :route_by(_)
+  if wants_directions and kiosk.is_behind(airport, snapshot.conditions) {
     kiosk.catch_up(airport, snapshot.conditions)
   }
 
@@ -135,17 +137,38 @@ fn send_news(edit connection: listener.Connection, edit kiosk: Kiosk, airport: T
   }
 
   snapshot = database.state().snapshot()
-  kiosk.catch_up(airport, snapshot.conditions)
+  if kiosk.is_behind(airport, snapshot.conditions) {
+    catch_up_until_batch(edit kiosk, airport, snapshot)
+  }
+
   if kiosk.notice(airport, snapshot) { connection.send(replies.stale(snapshot.version)) }
+}
+
+// Many kiosks may be in line to search, and the next batch may be a closure that can't wait for
+// them. So it ends the search, which is made again for that batch if it's still needed.
+fn catch_up_until_batch(edit kiosk: Kiosk, airport: Terminal, snapshot: Snapshot) {
+  proved require kiosk.is_on(airport)
+  claim kiosk.is_on(airport) and kiosk.trip() == (old kiosk).trip()
+
+  batch = watch_for_batch(snapshot.version)
+  tasks.cancel_when(
+    () => kiosk.catch_up(airport, snapshot.conditions),
+    () => _ = batch.key.wait_until(test: () => batch.is_due()),
+  ) catch :draining {
+    if not batch.is_due() { fail listener.EndReason.draining }
+  }
+}
+
+fn watch_for_batch(seen_version: Int) -> saved_state.Watch {
+  database.watch(state => state.version != seen_version) catch e {
+    Log.line("can't watch for closures: {e}")
+    fail listener.EndReason.aborted
+  }
 }
 
 // Returns none if a batch after `seen_version` is committed first.
 fn read_line_or_batch(edit connection: listener.Connection, seen_version: Int) -> List<u8>? {
-  batch = database.watch(state => state.version != seen_version) catch e {
-    Log.line("can't watch for closures: {e}")
-    fail listener.EndReason.aborted
-  }
-
+  batch = watch_for_batch(seen_version)
   connection.mark_idle()  // A shutdown doesn't wait for a connection that is between requests.
   connection.read_line_or(max_line_size, batch.key, () => batch.is_due())
 }

@@ -318,6 +318,48 @@ def longest_waits_everywhere():
         assert all(kiosk.line() == "STALE version=21" for kiosk in kiosks)
 
 
+def small_changes_on_the_largest_grid():
+    """The kiosk reaches the grid by l124500, so each report there has every session search again."""
+    write_map(250 * 250 + 1, [(a + 1, b + 1) for a, b in grid(250)] + [(0, 1)])
+    with serving("quiet", flags=["--quiet-seconds", "600"]) as server:
+        staff, kiosks = sign_in(), open_sessions(50, total=4990)
+        head, stops = kiosks[0].ask_list("FIND 50")
+        with timed("50 kiosks catch up with a small change on 124,501 links"):
+            assert staff.ask("COMMIT wait=l124500:600") == "OK version=1"
+            for kiosk in kiosks:
+                check_route(kiosk, "s5000", total=5650)
+        with timed("one pages through 10,000 shops, with a report after every 20 pages"):
+            while head[2] == "more":
+                if len(stops) == 1000:
+                    for kiosk in kiosks[1:]:
+                        assert kiosk.ask("END") == "OK"
+                if len(stops) % 1000 == 0:
+                    assert staff.ask(f"COMMIT wait=l124500:{len(stops) // 100}").startswith("OK ")
+                head, page = kiosks[0].ask_list("MORE")
+                stops += page
+        assert [stop[1] for stop in stops] == sorted(f"s{i}" for i in range(MAX_SHOPS))
+
+        # The closure comes while they're all searching, and mustn't wait for them to finish.
+        began = time.monotonic()
+        kiosks = open_sessions(100, total=5080)
+        searching = time.monotonic() - began
+        assert staff.ask("COMMIT wait=l124500:1") == "OK version=11"
+        time.sleep(searching / 20)
+        with timed("a closure reaches 100 kiosks that are catching up"):
+            began = time.monotonic()
+            assert staff.ask("COMMIT close=s5000") == "OK version=12"
+            assert all(kiosk.line() == "STALE version=12" for kiosk in kiosks)
+            assert time.monotonic() - began < searching / 2
+
+        for kiosk in kiosks:
+            kiosk.send("REFRESH")
+        assert all(" total=4991 " in kiosk.line() for kiosk in kiosks)
+        assert staff.ask("COMMIT wait=l124500:2") == "OK version=13"
+        server.terminate()
+        assert all(kiosk.line() == "BYE shutdown" for kiosk in kiosks)
+        assert server.wait(20) == 0
+
+
 def maps_that_are_too_large():
     write_map(2, [(0, 1)] * (MAX_LINKS + 1))
     assert start("unused").wait(60) == 2
@@ -334,4 +376,5 @@ shutdown_during_searches()
 longest_corridor()
 queues_at_a_busy_airport()
 longest_waits_everywhere()
+small_changes_on_the_largest_grid()
 maps_that_are_too_large()
