@@ -41,11 +41,15 @@ pub fn Kiosk.is_behind(self, airport: Terminal, conditions: Conditions) -> Bool 
 }
 
 pub fn Kiosk.catch_up(edit self, airport: Terminal, conditions: Conditions) {
-  proved require @is_on(airport)
+  proved require @is_on(airport) and @is_behind(airport, conditions)
   claim @is_on(airport) and @trip() == (old self).trip()
-  claim if fails { fails :draining }
+  claim if fails { fails :draining and identical(self, old self) }
+  claim if succeeds {
+    old @session is some(before) and @session is some(after) and after.follows(before, conditions)
+  }
 
-  current = @session else return
+  current = @session else panic("only a session can be behind")
+  prove current.is_on(airport) and current.quiet_seconds > 0
   now = Clock.now()
   @session = search_on_helper(() => current.caught_up(airport, conditions, now))
 }

@@ -44,10 +44,14 @@ pub type Session {
   // A session is for one trip, and once it's out of date, it stays so.
   claim every method { @trip == old @trip and (@is_stale or not old @is_stale) }
   // Only `caught_up` gives it another search.
-  claim every method { identical(@search, old @search) }
+  claim every method {
+    identical(@search, old @search) and @has_misled == old @has_misled
+  }
+  claim every method { @offered.has_all(old @offered) }
   claim every method {
     identical(@first_search, old @first_search) and @quiet_seconds == old @quiet_seconds
   }
+  claim if @quiet_seconds == 0 { identical(@search, @first_search) and not @has_misled }
   claim if @listing is some(listing) { listing.next <= @search.stops.size }
 
 pub fn Session.new(
@@ -59,6 +63,8 @@ pub fn Session.new(
 ) -> Session {
   claim result.trip == trip and result.is_on(airport)
   claim not result.is_stale and result.listing is none
+  claim result.quiet_seconds == quiet_seconds and identical(result.first_search, result.search)
+  claim identical(result.search.counted.waits, conditions.waits)
 
   search = Frozen.of(Search(airport, trip, conditions, now))
   Session { trip, quiet_seconds, first_search: search, search }
@@ -98,6 +104,13 @@ pub fn Session.notice(edit self, airport: Terminal, conditions: Conditions) -> B
     }
   }
 
+  // With no quiet seconds, no change is small.
+  claim every id: Text {
+    if @quiet_seconds == 0 and @has_small_change(id, conditions) {
+      conditions.wait_at(id) == @search.counted.wait_at(id)
+    }
+  }
+
   // A wait that's raised elsewhere, or set to what it was, is never the cause.
   claim if result and not @search.watches_new_wait(@quiet_seconds, @first_search, conditions) {
     @first_search.counts_more_than(@quiet_seconds, conditions)
@@ -127,6 +140,13 @@ fn Session.must_be_marked(self, airport: Terminal, conditions: Conditions) -> Bo
 pub fn Session.is_behind(self, airport: Terminal, conditions: Conditions) -> Bool {
   proved require @is_on(airport)
 
+  // Unless it's marked or behind, the search has counted the wait in force all along its routes.
+  claim if not result and not @is_stale and not @is_affected_by(conditions) {
+    every id: Text {
+      if @search.watches(id) { conditions.wait_at(id) == @search.counted.wait_at(id) }
+    }
+  }
+
   @quiet_seconds > 0
     and not @is_stale
     and @search.is_affected_by(airport, conditions)
@@ -136,7 +156,32 @@ pub fn Session.is_behind(self, airport: Terminal, conditions: Conditions) -> Boo
 // The session with a new search, and its pages where they were. If the traveler can no longer rely
 // on what they've been sent, the next `notice` marks it.
 pub fn Session.caught_up(self, airport: Terminal, conditions: Conditions, now: Moment) -> Session {
-  proved require @is_on(airport)
+  proved require @is_on(airport) and @quiet_seconds > 0
+  claim result.is_on(airport) and result.follows(self, conditions)
+
+  // No traveler is left with an offer that the new waits have made too late.
+  claim every offer in @search.stops {
+    if @offered.has(offer.shop) and @trip.has_time_for(offer.total, now) {
+      result.has_misled or any stop in result.search.stops {
+        stop.shop == offer.shop and @trip.has_time_for(stop.total, now)
+      }
+    }
+  }
+
+  // Nor do the pages go on, or stay ended, with a stop left behind them.
+  claim if @listing is some(before) and not result.has_misled {
+    stops = result.search.stops
+    every i in 0..stops.size {
+      if fits(stops[i], airport, @trip, before, now) {
+        not before.has_ended and every later in stops[i..] {
+          not (before.shown.has(later.shop) and @trip.has_time_for(later.total, now))
+        }
+      }
+    }
+  }
+
+  // A kiosk that has been sent no page or stop is never misled.
+  claim if @offered.is_empty() and @listing is none { not result.has_misled }
 
   search = Frozen.of(@search.again(airport, conditions))
   has_misled = @loses_offer(search.stops, now)
@@ -198,6 +243,9 @@ pub fn Session.route_by(
   claim succeeds == (not @is_stale and @has_stop_at(id, airport, now))
   claim if @is_stale { fails :stale }
   claim @is_stale == old @is_stale and @listing == old @listing
+  claim if succeeds {
+    airport.shop_numbers.get(id) is some(shop) and @offered.has(shop)
+  }
 
   if @is_stale { fail Refusal.stale }
   number = airport.shop_numbers.get(id) else fail Refusal.unknown_shop
@@ -230,6 +278,12 @@ pub fn Session.next_page(
     old @listing is some(before) and @has_turned(before, result, airport, now)
   }
 
+  claim if succeeds and @listing is some(after) and old @listing is some(before) {
+    every stop in @search.stops[before.next..after.next] {
+      if fits(stop, airport, @trip, before, now) { @offered.has(stop.shop) }
+    }
+  }
+
   claim if @is_stale { fails :stale }
   claim fails == (@is_stale or @listing is none)
   claim @is_stale == old @is_stale
@@ -250,6 +304,12 @@ pub fn Session.next_page(
       listing,
       now,
     )
+    invariant every shop: Size {
+      shops.has(shop) == any stop in @search.stops[listing.next..next] {
+        stop.shop == shop and fits(stop, airport, @trip, listing, now)
+      }
+    }
+
     invariant every earlier in suggestions {
       every later in next..@search.stops.size {
         is_in_order(
@@ -385,6 +445,21 @@ spec fn Session.has_small_change(self, id: Text, conditions: Conditions) -> Bool
   @first_search.sees_small_change(@quiet_seconds, id, conditions)
 }
 
+// It's the same session, with a search that counts these waits. It still watches every route that
+// it did, and knows what it has shown.
+pub spec fn Session.follows(self, before: Session, conditions: Conditions) -> Bool {
+  @trip == before.trip
+    and @is_stale == before.is_stale
+    and @quiet_seconds == before.quiet_seconds
+    and identical(@first_search, before.first_search)
+    and identical(@search.counted.waits, conditions.waits)
+    and (every id: Text {
+      if before.search.watches(id) { @search.watches(id) }
+    })
+    and @offered == before.offered
+    and @listing == before.listing.map(listing => Listing { ..listing, next: 0 })
+}
+
 pub spec fn Session.is_on(self, airport: Terminal) -> Bool { identical(@search.airport, airport) }
 
 pub spec fn Session.is_direct(self, way: Route, airport: Terminal, conditions: Conditions) -> Bool {
@@ -466,6 +541,12 @@ pub spec fn Session.has_turned(
       before,
       now,
     )
+    and (every shop: Size {
+      after.shown.has(shop)
+        == (before.shown.has(shop) or any stop in stops[before.next..after.next] {
+          stop.shop == shop and fits(stop, airport, @trip, before, now)
+        })
+    })
     and page.has_more == (after.next < stops.size)
     and if page.has_more {
       page.suggestions.size == before.page_size

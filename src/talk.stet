@@ -130,7 +130,14 @@ fn answer(
 fn send_news(edit connection: listener.Connection, edit kiosk: Kiosk, airport: Terminal) {
   proved require kiosk.is_on(airport)
   claim kiosk.is_on(airport) and kiosk.trip() == (old kiosk).trip()
-  claim before Kiosk.notice(_, _, snapshot) { is_latest(snapshot) }
+
+  // Catching up looks at the store again, but only to watch for the next batch.
+  claim before catch_up_until_batch(_, _, snapshot) { is_latest(snapshot) }
+  claim before Kiosk.notice(_, _, snapshot) {
+    is_latest(snapshot)
+      or (last catch_up_until_batch(_, _, given) returned _ and identical(given, snapshot))
+  }
+
   claim if succeeds { Kiosk.notice called }
   claim if succeeds {
     (listener.Connection.send called) == (Kiosk.notice returned true)
@@ -147,7 +154,7 @@ fn send_news(edit connection: listener.Connection, edit kiosk: Kiosk, airport: T
 // Many kiosks may be in line to search, and the next batch may be a closure that can't wait for
 // them. So it ends the search, which is made again for that batch if it's still needed.
 fn catch_up_until_batch(edit kiosk: Kiosk, airport: Terminal, snapshot: Snapshot) {
-  proved require kiosk.is_on(airport)
+  proved require kiosk.is_on(airport) and kiosk.is_behind(airport, snapshot.conditions)
   claim kiosk.is_on(airport) and kiosk.trip() == (old kiosk).trip()
 
   batch = watch_for_batch(snapshot.version)
