@@ -14,6 +14,8 @@ A TCP server for airport kiosks. It lists the shops that a traveler can visit on
 
 The staff's slots come out of the kiosks'. A process that's short of files or memory has fewer of both, so allow it at least 48 open files and 32 MB for staff to have 8 or more. Staff share the processor with kiosks, so on a very busy server their replies are slower.
 
+**`--quiet-seconds N` keeps a kiosk from being interrupted for a queue that has barely moved.** N is decimal digits, from 0 to 600, and is 0 if it's left out. With any other value, the server exits with code 2 before it listens. See [Small changes of wait](#small-changes-of-wait).
+
 **Only its randomness keeps a token from being guessed,** so make each from 16 random bytes, as above. Anyone on a private or loopback address, or behind a proxy that has one, can guess without limit. A public address gets 30 wrong tries and then one every 2 seconds, but only guesses of under 16 bytes are held to that. Wrong guesses aren't logged.
 
 Connect with any line client, such as `nc 127.0.0.1 7000`. Here `>` marks what you send, and it's 09:40 UTC:
@@ -102,7 +104,7 @@ A wait is on top of the map's time, and `slow` doesn't lengthen it. A link's is 
 
 If a `COMMIT` with `if-version` gets `ERR unconfirmed` or no reply, it's safe to send again. `ERR changed` then means that some batch got there first, yours or a colleague's, and `CLOSURES` and `WAITS` show how things stand. Without `if-version`, a repeat is a new batch, so it undoes what anyone else has done to its ids in between.
 
-When a batch affects a session, the server sends `STALE version=n` between replies, once. `FIND`, `MORE` and `ROUTE` then get `ERR stale` until a `REFRESH` or an `OPEN`. A wait affects a session if it changes on one of its routes, or is lowered somewhere that this traveler could use.
+When a batch affects a session, the server sends `STALE version=n` between replies, once. `FIND`, `MORE` and `ROUTE` then get `ERR stale` until a `REFRESH` or an `OPEN`. A wait affects a session if it changes on one of its routes, or is lowered somewhere that this traveler could use, by more than `--quiet-seconds`.
 
 | Reason | Meaning |
 |-|-|
@@ -117,6 +119,30 @@ When a batch affects a session, the server sends `STALE version=n` between repli
 | `try_later` | The token is under 16 bytes, so it's wrong, and comes from a public address that's out of tries. The connection closes |
 
 The server may also end a connection with `BYE idle` (after 15 minutes, or 30 seconds in the middle of a line), `BYE shutdown`, `BYE full` or `BYE too_long` (a line of over 512 bytes, or 128 KiB for staff).
+
+### Small changes of wait
+
+For a session, a wait has had a **small change** if it's within `--quiet-seconds`, up or down, of what it was at the latest `OPEN` or `REFRESH`. Each link and shop is measured by itself, and no wait counts as 0. Staff see no difference.
+
+The kiosk gets no `STALE` for that in itself. The server searches again instead, so the next answer counts the new wait, and `MORE` goes on with the stops that haven't been shown. With `--quiet-seconds 60`:
+
+    > FIND 2
+    OK 2 more
+    STOP beans coffee added=0 total=425 spare=775 Beans & Co
+    STOP sky-meds pharmacy added=140 total=505 spare=695 Sky Meds
+
+Staff send `COMMIT wait=security:30`, and the kiosk hears nothing:
+
+    > MORE
+    OK 1 end
+    STOP chemist pharmacy added=475 total=840 spare=360 Arrivals Chemist
+
+A session is still marked by:
+- A larger change, a closure or a reopening, as without the option. Its routes include any that a small change has replaced.
+- A small change that leaves no time for a stop that it has offered, on a page or by `ROUTE`.
+- A small change after which its pages would have passed over a stop: one that fits and hasn't been shown now comes before one that has, or the pages had ended.
+
+A time or a route that's already on the screen isn't corrected. It can be out by up to twice N for each queue that it meets, and a quicker route may have taken its place, so keep N well under the margin that travelers leave.
 
 ## The map
 
@@ -133,6 +159,8 @@ There can be 10,000 shops and 125,000 links. A link in a secure area counts once
 The server isn't meant for tens of thousands of closures at once. Each kiosk copies them, so with 500 kiosks a batch keeps it busy for 0.2 s if 5,000 ids are closed, and for 8 s if 124,000 are.
 
 Each kiosk copies the waits too, and its session keeps them. On the largest map, 5,000 waits add about 3 ms to a request and 1 MB to a session. A wait at every link and shop adds 30 ms and 20 MB, which the number of slots doesn't allow for. If a wait is lowered where a closure has cut a traveler off since their search, that session costs a search at each batch and request, until it's refreshed.
+
+With `--quiet-seconds`, a small change costs a search for each session that it would otherwise have marked, and the session then holds two. So where memory sets the number of slots, a large map has about half as many. On the largest, 50 kiosks take 0.9 s to catch up. Any new batch cuts those searches short, so a closure doesn't wait for them. While batches come faster than that, a kiosk may not hear that a small change has marked it until its next request. With a wait at every link and shop, each batch takes about 0.1 s for each kiosk.
 
 ### Changing a map while something is closed or has a wait
 
@@ -158,8 +186,9 @@ The proofs begin at a parsed request and a loaded map. They end at the values in
 - Every route and stop that's given out counts the wait in force at each link that it takes and the shop that it visits, once for each time, and no other.
 - What a kiosk is sent is for the kiosk, gate, boarding time and needs of its latest `OPEN`, also after a `REFRESH`. An `END` or a refused `OPEN` leaves no session.
 - The closures, the waits and the clock are read after each request arrives, and the session is held against them before it answers.
-- Closing any of a session's stops, shown yet or not, or changing its wait, marks it stale. So does reopening what its search recorded as being in its way. A stale session gives no directions until a new search replaces it.
-- Waits only mark a session if one differs where its search recorded a route, or one is shorter than the search counted.
+- Closing any of a session's stops, shown yet or not, or making more than a small change to its wait, marks it stale. With no quiet seconds, any change does. So does reopening what its first search recorded as being in its way. A stale session gives no directions until an `OPEN` or a `REFRESH`.
+- Waits only mark a session if one has had more than a small change, either where a search recorded a route or downward, or if a new search found that the kiosk had been misled. That's never so for a kiosk that has asked for no page or stop.
+- When a session searches again, it keeps its trip, the waits that it measures from and the stops that it has shown, and still watches every route that it did. It will be marked if an offered stop that was in time no longer is, or if its pages would pass over a stop that the new search found.
 - Of the stops that the search found, the pages give each one that's in the category and still in time, once, by added time and then by id. A page is full if more follow, and is never larger than was asked.
 - A kiosk's request is refused only for the reason that's given. For `no_route` and `no_stop`, that means that the search found none, or that time has run out for the stop.
 - Applying a batch changes just the ids that it names, and raises the version by one. A wait gets that batch's seconds, name and time. A batch is refused, with no change, exactly when it names another version, or has an unknown id or a conflict.
@@ -175,16 +204,17 @@ The proofs begin at a parsed request and a loaded map. They end at the values in
 - A step-free route has no stairs or escalators.
 - A suggested stop has such a route, which visits that shop and ends by boarding time, waits included. For `ROUTE shop`, it's the shop with that id.
 - A stop's `added` is its route's total, less the visit, the shop's wait and the direct route's total.
-- Closing any leg of the route, or changing its wait, will mark the session stale.
+- Closing any leg of the route, or making more than a small change to its wait, will mark the session stale.
 
 So if the search proposed a forbidden route, the kiosk would lose its connection, and the traveler wouldn't be sent along it.
 
 **Only tested:**
 - Against a slow model, on thousands of random terminals, with and without waits: that routes are the quickest, that the search finds every stop that fits, and that a session that isn't marked stale still has the right answers. That covers the routes that haven't been shown, and what the search records as being in its way. Also that a closure or a raised wait that's on none of a session's routes leaves it alone, and that a lowered wait marks it just when it's at a link that the traveler could use, or a shop that then fits.
+- Against that model, with small changes: that a session searches again whenever it has to, that small changes mark it only for a lost offer or a stop that's passed over, and that other batches mark it as they did.
 - Against that model, through the whole server: `spare`, and the text of routes and pages, with their wait legs, across batches, refreshes and new sessions.
 - On a simulated network and disk: that a waiting kiosk is woken and told of a batch, and that a batch is saved whole through crashes and power failures. Also that of two batches for the same version, just one takes effect.
 - Which ids the server names when it refuses a map, and the steps for renaming something that's closed.
 - The staff address: its replies, its start and its shutdown. On the built server, that 8 staff can sign in and commit while crowds of kiosks leave it short of files or memory.
 - The limits on a token's size, that a valid token signs in, that no token reaches the log or the disk, when guesses are limited, and the longest lines.
-- Reading the map and the requests, and the text of the other replies.
-- The largest maps and batches, the longest wait at every link and shop, 500 kiosks at once, `BYE full`, and a shutdown during searches, on the built server (test/largest.py).
+- Reading the map, the requests and `--quiet-seconds`, and the text of the other replies.
+- The largest maps and batches, the longest wait at every link and shop, 500 kiosks at once, a closure while kiosks are searching again, `BYE full`, and a shutdown during searches, on the built server (test/largest.py).

@@ -66,6 +66,7 @@ pub fn handle_connection(
   spec var latest_trip: Trip? = none
   var kiosk = Kiosk(database.state().version, quiet_seconds)
   loop {
+    // Whatever batches have come between, the session is for the latest OPEN.
     invariant kiosk.is_on(airport) and kiosk.trip() == latest_trip
 
     line = read_line_or_batch(edit connection, kiosk.seen_version) else {
