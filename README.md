@@ -181,15 +181,22 @@ If it has a wait, move that in step 3 too, as in `wait=lift-1:30 wait=lift:0`.
 
 The proofs begin at a parsed request and a loaded map. They end at the values in a reply, before those are written as text. They take the store, the listener, the token check and the graph library at their word, and don't rule out a panic, which ends that kiosk's connection.
 
+Two gaps apply to the rules below:
+- **Nothing is proved about how soon.** "Closed" and "in force" mean when the server took up the request. On a large, busy map, the answer or a `STALE` can come seconds after a closure (see REVIEWS.md).
+- **With `--quiet-seconds` above 0, it's only tested that a larger change of wait marks a session.** What's proved is that it does unless the session has searched again since that change.
+
 **Proved:**
 - The times of a route's legs, waits included, add up exactly to its total, and each is the map's time at the traveler's pace, or a wait.
 - Every route and stop that's given out counts the wait in force at each link that it takes and the shop that it visits, once for each time, and no other.
 - What a kiosk is sent is for the kiosk, gate, boarding time and needs of its latest `OPEN`, also after a `REFRESH`. An `END` or a refused `OPEN` leaves no session.
 - The closures, the waits and the clock are read after each request arrives, and the session is held against them before it answers.
-- Closing any of a session's stops, shown yet or not, or making more than a small change to its wait, marks it stale. With no quiet seconds, any change does. So does reopening what its first search recorded as being in its way. A stale session gives no directions until an `OPEN` or a `REFRESH`.
-- Waits only mark a session if one has had more than a small change, either where a search recorded a route or downward, or if a new search found that the kiosk had been misled. That's never so for a kiosk that has asked for no page or stop.
-- When a session searches again, it keeps its trip, the waits that it measures from and the stops that it has shown, and still watches every route that it did. It will be marked if an offered stop that was in time no longer is, or if its pages would pass over a stop that the new search found.
-- Of the stops that the search found, the pages give each one that's in the category and still in time, once, by added time and then by id. A page is full if more follow, and is never larger than was asked.
+- A session is marked stale if any of its stops, shown yet or not, is closed or has more than a small change of wait. With no quiet seconds, any change of that wait marks it.
+- It's also marked if something reopens that the search at its `OPEN` or `REFRESH` recorded as being in its way.
+- A stale session gives no directions until an `OPEN` or a `REFRESH`.
+- Waits mark a session for just three reasons: a larger change on a route that its searches recorded, a larger change downward, or what a new search finds after a small change. The last never marks a session that has asked for no page or stop.
+- When a session searches again after a small change, it keeps its trip and the stops that it has shown. It still measures changes from its `OPEN` or `REFRESH`, and closing one of its earlier routes still marks it.
+- That new search marks the session if it leaves no time for an offered stop that was in time, or finds a stop that the pages have passed over. A stop is judged by its new route, so the route on the screen may be too late with no `STALE`.
+- Of the stops that the latest search found, the pages give each one that's in the category and still in time, once, by added time and then by id. A page is full if more follow, and is never larger than was asked.
 - A kiosk's request is refused only for the reason that's given. For `no_route` and `no_stop`, that means that the search found none, or that time has run out for the stop.
 - Applying a batch changes just the ids that it names, and raises the version by one. A wait gets that batch's seconds, name and time. A batch is refused, with no change, exactly when it names another version, or has an unknown id or a conflict.
 - A batch that names a version is only ever saved as the next one after it, whatever else is being committed.
@@ -217,4 +224,4 @@ So if the search proposed a forbidden route, the kiosk would lose its connection
 - The staff address: its replies, its start and its shutdown. On the built server, that 8 staff can sign in and commit while crowds of kiosks leave it short of files or memory.
 - The limits on a token's size, that a valid token signs in, that no token reaches the log or the disk, when guesses are limited, and the longest lines.
 - Reading the map, the requests and `--quiet-seconds`, and the text of the other replies.
-- The largest maps and batches, the longest wait at every link and shop, 500 kiosks at once, a closure while kiosks are searching again, `BYE full`, and a shutdown during searches, on the built server (test/largest.py).
+- The largest maps and batches, the longest wait at every link and shop, 500 kiosks at once, a closure while kiosks that have no request waiting are searching again, `BYE full`, and a shutdown during searches, on the built server (test/largest.py).
