@@ -1,120 +1,15 @@
 #!/usr/bin/env python3
-"""Runs the built server on the largest maps, pages and batches, with many kiosks at once.
-
-The test runner sets PROGRAM and PORT, and starts this in an empty folder.
-"""
-import json
-import os
-import resource
+"""Runs the built server on the largest maps, pages and batches, with many kiosks at once."""
 import socket
-import subprocess
 import threading
 import time
 from collections import deque
 from contextlib import contextmanager, suppress
 
-PORT = int(os.environ["PORT"])
-TOKEN = "0123456789abcdef0123456789abcdef"
-OPEN = "OPEN kiosk gate 9999-01-01T00:00:00Z step-free"
-MAX_LINKS, MAX_SHOPS = 125_000, 10_000
-
-
-def write_map(place_count, pairs, shop_count=MAX_SHOPS):
-    """The kiosk is at the first place, and the gate at the last. Every link takes 10 seconds."""
-    terminal = {
-        "secure_areas": ["air"],
-        "places": [{"id": f"p{i}", "name": f"Place {i}", "area": "air"} for i in range(place_count)],
-        "links": [
-            {"id": f"l{i}", "kind": "corridor", "from": f"p{a}", "to": f"p{b}", "seconds": 10}
-            for i, (a, b) in enumerate(pairs)
-        ],
-        "kiosks": [{"id": "kiosk", "at": "p0"}],
-        "gates": [{"id": "gate", "at": f"p{place_count - 1}"}],
-        "shops": [
-            {"id": f"s{i}", "name": "Shop", "category": "food", "visit_seconds": 60,
-             "at": f"p{i * place_count // shop_count}"}
-            for i in range(shop_count)
-        ],
-    }
-    with open("map.json", "w") as file:
-        json.dump(terminal, file)
-
-
-def grid(side):
-    across = [(i, i + 1) for i in range(side * side) if (i + 1) % side]
-    return across + [(i, i + side) for i in range(side * side - side)]
-
-
-def start(data, max_files=None, memory=None, flags=()):
-    command = [os.environ["PROGRAM"], "--listen", f"127.0.0.1:{PORT}", "--map", "map.json", "--data", data, *flags]
-    environment = {**os.environ, "STAFF_TOKENS": f"ann:{TOKEN}", **({"STET_MEMORY": memory} if memory else {})}
-    limit = max_files and (lambda: resource.setrlimit(resource.RLIMIT_NOFILE, (max_files, max_files)))
-    with open("server.log", "a") as log:
-        return subprocess.Popen(command, env=environment, stdout=subprocess.PIPE, stderr=log, preexec_fn=limit)
-
-
-@contextmanager
-def serving(data, **settings):
-    server = start(data, **settings)
-    try:
-        assert server.stdout.readline().startswith(b"listening"), open("server.log").read()
-        yield server
-    finally:
-        server.kill()
-        server.wait()
-
-
-@contextmanager
-def serving_staff(data, **settings):
-    """Gives the server, and the port that it picked for the staff address."""
-    with serving(data, flags=["--staff-listen", "127.0.0.1:0"], **settings) as server:
-        words, _, port = server.stdout.readline().rpartition(b":")
-        assert words == b"staff listening on 127.0.0.1", words
-        yield server, int(port)
-
-
-@contextmanager
-def timed(what):
-    began = time.monotonic()
-    yield
-    print(f"{what}: {time.monotonic() - began:.2f} s", flush=True)
-
-
-class Client:
-    def __init__(self, port=PORT):
-        self.socket = socket.create_connection(("127.0.0.1", port), timeout=120)
-        self.file = self.socket.makefile()
-
-    def send(self, request):
-        self.socket.sendall(f"{request}\n".encode())
-
-    def line(self):
-        return self.file.readline().rstrip("\n")
-
-    def ask(self, request):
-        self.send(request)
-        return self.line()
-
-    def ask_list(self, request):
-        head = self.ask(request).split()
-        assert head[0] == "OK", head
-        return head, [self.line().split() for _ in range(int(head[1]))]
-
-
-def sign_in(port=PORT):
-    staff = Client(port)
-    assert staff.ask(f"STAFF {TOKEN}") == "OK"
-    return staff
-
-
-def open_sessions(count, total):
-    kiosks = [Client() for _ in range(count)]
-    for kiosk in kiosks:
-        kiosk.send(OPEN)
-    for kiosk in kiosks:
-        reply = kiosk.line()
-        assert f" total={total} " in reply, reply
-    return kiosks
+from harness import (
+    MAX_LINKS, MAX_SHOPS, OPEN, PORT, TOKEN, Client, grid, open_sessions, report_waits, serving,
+    serving_staff, sign_in, start, timed, write_map,
+)
 
 
 def fill_slots(request):
@@ -273,13 +168,6 @@ def longest_corridor():
         with timed("a page of 50 routes with 125,000 legs each"):
             assert len(kiosk.ask_list("FIND 50")[1]) == 50
         check_route(kiosk, "s5000", total=10 * MAX_LINKS + 60)
-
-
-def report_waits(staff, ids, seconds):
-    """In batches that are nearly as long as a line can be."""
-    for first in range(0, len(ids), 6_800):
-        batch = " ".join(f"wait={id}:{seconds}" for id in ids[first:first + 6_800])
-        assert staff.ask(f"COMMIT {batch}").startswith("OK ")
 
 
 def queues_at_a_busy_airport():
