@@ -62,9 +62,9 @@ def serving(data, **settings):
 
 
 @contextmanager
-def serving_staff(data, **settings):
+def serving_staff(data, flags=(), **settings):
     """Gives the server, and the port that it picked for the staff address."""
-    with serving(data, flags=["--staff-listen", "127.0.0.1:0"], **settings) as server:
+    with serving(data, flags=["--staff-listen", "127.0.0.1:0", *flags], **settings) as server:
         words, _, port = server.stdout.readline().rpartition(b":")
         assert words == b"staff listening on 127.0.0.1", words
         yield server, int(port)

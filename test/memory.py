@@ -3,17 +3,19 @@
 import resource
 import time
 
-from harness import OPEN, Client, grid, report_waits, serving_staff, sign_in, timed, write_map
+from harness import MAX_SHOPS, OPEN, Client, grid, report_waits, serving_staff, sign_in, timed, write_map
 
 _, most_files = resource.getrlimit(resource.RLIMIT_NOFILE)
 resource.setrlimit(resource.RLIMIT_NOFILE, (most_files, most_files))
 
 
-def fill_with_sessions():
+def fill_with_sessions(after_each=lambda: None):
     """Kiosks come one at a time and stay, until one is turned away."""
-    kiosks = []
+    kiosks, began = [], time.monotonic()
     while (reply := (kiosk := Client()).ask(OPEN)).startswith("OK "):
         kiosks.append(kiosk)
+        after_each()
+        assert time.monotonic() - began < 60, "sessions may be getting reset as fast as they come"
     assert reply == "BYE full" and kiosks, (reply, len(kiosks))
     print(f"full after {len(kiosks)} sessions", flush=True)
     return kiosks
@@ -54,9 +56,47 @@ def kiosks_then_waits():
         check_closure(staff_port, kiosks, version=2)
 
 
+def sessions_at_their_largest(name, place_count, pairs, shop_count, closed, memory, quiet):
+    """Whatever staff have reported, and whenever, as many sessions as there are slots must fit.
+
+    Everything has a wait, no two sessions open at the same version, and each is given a page and a
+    route. With quiet seconds, each then searches a second time.
+    """
+    write_map(place_count, pairs, shop_count)
+    ids = [f"l{i}" for i in range(len(pairs))] + [f"s{i}" for i in range(shop_count)]
+    with serving_staff(name, memory=memory, flags=["--quiet-seconds", str(quiet)]) as (_, staff_port):
+        staff = sign_in(staff_port)
+        report_waits(staff, ids, 20)
+        if closed:
+            assert staff.ask("COMMIT " + " ".join(f"close=l{i}" for i in closed)).startswith("OK ")
+        kiosks = fill_with_sessions(after_each=lambda: report_waits(staff, ["s0"], 20))
+        version = int(staff.ask(f"COMMIT wait=s0:{20 + quiet}").removeprefix("OK version="))
+        for kiosk in kiosks:
+            kiosk.ask_list("FIND 1")
+            kiosk.ask_list(f"ROUTE s{shop_count - 1}")
+        check_closure(staff_port, kiosks, version + 1)
+
+
+def corridor(length):
+    return [(i, i + 1) for i in range(length)]
+
+
+SHAPES = {
+    "a grid": (50 * 50, grid(50), 500, [], "128M"),
+    "a corridor": (5_001, corridor(5_000), 500, [], "128M"),
+    "a mall": (101, corridor(100), MAX_SHOPS, [], "128M"),
+    "5,000 closed links": (2, [(0, 1)] * 5_001, 1, range(5_000), "128M"),
+    "the largest grid": (250 * 250, grid(250), MAX_SHOPS, [], "256M"),
+    "the longest corridor": (125_001, corridor(125_000), MAX_SHOPS, [], "256M"),
+}
+
 with timed("3,000 waits, and then kiosks, in 1 GB"):
     waits_then_kiosks(3_000, "1G")
 with timed("5,400 waits, and then kiosks, in 256 MB"):
     waits_then_kiosks(5_400, "256M")
 with timed("kiosks, and then 5,400 waits, in 256 MB"):
     kiosks_then_waits()
+for shape, settings in SHAPES.items():
+    for quiet in [0, 60]:
+        with timed(name := f"the largest sessions on {shape}, with {quiet} quiet seconds"):
+            sessions_at_their_largest(name, *settings, quiet)
