@@ -23,7 +23,8 @@
    unless the map retires it.
 10. If I name a version, my batch takes effect only on exactly that version, even when a colleague
     commits at the same moment.
-11. However many kiosks are connected, I can sign in at the staff address and close something.
+11. However many kiosks and waits there are, I can close something at the staff address, and the
+    kiosks hear at once. A kiosk that there's no room for gets `BYE full`.
 12. The server doesn't start with a token of under 16 or over 506 bytes, and never prints a token.
 13. Every time that I'm quoted includes each wait now in force on that route, once for each time that
     I'd meet it.

@@ -156,11 +156,11 @@ maps/sample.json shows every field but `retired`, which is described below.
 
 There can be 10,000 shops and 125,000 links. A link in a secure area counts once for each different set of areas, given by a checkpoint or a kiosk, that includes that area. At that size, a search takes tens of milliseconds and a session holds about 5 MB.
 
-The server isn't meant for tens of thousands of closures at once. Each kiosk copies them, so with 500 kiosks a batch keeps it busy for 0.2 s if 5,000 ids are closed, and for 8 s if 124,000 are.
+**Memory limits the number of kiosks, and waits and closures don't change that limit.** Each slot has room for the largest session that the map allows, with a wait at every link and shop: 32 KB, and 64 bytes for each link and shop, counting links as above. The slots share a little under half of the memory limit, which is `STET_MEMORY`, or else the container's or the machine's. So 1 GB has about 1,400 slots on a map of 4,900 links and 500 shops, and 45 on the largest. The next kiosk gets `BYE full`. A kiosk that stops reading in the middle of a large reply may be reset if memory is short.
 
-Each kiosk copies the waits too, and its session keeps them. On the largest map, 5,000 waits add about 3 ms to a request and 1 MB to a session. A wait at every link and shop adds 30 ms and 20 MB, which the number of slots doesn't allow for. If a wait is lowered where a closure has cut a traveler off since their search, that session costs a search at each batch and request, until it's refreshed.
+If a wait is lowered where a closure has cut a traveler off since their search, that session costs a search at each batch and request, until it's refreshed.
 
-With `--quiet-seconds`, a small change costs a search for each session that it would otherwise have marked, and the session then holds two. So where memory sets the number of slots, a large map has about half as many. On the largest, 50 kiosks take 0.9 s to catch up. Any new batch cuts those searches short, so a closure doesn't wait for them. While batches come faster than that, a kiosk may not hear that a small change has marked it until its next request. With a wait at every link and shop, each batch takes about 0.1 s for each kiosk.
+With `--quiet-seconds`, a small change costs a search for each session that it would otherwise have marked, and the session then holds two. So where memory sets the number of slots, a large map has about half as many. On the largest, 50 kiosks take 0.9 s to catch up. Any new batch cuts those searches short, so a closure doesn't wait for them. While batches come faster than that, a kiosk may not hear that a small change has marked it until its next request.
 
 ### Changing a map while something is closed or has a wait
 

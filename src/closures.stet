@@ -44,12 +44,24 @@ pub State is saved_state.Stored {
 // How things stood at one version.
 pub data Snapshot { version: Int, conditions: Conditions }
 
-pub fn State.snapshot(self) -> Snapshot {
-  claim result.is_of(self)
+// It leaves out the ids that the map has retired.
+pub fn State.snapshot(self, airport: Terminal) -> Snapshot {
+  claim result.is_of(self, airport)
 
-  closed = Set.of(@closures.all().keys())
-  waits = Map.of(@waits.all().to_list(), ((id, wait)) => (id, wait.seconds))
-  Snapshot { version: @version, conditions: Conditions { closed, waits } }
+  closed = Set.of(@closures.all().keys().filter_map(id => airport.serials.get(id)))
+  var waits = List.filled(airport.serials.size, u32(0))
+  rows = @waits.all().to_list()
+  for at, (id, wait) in rows {
+    invariant waits.size == airport.serials.size and every known, serial in airport.serials {
+      is_done = rows[..at].any(row => row.0 == known)
+      waits[serial] == if is_done { @waits.row(known)?.seconds else 0 } else { 0 }
+    }
+
+    if airport.serials.get(id) is some(serial) { waits[serial] = u32(wait.seconds) }
+  }
+
+  conditions = Conditions { closed: Frozen.of(closed), waits: Frozen.of(waits) }
+  Snapshot { version: @version, conditions }
 }
 
 // The ids that are closed or have a wait, but that this map neither has nor retires, in order.
@@ -175,11 +187,11 @@ fn State.check_waits(self, airport: Terminal, reports: [Report]) {
 
 // ## The rules, as the claims state them
 
-// It has the state's version, just the ids that are closed there, and just its waits.
-pub spec fn Snapshot.is_of(self, state: State) -> Bool {
-  @version == state.version and every id: Text {
-    @conditions.closed.has(id) == (state.closures.row(id) is not none)
-      and @conditions.wait_at(id) == (state.waits.row(id)?.seconds else 0)
+// It has the state's version. Each link and shop is closed just if it is there, and has its wait.
+pub spec fn Snapshot.is_of(self, state: State, airport: Terminal) -> Bool {
+  @version == state.version and every id, serial in airport.serials {
+    @conditions.closed.has(serial) == (state.closures.row(id) is not none)
+      and @conditions.wait_at(serial) == (state.waits.row(id)?.seconds else 0)
   }
 }
 

@@ -16,6 +16,7 @@ import ./closures { State, database }
 import ./conditions { QuietSeconds }
 import ./map_file { MapFile }
 import ./replies
+import ./snapshots { Snapshots }
 import ./staff_tokens
 import ./talk { Door }
 import ./terminal { Terminal }
@@ -36,6 +37,9 @@ claim before replies.wait_list(_) inside talk.sign_in {
 
 // Kiosks are only answered under `serve`, whose rule covers the map.
 claim never uses talk.handle_connection except [serve]
+
+// Only `latest` fills the kiosks' cache.
+claim never uses Snapshots except [snapshots.latest]
 
 data Options is cli.Cli {
   listen: net.Address,         // where kiosks and staff connect
@@ -157,7 +161,7 @@ fn main() {
   Log.line("the map has {airport.links.size} links and {airport.shops.size} shops")
 
   data: Path = options.data?.path() else "data"
-  with saved_state.Store = database.open_in(data) {
+  with saved_state.Store = database.open_in(data), Snapshots = snapshots.new_cache() {
     saved = database.state()
     check_closures(saved, airport)
     serve(options, airport, tokens, quiet, proof_only(saved))

@@ -1,7 +1,7 @@
 // The operator's map, as it's written in JSON, and the checks that turn it into a Terminal.
 import json { Json }
 import ./areas { Areas, SecureArea, max_secure_areas, no_areas }
-import ./terminal { Gate, Label, Link, LinkKind, Place, Position, Seconds, Shop, Terminal }
+import ./terminal { Gate, Label, Link, LinkKind, Place, Position, Seconds, Serial, Shop, Terminal }
 
 // These bound the time and memory of one session.
 const max_search_size = 250_000
@@ -100,7 +100,7 @@ fn Names.clearance(self, id: Str, place: Place, others: [Id]) -> Areas {
   @areas_with(place, others)
 }
 
-fn Names.link(self, entry: LinkEntry) -> Link {
+fn Names.link(self, entry: LinkEntry, serial: Serial) -> Link {
   LinkEntry { id, kind, seconds, .. } = entry
   from = @place(entry.from)
   to = @place(entry.to)
@@ -116,19 +116,21 @@ fn Names.link(self, entry: LinkEntry) -> Link {
   }
 
   clears = if kind is :checkpoint { @clearance(id, to, entry.also_clears) } else { no_areas }
-  Link { id, kind, from, to, seconds, is_one_way: entry.one_way else is_always_one_way, clears }
+  is_one_way = entry.one_way else is_always_one_way
+  Link { id, serial, kind, from, to, seconds, is_one_way, clears }
 }
 
 pub fn MapFile.to_terminal(self) -> Terminal fails BadMap {
   names = Names(self)
   var built = Terminal(@places.map(entry => Label { id: entry.id, name: entry.name }))
   for entry in @links {
-    if not built.add_link(names.link(entry)) { fail used_twice(entry.id) }
+    if not built.add_link(names.link(entry, built.next_serial())) { fail used_twice(entry.id) }
   }
 
   for entry in @shops {
     ShopEntry { id, name, category, at, visit_seconds } = entry
-    shop = Shop { id, name, category, place: names.place(at), visit_seconds }
+    serial = built.next_serial()
+    shop = Shop { id, serial, name, category, place: names.place(at), visit_seconds }
     if not built.add_shop(shop) { fail used_twice(id) }
   }
 

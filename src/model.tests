@@ -3,7 +3,7 @@
 import random
 import ./conditions { Conditions }
 import ./map_file { GateEntry, KioskEntry, LinkEntry, MapFile, PlaceEntry, ShopEntry }
-import ./terminal { LinkKind, Seconds, Terminal }
+import ./terminal { LinkKind, Seconds, Serial, Terminal }
 import ./trip { Needs, Trip }
 
 // A map with one kiosk and one gate, and a traveler who has `seconds_left` at the epoch.
@@ -86,6 +86,7 @@ fn some_areas(edit rng: random.Rng, may_have_any: Bool) -> List<map_file.Id> {
   areas.filter(_ => may_have_any and rng.below(3) > 0)
 }
 
+// These are in the order of their serials.
 pub fn closable_ids(file: MapFile) -> List<Text> {
   file.links.map(link => "{link.id}") + file.shops.map(shop => "{shop.id}")
 }
@@ -99,7 +100,15 @@ pub fn World.trip(self, airport: Terminal) -> Trip {
   }
 }
 
-pub fn World.conditions(self) -> Conditions { Conditions { closed: @closed, waits: @waits } }
+pub fn World.conditions(self) -> Conditions {
+  var closed = Set<Serial>(), waits = List<u32>()
+  for serial, id in closable_ids(@file) {
+    if @closed.has(id) { closed.add(u32(serial)) }
+    waits.push(u32(@wait(id)))
+  }
+
+  Conditions { closed: Frozen.of(closed), waits: Frozen.of(waits) }
+}
 
 // ## The model
 

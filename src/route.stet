@@ -1,6 +1,6 @@
 // A route from a kiosk to a gate. Only `follow` makes one, so no search can get around its rules.
 import ./conditions { Conditions }
-import ./terminal { Link, Position, Shop, Terminal }
+import ./terminal { Link, Position, Serial, Shop, Terminal }
 import ./trip { Trip }
 
 pub type Activity = travel(Link) | visit(Shop)
@@ -8,6 +8,13 @@ pub type Activity = travel(Link) | visit(Shop)
 // The traveler stands at `from` for `wait` seconds, and then the activity takes `seconds`. A reply
 // shows the wait as a leg of its own.
 pub data Leg { activity: Activity, from: Position, to: Position, wait: u32, seconds: u32 }
+
+pub fn Leg.serial(self) -> Serial {
+  match @activity {
+    :travel(link) => link.serial
+    :visit(shop) => shop.serial
+  }
+}
 
 pub type Route { pub readonly trip: Trip, pub readonly legs: List<Leg>, pub readonly total: Size }
   // The legs' times, waits included, add up exactly to the total.
@@ -32,10 +39,10 @@ pub type Route { pub readonly trip: Trip, pub readonly legs: List<Leg>, pub read
 // A link or a shop, by its position in the map.
 pub type Step = link(Size) | shop(Size)
 
-pub fn Step.id(self, airport: Terminal) -> Str {
+pub fn Step.serial(self, airport: Terminal) -> Serial {
   match self {
-    :link(number) => airport.links[number].id
-    :shop(number) => airport.shops[number].id
+    :link(number) => airport.links[number].serial
+    :shop(number) => airport.shops[number].serial
   }
 }
 
@@ -71,20 +78,20 @@ fn take_step(
   }
 
   claim if result is some(leg) { takes_step(airport, leg, step) }
-  claim if result is some(leg) { leg.wait == conditions.wait_at(leg.id()) }
+  claim if result is some(leg) { leg.wait == conditions.wait_at(leg.serial()) }
 
   match step {
     :link(number) => {
       link = airport.links[number]
-      if conditions.closed.has(link.id) { return none }
+      if conditions.closed.has(link.serial) { return none }
       to = try trip.cross(from, link)
-      wait = conditions.wait_at(link.id)
+      wait = conditions.wait_at(link.serial)
       Leg { activity: :travel(link), from, to, wait, seconds: trip.seconds_on(link) }
     }
     :shop(number) => {
       shop = airport.shops[number]
-      if conditions.closed.has(shop.id) or shop.place != from.place { return none }
-      wait = conditions.wait_at(shop.id)
+      if conditions.closed.has(shop.serial) or shop.place != from.place { return none }
+      wait = conditions.wait_at(shop.serial)
       Leg { activity: :visit(shop), from, to: from, wait, seconds: u32(shop.visit_seconds) }
     }
   }
@@ -116,18 +123,10 @@ spec fn takes_steps(airport: Terminal, legs: [Leg], steps: [Step]) -> Bool {
   legs.size == steps.size and every i in 0..legs.size { takes_step(airport, legs[i], steps[i]) }
 }
 
-// The id by which staff would close it, or report a wait.
-pub spec fn Leg.id(self) -> Text {
-  match @activity {
-    :travel(link) => link.id
-    :visit(shop) => shop.id
-  }
-}
-
 spec fn is_open_leg(airport: Terminal, conditions: Conditions, leg: Leg) -> Bool {
   match leg.activity {
-    :travel(link) => airport.links.has(link) and not conditions.closed.has(link.id)
-    :visit(shop) => airport.shops.has(shop) and not conditions.closed.has(shop.id)
+    :travel(link) => airport.links.has(link) and not conditions.closed.has(link.serial)
+    :visit(shop) => airport.shops.has(shop) and not conditions.closed.has(shop.serial)
   }
 }
 
@@ -138,5 +137,5 @@ pub spec fn Route.is_open(self, airport: Terminal, conditions: Conditions) -> Bo
 
 // Each time that the route meets a link or a shop, it has the wait that's in force there.
 pub spec fn Route.has_waits_of(self, conditions: Conditions) -> Bool {
-  every leg in @legs { leg.wait == conditions.wait_at(leg.id()) }
+  every leg in @legs { leg.wait == conditions.wait_at(leg.serial()) }
 }

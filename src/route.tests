@@ -5,12 +5,12 @@ import ./trip { Needs }
 // The total time of a route through these links and shops, or none if it's refused.
 fn total_of(trip: Trip, ids: Str, closed: [Text] = []) -> Int? {
   airport = sample.airport()
-  steps = ids.words().map(id => match airport.link_numbers.get(id) {
+  steps = ids.words().map(id => match airport.links.find_where(link => link.id == id) {
     some(number) => Step.link(number)
     none => Step.shop(airport.shop_numbers.get(id) else panic("no such id"))
   })
 
-  (try follow(airport, trip, Conditions { closed: Set.of(closed) }, steps)).total
+  (try follow(airport, trip, sample.closing(closed), steps)).total
 }
 
 test "a route has to join up, visit a shop where it is, and end at the gate" {

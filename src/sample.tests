@@ -1,5 +1,6 @@
 // The sample map, which most tests use.
 import json
+import ./conditions { Conditions }
 import ./map_file { MapFile }
 import ./terminal { Terminal }
 import ./trip { Needs, Trip }
@@ -17,4 +18,9 @@ pub fn trip_to(gate: Str, kiosk: Str, needs: Needs = Needs {}) -> Trip {
     boarding: Moment.epoch() + 1h,
     needs,
   }
+}
+
+pub fn closing(ids: [Text]) -> Conditions {
+  map = airport()
+  Conditions { closed: Frozen.of(Set.of(ids.map(id => map.serials[id]))) }
 }

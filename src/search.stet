@@ -6,22 +6,22 @@
 import graph { Network, ShortestPath, ShortestPaths }
 import ./conditions { Conditions, QuietSeconds }
 import ./route { Step }
-import ./terminal { Position, Shop, Terminal }
+import ./terminal { Position, Serial, Shop, Terminal }
 import ./trip { Trip }
 
 const kiosk_node = 0
 
 // A wait that the traveler could meet at the node `from`, and go on from at `to`. It can only do
 // them any good by falling below `limit`.
-data Queue { step: Step, limit: u32, from: u32, to: u32 }
+data Queue { serial: Serial, limit: u32, from: u32, to: u32 }
 
 // All that the traveler can reach. `seconds` and `links` have an item for each edge.
 data Reach {
   nodes: List<Position>,
   edges: List<(Int, Int)> = [],
   seconds: List<u32> = [],
-  links: List<u32> = [],
-  blocked_by: Set<Text> = Set(),
+  links: List<Serial> = [],
+  blocked_by: Set<Serial> = Set(),
   queues: List<Queue> = [],
 }
 
@@ -33,20 +33,20 @@ fn explore(airport: Terminal, trip: Trip, conditions: Conditions) -> Reach {
     for number in airport.links_at[from.place.number] {
       link = airport.links[number]
       to = trip.cross(from, link) else continue
-      if conditions.closed.has(link.id) {
-        reach.blocked_by.add(link.id)
+      if conditions.closed.has(link.serial) {
+        reach.blocked_by.add(link.serial)
         continue
       }
 
       target: Int = numbers.get_or_insert(to, reach.nodes.size)
       if target == reach.nodes.size { reach.nodes.push(to) }
       reach.edges.push((next, target))
-      wait = conditions.wait_at(link.id)
+      wait = conditions.wait_at(link.serial)
       reach.seconds.push(wait + trip.seconds_on(link))
-      reach.links.push(u32(number))
+      reach.links.push(link.serial)
       if wait > 0 {
         reach.queues.push(Queue {
-          step: :link(number),
+          serial: link.serial,
           limit: wait,
           from: u32(next),
           to: u32(target),
@@ -58,6 +58,19 @@ fn explore(airport: Terminal, trip: Trip, conditions: Conditions) -> Reach {
   }
 
   reach
+}
+
+// The queues from which there's a way on to the gate. A link is met at several nodes, and just the
+// first is kept, so that a session stays small.
+fn passable(queues: [Queue], to_gate: ShortestPaths, airport: Terminal) -> List<Queue> {
+  var kept = List<Queue>(), is_kept = List.filled(airport.serials.size, false)
+  for queue in queues {
+    if is_kept[queue.serial] or to_gate.cost(queue.to) is none { continue }
+    is_kept[queue.serial] = true
+    kept.push(queue)
+  }
+
+  kept
 }
 
 // `added` is the time that the stop adds to the way to the gate, and `total` includes the visit and
@@ -72,19 +85,20 @@ pub type Search {
   made_at: Moment,
   from_kiosk: ShortestPaths,
   to_gate: ShortestPaths,
-  edge_links: List<u32>,
-  blocked_by: Set<Text>,  // the closed links and shops that it would otherwise have tried
-  queues: List<Queue>,    // those on some way to the gate, and those that keep a stop from fitting
-  uses_link: List<Bool>,  // by link, whether it's on any of its routes, or of those it replaced
-  uses_shop: List<Bool>,
+  edge_links: List<Serial>,
+  blocked_by: Set<Serial>,  // the closed links and shops that it would otherwise have tried
+  queues: List<Queue>,  // those on some way to the gate, and those that keep a stop from fitting
+  is_used: List<Bool>,  // by serial, whether it's on any of its routes, or of those it replaced
   // The stops that there was time for, by added time and then by id.
   pub readonly stops: List<Stop> = [],
 }
   claim @stops.is_empty()
     or (@direct_total is some(direct) and are_ranked(@stops, @airport, direct))
   claim (@direct_total is not none) == @to_gate.has_path(kiosk_node)
-  claim @uses_link.size == @airport.links.size and @uses_shop.size == @airport.shops.size
-  claim every stop in @stops { stop.shop < @uses_shop.size and @uses_shop[stop.shop] }
+  claim @is_used.size == @airport.serials.size
+  claim every stop in @stops {
+    stop.shop < @airport.shops.size and @watches(@airport.shops[stop.shop].serial)
+  }
 
 pub fn Search.new(airport: Terminal, trip: Trip, conditions: Conditions, now: Moment) -> Search {
   claim identical(result.airport, airport) and identical(result.counted.waits, conditions.waits)
@@ -97,7 +111,7 @@ pub fn Search.new(airport: Terminal, trip: Trip, conditions: Conditions, now: Mo
   }
 
   to_gate = network.reversed().shortest_paths(gate_nodes, seconds)
-  passable_queues = queues.filter(queue => to_gate.cost(queue.to) is not none)
+  passable_queues = passable(queues, to_gate, airport)
   var search = Search {
     airport: proof_only(airport),
     direct_total: to_gate.cost(kiosk_node),
@@ -110,8 +124,7 @@ pub fn Search.new(airport: Terminal, trip: Trip, conditions: Conditions, now: Mo
     edge_links: links,
     blocked_by,
     queues: passable_queues,
-    uses_link: List.filled(airport.links.size, false),
-    uses_shop: List.filled(airport.shops.size, false),
+    is_used: List.filled(airport.serials.size, false),
   }
 
   direct = search.direct_total else return search
@@ -121,7 +134,7 @@ pub fn Search.new(airport: Terminal, trip: Trip, conditions: Conditions, now: Mo
     invariant every stop in stops { stop.shop < number and stop.adds_to(direct, airport) }
 
     pass = passes[shop.place.number] else continue
-    wait = conditions.wait_at(shop.id)
+    wait = conditions.wait_at(shop.serial)
     total: Size = pass.seconds + wait + shop.visit_seconds
     if not trip.has_time_for(total, now) {
       // This goes for a closed shop too, which may be reopened with a shorter wait.
@@ -129,7 +142,7 @@ pub fn Search.new(airport: Terminal, trip: Trip, conditions: Conditions, now: Mo
       if longest_wait >= 0 {
         node = u32(pass.node)
         search.queues.push(Queue {
-          step: :shop(number),
+          serial: shop.serial,
           limit: u32(longest_wait + 1),
           from: node,
           to: node,
@@ -139,19 +152,19 @@ pub fn Search.new(airport: Terminal, trip: Trip, conditions: Conditions, now: Mo
       continue
     }
 
-    if conditions.closed.has(shop.id) {
-      search.blocked_by.add(shop.id)
+    if conditions.closed.has(shop.serial) {
+      search.blocked_by.add(shop.serial)
       continue
     }
 
-    search.uses_shop[number] = true
+    search.is_used[shop.serial] = true
     stops.push(Stop { shop: number, node: pass.node, added: pass.seconds - direct, wait, total })
   }
 
   search.stops = ranked(stops, airport, direct)
   ends = search.stops.map(stop => stop.node) + [kiosk_node]
-  mark_links(edit search.uses_link, search.from_kiosk, search.edge_links, ends)
-  mark_links(edit search.uses_link, search.to_gate, search.edge_links, ends)
+  mark_links(edit search.is_used, search.from_kiosk, search.edge_links, ends)
+  mark_links(edit search.is_used, search.to_gate, search.edge_links, ends)
   search
 }
 
@@ -160,14 +173,13 @@ pub fn Search.new(airport: Terminal, trip: Trip, conditions: Conditions, now: Mo
 pub fn Search.again(self, airport: Terminal, conditions: Conditions) -> Search {
   proved require identical(@airport, airport)
   claim identical(result.airport, airport) and identical(result.counted.waits, conditions.waits)
-  claim every id: Text {
-    if @watches(id) { result.watches(id) }
+  claim every serial: Serial {
+    if @watches(serial) { result.watches(serial) }
   }
 
   search = Search(airport, @trip, conditions, @made_at)
-  uses_link = either(search.uses_link, @uses_link)
-  uses_shop = either(search.uses_shop, @uses_shop)
-  Search { ..search, uses_link, uses_shop }
+  is_used = either(search.is_used, @is_used)
+  Search { ..search, is_used }
 }
 
 fn either(these: [Bool], those: [Bool]) -> List<Bool> {
@@ -186,14 +198,14 @@ fn ranked(take stops: List<Stop>, airport: Terminal, direct: Int) -> List<Stop> 
 
 // Marks the links on the paths to these nodes. The paths form a tree, so each is only followed back
 // until it meets an earlier one.
-fn mark_links(edit uses_link: List<Bool>, paths: ShortestPaths, edge_links: [u32], ends: [Size]) {
+fn mark_links(edit is_used: List<Bool>, paths: ShortestPaths, edge_links: [Serial], ends: [Size]) {
   var is_done = List.filled(paths.node_count, false)
   for end in ends {
     var node = end
     while not is_done[node] {
       is_done[node] = true
       (previous, edge) = paths.last_step(node) else break
-      uses_link[edge_links[edge]] = true
+      is_used[edge_links[edge]] = true
       node = previous
     }
   }
@@ -219,42 +231,27 @@ pub fn Search.is_affected_beyond(
   proved require identical(@airport, airport)
   claim result
     == (first.was_blocked_outside(conditions.closed)
-      or (any id in conditions.closed { @watches(id) })
+      or (any serial in conditions.closed { @watches(serial) })
       or @watches_new_wait(quiet, first, conditions)
       or first.has_shorter_queue(quiet, airport, conditions))
 
-  if not conditions.closed.has_all(first.blocked_by) { return true }
-  if conditions.closed.any(id => @uses(airport, id)) { return true }
-
-  // This is usual, and quicker to tell.
-  if conditions.waits == first.counted.waits { return false }
-  @uses_new_wait(quiet, first, airport, conditions)
+  not conditions.closed.has_all(first.blocked_by)
+    or conditions.closed.any(serial => @watches(serial))
+    or @uses_new_wait(quiet, first, conditions)
     or first.has_shorter_queue(quiet, airport, conditions)
 }
 
-fn Search.uses_new_wait(
-  self,
-  quiet: QuietSeconds,
-  first: Search,
-  airport: Terminal,
-  conditions: Conditions,
-) -> Bool {
-  proved require identical(@airport, airport)
+fn Search.uses_new_wait(self, quiet: QuietSeconds, first: Search, conditions: Conditions) -> Bool {
   claim result == @watches_new_wait(quiet, first, conditions)
 
-  conditions.waits.any((id, seconds) => {
-    seconds != @counted.wait_at(id)
-      and first.is_off_by_over(quiet, id, seconds)
-      and @uses(airport, id)
+  conditions.waits_changed_since(@counted).any(serial => {
+    @watches(serial) and first.is_off_by_over(quiet, serial, conditions.wait_at(serial))
   })
-    or @counted.waits.any((id, _) => {
-      not conditions.waits.has(id) and first.is_off_by_over(quiet, id, 0) and @uses(airport, id)
-    })
 }
 
 // Whether this wait is further than `quiet` from the one that it counted.
-fn Search.is_off_by_over(self, quiet: QuietSeconds, id: Str, seconds: Int) -> Bool {
-  (seconds - @counted.wait_at(id)).abs() > quiet
+fn Search.is_off_by_over(self, quiet: QuietSeconds, serial: Serial, seconds: Int) -> Bool {
+  (seconds - @counted.wait_at(serial)).abs() > quiet
 }
 
 // Whether a wait has been lowered, by more than `quiet`, where it might give a quicker route or let
@@ -267,43 +264,34 @@ pub fn Search.has_shorter_queue(
 ) -> Bool {
   claim if result { @counts_more_than(quiet, conditions) }
 
-  if @counted.waits.all((id, seconds) => conditions.wait_at(id) >= seconds - quiet) { return false }
-  queue = @first_shorter_queue(quiet, airport, conditions) else return false
+  has_fallen = conditions.waits_changed_since(@counted).any(serial => {
+    conditions.wait_at(serial) + quiet < @counted.wait_at(serial)
+  })
+
+  if not has_fallen { return false }
+
+  queue = @first_shorter_queue(quiet, conditions) else return false
   there = @from_kiosk.path(queue.from) else panic("a queue can be reached")
   onward = @to_gate.path(queue.to) else panic("a queue has a way to the gate")
-  steps = @steps_of(there) + @steps_of(onward)
-  if steps.all(step => not conditions.closed.has(step.id(airport))) { return true }
+  edges = there.edges + onward.edges
+  if edges.all(edge => not conditions.closed.has(@edge_links[edge])) { return true }
 
   // The way by that queue has been closed since, and it takes a search to tell if there's another.
   again = Search(airport, @trip, Conditions { ..@counted, closed: conditions.closed }, @made_at)
-  again.first_shorter_queue(quiet, airport, conditions) is not none
+  again.first_shorter_queue(quiet, conditions) is not none
 }
 
-fn Search.first_shorter_queue(
-  self,
-  quiet: QuietSeconds,
-  airport: Terminal,
-  conditions: Conditions,
-) -> Queue? {
+fn Search.first_shorter_queue(self, quiet: QuietSeconds, conditions: Conditions) -> Queue? {
   @queues.first_where(queue => {
-    id = queue.step.id(airport)
-    wait = conditions.wait_at(id)
-    wait < queue.limit and @is_off_by_over(quiet, id, wait) and not conditions.closed.has(id)
+    wait = conditions.wait_at(queue.serial)
+    wait < queue.limit
+      and @is_off_by_over(quiet, queue.serial, wait)
+      and not conditions.closed.has(queue.serial)
   })
 }
 
-fn Search.uses(self, airport: Terminal, id: Str) -> Bool {
-  if airport.link_numbers.get(id) is some(link) { return @uses_link[link] }
-  airport.shop_numbers.get(id) is some(shop) and @uses_shop[shop]
-}
-
-// Whether closing this step's link or shop would affect the search.
-pub fn Search.uses_step(self, step: Step) -> Bool {
-  match step {
-    :link(number) => @uses_link[number]
-    :shop(number) => @uses_shop[number]
-  }
-}
+// Whether this link or shop is on one of its routes, so that closing it would affect the search.
+pub fn Search.watches(self, serial: Serial) -> Bool { @is_used.get(serial) == some(true) }
 
 // A way from the kiosk to the gate that passes through a node.
 data Pass { node: Size, seconds: Int }
@@ -339,15 +327,9 @@ fn Search.steps_of(self, path: ShortestPath) -> List<Step> {
 
 // ## The rules, as the claims state them
 
-// The search has marked a link or a shop with this id as being on one of its routes.
-pub spec fn Search.watches(self, id: Str) -> Bool {
-  (any number, link in @airport.links { link.id == id and @uses_link[number] })
-    or (any number, shop in @airport.shops { shop.id == id and @uses_shop[number] })
-}
-
 // It was turned away by something that isn't among these closures.
-pub spec fn Search.was_blocked_outside(self, closed: Set<Text>) -> Bool {
-  any id in @blocked_by { not closed.has(id) }
+pub spec fn Search.was_blocked_outside(self, closed: Set<Serial>) -> Bool {
+  any serial in @blocked_by { not closed.has(serial) }
 }
 
 // A wait on one of its routes isn't the one that it counted, and has had more than a small change
@@ -358,21 +340,28 @@ pub spec fn Search.watches_new_wait(
   first: Search,
   conditions: Conditions,
 ) -> Bool {
-  any id: Text {
-    @watches(id)
-      and conditions.wait_at(id) != @counted.wait_at(id)
-      and not first.sees_small_change(quiet, id, conditions)
+  any serial: Serial {
+    @watches(serial)
+      and conditions.wait_at(serial) != @counted.wait_at(serial)
+      and not first.sees_small_change(quiet, serial, conditions)
   }
 }
 
 // The wait is within `quiet` seconds, up or down, of the one that it counted.
-pub spec fn Search.sees_small_change(self, quiet: Int, id: Text, conditions: Conditions) -> Bool {
-  @counted.wait_at(id) - quiet <= conditions.wait_at(id) <= @counted.wait_at(id) + quiet
+pub spec fn Search.sees_small_change(
+  self,
+  quiet: Int,
+  serial: Serial,
+  conditions: Conditions,
+) -> Bool {
+  @counted.wait_at(serial) - quiet <= conditions.wait_at(serial) <= @counted.wait_at(serial) + quiet
 }
 
 // Some wait is now shorter than the one that it counted, by more than `quiet`.
 pub spec fn Search.counts_more_than(self, quiet: Int, conditions: Conditions) -> Bool {
-  any id: Text { conditions.wait_at(id) + quiet < @counted.wait_at(id) }
+  any serial: Serial {
+    conditions.wait_at(serial) + quiet < @counted.wait_at(serial)
+  }
 }
 
 // A stop adds what its route takes, less the visit, the shop's wait and the direct route.

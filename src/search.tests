@@ -5,7 +5,7 @@ import ./trip { Needs }
 
 fn stops_of(trip: Trip, closed: [Text] = []) -> Text {
   airport = sample.airport()
-  search = Search(airport, trip, Conditions { closed: Set.of(closed) }, Moment.epoch())
+  search = Search(airport, trip, sample.closing(closed), Moment.epoch())
   search.stops.map(stop => "{airport.shops[stop.shop].id}+{stop.added}").join(" ")
 }
 
@@ -121,13 +121,13 @@ test "closing something, or raising its wait, affects a search exactly when one 
     search = Search(airport, world.trip(airport), world.conditions(), Moment.epoch())
     used = ids_on_routes(search, airport)
     for id in model.closable_ids(world.file) {
-      var changed = world.conditions()
+      var changed = copy world
       changed.closed.add(id)
-      expect search.is_affected_by(airport, changed) == used.has(id)
+      expect search.is_affected_by(airport, changed.conditions()) == used.has(id)
 
-      changed = world.conditions()
-      changed.waits[id] = world.wait(id) + 1
-      expect search.is_affected_by(airport, changed) == used.has(id)
+      changed = copy world
+      changed.set_wait(id, world.wait(id) + 1)
+      expect search.is_affected_by(airport, changed.conditions()) == used.has(id)
     }
   }
 }
@@ -151,7 +151,9 @@ test "a lowered wait affects a search just at a link that can be used, or a shop
 
     // What's closed after the search, without affecting it, may cut a queue off.
     for id in model.closable_ids(world.file) {
-      if closes_more and rng.below(2) == 0 and not search.uses(airport, id) { world.closed.add(id) }
+      if closes_more and rng.below(2) == 0 and not search.watches(airport.serials[id]) {
+        world.closed.add(id)
+      }
     }
 
     for id, seconds in world.waits {
@@ -211,7 +213,7 @@ test "a search that replaces others has the right answers, and watches just thei
       used_now = Set.of(ids_on_routes(search, airport))
       used.add_all(used_now)
       replaced += used.size - used_now.size
-      expect ids.all(id => search.uses(airport, id) == used.has(id))
+      expect ids.all(id => search.watches(airport.serials[id]) == used.has(id))
     }
   }
 

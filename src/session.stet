@@ -4,7 +4,7 @@
 import ./conditions { Conditions, QuietSeconds }
 import ./route { Activity, Route, Step }
 import ./search { Search, Stop, is_in_order }
-import ./terminal { Shop, Terminal }
+import ./terminal { Serial, Shop, Terminal }
 import ./trip { Trip }
 
 // Why a request was refused. The kiosk gets "ERR" and the case's name.
@@ -80,34 +80,34 @@ pub fn Session.notice(edit self, airport: Terminal, conditions: Conditions) -> B
 
   // Closing any of its stops marks it, whether or not that stop has been shown.
   claim every stop in @search.stops {
-    if conditions.closed.has(airport.shops[stop.shop].id) { @is_stale }
+    if conditions.closed.has(airport.shops[stop.shop].serial) { @is_stale }
   }
 
   // So does closing any leg of a route that it has given.
   claim every way: Route {
-    if @watches(way) and any leg in way.legs { conditions.closed.has(leg.id()) } { @is_stale }
+    if @watches(way) and any leg in way.legs { conditions.closed.has(leg.serial()) } { @is_stale }
   }
 
   // So does any change to the wait at one of those stops or legs, unless it's small.
   claim every stop in @search.stops {
-    id = airport.shops[stop.shop].id
-    if conditions.wait_at(id) != @search.counted.wait_at(id) {
-      @is_stale or @has_small_change(id, conditions)
+    serial = airport.shops[stop.shop].serial
+    if conditions.wait_at(serial) != @search.counted.wait_at(serial) {
+      @is_stale or @has_small_change(serial, conditions)
     }
   }
 
   claim every way: Route {
     if @watches(way) and way.has_waits_of(@search.counted) and not @is_stale {
       every leg in way.legs {
-        leg.wait == conditions.wait_at(leg.id()) or @has_small_change(leg.id(), conditions)
+        leg.wait == conditions.wait_at(leg.serial()) or @has_small_change(leg.serial(), conditions)
       }
     }
   }
 
   // With no quiet seconds, no change is small.
-  claim every id: Text {
-    if @quiet_seconds == 0 and @has_small_change(id, conditions) {
-      conditions.wait_at(id) == @search.counted.wait_at(id)
+  claim every serial: Serial {
+    if @quiet_seconds == 0 and @has_small_change(serial, conditions) {
+      conditions.wait_at(serial) == @search.counted.wait_at(serial)
     }
   }
 
@@ -119,7 +119,7 @@ pub fn Session.notice(edit self, airport: Terminal, conditions: Conditions) -> B
   }
 
   // Nor are small changes in themselves, however many there are.
-  claim if result and every id: Text { @has_small_change(id, conditions) } {
+  claim if result and every serial: Serial { @has_small_change(serial, conditions) } {
     @has_misled or @minds_closures(conditions)
   }
 
@@ -142,8 +142,10 @@ pub fn Session.is_behind(self, airport: Terminal, conditions: Conditions) -> Boo
 
   // Unless it's marked or behind, the search has counted the wait in force all along its routes.
   claim if not result and not @is_stale and not @is_affected_by(conditions) {
-    every id: Text {
-      if @search.watches(id) { conditions.wait_at(id) == @search.counted.wait_at(id) }
+    every serial: Serial {
+      if @search.watches(serial) {
+        conditions.wait_at(serial) == @search.counted.wait_at(serial)
+      }
     }
   }
 
@@ -356,7 +358,7 @@ fn Session.follow_stop(
   proved require now.micros() + stop.total * 1_000_000 <= @trip.boarding.micros()
   claim is_safe_stop(airport, @trip, conditions, now, airport.shops[stop.shop], result)
   claim result.total == stop.total and @watches(result)
-  claim stop.wait == conditions.wait_at(airport.shops[stop.shop].id)
+  claim stop.wait == conditions.wait_at(airport.shops[stop.shop].serial)
 
   visit = Activity.visit(airport.shops[stop.shop])
   followed = @follow(airport, conditions, @search.steps_by(stop), stop.total)
@@ -379,7 +381,7 @@ fn Session.follow(
   claim result.trip == @trip and result.is_open(airport, conditions) and total == some(result.total)
   claim result.has_waits_of(conditions) and @watches(result)
 
-  if not steps.all(step => @search.uses_step(step)) {
+  if not steps.all(step => @search.watches(step.serial(airport))) {
     panic("the search wouldn't notice if its route were closed")
   }
 
@@ -423,7 +425,7 @@ spec fn Suggestion.is_safe(
 
 // Closing any leg of the route would mark the session.
 pub spec fn Session.watches(self, way: Route) -> Bool {
-  every leg in way.legs { @search.watches(leg.id()) }
+  every leg in way.legs { @search.watches(leg.serial()) }
 }
 
 // The closures affect it, a wait on its routes has had more than a small change, a queue that held
@@ -438,11 +440,11 @@ pub spec fn Session.is_affected_by(self, conditions: Conditions) -> Bool {
 // Something on its routes is closed, or something that turned its first search away has reopened.
 spec fn Session.minds_closures(self, conditions: Conditions) -> Bool {
   @first_search.was_blocked_outside(conditions.closed)
-    or any id in conditions.closed { @search.watches(id) }
+    or any serial in conditions.closed { @search.watches(serial) }
 }
 
-spec fn Session.has_small_change(self, id: Text, conditions: Conditions) -> Bool {
-  @first_search.sees_small_change(@quiet_seconds, id, conditions)
+spec fn Session.has_small_change(self, serial: Serial, conditions: Conditions) -> Bool {
+  @first_search.sees_small_change(@quiet_seconds, serial, conditions)
 }
 
 // It's the same session, with a search that counts these waits. It still watches every route that
@@ -453,8 +455,8 @@ pub spec fn Session.follows(self, before: Session, conditions: Conditions) -> Bo
     and @quiet_seconds == before.quiet_seconds
     and identical(@first_search, before.first_search)
     and identical(@search.counted.waits, conditions.waits)
-    and (every id: Text {
-      if before.search.watches(id) { @search.watches(id) }
+    and (every serial: Serial {
+      if before.search.watches(serial) { @search.watches(serial) }
     })
     and @offered == before.offered
     and @listing == before.listing.map(listing => Listing { ..listing, next: 0 })
@@ -508,7 +510,7 @@ pub spec fn Session.may_show(
       and @watches(each.route)
       and (listing.category is none or listing.category == some(each.shop.category))
       and @search.direct_total == some(
-        each.total - conditions.wait_at(each.shop.id) - each.shop.visit_seconds - each.added
+        each.total - conditions.wait_at(each.shop.serial) - each.shop.visit_seconds - each.added
       )
   }
 

@@ -6,11 +6,12 @@ import server/auth_throttle
 import server/config
 import server/listener
 import server/saved_state
-import ./closures { Snapshot, State, database }
+import ./closures { Snapshot, database }
 import ./conditions { QuietSeconds }
 import ./kiosk { Kiosk, trip_after }
 import ./protocol { SessionRequest }
 import ./replies
+import ./snapshots
 import ./staff
 import ./terminal { Terminal }
 import ./trip { Trip }
@@ -117,7 +118,7 @@ fn answer(
 
   claim if succeeds { listener.Connection.send.calls.size == 1 }
 
-  snapshot = database.state().snapshot()
+  snapshot = snapshots.latest(airport)
   wants_directions = request is :find(_, _) | :more | :route | :route_by(_)
   if wants_directions and kiosk.is_behind(airport, snapshot.conditions) {
     kiosk.catch_up(airport, snapshot.conditions)
@@ -132,19 +133,14 @@ fn send_news(edit connection: listener.Connection, edit kiosk: Kiosk, airport: T
   proved require kiosk.is_on(airport)
   claim kiosk.is_on(airport) and kiosk.trip() == (old kiosk).trip()
 
-  // Catching up looks at the store again, but only to watch for the next batch.
   claim before catch_up_until_batch(_, _, snapshot) { is_latest(snapshot) }
-  claim before Kiosk.notice(_, _, snapshot) {
-    is_latest(snapshot)
-      or (last catch_up_until_batch(_, _, given) returned _ and identical(given, snapshot))
-  }
-
+  claim before Kiosk.notice(_, _, snapshot) { is_latest(snapshot) }
   claim if succeeds { Kiosk.notice called }
   claim if succeeds {
     (listener.Connection.send called) == (Kiosk.notice returned true)
   }
 
-  snapshot = database.state().snapshot()
+  snapshot = snapshots.latest(airport)
   if kiosk.is_behind(airport, snapshot.conditions) {
     catch_up_until_batch(edit kiosk, airport, snapshot)
   }
@@ -258,7 +254,7 @@ fn hang_up(socket: net.Conn) {
 
 // ## The rules, as the claims state them
 
-// The snapshot is of the state that this call has just read from the store.
+// It's the snapshot that this call has just read.
 spec fn is_latest(snapshot: Snapshot) -> Bool {
-  last saved_state.Database<State>.state returned state and snapshot.is_of(state)
+  last snapshots.latest returned read and identical(read, snapshot)
 }

@@ -7,11 +7,15 @@ pub type Seconds = Int where 1 <= it <= 86_400
 // `number` is the place's position in the map. A public place has no `area`.
 pub data Place { number: Size, area: SecureArea? }
 
+// Links and shops are numbered together. The links come first, so theirs are their positions.
+pub type Serial = u32
+
 pub type LinkKind = corridor | elevator | stairs | escalator | checkpoint
 pub LinkKind is Json
 
 pub data Link {
   id: Text,
+  serial: Serial,
   kind: LinkKind,
   from: Place,
   to: Place,
@@ -26,7 +30,14 @@ pub data Position { place: Place, cleared: Areas }
 // `admits` is the secure areas that a boarding pass for this gate is good for.
 pub data Gate { place: Place, admits: Areas }
 
-pub data Shop { id: Text, name: Text, category: Text, place: Place, visit_seconds: Seconds }
+pub data Shop {
+  id: Text,
+  serial: Serial,
+  name: Text,
+  category: Text,
+  place: Place,
+  visit_seconds: Seconds,
+}
 
 pub data Label { id: Text, name: Text }
 
@@ -38,15 +49,21 @@ pub type Terminal {
   pub kiosks: Map<Text, Position> = Map(),
   pub gates: Map<Text, Gate> = Map(),
   pub retired: Set<Text> = Set(),  // the ids of links and shops that are gone for good
-  pub readonly link_numbers: Map<Text, Size> = Map(),
+  pub readonly serials: Map<Text, Serial> = Map(),
   pub readonly shop_numbers: Map<Text, Size> = Map(),
 }
   // An id finds the link or the shop that has it, and no two of them share one.
-  claim every id, number in @link_numbers { number < @links.size and @links[number].id == id }
   claim every id, number in @shop_numbers { number < @shops.size and @shops[number].id == id }
-  claim every number, link in @links { @link_numbers.get(link.id) == some(number) }
   claim every number, shop in @shops { @shop_numbers.get(shop.id) == some(number) }
-  claim every shop in @shops { not @link_numbers.has(shop.id) }
+  claim every id, _ in @serials {
+    @links.any(link => link.id == id) != @shops.any(shop => shop.id == id)
+  }
+  claim every link in @links { @serials.get(link.id) == some(link.serial) }
+  claim every shop in @shops { @serials.get(shop.id) == some(shop.serial) }
+  // Nor do they share a serial.
+  claim every id, serial in @serials {
+    serial < @serials.size and every other, its in @serials { its != serial or other == id }
+  }
 
 // A terminal with these places, and nothing else yet.
 pub fn Terminal.new(take labels: List<Label>) -> Terminal {
@@ -54,18 +71,25 @@ pub fn Terminal.new(take labels: List<Label>) -> Terminal {
   Terminal { labels, links_at }
 }
 
+pub fn Terminal.next_serial(self) -> Serial { u32(@serials.size) }
+
 // Each of these returns false if the id is taken. Staff close links and shops by their ids alone.
 
 pub fn Terminal.add_link(edit self, take link: Link) -> Bool {
+  require link.serial == @serials.size, @shops.is_empty()
+
   if @can_close(link.id) { return false }
-  @link_numbers[link.id] = @links.size
+  @serials[link.id] = link.serial
   for place in [link.from, link.to] { @links_at[place.number].push(@links.size) }
   @links.push(link)
   true
 }
 
 pub fn Terminal.add_shop(edit self, take shop: Shop) -> Bool {
+  require shop.serial == @serials.size
+
   if @can_close(shop.id) { return false }
+  @serials[shop.id] = shop.serial
   @shop_numbers[shop.id] = @shops.size
   @shops.push(shop)
   true
@@ -74,7 +98,7 @@ pub fn Terminal.add_shop(edit self, take shop: Shop) -> Bool {
 pub fn Terminal.can_close(self, id: Str) -> Bool {
   claim result == (@links.any(link => link.id == id) or @shops.any(shop => shop.id == id))
 
-  @link_numbers.has(id) or @shop_numbers.has(id)
+  @serials.has(id)
 }
 
 // The most steps that one search can try. It tries each end of a link once if that end is public,
