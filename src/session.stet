@@ -1,6 +1,7 @@
 // One traveler's time at a kiosk. It answers from a search, which is only made again after a small
 // change of wait. The search only proposes: each route is followed again, with the closures, the
 // waits and the time as they are, before it's given out.
+import bitset { BitSet }
 import ./conditions { Conditions, QuietSeconds }
 import ./route { Activity, Route, Step }
 import ./search { Search, Stop, is_in_order }
@@ -27,7 +28,7 @@ pub data Listing {
   page_size: PageSize,
   category: Text?,
   next: Size = 0,
-  shown: Set<Size> = Set(),
+  shown: BitSet = BitSet(),
   has_ended: Bool = false,  // The latest page said that no more would follow.
 }
 
@@ -38,7 +39,7 @@ pub type Session {
   pub readonly search: Frozen<Search>,        // The answers come from this one.
   pub readonly is_stale: Bool = false,
   pub readonly listing: Listing? = none,
-  offered: Set<Size> = Set(),  // the shops of every page and route so far
+  offered: BitSet = BitSet(),  // the shops of every page and route so far
   has_misled: Bool = false,    // A new search has shown that what the kiosk was sent won't do.
 }
   // A session is for one trip, and once it's out of date, it stays so.
@@ -341,9 +342,10 @@ pub fn Session.next_page(
 
   has_more = next < @search.stops.size
   var after = Listing { ..listing, next, has_ended: not has_more }
-  after.shown.extend(shops)
+  on_page = BitSet.of(shops)
+  after.shown.add_all(on_page)
   @listing = after
-  @offered.extend(shops)
+  @offered.add_all(on_page)
   Page { suggestions, has_more }
 }
 

@@ -77,6 +77,18 @@ def sessions_at_their_largest(name, place_count, pairs, shop_count, closed, memo
         check_closure(staff_port, kiosks, version + 1)
 
 
+def every_kiosk_sees_every_shop():
+    """A session remembers the stops that it has shown, and the map has few links to make room."""
+    write_map(2, [(0, 1)], MAX_SHOPS)
+    with serving_staff("pages", memory="64M") as (_, staff_port):
+        kiosks = fill_with_sessions()
+        for kiosk in kiosks:
+            head, _ = kiosk.ask_list("FIND 50")
+            while head[2] == "more":
+                head, _ = kiosk.ask_list("MORE")
+        check_closure(staff_port, kiosks, version=1)
+
+
 def corridor(length):
     return [(i, i + 1) for i in range(length)]
 
@@ -96,6 +108,8 @@ with timed("5,400 waits, and then kiosks, in 256 MB"):
     waits_then_kiosks(5_400, "256M")
 with timed("kiosks, and then 5,400 waits, in 256 MB"):
     kiosks_then_waits()
+with timed("every kiosk pages through 10,000 shops, in 64 MB"):
+    every_kiosk_sees_every_shop()
 for shape, settings in SHAPES.items():
     for quiet in [0, 60]:
         with timed(name := f"the largest sessions on {shape}, with {quiet} quiet seconds"):
