@@ -1335,6 +1335,52 @@ test "a new order only marks a session if an unshown stop has overtaken a shown 
   })
 }
 
+test "small changes that leave no time to reach the gate mark a session that has only opened" {
+  with_quiet(scenario: () => {
+    for name, left in Map.of_pairs([("kiosk", 490s), ("early", 1200s), ("late", 400s)]) {
+      expect open(name, "k-hall A1", left).starts_with("OK version=0 total=465 ")
+    }
+
+    expect news_of("wait=security:60 wait=plaza-way:60 wait=a1-way:60") == "STALE version=1"
+    expect answer_to("ROUTE") == "ERR stale" and answer_to("REFRESH") == "OK version=1 total=645"
+    for name in ["early", "late"] {
+      expect receive(name) == "" and send(name, "ROUTE").starts_with("OK 7 total=645 ")
+    }
+  })
+}
+
+test "a small change that makes the route by a shop too late marks a session, though another fits" {
+  with_quiet(scenario: () => {
+    _ = send("ann", "COMMIT wait=a-belt:40")
+    for name, left in Map.of_pairs([("kiosk", 480s), ("early", 600s)]) {
+      _ = open(name, "k-plaza A1", left)
+      route = send(name, "ROUTE beans")
+      expect route.starts_with("OK 4 total=465 ") and route.contains(" corridor a-belt ")
+    }
+
+    expect news_of("wait=a-belt:100") == "STALE version=2" and receive("early") == ""
+    expect answer_to("REFRESH") == "OK version=2 total=170"
+    for name in ["kiosk", "early"] {
+      route = send(name, "ROUTE beans")
+      expect route.starts_with("OK 3 total=470 ") and route.contains(" corridor a-way ")
+    }
+  })
+}
+
+test "a small change that makes the direct route too late only marks a session that was given it" {
+  with_quiet(scenario: () => {
+    _ = send("ann", "COMMIT wait=a-belt:40")
+    for name in ["kiosk", "unasked"] {
+      expect open(name, "k-plaza A1", 190s).starts_with("OK version=1 total=165 ")
+    }
+
+    expect answer_to("ROUTE").contains(" corridor a-belt ")
+    expect news_of("wait=a-belt:100") == "STALE version=2" and receive("unasked") == ""
+    route = send("unasked", "ROUTE")
+    expect route.starts_with("OK 2 total=170 ") and route.contains(" corridor a-way ")
+  })
+}
+
 test "a request that arrives together with a small change is answered, with one wait or the other" {
   with_quiet(scenario: () => {
     for i in 0..3 { _ = open("kiosk-{i}", "k-hall A1", 1h) }
