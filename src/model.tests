@@ -183,6 +183,12 @@ pub fn World.leg_lines(self, ids: [Text]) -> List<Text>? {
   if walker.at == @file.gates[0].at { lines } else { none }
 }
 
+// The time that it takes to go through these links and shops, with their waits.
+pub fn World.time_along(self, ids: [Text]) -> Int {
+  lines = @leg_lines(ids) else panic("not a way to the gate")
+  lines.sum(line => line.words().list()[1].to_int() else panic("not a time"))
+}
+
 // The least time on the move, or waiting to move, from the kiosk to the gate, by way of the place
 // or link `via`.
 pub fn World.walking_time(self, via: Str) -> Int? {

@@ -162,6 +162,11 @@ pub fn Session.caught_up(self, airport: Terminal, conditions: Conditions, now: M
   proved require @is_on(airport) and @quiet_seconds > 0
   claim result.is_on(airport) and result.follows(self, conditions)
 
+  // No traveler who could have reached the gate in time is left unable to.
+  claim if @search.direct_total is some(before) and result.search.direct_total is some(after) {
+    if before <= @trip.seconds_left(now) < after { result.has_misled }
+  }
+
   // No traveler is left with an offer that the new waits have made too late.
   claim every offer in @search.stops {
     if @offered.has(offer.shop) and @trip.has_time_for(offer.total, now) {

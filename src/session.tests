@@ -37,12 +37,14 @@ test "as time passes, pages skip and repeat nothing, and offer nothing that no l
 
 // ## Small changes of wait
 
-// What a kiosk has been sent, as ids. `shown` and `has_ended` are of its latest FIND.
+// What a kiosk has been sent, as ids. `shown` and `has_ended` are of its latest FIND, and `route`
+// of its latest ROUTE.
 data Screen {
   category: Text? = none,
   shown: Set<Text> = Set(),
   has_ended: Bool = false,
   offered: Set<Text> = Set(),
+  route: List<Text>? = none,
 }
 
 // The model's stops that there's time for, as (added time, id, total time).
@@ -69,7 +71,21 @@ fn Screen.skips_stop(self, stops: Stops, world: model.World) -> Bool {
   if @has_ended { are_shown.has(false) } else { not are_shown.reversed().is_sorted() }
 }
 
-// Asks for a shop's route, a first page or the next one, and holds the answer against `stops`.
+// Whether the change takes the quickest way, or the route on the screen, past the time that's left.
+fn Screen.is_made_late(self, before: model.World, after: model.World, seconds_left: Int) -> Bool {
+  (was, now) = (before.walking_time("p0") else 0, after.walking_time("p0") else 0)
+  was <= seconds_left < now
+    or (@route is some(ids) and before.time_along(ids) <= seconds_left < after.time_along(ids))
+}
+
+fn ids_on(way: Route) -> List<Text> {
+  way.legs.map(leg => match leg.activity {
+    :travel(link) => link.id
+    :visit(shop) => shop.id
+  })
+}
+
+// Asks for a route, a first page or the next one, and holds the answer against `stops`.
 fn Screen.ask(
   edit self,
   edit session: Session,
@@ -80,13 +96,21 @@ fn Screen.ask(
 ) {
   airport = world.file.to_terminal()
   if rng.below(4) == 0 and rng.choice(stops) is some((_, id, total)) {
-    expect session.route_by(airport, id, world.conditions(), now).total == total
+    way = session.route_by(airport, id, world.conditions(), now)
+    expect way.total == total
     @offered.add(id)
+    @route = ids_on(way)
+    return
+  }
+
+  if rng.below(4) == 0 {
+    @route = ids_on(session.direct_route(airport, world.conditions()))
     return
   }
 
   if session.listing is none or rng.below(4) == 0 {
-    self = Screen { category: if rng.below(2) == 0 { "food" } else { none }, offered: @offered }
+    category: Text? = if rng.below(2) == 0 { "food" } else { none }
+    self = Screen { category, offered: @offered, route: @route }
     session.find(2, @category)
   }
 
@@ -118,6 +142,7 @@ fn play_small_changes(opened: model.World, edit rng: random.Rng) -> List<Text> {
   while outcomes.size < 6 and not session.is_stale {
     screen.ask(edit session, edit rng, world, stops, Moment.from_seconds(elapsed))
     elapsed += rng.below(3)
+    earlier = copy world
     world.make_small_changes(edit rng, opened, quiet)
     before = in_time(stops, world.seconds_left - elapsed)
     stops = in_time(world.stops(), world.seconds_left - elapsed)
@@ -129,9 +154,10 @@ fn play_small_changes(opened: model.World, edit rng: random.Rng) -> List<Text> {
 
     loses_offer = screen.loses_offer(before, stops)
     skips_stop = screen.skips_stop(stops, world)
-    expect session.notice(airport, world.conditions()) == (loses_offer or skips_stop)
+    is_late = screen.is_made_late(earlier, world, world.seconds_left - elapsed)
+    expect session.notice(airport, world.conditions()) == (loses_offer or skips_stop or is_late)
     if session.is_stale {
-      outcomes.push(if loses_offer { "lost" } else { "skipped" })
+      outcomes.push(if loses_offer { "lost" } else if skips_stop { "skipped" } else { "late" })
     } else {
       outcomes.push(if is_behind { "spared" } else { "untouched" })
       expect world.walking_time("p0") == session.direct_route(airport, world.conditions()).total
@@ -141,7 +167,7 @@ fn play_small_changes(opened: model.World, edit rng: random.Rng) -> List<Text> {
   outcomes
 }
 
-test "small changes only mark a session that loses an offer or skips a stop, and others stay right" {
+test "small changes only mark a session that's made late, loses an offer or skips a stop" {
   set_time_limit(120s)
   var rng = random.new(9), counts = Map<Text, Int>()
   for _ in 0..40 {
@@ -154,6 +180,22 @@ test "small changes only mark a session that loses an offer or skips a stop, and
   expect counts["spared"] > 1_000 and counts["lost"] > 50 and counts["skipped"] > 50
 }
 
+test "with little time to spare, or none, small changes mark just the travelers that they make late" {
+  set_time_limit(120s)
+  var rng = random.new(11), counts = Map<Text, Int>()
+  for _ in 0..600 {
+    var opened = model.random_world(edit rng, has_waits: true)
+    direct = opened.walking_time("p0") else continue
+    if direct == 0 { continue }
+    for _ in 0..4 {
+      opened.seconds_left = direct - 2 + rng.below(14)
+      for outcome in play_small_changes(opened, edit rng) { counts.increment(outcome) }
+    }
+  }
+
+  expect counts["spared"] > 1_000 and counts["late"] > 100
+}
+
 // The ids on each route that the session would give.
 fn ids_on_routes(take session: Session, world: model.World) -> List<Text> {
   airport = world.file.to_terminal()
@@ -162,10 +204,7 @@ fn ids_on_routes(take session: Session, world: model.World) -> List<Text> {
     routes.push(session.route_by(airport, id, world.conditions(), Moment.epoch()))
   }
 
-  routes.flat_map(way => way.legs.map(leg => match leg.activity {
-    :travel(link) => link.id
-    :visit(shop) => shop.id
-  }))
+  routes.flat_map(ids_on)
 }
 
 fn is_marked(take session: Session, airport: Terminal, world: model.World) -> Bool {
