@@ -1,10 +1,7 @@
 # Notes
 
 ## Open questions
-- Should a small change of wait interrupt a kiosk when it makes what the kiosk was sent wrong? Today
-  it does in two cases, since silence would break rules 1 and 5: a stop that was offered no longer
-  fits, or the pages so far would have passed over one that does. Never interrupting would take
-  weaker rules.
+None.
 
 ## Rules that always hold
 1. If I'm offered a stop, I can visit it and still reach my gate by boarding time, counting the
@@ -15,6 +12,7 @@
 4. The times of my route's legs, waits included, add up exactly to the total that I'm quoted.
 5. I'm offered every stop that fits, once each, with the least added walking first.
 6. When a batch affects my session, my kiosk is told, and gets no more directions until it refreshes.
+   Batches that land together and cancel out needn't mark it, so long as its answers are right.
 7. Only staff can close or reopen anything, or set a wait. A batch takes effect whole or not at all,
    and once it's confirmed, it survives a crash.
 8. My directions are for the kiosk, gate, boarding time and needs that I gave last, and go by the
@@ -33,6 +31,8 @@
 15. A queue that has barely moved isn't in itself a reason to interrupt me. With `--quiet-seconds` at
     0, no change is that small.
 16. A closure on one of my routes reaches my kiosk at once, whatever the queues have done.
+17. If a reported queue makes me late for my gate, or makes the route on my screen too late, my kiosk
+    is told.
 
 ## Other rules
 - "In time" means that the traveler leaves the kiosk now, spends the shop's wait and its usual visit
@@ -61,6 +61,9 @@
 - It also marks one if the latest `FIND`'s pages would have passed over a stop: one that fits and
   hasn't been shown now comes before one that has and still fits, or the pages have said `end`.
   A new order among just the shown stops, or just the others, doesn't mark it.
+- Small changes that come before a session has caught up are judged together. They've made a way late
+  if it was in time when the first of them came, and is now longer and too late.
+- A `ROUTE` that's refused leaves the one before it as the route on the screen.
 - `--quiet-seconds` can have leading zeros, but no sign.
 - Stops with the same added time are in the order of their ids.
 - Each page and route is judged by the clock when it's asked for, so a stop can drop out between two
@@ -70,7 +73,7 @@
   leave it, but not come back.
 - An `OPEN` that's refused still ends the session before it.
 - After a `REFRESH`, the pages start again with a `FIND`.
-- A stale session stays stale even if the batch is undone.
+- Once a session has been marked, it stays stale even if the batch is undone.
 - Sessions aren't saved. They end with their connections.
 - Closing a shop doesn't close the place that it's at.
 - Closing what's already closed keeps its first name and time. Every accepted batch raises the version.

@@ -139,10 +139,12 @@ Staff send `COMMIT wait=security:30`, and the kiosk hears nothing:
 
 A session is still marked by:
 - A larger change, a closure or a reopening, as without the option. Its routes include any that a small change has replaced.
+- A small change after which no way to the gate is in time, if the quickest was before. That holds even if the kiosk has only sent `OPEN`.
+- A small change after which the latest route that `ROUTE` gave is too late, if it was in time before and is walked just as it was given. This and the last are judged as leaving now, so the clock alone marks nothing, and nor does making a late route later.
 - A small change that leaves no time for a stop that it has offered, on a page or by `ROUTE`.
 - A small change after which its pages would have passed over a stop: one that fits and hasn't been shown now comes before one that has, or the pages had ended.
 
-A time or a route that's already on the screen isn't corrected. It can be out by up to twice N for each queue that it meets, and a quicker route may have taken its place, so keep N well under the margin that travelers leave.
+Otherwise a time or a route that's already on the screen isn't corrected. It can be out by up to twice N for each queue that it meets, and a quicker route may have taken its place, so keep N well under the margin that travelers leave.
 
 ## The map
 
@@ -193,9 +195,9 @@ Two gaps apply to the rules below:
 - A session is marked stale if any of its stops, shown yet or not, is closed or has more than a small change of wait. With no quiet seconds, any change of that wait marks it.
 - It's also marked if something reopens that the search at its `OPEN` or `REFRESH` recorded as being in its way.
 - A stale session gives no directions until an `OPEN` or a `REFRESH`.
-- Waits mark a session for just three reasons: a larger change on a route that its searches recorded, a larger change downward, or what a new search finds after a small change. The last never marks a session that has asked for no page or stop.
-- When a session searches again after a small change, it keeps its trip and the stops that it has shown. It still measures changes from its `OPEN` or `REFRESH`, and closing one of its earlier routes still marks it.
-- That new search marks the session if it leaves no time for an offered stop that was in time, or finds a stop that the pages have passed over. A stop is judged by its new route, so the route on the screen may be too late with no `STALE`.
+- Waits mark a session for just three reasons: a larger change on a route that its searches recorded, a larger change downward, or what a new search finds after a small change. The last only marks a session that has asked for no page or route if the quickest way has got longer and is too late.
+- When a session searches again after a small change, it keeps its trip, the stops that it has shown and the latest route that `ROUTE` gave. It still measures changes from its `OPEN` or `REFRESH`, and closing one of its earlier routes still marks it.
+- That new search marks the session if the quickest way to the gate, or that route as it was given, is in time with the waits of the search before, and isn't with the new ones. It also does if it leaves no time for an offered stop that was in time, or finds a stop that the pages have passed over. That the search is made when it has to be is only tested.
 - Of the stops that the latest search found, the pages give each one that's in the category and still in time, once, by added time and then by id. A page is full if more follow, and is never larger than was asked.
 - A kiosk's request is refused only for the reason that's given. For `no_route` and `no_stop`, that means that the search found none, or that time has run out for the stop.
 - Applying a batch changes just the ids that it names, and raises the version by one. A wait gets that batch's seconds, name and time. A batch is refused, with no change, exactly when it names another version, or has an unknown id or a conflict.
@@ -217,7 +219,7 @@ So if the search proposed a forbidden route, the kiosk would lose its connection
 
 **Only tested:**
 - Against a slow model, on thousands of random terminals, with and without waits: that routes are the quickest, that the search finds every stop that fits, and that a session that isn't marked stale still has the right answers. That covers the routes that haven't been shown, and what the search records as being in its way. Also that a closure or a raised wait that's on none of a session's routes leaves it alone, and that a lowered wait marks it just when it's at a link that the traveler could use, or a shop that then fits.
-- Against that model, with small changes: that a session searches again whenever it has to, that small changes mark it only for a lost offer or a stop that's passed over, and that other batches mark it as they did.
+- Against that model, with small changes: that a session searches again whenever it has to, that small changes mark it just when they make the traveler late, lose an offer or pass a stop over, and that other batches mark it as they did.
 - Against that model, through the whole server: `spare`, and the text of routes and pages, with their wait legs, across batches, refreshes and new sessions.
 - On a simulated network and disk: that a waiting kiosk is woken and told of a batch, and that a batch is saved whole through crashes and power failures. Also that of two batches for the same version, just one takes effect.
 - Which ids the server names when it refuses a map, and the steps for renaming something that's closed.

@@ -7,7 +7,7 @@ import server/listener
 import ./closures { Snapshot }
 import ./conditions { Conditions, QuietSeconds }
 import ./protocol { SessionRequest }
-import ./route { Route }
+import ./route { Outline, Route }
 import ./session { Listing, Page, Refusal, Session }
 import ./terminal { Terminal }
 import ./trip { Trip }
@@ -43,14 +43,19 @@ pub fn Kiosk.is_behind(self, airport: Terminal, conditions: Conditions) -> Bool 
 pub fn Kiosk.catch_up(edit self, airport: Terminal, conditions: Conditions) {
   proved require @is_on(airport) and @is_behind(airport, conditions)
   claim @is_on(airport) and @trip() == (old self).trip()
-  claim if fails { fails :draining and identical(self, old self) }
-  claim if succeeds {
-    old @session is some(before) and @session is some(after) and after.follows(before, conditions)
-  }
+  claim if fails { fails :draining }
+  claim old @session is some(before)
+    and @session is some(after)
+    and if succeeds {
+      after.follows(before, conditions)
+    } else {
+      after.has_only_fallen_behind(before)
+    }
 
-  current = @session else panic("only a session can be behind")
-  prove current.is_on(airport) and current.quiet_seconds > 0
   now = Clock.now()
+  current = (@session else panic("only a session can be behind")).fallen_behind(now)
+  @session = current
+  prove current.is_on(airport) and current.quiet_seconds > 0
   @session = search_on_helper(() => current.caught_up(airport, conditions, now))
 }
 
@@ -101,6 +106,15 @@ pub fn Kiosk.respond(
     identical(conditions, snapshot.conditions) and at == now and quiet == old @quiet_seconds
   }
 
+  // The session remembers the latest route that was given, until an OPEN, a REFRESH or an END.
+  claim if succeeds {
+    match (request, result.answer) {
+      (_, :legs(way)) => @session is some(current) and current.remembers(way)
+      (:open(_, _, _, _) | :refresh | :end, _) => @latest_route() is none
+      else => identical(@latest_route(), (old self).latest_route())
+    }
+  }
+
   // MORE goes on from the last page, whatever routes were asked for in between.
   claim if succeeds and request is :route | :route_by(_) { @listing() == (old self).listing() }
   claim if succeeds and request is :more and result.answer is :stops(_, page) {
@@ -139,7 +153,7 @@ fn Kiosk.carry_out(
       @next_page(airport, conditions, now)
     }
     :more => @next_page(airport, conditions, now)
-    :route => :legs(@current().direct_route(airport, conditions))
+    :route => :legs(@current().route_to_gate(airport, conditions))
     :route_by(id) => :legs(@current().route_by(airport, id, conditions, now))
     :refresh => @begin(airport, conditions, @current().trip, now)
     :end => {
@@ -197,6 +211,8 @@ pub spec fn Kiosk.is_on(self, airport: Terminal) -> Bool {
 pub spec fn Kiosk.trip(self) -> Trip? { @session?.trip }
 
 spec fn Kiosk.listing(self) -> Listing? { (try @session).listing }
+
+spec fn Kiosk.latest_route(self) -> Outline? { (try @session).latest_route }
 
 spec fn Kiosk.is_stale(self) -> Bool { @session is some(current) and current.is_stale }
 

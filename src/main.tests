@@ -1381,6 +1381,31 @@ test "a small change that makes the direct route too late only marks a session t
   })
 }
 
+test "only the latest route counts, until a refresh, and a page or a refusal doesn't replace it" {
+  request = each("FIND 5 shoes", "ROUTE chemist", "ROUTE", "REFRESH")
+  with_quiet(scenario: () => {
+    _ = send("ann", "COMMIT wait=a-belt:40")
+    _ = open("kiosk", "k-plaza A1", 480s)
+    expect answer_to("ROUTE beans").starts_with("OK 4 total=465\n")
+    _ = send("kiosk", request)
+    is_replaced = request is "ROUTE" | "REFRESH"
+    expect news_of("wait=a-belt:100") == if is_replaced { "" } else { "STALE version=2" }
+  })
+}
+
+test "a route that the clock has made late, or that's only made later, marks nothing" {
+  with_quiet(scenario: () => {
+    _ = open("kiosk", "k-hall A1", 490s)
+    expect answer_to("ROUTE").starts_with("OK 4 total=465\n")
+    wait(30s)
+    expect news_of("wait=security:10") == "" and news_of("wait=security:60") == ""
+
+    // Once it's in time again, it can be made late again.
+    _ = open("kiosk", "k-hall A1", 500s)
+    expect news_of("wait=security:0") == "" and news_of("wait=security:60") == "STALE version=4"
+  })
+}
+
 test "a request that arrives together with a small change is answered, with one wait or the other" {
   with_quiet(scenario: () => {
     for i in 0..3 { _ = open("kiosk-{i}", "k-hall A1", 1h) }

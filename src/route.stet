@@ -36,6 +36,28 @@ pub type Route { pub readonly trip: Trip, pub readonly legs: List<Leg>, pub read
     }
   }
 
+// Enough of a route to time it again. It's far smaller than the route, so a session can keep it.
+pub type Outline { pub readonly route: ProofOnly<Route>, serials: List<Serial>, seconds: Int }
+  claim @serials == @route.legs.map(leg => leg.serial())
+  claim @seconds == @route.legs.sum(leg => Int(leg.seconds))
+
+pub fn Outline.new(route: Route) -> Outline {
+  claim identical(result.route, route)
+
+  Outline {
+    route: proof_only(route),
+    serials: route.legs.map(leg => leg.serial()),
+    seconds: route.legs.sum(leg => Int(leg.seconds)),
+  }
+}
+
+// The route's total, if it's walked just as it was given, but with these waits.
+pub fn Outline.total_with(self, conditions: Conditions) -> Int {
+  claim result == @route.legs.sum(leg => Int(conditions.wait_at(leg.serial())) + leg.seconds)
+
+  @seconds + @serials.sum(serial => Int(conditions.wait_at(serial)))
+}
+
 // A link or a shop, by its position in the map.
 pub type Step = link(Size) | shop(Size)
 

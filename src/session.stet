@@ -3,7 +3,7 @@
 // waits and the time as they are, before it's given out.
 import bitset { BitSet }
 import ./conditions { Conditions, QuietSeconds }
-import ./route { Activity, Route, Step }
+import ./route { Activity, Outline, Route, Step }
 import ./search { Search, Stop, is_in_order }
 import ./terminal { Serial, Shop, Terminal }
 import ./trip { Trip }
@@ -39,8 +39,10 @@ pub type Session {
   pub readonly search: Frozen<Search>,        // The answers come from this one.
   pub readonly is_stale: Bool = false,
   pub readonly listing: Listing? = none,
+  pub readonly latest_route: Outline? = none,  // the last that ROUTE gave
+  behind_since: Moment? = none,  // when the first change came that it has yet to catch up with
   offered: BitSet = BitSet(),  // the shops of every page and route so far
-  has_misled: Bool = false,    // A new search has shown that what the kiosk was sent won't do.
+  has_misled: Bool = false,  // A new search has shown that what the kiosk was sent won't do.
 }
   // A session is for one trip, and once it's out of date, it stays so.
   claim every method { @trip == old @trip and (@is_stale or not old @is_stale) }
@@ -63,7 +65,7 @@ pub fn Session.new(
   quiet_seconds: QuietSeconds = 0,
 ) -> Session {
   claim result.trip == trip and result.is_on(airport)
-  claim not result.is_stale and result.listing is none
+  claim not result.is_stale and result.listing is none and result.latest_route is none
   claim result.quiet_seconds == quiet_seconds and identical(result.first_search, result.search)
   claim identical(result.search.counted.waits, conditions.waits)
 
@@ -152,8 +154,16 @@ pub fn Session.is_behind(self, airport: Terminal, conditions: Conditions) -> Boo
 
   @quiet_seconds > 0
     and not @is_stale
-    and @search.is_affected_by(airport, conditions)
+    and (@behind_since is not none or @search.is_affected_by(airport, conditions))
     and not @must_be_marked(airport, conditions)
+}
+
+// Call this before waiting for `caught_up`. While reports keep coming, that can take so long that
+// the clock would hide their having made the traveler late.
+pub fn Session.fallen_behind(self, now: Moment) -> Session {
+  claim result.has_only_fallen_behind(self)
+
+  Session { ..self, behind_since: @behind_since else now }
 }
 
 // The session with a new search, and its pages where they were. If the traveler can no longer rely
@@ -165,6 +175,12 @@ pub fn Session.caught_up(self, airport: Terminal, conditions: Conditions, now: M
   // No traveler who could have reached the gate in time is left unable to.
   claim if @search.direct_total is some(before) and result.search.direct_total is some(after) {
     if before <= @trip.seconds_left(now) < after { result.has_misled }
+  }
+
+  // Nor with a route on their screen that was in time, and now isn't.
+  claim if @latest_route is some(given) {
+    before = given.total_with(@search.counted)
+    if before <= @trip.seconds_left(now) < given.total_with(conditions) { result.has_misled }
   }
 
   // No traveler is left with an offer that the new waits have made too late.
@@ -188,14 +204,44 @@ pub fn Session.caught_up(self, airport: Terminal, conditions: Conditions, now: M
     }
   }
 
-  // A kiosk that has been sent no page or stop is never misled.
-  claim if @offered.is_empty() and @listing is none { not result.has_misled }
+  // A kiosk that has only opened is misled just if the quickest way has got longer, and is too
+  // late.
+  claim if @offered.is_empty()
+      and @listing is none
+      and @latest_route is none
+      and result.has_misled {
+    @search.direct_total is some(before)
+      and result.search.direct_total is some(after)
+      and before < after
+      and @trip.seconds_left(now) < after
+      and (@behind_since is not none or before <= @trip.seconds_left(now))
+  }
 
   search = Frozen.of(@search.again(airport, conditions))
-  has_misled = @loses_offer(search.stops, now)
+  has_misled = @misses_gate(search, now)
+    or @has_late_route(conditions, now)
+    or @loses_offer(search.stops, now)
     or (@listing is some(listing) and @has_passed_over(listing, search.stops, airport, now))
   listing = @listing.map(before => Listing { ..before, next: 0 })
-  Session { ..self, search, listing, has_misled }
+  Session { ..self, search, listing, behind_since: none, has_misled }
+}
+
+fn Session.misses_gate(self, search: Search, now: Moment) -> Bool {
+  @search.direct_total is some(before)
+    and search.direct_total is some(after)
+    and @is_made_late(before, after, now)
+}
+
+// The search has counted the waits along that route, even if it has since found a quicker one.
+fn Session.has_late_route(self, conditions: Conditions, now: Moment) -> Bool {
+  given = @latest_route else return false
+  @is_made_late(given.total_with(@search.counted), given.total_with(conditions), now)
+}
+
+// Whether a way that was in time when the waits began to change is now longer, and too late.
+fn Session.is_made_late(self, before: Int, after: Int, now: Moment) -> Bool {
+  began = min(@behind_since else now, now)
+  before <= @trip.seconds_left(began) and before < after and @trip.seconds_left(now) < after
 }
 
 // Whether a stop that was offered is in time by its search, but not among these.
@@ -239,6 +285,23 @@ pub fn Session.direct_route(self, airport: Terminal, conditions: Conditions) -> 
   @follow(airport, conditions, steps, @search.direct_total)
 }
 
+// The direct route, for the kiosk to show. An OPEN or a REFRESH gives only its times.
+pub fn Session.route_to_gate(edit self, airport: Terminal, conditions: Conditions) -> Route {
+  proved require @is_on(airport)
+  claim if succeeds {
+    @is_direct(result, airport, conditions) and @remembers(result)
+  }
+
+  claim fails == (@is_stale or @search.direct_total is none)
+  claim if @is_stale { fails :stale }
+  claim @is_stale == old @is_stale and @listing == old @listing
+  claim if fails { identical(self, old self) }
+
+  way = @direct_route(airport, conditions)
+  @latest_route = Outline(way)
+  way
+}
+
 pub fn Session.route_by(
   edit self,
   airport: Terminal,
@@ -247,7 +310,11 @@ pub fn Session.route_by(
   now: Moment,
 ) -> Route {
   proved require @is_on(airport)
-  claim if succeeds { @is_by(id, result, airport, conditions, now) }
+  claim if succeeds {
+    @is_by(id, result, airport, conditions, now) and @remembers(result)
+  }
+
+  claim if fails { identical(self, old self) }
   claim succeeds == (not @is_stale and @has_stop_at(id, airport, now))
   claim if @is_stale { fails :stale }
   claim @is_stale == old @is_stale and @listing == old @listing
@@ -260,7 +327,9 @@ pub fn Session.route_by(
   stop = @search.stops.first_where(each => each.shop == number) else fail Refusal.no_stop
   if not @trip.has_time_for(stop.total, now) { fail Refusal.no_stop }
   @offered.add(number)
-  @follow_stop(airport, stop, conditions, now)
+  way = @follow_stop(airport, stop, conditions, now)
+  @latest_route = Outline(way)
+  way
 }
 
 // A page doesn't show the routes, and on a large map they would take far more memory than it does.
@@ -435,6 +504,10 @@ pub spec fn Session.watches(self, way: Route) -> Bool {
   every leg in way.legs { @search.watches(leg.serial()) }
 }
 
+pub spec fn Session.remembers(self, way: Route) -> Bool {
+  @latest_route is some(given) and identical(given.route, way)
+}
+
 // The closures affect it, a wait on its routes has had more than a small change, a queue that held
 // it back is shorter by as much, or what the kiosk was sent won't do.
 pub spec fn Session.is_affected_by(self, conditions: Conditions) -> Bool {
@@ -455,7 +528,7 @@ spec fn Session.has_small_change(self, serial: Serial, conditions: Conditions) -
 }
 
 // It's the same session, with a search that counts these waits. It still watches every route that
-// it did, and knows what it has shown.
+// it did, and knows what it has shown and given.
 pub spec fn Session.follows(self, before: Session, conditions: Conditions) -> Bool {
   @trip == before.trip
     and @is_stale == before.is_stale
@@ -466,7 +539,12 @@ pub spec fn Session.follows(self, before: Session, conditions: Conditions) -> Bo
       if before.search.watches(serial) { @search.watches(serial) }
     })
     and @offered == before.offered
+    and identical(@latest_route, before.latest_route)
     and @listing == before.listing.map(listing => Listing { ..listing, next: 0 })
+}
+
+pub spec fn Session.has_only_fallen_behind(self, before: Session) -> Bool {
+  identical(self, Session { ..before, behind_since: @behind_since })
 }
 
 pub spec fn Session.is_on(self, airport: Terminal) -> Bool { identical(@search.airport, airport) }

@@ -1,5 +1,6 @@
 import random
 import ./model
+import ./sample
 
 // A page holds the first stops, in the model's order, that fit by then and haven't been shown.
 test "as time passes, pages skip and repeat nothing, and offer nothing that no longer fits" {
@@ -104,7 +105,7 @@ fn Screen.ask(
   }
 
   if rng.below(4) == 0 {
-    @route = ids_on(session.direct_route(airport, world.conditions()))
+    @route = ids_on(session.route_to_gate(airport, world.conditions()))
     return
   }
 
@@ -170,7 +171,7 @@ fn play_small_changes(opened: model.World, edit rng: random.Rng) -> List<Text> {
 test "small changes only mark a session that's made late, loses an offer or skips a stop" {
   set_time_limit(120s)
   var rng = random.new(9), counts = Map<Text, Int>()
-  for _ in 0..40 {
+  for _ in 0..100 {
     opened = world_with_stops(edit rng)
     for _ in 0..8 {
       for outcome in play_small_changes(opened, edit rng) { counts.increment(outcome) }
@@ -194,6 +195,29 @@ test "with little time to spare, or none, small changes mark just the travelers 
   }
 
   expect counts["spared"] > 1_000 and counts["late"] > 100
+}
+
+fn queue_at_security(airport: Terminal, seconds: u32) -> Conditions {
+  var waits = List.filled(airport.serials.size, u32(0))
+  waits[airport.serials["security"]] = seconds
+  Conditions { waits: Frozen.of(waits) }
+}
+
+test "a traveler who was made late is still told, however long the session takes to catch up" {
+  airport = sample.airport()
+  trip = sample.trip_to("A1", "k-hall")
+  spare = each(-1, 0, 25)
+  reported = trip.boarding - Duration.from_seconds(465 + spare)
+  var session = Session(airport, trip, Conditions {}, Moment.epoch(), 60)
+  session = session.fallen_behind(reported).fallen_behind(reported + 1m)
+
+  // The queue may have gone again by then, and the clock alone marks nothing.
+  wait: u32 = each(0, 30)
+  conditions = queue_at_security(airport, wait)
+  expect session.is_behind(airport, conditions)
+  session = session.caught_up(airport, conditions, reported + 2m)
+  expect session.notice(airport, conditions) == (spare >= 0 and wait > 0)
+  expect not session.is_behind(airport, conditions)
 }
 
 // The ids on each route that the session would give.
