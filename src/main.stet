@@ -14,8 +14,11 @@ import server/listener
 import server/saved_state
 import ./closures { State, database }
 import ./conditions { QuietSeconds }
+import ./kiosk { Kiosk }
 import ./map_file { MapFile }
 import ./replies
+import ./search { Search }
+import ./session { Session }
 import ./snapshots { Snapshots }
 import ./staff_tokens
 import ./talk { Door }
@@ -37,6 +40,12 @@ claim before replies.wait_list(_) inside talk.sign_in {
 
 // Kiosks are only answered under `serve`, whose rule covers the map.
 claim never uses talk.handle_connection except [serve]
+
+// The map is only searched by way of `begin` and `catch_up`, which use a helper thread so that no
+// closure waits for them.
+claim never uses Search.new except [Session.new, Session.caught_up]
+claim never uses Session.new except [Kiosk.begin]
+claim never uses Session.caught_up except [Kiosk.catch_up]
 
 // Only `latest` fills the kiosks' cache.
 claim never uses Snapshots except [snapshots.latest]
