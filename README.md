@@ -160,7 +160,7 @@ There can be 10,000 shops and 125,000 links. A link in a secure area counts once
 
 **Memory limits the number of kiosks, and waits and closures don't change that limit.** Each slot has room for the largest session that the map allows, with a wait at every link and shop: 32 KB, and 64 bytes for each link and shop, counting links as above. The slots share a little under half of the memory limit, which is `STET_MEMORY`, or else the container's or the machine's. So 1 GB has about 1,400 slots on a map of 4,900 links and 500 shops, and 45 on the largest. The next kiosk gets `BYE full`. A kiosk that stops reading in the middle of a large reply may be reset if memory is short.
 
-If a wait is lowered where a closure has cut a traveler off since their search, that session costs a search at each batch and request, until it's refreshed.
+If a wait is lowered where a closure may have cut a traveler off since their search, it costs that session a search to find out. It costs another only if the wait falls further, or something reopens. No closure waits for these.
 
 With `--quiet-seconds`, a small change costs a search for each session that it would otherwise have marked, and the session then holds two. So where memory sets the number of slots, a large map has about half as many. On the largest, 50 kiosks take 0.9 s to catch up. Any new batch cuts those searches short, so a closure doesn't wait for them. While batches come faster than that, a kiosk may not hear that a small change has marked it until its next request.
 

@@ -32,16 +32,14 @@ pub fn Kiosk.new(version: Int, quiet_seconds: QuietSeconds = 0) -> Kiosk {
   Kiosk { quiet_seconds, seen_version: version }
 }
 
-// Whether small changes may have altered the session's answers. If so, call `catch_up` before
-// `notice`, and before asking for directions.
-pub fn Kiosk.is_behind(self, airport: Terminal, conditions: Conditions) -> Bool {
-  proved require @is_on(airport)
-
-  @session is some(current) and current.is_behind(airport, conditions)
+// Whether it takes a search to tell what the conditions mean for the session. If so, call
+// `catch_up` before `notice`, and before asking for directions.
+pub fn Kiosk.is_behind(self, conditions: Conditions) -> Bool {
+  @session is some(current) and current.is_behind(conditions)
 }
 
 pub fn Kiosk.catch_up(edit self, airport: Terminal, conditions: Conditions) {
-  proved require @is_on(airport) and @is_behind(airport, conditions)
+  proved require @is_on(airport) and @is_behind(conditions)
   claim @is_on(airport) and @trip() == (old self).trip()
   claim if fails { fails :draining }
   claim old @session is some(before)
@@ -55,7 +53,7 @@ pub fn Kiosk.catch_up(edit self, airport: Terminal, conditions: Conditions) {
   now = Clock.now()
   current = (@session else panic("only a session can be behind")).fallen_behind(now)
   @session = current
-  prove current.is_on(airport) and current.quiet_seconds > 0
+  prove current.is_on(airport)
   @session = search_on_helper(() => current.caught_up(airport, conditions, now))
 }
 

@@ -1127,6 +1127,15 @@ test "a shorter wait that a later closure has cut off only marks a session once 
   })
 }
 
+test "a shorter wait marks a session if a later closure has left another way to it" {
+  with_server(() => {
+    sign_in("ann")
+    _ = send("ann", "COMMIT wait=sky-meds:3600")
+    _ = open("kiosk", "k-plaza A1", 1h)
+    expect news_of("close=escalator") == "" and news_of("wait=sky-meds:0") == "STALE version=3"
+  })
+}
+
 test "a shorter wait that lets a stop fit marks the session" {
   with_server(() => {
     sign_in("ann")

@@ -213,32 +213,29 @@ fn mark_links(edit is_used: List<Bool>, paths: ShortestPaths, edge_links: [Seria
 
 // Whether any of the routes is now closed or has a different wait, or there might be a better one,
 // since something has reopened or has a shorter wait.
-pub fn Search.is_affected_by(self, airport: Terminal, conditions: Conditions) -> Bool {
-  proved require identical(@airport, airport)
-
-  @is_affected_beyond(0, self, airport, conditions)
+pub fn Search.is_affected_by(self, conditions: Conditions) -> Bool {
+  @is_affected_beyond(0, self, conditions) or @may_have_shorter_queue(0, @counted, conditions)
 }
 
-// The same, but passes over each wait that's within `quiet` of what the search `first` counted.
-// That is this search or one that it replaced, and it also judges what happens off the routes.
+// Whether it's plainly affected, passing over each wait that's within `quiet` of what the search
+// `first` counted. That is this search or one that it replaced, and it also judges what happens off
+// the routes.
 pub fn Search.is_affected_beyond(
   self,
   quiet: QuietSeconds,
   first: Search,
-  airport: Terminal,
   conditions: Conditions,
 ) -> Bool {
-  proved require identical(@airport, airport)
   claim result
     == (first.was_blocked_outside(conditions.closed)
       or (any serial in conditions.closed { @watches(serial) })
       or @watches_new_wait(quiet, first, conditions)
-      or first.has_shorter_queue(quiet, airport, conditions))
+      or first.has_shorter_queue(quiet, conditions))
 
   not conditions.closed.has_all(first.blocked_by)
     or conditions.closed.any(serial => @watches(serial))
     or @uses_new_wait(quiet, first, conditions)
-    or first.has_shorter_queue(quiet, airport, conditions)
+    or first.has_shorter_queue(quiet, conditions)
 }
 
 fn Search.uses_new_wait(self, quiet: QuietSeconds, first: Search, conditions: Conditions) -> Bool {
@@ -255,8 +252,35 @@ fn Search.is_off_by_over(self, quiet: QuietSeconds, serial: Serial, seconds: Int
 }
 
 // Whether a wait has been lowered, by more than `quiet`, where it might give a quicker route or let
-// a stop fit.
-pub fn Search.has_shorter_queue(
+// a stop fit. It only tries the way that it knows by one such queue, and that may have been closed.
+pub fn Search.has_shorter_queue(self, quiet: QuietSeconds, conditions: Conditions) -> Bool {
+  claim if result { @counts_more_than(quiet, conditions) }
+
+  if not @has_fallen(quiet, conditions) { return false }
+  queue = @queues.first_where(each => @is_shorter(each, quiet, conditions)) else return false
+  there = @from_kiosk.path(queue.from) else panic("a queue can be reached")
+  onward = @to_gate.path(queue.to) else panic("a queue has a way to the gate")
+  (there.edges + onward.edges).all(edge => not conditions.closed.has(@edge_links[edge]))
+}
+
+// Whether `finds_shorter_queue` might be true, given that it wasn't with the conditions `checked`.
+// A queue that was of no use then stays so, until it falls further or something reopens.
+pub fn Search.may_have_shorter_queue(
+  self,
+  quiet: QuietSeconds,
+  checked: Conditions,
+  conditions: Conditions,
+) -> Bool {
+  if not @has_fallen(quiet, conditions) { return false }
+  has_reopened = not conditions.closed.has_all(checked.closed)
+  @queues.any(queue => {
+    @is_shorter(queue, quiet, conditions)
+      and (has_reopened or conditions.wait_at(queue.serial) < checked.wait_at(queue.serial))
+  })
+}
+
+// Like `has_shorter_queue`, but searches the map for any way that's still open.
+pub fn Search.finds_shorter_queue(
   self,
   quiet: QuietSeconds,
   airport: Terminal,
@@ -264,30 +288,23 @@ pub fn Search.has_shorter_queue(
 ) -> Bool {
   claim if result { @counts_more_than(quiet, conditions) }
 
-  has_fallen = conditions.waits_changed_since(@counted).any(serial => {
-    conditions.wait_at(serial) + quiet < @counted.wait_at(serial)
-  })
-
-  if not has_fallen { return false }
-
-  queue = @first_shorter_queue(quiet, conditions) else return false
-  there = @from_kiosk.path(queue.from) else panic("a queue can be reached")
-  onward = @to_gate.path(queue.to) else panic("a queue has a way to the gate")
-  edges = there.edges + onward.edges
-  if edges.all(edge => not conditions.closed.has(@edge_links[edge])) { return true }
-
-  // The way by that queue has been closed since, and it takes a search to tell if there's another.
   again = Search(airport, @trip, Conditions { ..@counted, closed: conditions.closed }, @made_at)
-  again.first_shorter_queue(quiet, conditions) is not none
+  again.queues.any(queue => @is_shorter(queue, quiet, conditions))
 }
 
-fn Search.first_shorter_queue(self, quiet: QuietSeconds, conditions: Conditions) -> Queue? {
-  @queues.first_where(queue => {
-    wait = conditions.wait_at(queue.serial)
-    wait < queue.limit
-      and @is_off_by_over(quiet, queue.serial, wait)
-      and not conditions.closed.has(queue.serial)
-  })
+// This is seldom so, and is quicker to tell than going through the queues.
+fn Search.has_fallen(self, quiet: QuietSeconds, conditions: Conditions) -> Bool {
+  conditions.waits_changed_since(@counted).any(serial => @has_fallen_at(serial, quiet, conditions))
+}
+
+fn Search.has_fallen_at(self, serial: Serial, quiet: QuietSeconds, conditions: Conditions) -> Bool {
+  conditions.wait_at(serial) + quiet < @counted.wait_at(serial)
+}
+
+fn Search.is_shorter(self, queue: Queue, quiet: QuietSeconds, conditions: Conditions) -> Bool {
+  @has_fallen_at(queue.serial, quiet, conditions)
+    and conditions.wait_at(queue.serial) < queue.limit
+    and not conditions.closed.has(queue.serial)
 }
 
 // Whether this link or shop is on one of its routes, so that closing it would affect the search.

@@ -66,13 +66,13 @@ test "a search that isn't affected by a batch still has the right answers" {
     airport = world.file.to_terminal()
     trip = world.trip(airport)
     search = Search(airport, trip, world.conditions(), Moment.epoch())
-    expect not search.is_affected_by(airport, world.conditions())
+    expect not search.is_affected_by(world.conditions())
 
     for id in model.closable_ids(world.file).filter(_ => rng.below(8) == 0) {
       if not world.closed.add(id) { world.closed.swap_remove(id) }
     }
 
-    if search.is_affected_by(airport, world.conditions()) { continue }
+    if search.is_affected_by(world.conditions()) { continue }
     unaffected += 1
     expect_right_answers(search, world)
   }
@@ -87,7 +87,7 @@ test "a search that isn't affected as waits and closures come and go still has t
     airport = world.file.to_terminal()
     ids = model.closable_ids(world.file)
     search = Search(airport, world.trip(airport), world.conditions(), Moment.epoch())
-    expect not search.is_affected_by(airport, world.conditions())
+    expect not search.is_affected_by(world.conditions())
 
     for _ in 0..4 {
       for id in ids {
@@ -95,7 +95,7 @@ test "a search that isn't affected as waits and closures come and go still has t
         if rng.below(ids.size) == 0 and not world.closed.add(id) { world.closed.swap_remove(id) }
       }
 
-      if search.is_affected_by(airport, world.conditions()) { break }
+      if search.is_affected_by(world.conditions()) { break }
       unaffected += 1
       expect_right_answers(search, world)
     }
@@ -123,13 +123,21 @@ test "closing something, or raising its wait, affects a search exactly when one 
     for id in model.closable_ids(world.file) {
       var changed = copy world
       changed.closed.add(id)
-      expect search.is_affected_by(airport, changed.conditions()) == used.has(id)
+      expect search.is_affected_by(changed.conditions()) == used.has(id)
 
       changed = copy world
       changed.set_wait(id, world.wait(id) + 1)
-      expect search.is_affected_by(airport, changed.conditions()) == used.has(id)
+      expect search.is_affected_by(changed.conditions()) == used.has(id)
     }
   }
+}
+
+// What a session makes of a batch, once it has searched if it has to.
+fn is_affected(search: Search, quiet: QuietSeconds, airport: Terminal, world: model.World) -> Bool {
+  conditions = world.conditions()
+  search.is_affected_beyond(quiet, search, conditions)
+    or (search.may_have_shorter_queue(quiet, search.counted, conditions)
+      and search.finds_shorter_queue(quiet, airport, conditions))
 }
 
 // Whether lowering the wait at an id that's on none of the routes may interrupt the traveler.
@@ -159,9 +167,9 @@ test "a lowered wait affects a search just at a link that can be used, or a shop
     for id, seconds in world.waits {
       var lowered = copy world
       lowered.set_wait(id, rng.below(seconds))
-      is_affected = search.is_affected_by(airport, lowered.conditions())
-      expect is_affected == is_of_use(lowered, id)
-      if is_affected { affected += 1 } else { unaffected += 1 }
+      is_marked = is_affected(search, 0, airport, lowered)
+      expect is_marked == is_of_use(lowered, id)
+      if is_marked { affected += 1 } else { unaffected += 1 }
     }
   }
 
@@ -183,14 +191,9 @@ test "beyond the quiet seconds, a batch affects a search just as it would withou
       if rng.below(ids.size) == 0 and not world.closed.add(id) { world.closed.swap_remove(id) }
     }
 
-    is_affected = search.is_affected_beyond(quiet, search, airport, world.conditions())
-    expect is_affected
-      == search.is_affected_by(airport, world.without_small_changes(opened, quiet).conditions())
-    if is_affected {
-      affected += 1
-    } else if search.is_affected_by(airport, world.conditions()) {
-      spared += 1
-    }
+    is_marked = is_affected(search, quiet, airport, world)
+    expect is_marked == is_affected(search, 0, airport, world.without_small_changes(opened, quiet))
+    if is_marked { affected += 1 } else if is_affected(search, 0, airport, world) { spared += 1 }
   }
 
   expect affected > 500 and spared > 200
@@ -208,7 +211,7 @@ test "a search that replaces others has the right answers, and watches just thei
       for id in ids { world.set_wait(id, rng.below(2) * rng.below(12)) }
       search = search.again(airport, world.conditions())
       expect_right_answers(search, world)
-      expect not search.is_affected_by(airport, world.conditions())
+      expect not search.is_affected_by(world.conditions())
 
       used_now = Set.of(ids_on_routes(search, airport))
       used.add_all(used_now)

@@ -41,6 +41,8 @@ pub type Session {
   pub readonly listing: Listing? = none,
   pub readonly latest_route: Outline? = none,  // the last that ROUTE gave
   behind_since: Moment? = none,  // when the first change came that it has yet to catch up with
+  checked: Conditions,  // the latest that it has caught up with
+  found_shorter_queue: Bool = false,  // A search has shown that it could use a lowered wait.
   offered: BitSet = BitSet(),  // the shops of every page and route so far
   has_misled: Bool = false,  // A new search has shown that what the kiosk was sent won't do.
 }
@@ -48,7 +50,9 @@ pub type Session {
   claim every method { @trip == old @trip and (@is_stale or not old @is_stale) }
   // Only `caught_up` gives it another search.
   claim every method {
-    identical(@search, old @search) and @has_misled == old @has_misled
+    identical(@search, old @search)
+      and @has_misled == old @has_misled
+      and @found_shorter_queue == old @found_shorter_queue
   }
   claim every method { @offered.has_all(old @offered) }
   claim every method {
@@ -70,7 +74,7 @@ pub fn Session.new(
   claim identical(result.search.counted.waits, conditions.waits)
 
   search = Frozen.of(Search(airport, trip, conditions, now))
-  Session { trip, quiet_seconds, first_search: search, search }
+  Session { trip, quiet_seconds, first_search: search, search, checked: conditions }
 }
 
 // Marks the session as out of date if the conditions affect it. Returns true if that's news. Call
@@ -117,32 +121,32 @@ pub fn Session.notice(edit self, airport: Terminal, conditions: Conditions) -> B
   // A wait that's raised elsewhere, or set to what it was, is never the cause.
   claim if result and not @search.watches_new_wait(@quiet_seconds, @first_search, conditions) {
     @first_search.counts_more_than(@quiet_seconds, conditions)
+      or @found_shorter_queue
       or @has_misled
       or @minds_closures(conditions)
   }
 
   // Nor are small changes in themselves, however many there are.
   claim if result and every serial: Serial { @has_small_change(serial, conditions) } {
-    @has_misled or @minds_closures(conditions)
+    @found_shorter_queue or @has_misled or @minds_closures(conditions)
   }
 
   if @is_stale { return false }
-  @is_stale = @must_be_marked(airport, conditions)
+  @is_stale = @must_be_marked(conditions)
   @is_stale
 }
 
-fn Session.must_be_marked(self, airport: Terminal, conditions: Conditions) -> Bool {
-  proved require @is_on(airport)
+fn Session.must_be_marked(self, conditions: Conditions) -> Bool {
   claim result == @is_affected_by(conditions)
 
-  @has_misled or @search.is_affected_beyond(@quiet_seconds, @first_search, airport, conditions)
+  @has_misled
+    or @found_shorter_queue
+    or @search.is_affected_beyond(@quiet_seconds, @first_search, conditions)
 }
 
-// Whether the conditions leave it unmarked, but may change its answers. Then it has to be
-// `caught_up` before it gives any.
-pub fn Session.is_behind(self, airport: Terminal, conditions: Conditions) -> Bool {
-  proved require @is_on(airport)
-
+// Whether the conditions leave it unmarked, but it takes a search to be sure of that, or of its
+// answers. Then it has to be `caught_up` before it gives any.
+pub fn Session.is_behind(self, conditions: Conditions) -> Bool {
   // Unless it's marked or behind, the search has counted the wait in force all along its routes.
   claim if not result and not @is_stale and not @is_affected_by(conditions) {
     every serial: Serial {
@@ -152,10 +156,14 @@ pub fn Session.is_behind(self, airport: Terminal, conditions: Conditions) -> Boo
     }
   }
 
-  @quiet_seconds > 0
-    and not @is_stale
-    and (@behind_since is not none or @search.is_affected_by(airport, conditions))
-    and not @must_be_marked(airport, conditions)
+  if @is_stale or @must_be_marked(conditions) { return false }
+  @behind_since is not none
+    or @may_have_shorter_queue(conditions)
+    or (@quiet_seconds > 0 and @search.is_affected_by(conditions))
+}
+
+fn Session.may_have_shorter_queue(self, conditions: Conditions) -> Bool {
+  @first_search.may_have_shorter_queue(@quiet_seconds, @checked, conditions)
 }
 
 // Call this before waiting for `caught_up`. While reports keep coming, that can take so long that
@@ -166,11 +174,13 @@ pub fn Session.fallen_behind(self, now: Moment) -> Session {
   Session { ..self, behind_since: @behind_since else now }
 }
 
-// The session with a new search, and its pages where they were. If the traveler can no longer rely
-// on what they've been sent, the next `notice` marks it.
+// The session with a new search if it has quiet seconds, and its pages where they were. If the
+// traveler can use a shorter queue, or can't rely on what they've been sent, `notice` then marks
+// it.
 pub fn Session.caught_up(self, airport: Terminal, conditions: Conditions, now: Moment) -> Session {
-  proved require @is_on(airport) and @quiet_seconds > 0
+  proved require @is_on(airport)
   claim result.is_on(airport) and result.follows(self, conditions)
+  claim if result.found_shorter_queue { @first_search.counts_more_than(@quiet_seconds, conditions) }
 
   // No traveler who could have reached the gate in time is left unable to.
   claim if @search.direct_total is some(before) and result.search.direct_total is some(after) {
@@ -178,7 +188,7 @@ pub fn Session.caught_up(self, airport: Terminal, conditions: Conditions, now: M
   }
 
   // Nor with a route on their screen that was in time, and now isn't.
-  claim if @latest_route is some(given) {
+  claim if @quiet_seconds > 0 and @latest_route is some(given) {
     before = given.total_with(@search.counted)
     if before <= @trip.seconds_left(now) < given.total_with(conditions) { result.has_misled }
   }
@@ -193,7 +203,7 @@ pub fn Session.caught_up(self, airport: Terminal, conditions: Conditions, now: M
   }
 
   // Nor do the pages go on, or stay ended, with a stop left behind them.
-  claim if @listing is some(before) and not result.has_misled {
+  claim if @quiet_seconds > 0 and @listing is some(before) and not result.has_misled {
     stops = result.search.stops
     every i in 0..stops.size {
       if fits(stops[i], airport, @trip, before, now) {
@@ -217,13 +227,18 @@ pub fn Session.caught_up(self, airport: Terminal, conditions: Conditions, now: M
       and (@behind_since is not none or before <= @trip.seconds_left(now))
   }
 
+  found_shorter_queue = @may_have_shorter_queue(conditions)
+    and @first_search.finds_shorter_queue(@quiet_seconds, airport, conditions)
+  session = Session { ..self, behind_since: none, checked: conditions, found_shorter_queue }
+  if @quiet_seconds == 0 { return session }
+
   search = Frozen.of(@search.again(airport, conditions))
   has_misled = @misses_gate(search, now)
     or @has_late_route(conditions, now)
     or @loses_offer(search.stops, now)
     or (@listing is some(listing) and @has_passed_over(listing, search.stops, airport, now))
   listing = @listing.map(before => Listing { ..before, next: 0 })
-  Session { ..self, search, listing, behind_since: none, has_misled }
+  Session { ..session, search, listing, has_misled }
 }
 
 fn Session.misses_gate(self, search: Search, now: Moment) -> Bool {
@@ -513,7 +528,8 @@ pub spec fn Session.remembers(self, way: Route) -> Bool {
 pub spec fn Session.is_affected_by(self, conditions: Conditions) -> Bool {
   @minds_closures(conditions)
     or @search.watches_new_wait(@quiet_seconds, @first_search, conditions)
-    or @first_search.has_shorter_queue(@quiet_seconds, @search.airport, conditions)
+    or @first_search.has_shorter_queue(@quiet_seconds, conditions)
+    or @found_shorter_queue
     or @has_misled
 }
 
@@ -527,20 +543,24 @@ spec fn Session.has_small_change(self, serial: Serial, conditions: Conditions) -
   @first_search.sees_small_change(@quiet_seconds, serial, conditions)
 }
 
-// It's the same session, with a search that counts these waits. It still watches every route that
-// it did, and knows what it has shown and given.
+// It's the same session, and if it has quiet seconds, its search counts these waits. It still
+// watches every route that it did, and knows what it has shown and given.
 pub spec fn Session.follows(self, before: Session, conditions: Conditions) -> Bool {
   @trip == before.trip
     and @is_stale == before.is_stale
     and @quiet_seconds == before.quiet_seconds
     and identical(@first_search, before.first_search)
-    and identical(@search.counted.waits, conditions.waits)
     and (every serial: Serial {
       if before.search.watches(serial) { @search.watches(serial) }
     })
     and @offered == before.offered
     and identical(@latest_route, before.latest_route)
-    and @listing == before.listing.map(listing => Listing { ..listing, next: 0 })
+    and if @quiet_seconds == 0 {
+      @listing == before.listing
+    } else {
+      identical(@search.counted.waits, conditions.waits)
+        and @listing == before.listing.map(listing => Listing { ..listing, next: 0 })
+    }
 }
 
 pub spec fn Session.has_only_fallen_behind(self, before: Session) -> Bool {

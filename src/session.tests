@@ -148,7 +148,7 @@ fn play_small_changes(opened: model.World, edit rng: random.Rng) -> List<Text> {
     before = in_time(stops, world.seconds_left - elapsed)
     stops = in_time(world.stops(), world.seconds_left - elapsed)
 
-    is_behind = session.is_behind(airport, world.conditions())
+    is_behind = session.is_behind(world.conditions())
     if is_behind {
       session = session.caught_up(airport, world.conditions(), Moment.from_seconds(elapsed))
     }
@@ -214,10 +214,10 @@ test "a traveler who was made late is still told, however long the session takes
   // The queue may have gone again by then, and the clock alone marks nothing.
   wait: u32 = each(0, 30)
   conditions = queue_at_security(airport, wait)
-  expect session.is_behind(airport, conditions)
+  expect session.is_behind(conditions)
   session = session.caught_up(airport, conditions, reported + 2m)
   expect session.notice(airport, conditions) == (spare >= 0 and wait > 0)
-  expect not session.is_behind(airport, conditions)
+  expect not session.is_behind(conditions)
 }
 
 // The ids on each route that the session would give.
@@ -231,8 +231,16 @@ fn ids_on_routes(take session: Session, world: model.World) -> List<Text> {
   routes.flat_map(ids_on)
 }
 
+fn Session.hear(edit self, airport: Terminal, world: model.World) -> Bool {
+  conditions = world.conditions()
+  if @is_behind(conditions) { self = @caught_up(airport, conditions, Moment.epoch()) }
+  has_gone_stale = @notice(airport, conditions)
+  expect not @is_behind(conditions)
+  has_gone_stale
+}
+
 fn is_marked(take session: Session, airport: Terminal, world: model.World) -> Bool {
-  session.notice(airport, world.conditions())
+  session.hear(airport, world)
 }
 
 test "after small changes, another batch marks a session as before, and on any route it has had" {
@@ -248,7 +256,7 @@ test "after small changes, another batch marks a session as before, and on any r
     var world = copy opened, used = Set.of(ids_on_routes(session, world))
     for _ in 0..3 {
       world.make_small_changes(edit rng, opened, quiet)
-      if session.is_behind(airport, world.conditions()) {
+      if session.is_behind(world.conditions()) {
         session = session.caught_up(airport, world.conditions(), Moment.epoch())
       }
 
@@ -271,4 +279,40 @@ test "after small changes, another batch marks a session as before, and on any r
   }
 
   expect on_later_routes > 50
+}
+
+test "what a session found out about a queue that was cut off never changes what marks it later" {
+  set_time_limit(120s)
+  var rng = random.new(12), searched = 0, marked_later = 0
+  for _ in 0..3_000 {
+    var world = model.random_world(edit rng, has_waits: true)
+    airport = world.file.to_terminal()
+    opened = Session(airport, world.trip(airport), world.conditions(), Moment.epoch())
+    var session = copy opened, has_searched = false
+    off_routes = model.closable_ids(world.file).filter(id => {
+      not opened.search.watches(airport.serials[id]) and not world.closed.has(id)
+    })
+
+    world.closed.extend(off_routes.filter(id => world.wait(id) == 0))
+    for _ in 0..24 {
+      id = rng.choice(off_routes) else break
+      if rng.below(4) > 0 {
+        world.set_wait(id, rng.below(world.wait(id) + 2))
+      } else if not world.closed.add(id) {
+        world.closed.swap_remove(id)
+      }
+
+      is_behind = session.is_behind(world.conditions())
+      expect session.hear(airport, world) == is_marked(opened, airport, world)
+      if is_behind { searched += 1 }
+      if session.is_stale {
+        if has_searched { marked_later += 1 }
+        break
+      }
+
+      has_searched = has_searched or is_behind
+    }
+  }
+
+  expect searched > 200 and marked_later > 50
 }

@@ -120,7 +120,7 @@ fn answer(
 
   snapshot = snapshots.latest(airport)
   wants_directions = request is :find(_, _) | :more | :route | :route_by(_)
-  if wants_directions and kiosk.is_behind(airport, snapshot.conditions) {
+  if wants_directions and kiosk.is_behind(snapshot.conditions) {
     kiosk.catch_up(airport, snapshot.conditions)
   }
 
@@ -141,9 +141,7 @@ fn send_news(edit connection: listener.Connection, edit kiosk: Kiosk, airport: T
   }
 
   snapshot = snapshots.latest(airport)
-  if kiosk.is_behind(airport, snapshot.conditions) {
-    catch_up_until_batch(edit kiosk, airport, snapshot)
-  }
+  if kiosk.is_behind(snapshot.conditions) { catch_up_until_batch(edit kiosk, airport, snapshot) }
 
   if kiosk.notice(airport, snapshot) { connection.send(replies.stale(snapshot.version)) }
 }
@@ -151,7 +149,7 @@ fn send_news(edit connection: listener.Connection, edit kiosk: Kiosk, airport: T
 // Many kiosks may be in line to search, and the next batch may be a closure that can't wait for
 // them. So it ends the search, which is made again for that batch if it's still needed.
 fn catch_up_until_batch(edit kiosk: Kiosk, airport: Terminal, snapshot: Snapshot) {
-  proved require kiosk.is_on(airport) and kiosk.is_behind(airport, snapshot.conditions)
+  proved require kiosk.is_on(airport) and kiosk.is_behind(snapshot.conditions)
   claim kiosk.is_on(airport) and kiosk.trip() == (old kiosk).trip()
 
   batch = watch_for_batch(snapshot.version)
