@@ -1,5 +1,6 @@
 #!/usr/bin/env python3
 """Checks on the built server that a closure doesn't wait for 500 kiosks' searches of the largest map."""
+import selectors
 import time
 from contextlib import contextmanager
 
@@ -21,6 +22,57 @@ def at_once(what):
     assert time.monotonic() - began < 1
 
 
+def hear(kiosks, is_done):
+    """Reads until `is_done` of each kiosk's lines, and gives them with the seconds that they took.
+
+    What has already arrived took 0. Only the first line of each reply is kept.
+    """
+    heard, rest = {kiosk: [] for kiosk in kiosks}, {kiosk: b"" for kiosk in kiosks}
+    began, timeout = time.monotonic(), 0
+    with selectors.DefaultSelector() as selector:
+        for kiosk in kiosks:
+            selector.register(kiosk.socket, selectors.EVENT_READ, kiosk)
+        while selector.get_map():
+            ready = selector.select(timeout)
+            assert ready or not timeout, "a kiosk was left waiting"
+            took, timeout = timeout and time.monotonic() - began, 60
+            for kiosk in [key.data for key, _ in ready]:
+                assert (received := kiosk.socket.recv(1 << 20)), "a kiosk was disconnected"
+                *lines, rest[kiosk] = (rest[kiosk] + received).split(b"\n")
+                heard[kiosk] += [(line.decode(), took) for line in lines if line[:4] not in (b"LEG ", b"STOP")]
+                if is_done([line for line, _ in heard[kiosk]]):
+                    selector.unregister(kiosk.socket)
+    return heard.values()
+
+
+def closure_overtakes_requests(requests):
+    """The kiosks ask for directions while they're in line to search again."""
+    with serving(f"waiting {requests}", memory="20G", flags=["--quiet-seconds", "60"]):
+        staff, kiosks = sign_in(), open_sessions(500, total=4990)
+        if "MORE" in requests:
+            for kiosk in kiosks:
+                kiosk.ask_list("FIND 1")
+        assert staff.ask(f"COMMIT wait={ENTRY}:10") == "OK version=1"
+        time.sleep(0.5)
+        for i, kiosk in enumerate(kiosks):
+            kiosk.send(requests[i % len(requests)])
+        time.sleep(0.5)
+        assert staff.ask(f"COMMIT wait={ENTRY}:20") == "OK version=2"
+        time.sleep(0.5)
+        with at_once(f"a closure overtakes {requests}"):
+            assert staff.ask(f"COMMIT close={ENTRY}") == "OK version=3"
+            everything = hear(kiosks, lambda lines: len(lines) >= 2)
+
+        overtaken = 0
+        for (first, took), (second, _) in everything:
+            if first.startswith("OK "):
+                assert (took, second) == (0, "STALE version=3"), (first, took, second)
+            else:
+                assert (first, second) == ("STALE version=3", "ERR stale"), (first, second)
+                overtaken += 1
+        assert overtaken > 0
+
+
 def wait_falls_where_nobody_can_go(flags):
     with serving(f"dead end {flags}", memory="20G", flags=flags):
         staff = sign_in()
@@ -34,5 +86,6 @@ def wait_falls_where_nobody_can_go(flags):
             assert all(kiosk.line() == "STALE version=4" for kiosk in kiosks)
 
 
+closure_overtakes_requests(["ROUTE"])
 wait_falls_where_nobody_can_go(["--quiet-seconds", "60"])
 wait_falls_where_nobody_can_go([])
