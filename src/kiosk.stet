@@ -201,6 +201,15 @@ fn wait_for_end_of_searches() {
 
 // ## The rules, as the claims state them
 
+// It has no route or stop that uses anything that's closed.
+pub spec fn Reply.avoids(self, conditions: Conditions) -> Bool {
+  match @answer {
+    :legs(way) => way.avoids(conditions)
+    :stops(_, page) => every each in page.suggestions { each.route.avoids(conditions) }
+    :searched(_) | :ended | :refused(_) => true
+  }
+}
+
 // Any session was opened on this map.
 pub spec fn Kiosk.is_on(self, airport: Terminal) -> Bool {
   if @session is some(current) { current.is_on(airport) }

@@ -161,3 +161,7 @@ pub spec fn Route.is_open(self, airport: Terminal, conditions: Conditions) -> Bo
 pub spec fn Route.has_waits_of(self, conditions: Conditions) -> Bool {
   every leg in @legs { leg.wait == conditions.wait_at(leg.serial()) }
 }
+
+pub spec fn Route.avoids(self, conditions: Conditions) -> Bool {
+  every leg in @legs { not conditions.closed.has(leg.serial()) }
+}

@@ -116,7 +116,19 @@ fn answer(
     last replies.to_kiosk returned text and bytes == text.bytes
   }
 
-  claim if succeeds { listener.Connection.send.calls.size == 1 }
+  // However long the request has waited, no route or stop goes through what has been closed since.
+  claim before replies.to_kiosk(_, _, reply, _) {
+    last snapshots.latest returned newest and reply.avoids(newest.conditions)
+  }
+
+  claim before replies.to_kiosk(_, _, _, _) {
+    after Kiosk.catch_up returned _ { snapshots.latest called }
+  }
+
+  // Nor is the reply held back for later requests, which may have to wait.
+  claim if succeeds {
+    listener.Connection.send.calls.size == 1 and listener.Connection.flush called
+  }
 
   snapshot = snapshots.latest(airport)
   wants_directions = request is :find(_, _) | :more | :route | :route_by(_)

@@ -2,6 +2,7 @@
 """Checks on the built server that a closure doesn't wait for 500 kiosks' searches of the largest map."""
 import selectors
 import time
+from concurrent.futures import ThreadPoolExecutor
 from contextlib import contextmanager
 
 from harness import grid, open_sessions, serving, sign_in, timed, write_map
@@ -73,6 +74,37 @@ def closure_overtakes_requests(requests):
         assert overtaken > 0
 
 
+def nothing_waits_behind_a_refresh():
+    """Each kiosk sends its next requests without waiting, so a reply could be held back for them."""
+    with serving("pipelined", memory="20G"):
+        staff, kiosks = sign_in(), open_sessions(200, total=4990)
+        for kiosk in kiosks:
+            kiosk.send("ROUTE\nREFRESH\nREFRESH")
+        time.sleep(0.5)
+        assert staff.ask(f"COMMIT close={ENTRY}") == "OK version=1"
+        for (route, took), *later in hear(kiosks, lambda lines: len(lines) >= 4):
+            if route == "STALE version=1":  # The server hadn't got to this kiosk yet.
+                assert took < 1 and later[0][0] == "ERR stale", (took, later)
+                continue
+            assert route.startswith("OK 499 ") and took == 0, (route, took)
+            times = {line.split(" total=")[0]: took for line, took in later}
+            assert times["STALE version=1"] - times["OK version=0"] < 1, later
+
+
+def reports_do_not_starve_a_request():
+    """They come faster than the map can be searched even once, and none of them marks a session."""
+    with serving("reports", memory="20G", flags=["--quiet-seconds", "60"]):
+        staff, kiosks = sign_in(), open_sessions(20, total=4990)
+        assert staff.ask(f"COMMIT wait={ENTRY}:1") == "OK version=1"
+        with ThreadPoolExecutor() as pool:
+            routes, seconds = pool.submit(lambda: [kiosk.ask_list("ROUTE") for kiosk in kiosks]), 1
+            while not routes.done():
+                seconds += 1
+                assert staff.ask(f"COMMIT wait={ENTRY}:{seconds % 60}").startswith("OK ") and seconds < 5_000
+                time.sleep(0.005)
+        assert all(4990 <= int(head[2].removeprefix("total=")) < 5050 for head, _ in routes.result())
+
+
 def wait_falls_where_nobody_can_go(flags):
     with serving(f"dead end {flags}", memory="20G", flags=flags):
         staff = sign_in()
@@ -87,5 +119,8 @@ def wait_falls_where_nobody_can_go(flags):
 
 
 closure_overtakes_requests(["ROUTE"])
+closure_overtakes_requests(["FIND 50", "MORE", "ROUTE s5000"])
+nothing_waits_behind_a_refresh()
+reports_do_not_starve_a_request()
 wait_falls_where_nobody_can_go(["--quiet-seconds", "60"])
 wait_falls_where_nobody_can_go([])
