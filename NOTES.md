@@ -33,6 +33,7 @@ None.
 16. A closure on one of my routes reaches my kiosk at once, whatever the queues have done.
 17. If a reported queue makes me late for my gate, or makes the route on my screen too late, my kiosk
     is told.
+18. Once a closure is confirmed, no route through it begins to be sent to me.
 
 ## Other rules
 - "In time" means that the traveler leaves the kiosk now, spends the shop's wait and its usual visit
@@ -64,6 +65,8 @@ None.
 - Small changes that come before a session has caught up are judged together. They've made a way late
   if it was in time when the first of them came, and is now longer and too late.
 - A `ROUTE` that's refused leaves the one before it as the route on the screen.
+- A request that waits for a search is answered with the waits from when that wait began, unless a
+  batch has marked the session since. Later small changes are judged after the answer.
 - `--quiet-seconds` can have leading zeros, but no sign.
 - Stops with the same added time are in the order of their ids.
 - Each page and route is judged by the clock when it's asked for, so a stop can drop out between two

@@ -104,7 +104,7 @@ A wait is on top of the map's time, and `slow` doesn't lengthen it. A link's is 
 
 If a `COMMIT` with `if-version` gets `ERR unconfirmed` or no reply, it's safe to send again. `ERR changed` then means that some batch got there first, yours or a colleague's, and `CLOSURES` and `WAITS` show how things stand. Without `if-version`, a repeat is a new batch, so it undoes what anyone else has done to its ids in between.
 
-When a batch affects a session, the server sends `STALE version=n` between replies, once. `FIND`, `MORE` and `ROUTE` then get `ERR stale` until a `REFRESH` or an `OPEN`. A wait affects a session if it changes on one of its routes, or is lowered somewhere that this traveler could use, by more than `--quiet-seconds`.
+When a batch affects a session, the server sends `STALE version=n` between replies, once. `FIND`, `MORE` and `ROUTE` then get `ERR stale` until a `REFRESH` or an `OPEN`, even one that was already waiting for its answer. A reply that's already being sent may finish. An `OPEN` or a `REFRESH` that's under way may answer with the older version, and `STALE` then follows at once. A wait affects a session if it changes on one of its routes, or is lowered somewhere that this traveler could use, by more than `--quiet-seconds`.
 
 | Reason | Meaning |
 |-|-|
@@ -184,14 +184,15 @@ If it has a wait, move that in step 3 too, as in `wait=lift-1:30 wait=lift:0`.
 The proofs begin at a parsed request and a loaded map. They end at the values in a reply, before those are written as text. They take the store, the listener, the token check and the graph library at their word, and don't rule out a panic, which ends that kiosk's connection.
 
 Two gaps apply to the rules below:
-- **Nothing is proved about how soon.** "Closed" and "in force" mean when the server took up the request. On a large, busy map, the answer or a `STALE` can come seconds after a closure (see REVIEWS.md).
+- **Nothing is proved about how soon.** That a `STALE` comes at once is only tested. A wait "in force" is one from when the server took up the request. On a large, busy map, the answer can come seconds later, and so miss a small change.
 - **With `--quiet-seconds` above 0, it's only tested that a larger change of wait marks a session.** What's proved is that it does unless the session has searched again since that change.
 
 **Proved:**
 - The times of a route's legs, waits included, add up exactly to its total, and each is the map's time at the traveler's pace, or a wait.
 - Every route and stop that's given out counts the wait in force at each link that it takes and the shop that it visits, once for each time, and no other.
 - What a kiosk is sent is for the kiosk, gate, boarding time and needs of its latest `OPEN`, also after a `REFRESH`. An `END` or a refused `OPEN` leaves no session.
-- The closures, the waits and the clock are read after each request arrives, and the session is held against them before it answers.
+- The closures, the waits and the clock are read after each request arrives, and the session is held against them before it answers. Kiosks share one copy of each version, and that the shared copy is handed out unchanged is only tested.
+- If a `FIND`, `MORE` or `ROUTE` has waited for a search, the closures are read again, and no route or stop in its reply uses anything that's closed by then. No reply is held back for the requests after it.
 - A session is marked stale if any of its stops, shown yet or not, is closed or has more than a small change of wait. With no quiet seconds, any change of that wait marks it.
 - It's also marked if something reopens that the search at its `OPEN` or `REFRESH` recorded as being in its way.
 - A stale session gives no directions until an `OPEN` or a `REFRESH`.

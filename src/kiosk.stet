@@ -57,12 +57,19 @@ pub fn Kiosk.catch_up(edit self, airport: Terminal, conditions: Conditions) {
   @session = search_on_helper(() => current.caught_up(airport, conditions, now))
 }
 
+// Whether `notice` would return true.
+pub fn Kiosk.goes_stale(self, conditions: Conditions) -> Bool {
+  claim result == @is_newly_affected_by(conditions)
+
+  @session is some(current) and not current.is_stale and current.must_be_marked(conditions)
+}
+
 // Returns true if the session has just gone out of date.
 pub fn Kiosk.notice(edit self, airport: Terminal, snapshot: Snapshot) -> Bool {
   proved require @is_on(airport)
   claim @is_on(airport) and @seen_version == snapshot.version
   claim @trip() == (old self).trip() and @listing() == (old self).listing()
-  claim result == (old self).goes_stale(snapshot.conditions)
+  claim result == (old self).is_newly_affected_by(snapshot.conditions)
   claim @is_stale() == ((old self).is_stale() or result)
 
   @seen_version = snapshot.version
@@ -92,11 +99,16 @@ pub fn Kiosk.respond(
 
   // The conditions are noticed first. A kiosk that they affect is told, and gets no directions.
   claim if succeeds {
-    result.has_gone_stale == (old self).goes_stale(snapshot.conditions)
+    result.has_gone_stale == (old self).is_newly_affected_by(snapshot.conditions)
   }
 
   claim if succeeds and request is :find(_, _) | :more | :route | :route_by(_) {
     @is_stale() == ((old self).is_stale() or result.has_gone_stale)
+  }
+
+  // They're also safe after any later batch that doesn't affect the session.
+  claim every later: Conditions {
+    if succeeds and not (old self).is_newly_affected_by(later) { result.avoids(later) }
   }
 
   // A search is given these conditions and this time.
@@ -223,7 +235,7 @@ spec fn Kiosk.latest_route(self) -> Outline? { (try @session).latest_route }
 
 spec fn Kiosk.is_stale(self) -> Bool { @session is some(current) and current.is_stale }
 
-spec fn Kiosk.goes_stale(self, conditions: Conditions) -> Bool {
+spec fn Kiosk.is_newly_affected_by(self, conditions: Conditions) -> Bool {
   @session is some(current) and not current.is_stale and current.is_affected_by(conditions)
 }
 

@@ -136,7 +136,7 @@ pub fn Session.notice(edit self, airport: Terminal, conditions: Conditions) -> B
   @is_stale
 }
 
-fn Session.must_be_marked(self, conditions: Conditions) -> Bool {
+pub fn Session.must_be_marked(self, conditions: Conditions) -> Bool {
   claim result == @is_affected_by(conditions)
 
   @has_misled

@@ -70,6 +70,9 @@ pub fn handle_connection(
     // Whatever batches have come between, the session is for the latest OPEN.
     invariant kiosk.is_on(airport) and kiosk.trip() == latest_trip
 
+    // The next request may be here already, and a STALE mustn't wait for its search.
+    if has_news(kiosk, airport) { send_news(edit connection, edit kiosk, airport) }
+
     line = read_line_or_batch(edit connection, kiosk.seen_version) else {
       send_news(edit connection, edit kiosk, airport)
       continue
@@ -101,7 +104,7 @@ fn answer(
 
   // The closures, the waits and the clock are read after the request has arrived.
   claim before Kiosk.respond(_, _, snapshot, asked, now) {
-    asked == request and is_latest(snapshot) and last Clock.now returned time and time == now
+    asked == request and was_read(snapshot) and last Clock.now returned time and time == now
   }
 
   // The kiosk is sent that reply, and nothing else.
@@ -122,30 +125,68 @@ fn answer(
   }
 
   claim before replies.to_kiosk(_, _, _, _) {
-    after Kiosk.catch_up returned _ { snapshots.latest called }
+    after catch_up_until returned _ { snapshots.latest called }
   }
+
+  claim never uses Kiosk.catch_up except [catch_up_until]
 
   // Nor is the reply held back for later requests, which may have to wait.
   claim if succeeds {
     listener.Connection.send.calls.size == 1 and listener.Connection.flush called
   }
 
-  snapshot = snapshots.latest(airport)
-  wants_directions = request is :find(_, _) | :more | :route | :route_by(_)
-  if wants_directions and kiosk.is_behind(snapshot.conditions) {
-    kiosk.catch_up(airport, snapshot.conditions)
+  snapshot = if request is :find(_, _) | :more | :route | :route_by(_) {
+    catch_up_for_request(edit kiosk, airport)
+  } else {
+    snapshots.latest(airport)
   }
 
   now = Clock.now()
   reply = kiosk.respond(airport, snapshot, request, now)
   connection.send(replies.to_kiosk(airport, snapshot.version, reply, now))
+  connection.flush()
+}
+
+// Returns the snapshot to answer from. A batch that marks the session ends the wait at once. Any
+// other is left until after the answer, or a stream of reports could keep it from ever coming.
+fn catch_up_for_request(edit kiosk: Kiosk, airport: Terminal) -> Snapshot {
+  proved require kiosk.is_on(airport)
+  claim kiosk.is_on(airport) and kiosk.trip() == (old kiosk).trip()
+
+  loop {
+    invariant kiosk.is_on(airport) and kiosk.trip() == (old kiosk).trip()
+
+    snapshot = snapshots.latest(airport)
+    if not kiosk.is_behind(snapshot.conditions) { return snapshot }
+
+    before = copy kiosk
+    has_caught_up =
+      catch_up_until(edit kiosk, airport, snapshot, () => wait_until_stale(before, airport))
+    if has_caught_up and not kiosk.goes_stale(snapshots.latest(airport).conditions) {
+      return snapshot
+    }
+  }
+}
+
+fn wait_until_stale(kiosk: Kiosk, airport: Terminal) {
+  loop {
+    snapshot = snapshots.latest(airport)
+    if kiosk.goes_stale(snapshot.conditions) { return }
+    if not wait_for_batch(snapshot.version) { return }
+  }
+}
+
+// Whether a batch that the kiosk hasn't seen marks its session, with no need for a search.
+fn has_news(kiosk: Kiosk, airport: Terminal) -> Bool {
+  snapshot = snapshots.latest(airport)
+  snapshot.version != kiosk.seen_version and kiosk.goes_stale(snapshot.conditions)
 }
 
 fn send_news(edit connection: listener.Connection, edit kiosk: Kiosk, airport: Terminal) {
   proved require kiosk.is_on(airport)
   claim kiosk.is_on(airport) and kiosk.trip() == (old kiosk).trip()
 
-  claim before catch_up_until_batch(_, _, snapshot) { is_latest(snapshot) }
+  claim before catch_up_until(_, _, snapshot, _) { is_latest(snapshot) }
   claim before Kiosk.notice(_, _, snapshot) { is_latest(snapshot) }
   claim if succeeds { Kiosk.notice called }
   claim if succeeds {
@@ -153,24 +194,40 @@ fn send_news(edit connection: listener.Connection, edit kiosk: Kiosk, airport: T
   }
 
   snapshot = snapshots.latest(airport)
-  if kiosk.is_behind(snapshot.conditions) { catch_up_until_batch(edit kiosk, airport, snapshot) }
+  if kiosk.is_behind(snapshot.conditions) {
+    // Any batch ends this search, which is made again for that batch if it's still needed.
+    _ = catch_up_until(edit kiosk, airport, snapshot, () => _ = wait_for_batch(snapshot.version))
+  }
 
-  if kiosk.notice(airport, snapshot) { connection.send(replies.stale(snapshot.version)) }
+  if kiosk.notice(airport, snapshot) {
+    connection.send(replies.stale(snapshot.version))
+    connection.flush()
+  }
 }
 
-// Many kiosks may be in line to search, and the next batch may be a closure that can't wait for
-// them. So it ends the search, which is made again for that batch if it's still needed.
-fn catch_up_until_batch(edit kiosk: Kiosk, airport: Terminal, snapshot: Snapshot) {
+// Many kiosks may be in line to search, and a closure can't wait for them. So `wait` watches the
+// later batches, and if it returns first, this gives up and returns false.
+fn catch_up_until(
+  edit kiosk: Kiosk,
+  airport: Terminal,
+  snapshot: Snapshot,
+  wait: concurrent fn(),
+) -> Bool {
   proved require kiosk.is_on(airport) and kiosk.is_behind(snapshot.conditions)
   claim kiosk.is_on(airport) and kiosk.trip() == (old kiosk).trip()
 
-  batch = watch_for_batch(snapshot.version)
-  tasks.cancel_when(
-    () => kiosk.catch_up(airport, snapshot.conditions),
-    () => _ = batch.key.wait_until(test: () => batch.is_due()),
-  ) catch :draining {
-    if not batch.is_due() { fail listener.EndReason.draining }
+  tasks.cancel_when(() => kiosk.catch_up(airport, snapshot.conditions), wait) catch :draining {
+    if database.state().version == snapshot.version { fail listener.EndReason.draining }
+    return false
   }
+
+  true
+}
+
+// Returns false if it's canceled first.
+fn wait_for_batch(seen_version: Int) -> Bool {
+  batch = watch_for_batch(seen_version) catch _ { panic("a closure might go unnoticed") }
+  batch.key.wait_until(test: () => batch.is_due())
 }
 
 fn watch_for_batch(seen_version: Int) -> saved_state.Watch {
@@ -267,4 +324,9 @@ fn hang_up(socket: net.Conn) {
 // It's the snapshot that this call has just read.
 spec fn is_latest(snapshot: Snapshot) -> Bool {
   last snapshots.latest returned read and identical(read, snapshot)
+}
+
+// It's one of those that this call has read.
+spec fn was_read(snapshot: Snapshot) -> Bool {
+  any snapshots.latest returned read { identical(read, snapshot) }
 }
