@@ -3,6 +3,7 @@ import server/saved_state
 import server/store
 import ./conditions { Conditions }
 import ./terminal { Seconds, Terminal }
+import ./waits { Waits }
 
 pub data Closure { by: Text, since: Moment }
 
@@ -49,15 +50,15 @@ pub fn State.snapshot(self, airport: Terminal) -> Snapshot {
   claim result.is_of(self, airport)
 
   closed = Set.of(@closures.all().keys().filter_map(id => airport.serials.get(id)))
-  var waits = List.filled(airport.serials.size, u32(0))
+  var waits = Waits()
   rows = @waits.all().to_list()
   for at, (id, wait) in rows {
-    invariant waits.size == airport.serials.size and every known, serial in airport.serials {
+    invariant every known, serial in airport.serials {
       is_done = rows[..at].any(row => row.0 == known)
-      waits[serial] == if is_done { @waits.row(known)?.seconds else 0 } else { 0 }
+      waits.at(serial) == if is_done { @waits.row(known)?.seconds else 0 } else { 0 }
     }
 
-    if airport.serials.get(id) is some(serial) { waits[serial] = u32(wait.seconds) }
+    if airport.serials.get(id) is some(serial) { waits.set(serial, u32(wait.seconds)) }
   }
 
   conditions = Conditions { closed: Frozen.of(closed), waits: Frozen.of(waits) }

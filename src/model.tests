@@ -5,6 +5,7 @@ import ./conditions { Conditions }
 import ./map_file { GateEntry, KioskEntry, LinkEntry, MapFile, PlaceEntry, ShopEntry }
 import ./terminal { LinkKind, Seconds, Serial, Terminal }
 import ./trip { Needs, Trip }
+import ./waits { Waits }
 
 // A map with one kiosk and one gate, and a traveler who has `seconds_left` at the epoch.
 pub data World {
@@ -101,10 +102,10 @@ pub fn World.trip(self, airport: Terminal) -> Trip {
 }
 
 pub fn World.conditions(self) -> Conditions {
-  var closed = Set<Serial>(), waits = List<u32>()
+  var closed = Set<Serial>(), waits = Waits()
   for serial, id in closable_ids(@file) {
     if @closed.has(id) { closed.add(u32(serial)) }
-    waits.push(u32(@wait(id)))
+    if @wait(id) > 0 { waits.set(u32(serial), u32(@wait(id))) }
   }
 
   Conditions { closed: Frozen.of(closed), waits: Frozen.of(waits) }

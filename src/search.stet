@@ -241,7 +241,7 @@ pub fn Search.is_affected_beyond(
 fn Search.uses_new_wait(self, quiet: QuietSeconds, first: Search, conditions: Conditions) -> Bool {
   claim result == @watches_new_wait(quiet, first, conditions)
 
-  conditions.waits_changed_since(@counted).any(serial => {
+  conditions.waits.changed_since(@counted.waits).any(serial => {
     @watches(serial) and first.is_off_by_over(quiet, serial, conditions.wait_at(serial))
   })
 }
@@ -294,7 +294,8 @@ pub fn Search.finds_shorter_queue(
 
 // This is seldom so, and is quicker to tell than going through the queues.
 fn Search.has_fallen(self, quiet: QuietSeconds, conditions: Conditions) -> Bool {
-  conditions.waits_changed_since(@counted).any(serial => @has_fallen_at(serial, quiet, conditions))
+  conditions.waits.changed_since(@counted.waits)
+    .any(serial => @has_fallen_at(serial, quiet, conditions))
 }
 
 fn Search.has_fallen_at(self, serial: Serial, quiet: QuietSeconds, conditions: Conditions) -> Bool {

@@ -1,6 +1,7 @@
 import random
 import ./model
 import ./sample
+import ./waits { Waits }
 
 // A page holds the first stops, in the model's order, that fit by then and haven't been shown.
 test "as time passes, pages skip and repeat nothing, and offer nothing that no longer fits" {
@@ -198,8 +199,8 @@ test "with little time to spare, or none, small changes mark just the travelers 
 }
 
 fn queue_at_security(airport: Terminal, seconds: u32) -> Conditions {
-  var waits = List.filled(airport.serials.size, u32(0))
-  waits[airport.serials["security"]] = seconds
+  var waits = Waits()
+  waits.set(airport.serials["security"], seconds)
   Conditions { waits: Frozen.of(waits) }
 }
 
