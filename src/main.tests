@@ -384,6 +384,14 @@ test "no part of a mistaken STAFF_TOKENS is printed" {
   })
 }
 
+test "a pair with no token gets a message about pairs, with the right limit" {
+  without_server("ann:0123456789abcdef,bob", () => {
+    logged = refusal(arguments)
+    expect logged.contains("name:token pairs") and logged.contains("16 to 506 bytes")
+    expect not logged.contains("16,384") and not logged.contains("0123456789")
+  })
+}
+
 test "guesses from a private address aren't limited" {
   with_server(() => {
     for i in 0..50 { expect try_token("guess-{i}") == "ERR denied" }
