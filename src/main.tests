@@ -392,6 +392,33 @@ test "a pair with no token gets a message about pairs, with the right limit" {
   })
 }
 
+test "whatever is wrong with STAFF_TOKENS, any limit that's given for a token is 16 to 506 bytes" {
+  set_time_limit(120s)
+  token = "abcdefghijklmnop"
+  slip = each("", " ", ",", ":", "\"", "\u{1}", "x".repeat(300))
+  setting = match each(0..9) {
+    0 => "{slip}"
+    1 => "{slip}:{token},bo"
+    2 => "ann:{token},{slip}"
+    3 => "ann:{token},{slip}:{token}"
+    4 => "ann:{slip}{token} "
+    5 => "ann:{token},bo{slip}:short"
+    6 => "\{\"{token}{slip} \":\"ann\"\}"
+    7 => "\{\"{token}\":\" {slip}\"\}"
+    else => "\{\"{token}\":{slip}\}"
+  }
+
+  without_server(setting, () => {
+    logged = refusal(arguments)
+    rest = logged
+      .replace("16 to 506 bytes", "")
+      .replace("name has 1 to 255 bytes", "")
+      .replace(`\u007d`, "")
+    expect logged.contains("STAFF_TOKENS") and not logged.contains(token)
+    expect not rest.bytes.any(byte => byte.is_digit())
+  })
+}
+
 test "guesses from a private address aren't limited" {
   with_server(() => {
     for i in 0..50 { expect try_token("guess-{i}") == "ERR denied" }
