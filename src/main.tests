@@ -414,6 +414,7 @@ test "whatever is wrong with STAFF_TOKENS, any limit that's given for a token is
       .replace("16 to 506 bytes", "")
       .replace("name has 1 to 255 bytes", "")
       .replace(`\u007d`, "")
+      .replace("UTF-8", "")
     expect logged.contains("STAFF_TOKENS") and not logged.contains(token)
     expect not rest.bytes.any(byte => byte.is_digit())
   })

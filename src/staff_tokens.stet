@@ -9,12 +9,22 @@ const max_size = talk.max_line_size - "STAFF ".size  // A longer one could never
 
 // No error shows any part of the setting, since even a name may be a token in the wrong place.
 pub fn load() -> config.Tokens {
-  if settings.secret("STAFF_TOKENS") is some(setting)
-      and not sizes_in(setting.expose()).all(size => min_size <= size <= max_size) {
+  setting = settings.secret("STAFF_TOKENS")
+  if setting is some(given)
+      and not sizes_in(given.expose()).all(size => min_size <= size <= max_size) {
     fail config.invalid("STAFF_TOKENS", "each token has to be {min_size} to {max_size} bytes")
   }
 
-  config.tokens_from_env("STAFF_TOKENS")
+  // The library's messages give its own limits for a token, which are wider.
+  config.tokens_from_env("STAFF_TOKENS") catch _ {
+    var message: LogLine = if setting is none { "it isn't set. It" } else { "it" }
+    message.add(" has to be name:token pairs separated by commas, or \{\} for none, in UTF-8.")
+    message.add(" A name has 1 to 255 bytes, and a token has {min_size} to {max_size} bytes.")
+    message.add(" Neither can contain line breaks or have spaces around it,")
+    message.add(" and no token can be repeated. For a token with a quote or a comma,")
+    message.add(" use the JSON form, \{\"TOKEN\":\"name\"\}, and write any \} as \\u007d")
+    fail config.invalid("STAFF_TOKENS", message)
+  }
 }
 
 // config.Tokens keeps only hashes, so the tokens are measured here. Other mistakes are left to it.
