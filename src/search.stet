@@ -241,14 +241,14 @@ pub fn Search.is_affected_beyond(
 fn Search.uses_new_wait(self, quiet: QuietSeconds, first: Search, conditions: Conditions) -> Bool {
   claim result == @watches_new_wait(quiet, first, conditions)
 
-  conditions.waits.changed_since(@counted.waits).any(serial => {
-    @watches(serial) and first.is_off_by_over(quiet, serial, conditions.wait_at(serial))
+  first.larger_changes(quiet, conditions).any(serial => {
+    @watches(serial) and conditions.wait_at(serial) != @counted.wait_at(serial)
   })
 }
 
-// Whether this wait is further than `quiet` from the one that it counted.
-fn Search.is_off_by_over(self, quiet: QuietSeconds, serial: Serial, seconds: Int) -> Bool {
-  (seconds - @counted.wait_at(serial)).abs() > quiet
+// Where the wait is further than `quiet` from the one that it counted.
+fn Search.larger_changes(self, quiet: QuietSeconds, conditions: Conditions) -> List<Serial> {
+  conditions.waits.changed_since(@counted.waits, quiet)
 }
 
 // Whether a wait has been lowered, by more than `quiet`, where it might give a quicker route or let
@@ -294,8 +294,7 @@ pub fn Search.finds_shorter_queue(
 
 // This is seldom so, and is quicker to tell than going through the queues.
 fn Search.has_fallen(self, quiet: QuietSeconds, conditions: Conditions) -> Bool {
-  conditions.waits.changed_since(@counted.waits)
-    .any(serial => @has_fallen_at(serial, quiet, conditions))
+  @larger_changes(quiet, conditions).any(serial => @has_fallen_at(serial, quiet, conditions))
 }
 
 fn Search.has_fallen_at(self, serial: Serial, quiet: QuietSeconds, conditions: Conditions) -> Bool {

@@ -30,29 +30,35 @@ pub fn Waits.set(edit self, serial: Serial, seconds: u32) {
   block[Int(serial) % block_size] = seconds
 }
 
-// The links and shops whose waits differ.
-pub fn Waits.changed_since(self, before: Waits) -> List<Serial> {
-  claim every serial: Serial { result.has(serial) == (@at(serial) != before.at(serial)) }
+// The links and shops whose waits differ by more than `margin`.
+pub fn Waits.changed_since(self, before: Waits, margin: Size) -> List<Serial> {
+  claim every serial: Serial { result.has(serial) == @differs_at(serial, before, margin) }
 
   var changed = List<Serial>()
   for number in 0..max(@blocks.size, before.blocks.size) {
-    invariant lists_changes_below(number * block_size, changed, self, before)
+    invariant every serial: Serial {
+      changed.has(serial) == (serial < number * block_size and @differs_at(serial, before, margin))
+    }
 
-    if @block(number) == before.block(number) { continue }
-    for at in number * block_size..(number + 1) * block_size {
-      invariant lists_changes_below(at, changed, self, before)
+    these = @block(number)
+    those = before.block(number)
+    if these == those { continue }
+    for offset in 0..block_size {
+      invariant every serial: Serial {
+        changed.has(serial)
+          == (serial < number * block_size + offset and @differs_at(serial, before, margin))
+      }
 
-      if @at(u32(at)) != before.at(u32(at)) { changed.push(u32(at)) }
+      change = Int(these.get(offset) else 0) - (those.get(offset) else 0)
+      if change.abs() > margin { changed.push(u32(number * block_size + offset)) }
     }
   }
 
   changed
 }
 
-spec fn lists_changes_below(end: Int, changed: [Serial], after: Waits, before: Waits) -> Bool {
-  every serial: Serial {
-    changed.has(serial) == (serial < end and after.at(serial) != before.at(serial))
-  }
+spec fn Waits.differs_at(self, serial: Serial, before: Waits, margin: Int) -> Bool {
+  (Int(@at(serial)) - before.at(serial)).abs() > margin
 }
 
 test "a changed wait is found wherever it is, and no other" {
@@ -61,5 +67,6 @@ test "a changed wait is found wherever it is, and no other" {
   for other in 0..each(0, 300, 600) { before.set(u32(other), 0) }
   var after = copy before
   after.set(serial, 1)
-  expect after.changed_since(before) == [serial] and before.changed_since(after) == [serial]
+  expect after.changed_since(before, 0) == [serial] and before.changed_since(after, 0) == [serial]
+  expect after.changed_since(before, 1) == [] and before.changed_since(after, 1) == []
 }
