@@ -10,6 +10,8 @@ A TCP server for airport kiosks. It lists the shops that a traveler can visit on
 
 `STAFF_TOKENS` is `name:token` pairs with commas between them. If any token is under 16 or over 506 bytes, the server exits with code 2 before it listens. Closures and waits are saved in `./data`, or the folder that `--data` names. After the first start, set `DATA_THERE=1`, or a missing folder means that the server starts with everything open and no waits. The map and the tokens are read at startup, so it takes a restart to withdraw a token. Kiosks don't sign in and nothing is encrypted, so keep the server on a private network, where nobody else can read a token as it's sent.
 
+**A data file that's cut short from outside can lose confirmed batches,** as after a partial copy or restore. The server can't tell that from a crash during a write, so it starts with what's left, and something that staff closed may be open again. After moving or restoring the data, check `CLOSURES` and `WAITS` before kiosks connect.
+
 **`--staff-listen` gives staff an address of their own,** with room for 16 connections however full the kiosks' address is. It's optional, but without it kiosks can hold every slot. Its first line must be `STAFF token`, and any other gets `ERR syntax`. `STAFF` works at the kiosks' address too. Once both are ready, the server prints `listening on …` and then `staff listening on …`. If either can't be used, it exits with code 1.
 
 The staff's slots come out of the kiosks'. A process that's short of files or memory has fewer of both, so allow it at least 48 open files and 32 MB for staff to have 8 or more. Staff share the processor with kiosks, so on a very busy server their replies are slower.
@@ -104,7 +106,7 @@ A wait is on top of the map's time, and `slow` doesn't lengthen it. A link's is 
 
 If a `COMMIT` with `if-version` gets `ERR unconfirmed` or no reply, it's safe to send again. `ERR changed` then means that some batch got there first, yours or a colleague's, and `CLOSURES` and `WAITS` show how things stand. Without `if-version`, a repeat is a new batch, so it undoes what anyone else has done to its ids in between.
 
-When a batch affects a session, the server sends `STALE version=n` between replies, once. `FIND`, `MORE` and `ROUTE` then get `ERR stale` until a `REFRESH` or an `OPEN`, even one that was already waiting for its answer. A reply that's already being sent may finish. An `OPEN` or a `REFRESH` that's under way may answer with the older version, and `STALE` then follows at once. A wait affects a session if it changes on one of its routes, or is lowered somewhere that this traveler could use, by more than `--quiet-seconds`.
+When a batch affects a session, the server sends `STALE version=n` between replies, once. `FIND`, `MORE` and `ROUTE` then get `ERR stale` until a `REFRESH` or an `OPEN`, even one that was already waiting for its answer. A reply that's already being sent may finish. An `OPEN` or a `REFRESH` that's under way may answer with the older version, and `STALE` then follows at once. Batches that land together and cancel out needn't mark a session. A wait affects a session if it changes on one of its routes, or is lowered somewhere that this traveler could use, by more than `--quiet-seconds`.
 
 | Reason | Meaning |
 |-|-|
@@ -158,11 +160,11 @@ maps/sample.json shows every field but `retired`, which is described below.
 
 There can be 10,000 shops and 125,000 links. A link in a secure area counts once for each different set of areas, given by a checkpoint or a kiosk, that includes that area. At that size, a search takes tens of milliseconds and a session holds about 5 MB.
 
-**Memory limits the number of kiosks, and waits and closures don't change that limit.** Each slot has room for the largest session that the map allows, with a wait at every link and shop: 32 KB, and 64 bytes for each link and shop, counting links as above. The slots share a little under half of the memory limit, which is `STET_MEMORY`, or else the container's or the machine's. So 1 GB has about 1,400 slots on a map of 4,900 links and 500 shops, and 45 on the largest. The next kiosk gets `BYE full`. A kiosk that stops reading in the middle of a large reply may be reset if memory is short.
+**Memory limits the number of kiosks, and waits and closures don't change that limit.** Each slot has room for the largest session that the map allows, with a wait at every link and shop: 32 KB, and 64 bytes for each link and shop, counting links as above. The slots share a little under half of the memory limit, which is `STET_MEMORY`, or else the container's or the machine's. So 1 GB has about 1,400 slots on a map of 4,900 links and 500 shops, and 45 on the largest. The next kiosk gets `BYE full`. With 500 kiosks on the largest map, a batch keeps the server busy for under 0.1 s, or 0.4 s if every wait has changed since their sessions opened. A kiosk that stops reading in the middle of a large reply may be reset if memory is short.
 
 If a wait is lowered where a closure may have cut a traveler off since their search, it costs that session a search to find out. It costs another only if the wait falls further, or something reopens. No closure waits for these.
 
-With `--quiet-seconds`, a small change costs a search for each session that it would otherwise have marked, and the session then holds two. So where memory sets the number of slots, a large map has about half as many. On the largest, 50 kiosks take 0.9 s to catch up. Any new batch cuts those searches short, so a closure doesn't wait for them. While batches come faster than that, a kiosk may not hear that a small change has marked it until its next request.
+With `--quiet-seconds`, a small change costs a search for each session that it would otherwise have marked, and the session then holds two. So where memory sets the number of slots, a large map has about half as many. On the largest, 50 kiosks take 0.9 s to catch up. Any new batch cuts those searches short, so a closure doesn't wait for them. If a request is waiting for the search, only a batch that marks the session does. While batches come faster than the map can be searched, a kiosk may not hear what its search would find until its next request.
 
 ### Changing a map while something is closed or has a wait
 
@@ -219,12 +221,14 @@ Two gaps apply to the rules below:
 So if the search proposed a forbidden route, the kiosk would lose its connection, and the traveler wouldn't be sent along it.
 
 **Only tested:**
-- Against a slow model, on thousands of random terminals, with and without waits: that routes are the quickest, that the search finds every stop that fits, and that a session that isn't marked stale still has the right answers. That covers the routes that haven't been shown, and what the search records as being in its way. Also that a closure or a raised wait that's on none of a session's routes leaves it alone, and that a lowered wait marks it just when it's at a link that the traveler could use, or a shop that then fits.
+- Against a slow model, on thousands of random terminals, with and without waits: that routes are the quickest, that the search finds every stop that fits, and that a session that isn't marked stale still has the right answers. That covers the routes that haven't been shown, and what the search records as being in its way. Also that a closure or a raised wait that's on none of a session's routes leaves it alone, and that a lowered wait marks it just when it's at a link that the traveler could use, or a shop that then fits, also as closures come and go.
 - Against that model, with small changes: that a session searches again whenever it has to, that small changes mark it just when they make the traveler late, lose an offer or pass a stop over, and that other batches mark it as they did.
 - Against that model, through the whole server: `spare`, and the text of routes and pages, with their wait legs, across batches, refreshes and new sessions.
 - On a simulated network and disk: that a waiting kiosk is woken and told of a batch, and that a batch is saved whole through crashes and power failures. Also that of two batches for the same version, just one takes effect.
 - Which ids the server names when it refuses a map, and the steps for renaming something that's closed.
 - The staff address: its replies, its start and its shutdown. On the built server, that 8 staff can sign in and commit while crowds of kiosks leave it short of files or memory.
-- The limits on a token's size, that a valid token signs in, that no token reaches the log or the disk, when guesses are limited, and the longest lines.
+- The limits on a token's size, that every message gives the right ones, that a valid token signs in, that no token reaches the log or the disk, when guesses are limited, and the longest lines.
 - Reading the map, the requests and `--quiet-seconds`, and the text of the other replies.
-- The largest maps and batches, the longest wait at every link and shop, 500 kiosks at once, a closure while kiosks that have no request waiting are searching again, `BYE full`, and a shutdown during searches, on the built server (test/largest.py).
+- On the built server (test/largest.py): the largest maps and batches, the longest wait at every link and shop, 500 kiosks at once, `BYE full`, and a shutdown during searches.
+- On the built server (test/memory.py): that a closure is saved and told within a second when the largest sessions fill every slot, on maps of several shapes.
+- On the built server (test/at_once.py): that a closure is confirmed and told within a second while 500 kiosks are in line to search, with or without requests waiting. Also that a stream of reports doesn't keep a request from being answered.
