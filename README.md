@@ -198,7 +198,7 @@ Two gaps apply to the rules below:
 - A session is marked stale if any of its stops, shown yet or not, is closed or has more than a small change of wait. With no quiet seconds, any change of that wait marks it.
 - It's also marked if something reopens that the search at its `OPEN` or `REFRESH` recorded as being in its way.
 - A stale session gives no directions until an `OPEN` or a `REFRESH`.
-- Waits mark a session for just three reasons: a larger change on a route that its searches recorded, a larger change downward, or what a new search finds after a small change. The last only marks a session that has asked for no page or route if the quickest way has got longer and is too late.
+- Waits mark a session for just three reasons: a larger change on a route that its searches recorded, a larger change downward, or what a new search finds after a small change. If the kiosk has asked for no page or route, the last marks it only when the quickest way has got longer and is too late.
 - When a session searches again after a small change, it keeps its trip, the stops that it has shown and the latest route that `ROUTE` gave. It still measures changes from its `OPEN` or `REFRESH`, and closing one of its earlier routes still marks it.
 - That new search marks the session if the quickest way to the gate, or that route as it was given, is in time with the waits of the search before, and isn't with the new ones. It also does if it leaves no time for an offered stop that was in time, or finds a stop that the pages have passed over. That the search is made when it has to be is only tested.
 - Of the stops that the latest search found, the pages give each one that's in the category and still in time, once, by added time and then by id. A page is full if more follow, and is never larger than was asked.

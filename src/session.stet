@@ -40,11 +40,11 @@ pub type Session {
   pub readonly is_stale: Bool = false,
   pub readonly listing: Listing? = none,
   pub readonly latest_route: Outline? = none,  // the last that ROUTE gave
-  behind_since: Moment? = none,  // when the first change came that it has yet to catch up with
+  offered: BitSet = BitSet(),  // the shops of every page and route so far
+  behind_since: Moment? = none,  // when the first change came that it has yet to search for
   checked: Conditions,  // the latest that it has caught up with
   found_shorter_queue: Bool = false,  // A search has shown that it could use a lowered wait.
-  offered: BitSet = BitSet(),  // the shops of every page and route so far
-  has_misled: Bool = false,  // A new search has shown that what the kiosk was sent won't do.
+  has_misled: Bool = false,  // A search has shown that what the kiosk was sent won't do.
 }
   // A session is for one trip, and once it's out of date, it stays so.
   claim every method { @trip == old @trip and (@is_stale or not old @is_stale) }

@@ -154,8 +154,6 @@ fn catch_up_for_request(edit kiosk: Kiosk, airport: Terminal) -> Snapshot {
   claim kiosk.is_on(airport) and kiosk.trip() == (old kiosk).trip()
 
   loop {
-    invariant kiosk.is_on(airport) and kiosk.trip() == (old kiosk).trip()
-
     snapshot = snapshots.latest(airport)
     if not kiosk.is_behind(snapshot.conditions) { return snapshot }
 

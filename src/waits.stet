@@ -36,10 +36,6 @@ pub fn Waits.changed_since(self, before: Waits, margin: Size) -> List<Serial> {
 
   var changed = List<Serial>()
   for number in 0..max(@blocks.size, before.blocks.size) {
-    invariant every serial: Serial {
-      changed.has(serial) == (serial < number * block_size and @differs_at(serial, before, margin))
-    }
-
     these = @block(number)
     those = before.block(number)
     if these == those { continue }
