@@ -95,6 +95,8 @@ pub fn Kiosk.respond(
   claim if succeeds { @trip() == trip_after((old self).trip(), request, airport) }
   claim if succeeds {
     @may_answer(request, result.answer, airport, snapshot.conditions, now)
+  } by {
+    cases request
   }
 
   // The conditions are noticed first. A kiosk that they affect is told, and gets no directions.
