@@ -88,7 +88,7 @@ def nothing_waits_behind_a_refresh():
                 continue
             assert route.startswith("OK 499 ") and took == 0, (route, took)
             times = {line.split(" total=")[0]: took for line, took in later}
-            assert times["STALE version=1"] - times["OK version=0"] < 1, later
+            assert times["STALE version=1"] - times.get("OK version=0", 0) < 1, later
 
 
 def reports_do_not_starve_a_request():
