@@ -95,8 +95,6 @@ pub fn Kiosk.respond(
   claim if succeeds { @trip() == trip_after((old self).trip(), request, airport) }
   claim if succeeds {
     @may_answer(request, result.answer, airport, snapshot.conditions, now)
-  } by {
-    cases request
   }
 
   // The conditions are noticed first. A kiosk that they affect is told, and gets no directions.
@@ -152,6 +150,10 @@ fn Kiosk.carry_out(
 ) -> Answer {
   proved require @is_on(airport)
   claim @is_on(airport)
+  claim if succeeds { @may_answer(request, result, airport, conditions, now) }
+  claim if fails Refusal(reason) {
+    @may_answer(request, :refused(reason), airport, conditions, now)
+  }
 
   match request {
     :open(kiosk_id, gate_id, boarding, needs) => {

@@ -310,7 +310,7 @@ pub fn Session.route_to_gate(edit self, airport: Terminal, conditions: Condition
   claim fails == (@is_stale or @search.direct_total is none)
   claim if @is_stale { fails :stale }
   claim @is_stale == old @is_stale and @listing == old @listing
-  claim if fails { identical(self, old self) }
+  claim if fails { identical(self, old self) and (@is_stale or fails :no_route) }
 
   way = @direct_route(airport, conditions)
   @latest_route = Outline(way)
