@@ -106,7 +106,7 @@ A wait is on top of the map's time, and `slow` doesn't lengthen it. A link's is 
 
 If a `COMMIT` with `if-version` gets `ERR unconfirmed` or no reply, it's safe to send again. `ERR changed` then means that some batch got there first, yours or a colleague's, and `CLOSURES` and `WAITS` show how things stand. Without `if-version`, a repeat is a new batch, so it undoes what anyone else has done to its ids in between.
 
-When a batch affects a session, the server sends `STALE version=n` between replies, once. `FIND`, `MORE` and `ROUTE` then get `ERR stale` until a `REFRESH` or an `OPEN`, even one that was already waiting for its answer. A reply that's already being sent may finish. An `OPEN` or a `REFRESH` that's under way may answer with the older version, and `STALE` then follows at once. Batches that land together and cancel out needn't mark a session. A wait affects a session if it changes on one of its routes, or is lowered somewhere that this traveler could use, by more than `--quiet-seconds`.
+A closure affects a session if it's on one of its routes or at one of its stops, shown yet or not. When a batch affects a session, the server sends `STALE version=n` between replies, once. `FIND`, `MORE` and `ROUTE` then get `ERR stale` until a `REFRESH` or an `OPEN`, even one that was already waiting for its answer. A reply that's already being sent may finish. An `OPEN` or a `REFRESH` that's under way may answer with the older version, and `STALE` then follows at once. Batches that land together and cancel out needn't mark a session. A wait affects a session if it changes on one of its routes, or is lowered somewhere that this traveler could use, by more than `--quiet-seconds`.
 
 | Reason | Meaning |
 |-|-|
@@ -143,8 +143,8 @@ A session is still marked by:
 - A larger change, a closure or a reopening, as without the option. Its routes include any that a small change has replaced.
 - A small change after which no way to the gate is in time, if the quickest was before. That holds even if the kiosk has only sent `OPEN`.
 - A small change after which the latest route that `ROUTE` gave is too late, if it was in time before and is walked just as it was given. This and the last are judged as leaving now, so the clock alone marks nothing, and nor does making a late route later.
-- A small change that leaves no time for a stop that it has offered, on a page or by `ROUTE`.
-- A small change after which its pages would have passed over a stop: one that fits and hasn't been shown now comes before one that has, or the pages had ended.
+- A small change that leaves no time for a stop that was still in time, and that a page or a `ROUTE` has offered since the `OPEN` or `REFRESH`.
+- A small change after which the latest `FIND`'s pages would have passed over a stop: one that fits and hasn't been shown now comes before one that has and still fits, or the pages had ended.
 
 Otherwise a time or a route that's already on the screen isn't corrected. It can be out by up to twice N for each queue that it meets, and a quicker route may have taken its place, so keep N well under the margin that travelers leave.
 
