@@ -59,6 +59,27 @@ test "the server doesn't start on a bad map" {
   })
 }
 
+test "a second server on the same data exits with 3, and the first carries on" {
+  with_server(() => {
+    _ = refusal("--listen 127.0.0.1:8099 --map map.json", exit_code: 3)
+    sign_in("ann")
+    expect send("ann", "COMMIT close=lift") == "OK version=1"
+  })
+}
+
+fn has_folder(path: Str) -> Bool {
+  scenarios.main_host().edit_disk(disk => disk.folders.has(path))
+}
+
+test "with DATA_THERE set, the server doesn't start without its data, and makes no folder" {
+  files: List<(Str, [u8])> = [("map.json", sample.map_json)]
+  scenarios.run(main, autostart: false, settings: [tokens, "DATA_THERE=1"], files: files, () => {
+    expect has_folder("data")  // A scene begins with this one, so the server is given another.
+    expect refusal("{arguments} --data missing").contains("DATA_THERE")
+    expect not has_folder("missing")
+  })
+}
+
 // ## Connections
 
 test "a line that isn't a request closes the connection, and later lines aren't run" {
@@ -108,6 +129,15 @@ test "a silent client is dropped after a quarter of an hour" {
     expect receive("client") == ""
     wait(2m, jumps: 2)
     expect receive("client") == "BYE idle"
+  })
+}
+
+test "a kiosk that stops in the middle of a line is dropped after 30 seconds" {
+  with_server(() => {
+    began = Clock.now()
+    reply = write_bytes("kiosk", "REF", 1m)
+    expect reply.bytes() == "BYE idle\n" and reply.is_closed()
+    expect 30s <= Clock.now() - began < 31s
   })
 }
 
@@ -457,6 +487,18 @@ test "a public address that guesses too often is told to try later, but only for
   })
 }
 
+test "a kiosk that signs in as staff loses its session, and can only make staff's requests" {
+  with_server(() => {
+    expect open("client", "k-plaza A1", 1h).starts_with("OK version=0 total=125 ")
+    sign_in("client")
+    expect send("client", "COMMIT close=a-belt") == "OK version=1"
+    expect receive("client") == ""
+    expect send("client", "WAITS") == "OK 0 version=1"
+    reply = write_bytes("client", "ROUTE\n", 1s)
+    expect reply.bytes() == "ERR syntax\n" and reply.is_closed()
+  })
+}
+
 test "a kiosk can't list the closures" {
   with_server(() => {
     _ = open("kiosk", "k-plaza A1", 1h)
@@ -661,6 +703,15 @@ test "a batch with a mistaken wait changes nothing, but the same wait twice is f
   })
 }
 
+test "a mistake in a batch's closures or reopenings is reported before one in its waits" {
+  with_server(() => {
+    sign_in("ann")
+    expect send("ann", "COMMIT wait=nowhere:5 close=lift reopen=lift") == "ERR conflict lift"
+    expect send("ann", "COMMIT wait=lift:5 wait=lift:6 reopen=nowhere") == "ERR unknown_id nowhere"
+    expect send("ann", "WAITS") == "OK 0 version=0"
+  })
+}
+
 test "a malformed wait is a syntax error, and a kiosk can neither set nor list waits" {
   with_server(() => {
     for i, words in [
@@ -846,6 +897,24 @@ test "a wait whose id has left the map stops the start, and if it's retired can 
   })
 }
 
+test "a retired closure and wait apply again when their ids return to the map" {
+  var file = json.decode_strict<MapFile>(sample_without_beans())
+  file.links.retain(link => link.id != "a-belt")
+  file.retired = ["beans", "a-belt"]
+  with_server(() => {
+    sign_in("ann")
+    expect send("ann", "COMMIT close=beans wait=a-belt:20") == "OK version=1"
+
+    restart_on(json.encode(file))
+    expect open("during", "k-plaza A1", 1h).starts_with("OK version=1 total=170 ")
+    expect send("during", "ROUTE beans") == "ERR unknown_shop"
+
+    restart_on(sample.map_json)
+    expect open("after", "k-plaza A1", 1h).starts_with("OK version=1 total=145 ")
+    expect send("after", "ROUTE beans") == "ERR no_stop"
+  })
+}
+
 test "something that's closed can be renamed as README.md says, and is never offered" {
   with_server(() => {
     sign_in("before")
@@ -952,6 +1021,20 @@ test "a batch marks just the sessions that it affects, and those give no directi
     expect receive("wheels") == "STALE version=2"
     expect receive("walker") == ""
     expect send("wheels", "REFRESH").starts_with("OK version=2 total=400 ")
+  })
+}
+
+test "a stale session is refused before its shop is looked up, and can refresh with no way left" {
+  with_server(() => {
+    _ = open("kiosk", "k-plaza A1", 1h)
+    sign_in("ann")
+    expect news_of("close=a1-way") == "STALE version=1"
+    expect send("kiosk", "ROUTE tea") == "ERR stale"
+    expect send("kiosk", "REFRESH") == "OK version=1 total=none"
+    expect send("kiosk", "FIND 5") == "OK 0 end"
+    expect send("kiosk", "ROUTE tea") == "ERR unknown_shop"
+    expect send("kiosk", "END") == "OK"
+    expect send("kiosk", "REFRESH") == "ERR no_session"
   })
 }
 
