@@ -132,73 +132,6 @@ test "closing something, or raising its wait, affects a search exactly when one 
   }
 }
 
-// What a session makes of a batch, once it has searched if it has to.
-fn is_affected(search: Search, quiet: QuietSeconds, airport: Terminal, world: model.World) -> Bool {
-  conditions = world.conditions()
-  search.is_affected_beyond(quiet, search, conditions)
-    or (search.may_have_shorter_queue(quiet, search.counted, conditions)
-      and search.finds_shorter_queue(quiet, airport, conditions))
-}
-
-// Whether lowering the wait at an id that's on none of the routes may interrupt the traveler.
-fn is_of_use(lowered: model.World, id: Str) -> Bool {
-  if lowered.file.shops.any(shop => shop.id == id) {
-    return lowered.stops().any(((_, stop, _)) => stop == id)
-  }
-
-  lowered.walking_time(id) is not none
-}
-
-test "a lowered wait affects a search just at a link that can be used, or a shop that then fits" {
-  var rng = random.new(6), affected = 0, unaffected = 0
-  closes_more = each(false, true)
-  for _ in 0..1_000 {
-    var world = model.random_world(edit rng, has_waits: true)
-    airport = world.file.to_terminal()
-    search = Search(airport, world.trip(airport), world.conditions(), Moment.epoch())
-
-    // What's closed after the search, without affecting it, may cut a queue off.
-    for id in model.closable_ids(world.file) {
-      if closes_more and rng.below(2) == 0 and not search.watches(airport.serials[id]) {
-        world.closed.add(id)
-      }
-    }
-
-    for id, seconds in world.waits {
-      var lowered = copy world
-      lowered.set_wait(id, rng.below(seconds))
-      is_marked = is_affected(search, 0, airport, lowered)
-      expect is_marked == is_of_use(lowered, id)
-      if is_marked { affected += 1 } else { unaffected += 1 }
-    }
-  }
-
-  expect affected > 1_000 and unaffected > 1_000
-}
-
-test "beyond the quiet seconds, a batch affects a search just as it would without its small changes" {
-  var rng = random.new(7), affected = 0, spared = 0
-  for _ in 0..5_000 {
-    opened = model.random_world(edit rng, has_waits: true)
-    airport = opened.file.to_terminal()
-    search = Search(airport, opened.trip(airport), opened.conditions(), Moment.epoch())
-    quiet: QuietSeconds = rng.below(8)
-
-    var world = copy opened
-    ids = model.closable_ids(world.file)
-    for id in ids {
-      if rng.below(ids.size) < 3 { world.set_wait(id, rng.below(2) * rng.below(12)) }
-      if rng.below(ids.size) == 0 and not world.closed.add(id) { world.closed.swap_remove(id) }
-    }
-
-    is_marked = is_affected(search, quiet, airport, world)
-    expect is_marked == is_affected(search, 0, airport, world.without_small_changes(opened, quiet))
-    if is_marked { affected += 1 } else if is_affected(search, 0, airport, world) { spared += 1 }
-  }
-
-  expect affected > 500 and spared > 200
-}
-
 test "a search that replaces others has the right answers, and watches just their routes and its own" {
   var rng = random.new(8), replaced = 0
   for _ in 0..300 {

@@ -3,6 +3,126 @@ import ./model
 import ./sample
 import ./waits { Waits }
 
+// Catches up if it has to, as a kiosk does. Returns whether the session has just been marked.
+fn Session.hear(
+  edit self,
+  airport: Terminal,
+  world: model.World,
+  now: Moment = Moment.epoch(),
+) -> Bool {
+  conditions = world.conditions()
+  if @is_behind(conditions) { self = @caught_up(airport, conditions, now) }
+  has_gone_stale = @notice(airport, conditions)
+  expect not @is_behind(conditions)
+  has_gone_stale
+}
+
+fn is_marked(take session: Session, airport: Terminal, world: model.World) -> Bool {
+  session.hear(airport, world)
+}
+
+// ## Lowered waits
+
+// Whether lowering the wait at an id that's on none of the routes may interrupt the traveler.
+fn is_of_use(lowered: model.World, id: Str) -> Bool {
+  if lowered.file.shops.any(shop => shop.id == id) {
+    return lowered.stops().any(((_, stop, _)) => stop == id)
+  }
+
+  lowered.walking_time(id) is not none
+}
+
+test "a lowered wait marks a session just at a link that can be used, or a shop that then fits" {
+  var rng = random.new(6), affected = 0, unaffected = 0
+  closes_more = each(false, true)
+  for _ in 0..1_000 {
+    var world = model.random_world(edit rng, has_waits: true)
+    airport = world.file.to_terminal()
+    session = Session(airport, world.trip(airport), world.conditions(), Moment.epoch())
+
+    // What's closed after the search, without affecting it, may cut a queue off.
+    for id in model.closable_ids(world.file) {
+      if closes_more and rng.below(2) == 0 and not session.search.watches(airport.serials[id]) {
+        world.closed.add(id)
+      }
+    }
+
+    for id, seconds in world.waits {
+      var lowered = copy world
+      lowered.set_wait(id, rng.below(seconds))
+      was_marked = is_marked(session, airport, lowered)
+      expect was_marked == is_of_use(lowered, id)
+      if was_marked { affected += 1 } else { unaffected += 1 }
+    }
+  }
+
+  expect affected > 1_000 and unaffected > 1_000
+}
+
+test "what a session found out about a queue that was cut off never changes what marks it later" {
+  set_time_limit(120s)
+  var rng = random.new(12), searched = 0, marked_later = 0
+  for _ in 0..3_000 {
+    var world = model.random_world(edit rng, has_waits: true)
+    airport = world.file.to_terminal()
+    opened = Session(airport, world.trip(airport), world.conditions(), Moment.epoch())
+    var session = copy opened, has_searched = false
+    off_routes = model.closable_ids(world.file).filter(id => {
+      not opened.search.watches(airport.serials[id]) and not world.closed.has(id)
+    })
+
+    world.closed.extend(off_routes.filter(id => world.wait(id) == 0))
+    for _ in 0..24 {
+      id = rng.choice(off_routes) else break
+      if rng.below(4) > 0 {
+        world.set_wait(id, rng.below(world.wait(id) + 2))
+      } else if not world.closed.add(id) {
+        world.closed.swap_remove(id)
+      }
+
+      is_behind = session.is_behind(world.conditions())
+      expect session.hear(airport, world) == is_marked(opened, airport, world)
+      if is_behind { searched += 1 }
+      if session.is_stale {
+        if has_searched { marked_later += 1 }
+        break
+      }
+
+      has_searched = has_searched or is_behind
+    }
+  }
+
+  expect searched > 200 and marked_later > 50
+}
+
+// ## Small changes of wait
+
+test "beyond the quiet seconds, a batch marks a session just as it would without its small changes" {
+  var rng = random.new(7), affected = 0, spared = 0
+  for _ in 0..5_000 {
+    opened = model.random_world(edit rng, has_waits: true)
+    airport = opened.file.to_terminal()
+    trip = opened.trip(airport)
+    quiet: QuietSeconds = rng.below(8)
+    strict = Session(airport, trip, opened.conditions(), Moment.epoch())
+    var session = Session(airport, trip, opened.conditions(), Moment.epoch(), quiet)
+
+    var world = copy opened
+    ids = model.closable_ids(world.file)
+    for id in ids {
+      if rng.below(ids.size) < 3 { world.set_wait(id, rng.below(2) * rng.below(12)) }
+      if rng.below(ids.size) == 0 and not world.closed.add(id) { world.closed.swap_remove(id) }
+    }
+
+    // It hears after boarding time, when small changes can't make its traveler late.
+    was_marked = session.hear(airport, world, now: trip.boarding + 1s)
+    expect was_marked == is_marked(strict, airport, world.without_small_changes(opened, quiet))
+    if was_marked { affected += 1 } else if is_marked(strict, airport, world) { spared += 1 }
+  }
+
+  expect affected > 500 and spared > 200
+}
+
 // What a kiosk has been sent, as ids. `shown` and `has_ended` are of its latest FIND, and `route`
 // of its latest ROUTE.
 data Screen {
@@ -196,18 +316,6 @@ fn ids_on_routes(take session: Session, world: model.World) -> List<Text> {
   routes.flat_map(ids_on)
 }
 
-fn Session.hear(edit self, airport: Terminal, world: model.World) -> Bool {
-  conditions = world.conditions()
-  if @is_behind(conditions) { self = @caught_up(airport, conditions, Moment.epoch()) }
-  has_gone_stale = @notice(airport, conditions)
-  expect not @is_behind(conditions)
-  has_gone_stale
-}
-
-fn is_marked(take session: Session, airport: Terminal, world: model.World) -> Bool {
-  session.hear(airport, world)
-}
-
 test "after small changes, another batch marks a session as before, and on any route it has had" {
   set_time_limit(120s)
   var rng = random.new(10), on_later_routes = 0
@@ -244,40 +352,4 @@ test "after small changes, another batch marks a session as before, and on any r
   }
 
   expect on_later_routes > 50
-}
-
-test "what a session found out about a queue that was cut off never changes what marks it later" {
-  set_time_limit(120s)
-  var rng = random.new(12), searched = 0, marked_later = 0
-  for _ in 0..3_000 {
-    var world = model.random_world(edit rng, has_waits: true)
-    airport = world.file.to_terminal()
-    opened = Session(airport, world.trip(airport), world.conditions(), Moment.epoch())
-    var session = copy opened, has_searched = false
-    off_routes = model.closable_ids(world.file).filter(id => {
-      not opened.search.watches(airport.serials[id]) and not world.closed.has(id)
-    })
-
-    world.closed.extend(off_routes.filter(id => world.wait(id) == 0))
-    for _ in 0..24 {
-      id = rng.choice(off_routes) else break
-      if rng.below(4) > 0 {
-        world.set_wait(id, rng.below(world.wait(id) + 2))
-      } else if not world.closed.add(id) {
-        world.closed.swap_remove(id)
-      }
-
-      is_behind = session.is_behind(world.conditions())
-      expect session.hear(airport, world) == is_marked(opened, airport, world)
-      if is_behind { searched += 1 }
-      if session.is_stale {
-        if has_searched { marked_later += 1 }
-        break
-      }
-
-      has_searched = has_searched or is_behind
-    }
-  }
-
-  expect searched > 200 and marked_later > 50
 }
