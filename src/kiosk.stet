@@ -1,5 +1,5 @@
 // Carries out a kiosk's requests. A kiosk serves one traveler at a time, so its session is kept
-// with its connection.
+// with its connection. What a batch means for that session is decided in staleness.stet.
 import cores
 import runtime
 import tasks
@@ -61,7 +61,7 @@ pub fn Kiosk.catch_up(edit self, airport: Terminal, conditions: Conditions) {
 pub fn Kiosk.goes_stale(self, conditions: Conditions) -> Bool {
   claim result == @is_newly_affected_by(conditions)
 
-  @session is some(current) and not current.is_stale and current.must_be_marked(conditions)
+  @session is some(current) and current.goes_stale(conditions)
 }
 
 // Returns true if the session has just gone out of date.

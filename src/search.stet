@@ -3,8 +3,10 @@
 // A node of the graph is a Position and not a place, since where a traveler can go next depends on
 // their clearance. One search goes out from the kiosk and another back from the gate, so a shop's
 // time is the sum of two lookups.
+//
+// A search also records what its answers depend on. staleness.stet holds batches against that.
 import graph { Network, ShortestPath, ShortestPaths }
-import ./conditions { Conditions, QuietSeconds }
+import ./conditions { Conditions }
 import ./route { Step }
 import ./terminal { Position, Serial, Shop, Terminal }
 import ./trip { Trip }
@@ -13,7 +15,7 @@ const kiosk_node = 0
 
 // A wait that the traveler could meet at the node `from`, and go on from at `to`. It can only do
 // them any good by falling below `limit`.
-data Queue { serial: Serial, limit: u32, from: u32, to: u32 }
+pub data Queue { serial: Serial, limit: u32, from: u32, to: u32 }
 
 // All that the traveler can reach. `seconds` and `links` have an item for each edge.
 data Reach {
@@ -86,8 +88,10 @@ pub type Search {
   from_kiosk: ShortestPaths,
   to_gate: ShortestPaths,
   edge_links: List<Serial>,
-  blocked_by: Set<Serial>,  // the closed links and shops that it would otherwise have tried
-  queues: List<Queue>,  // those on some way to the gate, and those that keep a stop from fitting
+  // The closed links and shops that it would otherwise have tried.
+  pub readonly blocked_by: Set<Serial>,
+  // The queues on some way to the gate, and those that keep a stop from fitting.
+  pub readonly queues: List<Queue>,
   is_used: List<Bool>,  // by serial, whether it's on any of its routes, or of those it replaced
   // The stops that there was time for, by added time and then by id.
   pub readonly stops: List<Stop> = [],
@@ -182,6 +186,11 @@ pub fn Search.again(self, airport: Terminal, conditions: Conditions) -> Search {
   Search { ..search, is_used }
 }
 
+// The search that it would have been, with the same waits, if these had been closed.
+pub fn Search.with_closures(self, airport: Terminal, closed: Frozen<Set<Serial>>) -> Search {
+  Search(airport, @trip, Conditions { ..@counted, closed }, @made_at)
+}
+
 fn either(these: [Bool], those: [Bool]) -> List<Bool> {
   proved require these.size == those.size
 
@@ -209,102 +218,6 @@ fn mark_links(edit is_used: List<Bool>, paths: ShortestPaths, edge_links: [Seria
       node = previous
     }
   }
-}
-
-// Whether any of the routes is now closed or has a different wait, or there might be a better one,
-// since something has reopened or has a shorter wait.
-pub fn Search.is_affected_by(self, conditions: Conditions) -> Bool {
-  @is_affected_beyond(0, self, conditions) or @may_have_shorter_queue(0, @counted, conditions)
-}
-
-// Whether it's plainly affected, passing over each wait that's within `quiet` of what the search
-// `first` counted. That is this search or one that it replaced, and it also judges what happens off
-// the routes.
-pub fn Search.is_affected_beyond(
-  self,
-  quiet: QuietSeconds,
-  first: Search,
-  conditions: Conditions,
-) -> Bool {
-  claim result
-    == (first.was_blocked_outside(conditions.closed)
-      or (any serial in conditions.closed { @watches(serial) })
-      or @watches_new_wait(quiet, first, conditions)
-      or first.has_shorter_queue(quiet, conditions))
-
-  not conditions.closed.has_all(first.blocked_by)
-    or conditions.closed.any(serial => @watches(serial))
-    or @uses_new_wait(quiet, first, conditions)
-    or first.has_shorter_queue(quiet, conditions)
-}
-
-fn Search.uses_new_wait(self, quiet: QuietSeconds, first: Search, conditions: Conditions) -> Bool {
-  claim result == @watches_new_wait(quiet, first, conditions)
-
-  first.larger_changes(quiet, conditions).any(serial => {
-    @watches(serial) and conditions.wait_at(serial) != @counted.wait_at(serial)
-  })
-}
-
-// Where the wait is further than `quiet` from the one that it counted.
-fn Search.larger_changes(self, quiet: QuietSeconds, conditions: Conditions) -> List<Serial> {
-  conditions.waits.changed_since(@counted.waits, quiet)
-}
-
-// Whether a wait has been lowered, by more than `quiet`, where it might give a quicker route or let
-// a stop fit. It only tries the way that it knows by one such queue, and that may have been closed.
-pub fn Search.has_shorter_queue(self, quiet: QuietSeconds, conditions: Conditions) -> Bool {
-  claim if result { @counts_more_than(quiet, conditions) }
-
-  if not @has_fallen(quiet, conditions) { return false }
-  queue = @queues.first_where(each => @is_shorter(each, quiet, conditions)) else return false
-  there = @from_kiosk.path(queue.from) else panic("a queue can be reached")
-  onward = @to_gate.path(queue.to) else panic("a queue has a way to the gate")
-  (there.edges + onward.edges).all(edge => not conditions.closed.has(@edge_links[edge]))
-}
-
-// Whether `finds_shorter_queue` might be true, given that it wasn't with the conditions `checked`.
-// A queue that was of no use then stays so, until it falls further or something reopens.
-pub fn Search.may_have_shorter_queue(
-  self,
-  quiet: QuietSeconds,
-  checked: Conditions,
-  conditions: Conditions,
-) -> Bool {
-  if not @has_fallen(quiet, conditions) { return false }
-  has_reopened = not conditions.closed.has_all(checked.closed)
-  @queues.any(queue => {
-    @is_shorter(queue, quiet, conditions)
-      and (has_reopened or conditions.wait_at(queue.serial) < checked.wait_at(queue.serial))
-  })
-}
-
-// Like `has_shorter_queue`, but searches the map for any way that's still open.
-pub fn Search.finds_shorter_queue(
-  self,
-  quiet: QuietSeconds,
-  airport: Terminal,
-  conditions: Conditions,
-) -> Bool {
-  claim if result { @counts_more_than(quiet, conditions) }
-
-  again = Search(airport, @trip, Conditions { ..@counted, closed: conditions.closed }, @made_at)
-  again.queues.any(queue => @is_shorter(queue, quiet, conditions))
-}
-
-// This is seldom so, and is quicker to tell than going through the queues.
-fn Search.has_fallen(self, quiet: QuietSeconds, conditions: Conditions) -> Bool {
-  @larger_changes(quiet, conditions).any(serial => @has_fallen_at(serial, quiet, conditions))
-}
-
-fn Search.has_fallen_at(self, serial: Serial, quiet: QuietSeconds, conditions: Conditions) -> Bool {
-  conditions.wait_at(serial) + quiet < @counted.wait_at(serial)
-}
-
-fn Search.is_shorter(self, queue: Queue, quiet: QuietSeconds, conditions: Conditions) -> Bool {
-  @has_fallen_at(queue.serial, quiet, conditions)
-    and conditions.wait_at(queue.serial) < queue.limit
-    and not conditions.closed.has(queue.serial)
 }
 
 // Whether this link or shop is on one of its routes, so that closing it would affect the search.
@@ -338,48 +251,18 @@ pub fn Search.steps_by(self, stop: Stop) -> List<Step> {
   @steps_of(there) + [Step.shop(stop.shop)] + @steps_of(onward).reversed()
 }
 
+// The links of its quickest way from the kiosk to a queue, and from there to the gate.
+pub fn Search.links_around(self, queue: Queue) -> List<Serial> {
+  there = @from_kiosk.path(queue.from) else panic("a queue can be reached")
+  onward = @to_gate.path(queue.to) else panic("a queue has a way to the gate")
+  (there.edges + onward.edges).map(edge => @edge_links[edge])
+}
+
 fn Search.steps_of(self, path: ShortestPath) -> List<Step> {
   path.edges.map(edge => Step.link(@edge_links[edge]))
 }
 
 // ## The rules, as the claims state them
-
-// It was turned away by something that isn't among these closures.
-pub spec fn Search.was_blocked_outside(self, closed: Set<Serial>) -> Bool {
-  any serial in @blocked_by { not closed.has(serial) }
-}
-
-// A wait on one of its routes isn't the one that it counted, and has had more than a small change
-// since the search `first`.
-pub spec fn Search.watches_new_wait(
-  self,
-  quiet: Int,
-  first: Search,
-  conditions: Conditions,
-) -> Bool {
-  any serial: Serial {
-    @watches(serial)
-      and conditions.wait_at(serial) != @counted.wait_at(serial)
-      and not first.sees_small_change(quiet, serial, conditions)
-  }
-}
-
-// The wait is within `quiet` seconds, up or down, of the one that it counted.
-pub spec fn Search.sees_small_change(
-  self,
-  quiet: Int,
-  serial: Serial,
-  conditions: Conditions,
-) -> Bool {
-  @counted.wait_at(serial) - quiet <= conditions.wait_at(serial) <= @counted.wait_at(serial) + quiet
-}
-
-// Some wait is now shorter than the one that it counted, by more than `quiet`.
-pub spec fn Search.counts_more_than(self, quiet: Int, conditions: Conditions) -> Bool {
-  any serial: Serial {
-    conditions.wait_at(serial) + quiet < @counted.wait_at(serial)
-  }
-}
 
 // A stop adds what its route takes, less the visit, the shop's wait and the direct route.
 spec fn Stop.adds_to(self, direct: Int, airport: Terminal) -> Bool {

@@ -8,7 +8,7 @@ part pages, staleness
 import bitset { BitSet }
 import ./conditions { Conditions, QuietSeconds }
 import ./route { Activity, Outline, Route, Step }
-import ./search { Search, Stop, is_in_order }
+import ./search { Queue, Search, Stop, is_in_order }
 import ./terminal { Serial, Shop, Terminal }
 import ./trip { Trip }
 

@@ -1,5 +1,16 @@
-// What a batch means for a session.
+// What a batch means for a session. There are three possibilities:
+//
+// - The session `goes_stale`, which takes no search to tell. `notice` marks it, and its kiosk
+//   hears.
+// - It `is_behind`, and has to search before it gives another answer. `caught_up` does that, and
+//   what it finds may make the session go stale after all.
+// - Neither, and its answers stand.
+//
+// A change of wait is measured from the session's first search. It's small if it's within the quiet
+// seconds, and otherwise it's larger.
 part of session
+
+// ## Going stale
 
 // Marks the session as out of date if the conditions affect it. Returns true if that's news. Call
 // it with the latest conditions before asking for directions.
@@ -43,8 +54,8 @@ pub fn Session.notice(edit self, airport: Terminal, conditions: Conditions) -> B
   }
 
   // A wait that's raised elsewhere, or set to what it was, is never the cause.
-  claim if result and not @search.watches_new_wait(@quiet_seconds, @first_search, conditions) {
-    @first_search.counts_more_than(@quiet_seconds, conditions)
+  claim if result and not @minds_wait_on_routes(conditions) {
+    @has_larger_fall(conditions)
       or @found_shorter_queue
       or @has_misled
       or @minds_closures(conditions)
@@ -55,18 +66,99 @@ pub fn Session.notice(edit self, airport: Terminal, conditions: Conditions) -> B
     @found_shorter_queue or @has_misled or @minds_closures(conditions)
   }
 
-  if @is_stale { return false }
-  @is_stale = @must_be_marked(conditions)
-  @is_stale
+  if not @goes_stale(conditions) { return false }
+  @is_stale = true
+  true
 }
 
-pub fn Session.must_be_marked(self, conditions: Conditions) -> Bool {
-  claim result == @is_affected_by(conditions)
+// Whether `notice` would return true.
+pub fn Session.goes_stale(self, conditions: Conditions) -> Bool {
+  claim result == (not @is_stale and @is_affected_by(conditions))
 
+  if @is_stale { return false }
   @has_misled
     or @found_shorter_queue
-    or @search.is_affected_beyond(@quiet_seconds, @first_search, conditions)
+    or has_reopening_for(@first_search, conditions)
+    or has_closure_on_routes(@search, conditions)
+    or @has_larger_change_on_routes(conditions)
+    or @knows_way_to_lowered_wait(conditions)
 }
+
+fn has_reopening_for(search: Search, conditions: Conditions) -> Bool {
+  not conditions.closed.has_all(search.blocked_by)
+}
+
+fn has_closure_on_routes(search: Search, conditions: Conditions) -> Bool {
+  conditions.closed.any(serial => search.watches(serial))
+}
+
+fn Session.has_larger_change_on_routes(self, conditions: Conditions) -> Bool {
+  claim result == @minds_wait_on_routes(conditions)
+
+  changed_waits(@first_search, @quiet_seconds, conditions).any(serial => {
+    @search.watches(serial) and conditions.wait_at(serial) != @search.counted.wait_at(serial)
+  })
+}
+
+// Where the wait is further than `quiet` from the one that the search counted.
+fn changed_waits(search: Search, quiet: QuietSeconds, conditions: Conditions) -> List<Serial> {
+  conditions.waits.changed_since(search.counted.waits, quiet)
+}
+
+// ## Lowered waits
+//
+// A wait that falls off the routes might give a quicker one, or let a stop fit, but only if the
+// traveler can still get to it. The first search knows one way there. If that has been closed
+// since, it takes a check, which is another search, to tell whether there's a second.
+
+// It only tries the first such wait, and leaves the others to a check.
+fn Session.knows_way_to_lowered_wait(self, conditions: Conditions) -> Bool {
+  claim if result { @has_larger_fall(conditions) }
+
+  if not has_any_fallen(@first_search, @quiet_seconds, conditions) { return false }
+  queue = @first_search.queues.first_where(each => @is_lowered(each, conditions)) else return false
+  @first_search.links_around(queue).all(link => not conditions.closed.has(link))
+}
+
+// A wait that was of no use at the last check stays so, until it falls further or something
+// reopens.
+fn Session.has_lowered_wait_to_check(self, conditions: Conditions) -> Bool {
+  if not has_any_fallen(@first_search, @quiet_seconds, conditions) { return false }
+  has_reopened = not conditions.closed.has_all(@checked.closed)
+  @first_search.queues.any(queue => {
+    @is_lowered(queue, conditions)
+      and (has_reopened or conditions.wait_at(queue.serial) < @checked.wait_at(queue.serial))
+  })
+}
+
+// Searches the map. Returns true if there's any open way to one of them.
+fn Session.check_lowered_waits(self, airport: Terminal, conditions: Conditions) -> Bool {
+  claim if result { @has_larger_fall(conditions) }
+
+  reachable = @first_search.with_closures(airport, conditions.closed)
+  reachable.queues.any(queue => @is_lowered(queue, conditions))
+}
+
+fn Session.is_lowered(self, queue: Queue, conditions: Conditions) -> Bool {
+  has_fallen(@first_search, queue.serial, @quiet_seconds, conditions)
+    and could_help(queue, conditions)
+}
+
+fn could_help(queue: Queue, conditions: Conditions) -> Bool {
+  conditions.wait_at(queue.serial) < queue.limit and not conditions.closed.has(queue.serial)
+}
+
+// This is seldom so, and is quicker to tell than going through the queues.
+fn has_any_fallen(search: Search, quiet: QuietSeconds, conditions: Conditions) -> Bool {
+  changed_waits(search, quiet, conditions)
+    .any(serial => has_fallen(search, serial, quiet, conditions))
+}
+
+fn has_fallen(search: Search, serial: Serial, quiet: QuietSeconds, conditions: Conditions) -> Bool {
+  conditions.wait_at(serial) + quiet < search.counted.wait_at(serial)
+}
+
+// ## Catching up
 
 // Whether the conditions leave it unmarked, but it takes a search to be sure of that, or of its
 // answers. Then it has to be `caught_up` before it gives any.
@@ -80,14 +172,24 @@ pub fn Session.is_behind(self, conditions: Conditions) -> Bool {
     }
   }
 
-  if @is_stale or @must_be_marked(conditions) { return false }
+  if @is_stale or @goes_stale(conditions) { return false }
   @behind_since is not none
-    or @may_have_shorter_queue(conditions)
-    or (@quiet_seconds > 0 and @search.is_affected_by(conditions))
+    or @has_lowered_wait_to_check(conditions)
+    or (@quiet_seconds > 0 and answers_may_differ(@search, conditions))
 }
 
-fn Session.may_have_shorter_queue(self, conditions: Conditions) -> Bool {
-  @first_search.may_have_shorter_queue(@quiet_seconds, @checked, conditions)
+// Whether a new search might give other answers than this one. Here no change is too small to
+// count.
+fn answers_may_differ(search: Search, conditions: Conditions) -> Bool {
+  if has_reopening_for(search, conditions) or has_closure_on_routes(search, conditions) {
+    return true
+  }
+
+  if changed_waits(search, 0, conditions).any(serial => search.watches(serial)) { return true }
+  has_any_fallen(search, 0, conditions)
+    and search.queues.any(
+      queue => has_fallen(search, queue.serial, 0, conditions) and could_help(queue, conditions)
+    )
 }
 
 // Call this before waiting for `caught_up`. While reports keep coming, that can take so long that
@@ -104,7 +206,7 @@ pub fn Session.fallen_behind(self, now: Moment) -> Session {
 pub fn Session.caught_up(self, airport: Terminal, conditions: Conditions, now: Moment) -> Session {
   proved require @is_on(airport)
   claim result.is_on(airport) and result.follows(self, conditions)
-  claim if result.found_shorter_queue { @first_search.counts_more_than(@quiet_seconds, conditions) }
+  claim if result.found_shorter_queue { @has_larger_fall(conditions) }
 
   // No traveler who could have reached the gate in time is left unable to.
   claim if @search.direct_total is some(before) and result.search.direct_total is some(after) {
@@ -151,8 +253,8 @@ pub fn Session.caught_up(self, airport: Terminal, conditions: Conditions, now: M
       and (@behind_since is not none or before <= @trip.seconds_left(now))
   }
 
-  found_shorter_queue = @may_have_shorter_queue(conditions)
-    and @first_search.finds_shorter_queue(@quiet_seconds, airport, conditions)
+  found_shorter_queue =
+    @has_lowered_wait_to_check(conditions) and @check_lowered_waits(airport, conditions)
   session = Session { ..self, behind_since: none, checked: conditions, found_shorter_queue }
   if @quiet_seconds == 0 { return session }
 
@@ -212,20 +314,39 @@ fn Session.has_passed_over(
 // it back is shorter by as much, or what the kiosk was sent won't do.
 pub spec fn Session.is_affected_by(self, conditions: Conditions) -> Bool {
   @minds_closures(conditions)
-    or @search.watches_new_wait(@quiet_seconds, @first_search, conditions)
-    or @first_search.has_shorter_queue(@quiet_seconds, conditions)
+    or @minds_wait_on_routes(conditions)
+    or @knows_way_to_lowered_wait(conditions)
     or @found_shorter_queue
     or @has_misled
 }
 
 // Something on its routes is closed, or something that turned its first search away has reopened.
 spec fn Session.minds_closures(self, conditions: Conditions) -> Bool {
-  @first_search.was_blocked_outside(conditions.closed)
+  (any serial in @first_search.blocked_by { not conditions.closed.has(serial) })
     or any serial in conditions.closed { @search.watches(serial) }
 }
 
+// A wait on one of its routes isn't the one that its search counted, and has had more than a small
+// change.
+spec fn Session.minds_wait_on_routes(self, conditions: Conditions) -> Bool {
+  any serial: Serial {
+    @search.watches(serial)
+      and conditions.wait_at(serial) != @search.counted.wait_at(serial)
+      and not @has_small_change(serial, conditions)
+  }
+}
+
+// The wait is within the quiet seconds, up or down, of the one that its first search counted.
 spec fn Session.has_small_change(self, serial: Serial, conditions: Conditions) -> Bool {
-  @first_search.sees_small_change(@quiet_seconds, serial, conditions)
+  first = @first_search.counted.wait_at(serial)
+  first - @quiet_seconds <= conditions.wait_at(serial) <= first + @quiet_seconds
+}
+
+// Some wait is shorter than the one that its first search counted, by more than the quiet seconds.
+spec fn Session.has_larger_fall(self, conditions: Conditions) -> Bool {
+  any serial: Serial {
+    conditions.wait_at(serial) + @quiet_seconds < @first_search.counted.wait_at(serial)
+  }
 }
 
 // It's the same session, and if it has quiet seconds, its search counts these waits. It still

@@ -1,6 +1,7 @@
 import random
 import ./model
 import ./sample
+import ./search { expect_right_answers, ids_used_by }
 import ./waits { Waits }
 
 // Catches up if it has to, as a kiosk does. Returns whether the session has just been marked.
@@ -19,6 +20,97 @@ fn Session.hear(
 
 fn is_marked(take session: Session, airport: Terminal, world: model.World) -> Bool {
   session.hear(airport, world)
+}
+
+// ## Whether a search still stands
+
+test "a search that isn't affected by a batch still has the right answers" {
+  var rng = random.new(2), unaffected = 0
+  for _ in 0..3_000 {
+    var world = model.random_world(edit rng)
+    airport = world.file.to_terminal()
+    trip = world.trip(airport)
+    search = Search(airport, trip, world.conditions(), Moment.epoch())
+    expect not answers_may_differ(search, world.conditions())
+
+    for id in model.closable_ids(world.file).filter(_ => rng.below(8) == 0) {
+      if not world.closed.add(id) { world.closed.swap_remove(id) }
+    }
+
+    if answers_may_differ(search, world.conditions()) { continue }
+    unaffected += 1
+    expect_right_answers(search, world)
+  }
+
+  expect unaffected > 1_000
+}
+
+test "a search that isn't affected as waits and closures come and go still has the right answers" {
+  var rng = random.new(5), unaffected = 0
+  for _ in 0..3_000 {
+    var world = model.random_world(edit rng, has_waits: true)
+    airport = world.file.to_terminal()
+    ids = model.closable_ids(world.file)
+    search = Search(airport, world.trip(airport), world.conditions(), Moment.epoch())
+    expect not answers_may_differ(search, world.conditions())
+
+    for _ in 0..4 {
+      for id in ids {
+        if rng.below(ids.size) == 0 { world.set_wait(id, rng.below(2) * rng.below(12)) }
+        if rng.below(ids.size) == 0 and not world.closed.add(id) { world.closed.swap_remove(id) }
+      }
+
+      if answers_may_differ(search, world.conditions()) { break }
+      unaffected += 1
+      expect_right_answers(search, world)
+    }
+  }
+
+  expect unaffected > 1_000
+}
+
+test "closing something, or raising its wait, affects a search exactly when one of its routes uses it" {
+  var rng = random.new(3)
+  has_waits = each(false, true)
+  for _ in 0..500 {
+    world = model.random_world(edit rng, has_waits)
+    airport = world.file.to_terminal()
+    search = Search(airport, world.trip(airport), world.conditions(), Moment.epoch())
+    used = ids_used_by(search, airport)
+    for id in model.closable_ids(world.file) {
+      var changed = copy world
+      changed.closed.add(id)
+      expect answers_may_differ(search, changed.conditions()) == used.has(id)
+
+      changed = copy world
+      changed.set_wait(id, world.wait(id) + 1)
+      expect answers_may_differ(search, changed.conditions()) == used.has(id)
+    }
+  }
+}
+
+test "a search that replaces others has the right answers, and watches just their routes and its own" {
+  var rng = random.new(8), replaced = 0
+  for _ in 0..300 {
+    var world = model.random_world(edit rng, has_waits: true)
+    airport = world.file.to_terminal()
+    ids = model.closable_ids(world.file)
+    var search = Search(airport, world.trip(airport), world.conditions(), Moment.epoch())
+    var used = Set.of(ids_used_by(search, airport))
+    for _ in 0..2 {
+      for id in ids { world.set_wait(id, rng.below(2) * rng.below(12)) }
+      search = search.again(airport, world.conditions())
+      expect_right_answers(search, world)
+      expect not answers_may_differ(search, world.conditions())
+
+      used_now = Set.of(ids_used_by(search, airport))
+      used.add_all(used_now)
+      replaced += used.size - used_now.size
+      expect ids.all(id => search.watches(airport.serials[id]) == used.has(id))
+    }
+  }
+
+  expect replaced > 100
 }
 
 // ## Lowered waits
