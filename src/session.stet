@@ -34,22 +34,19 @@ pub type Session {
   offered: BitSet = BitSet(),  // the shops of every page and route so far
   behind_since: Moment? = none,  // when the first change came that it has yet to search for
   checked: Conditions,  // the latest that it has caught up with
-  found_shorter_queue: Bool = false,  // A search has shown that it could use a lowered wait.
-  has_misled: Bool = false,  // A search has shown that what the kiosk was sent won't do.
+  was_found_stale: Bool = false,  // Catching up has shown that `notice` has to mark it.
 }
   // A session is for one trip, and once it's out of date, it stays so.
   claim every method { @trip == old @trip and (@is_stale or not old @is_stale) }
   // Only `caught_up` gives it another search.
   claim every method {
-    identical(@search, old @search)
-      and @has_misled == old @has_misled
-      and @found_shorter_queue == old @found_shorter_queue
+    identical(@search, old @search) and @was_found_stale == old @was_found_stale
   }
   claim every method { @offered.has_all(old @offered) }
   claim every method {
     identical(@first_search, old @first_search) and @quiet_seconds == old @quiet_seconds
   }
-  claim if @quiet_seconds == 0 { identical(@search, @first_search) and not @has_misled }
+  claim if @quiet_seconds == 0 { identical(@search, @first_search) }
   claim if @listing is some(listing) { listing.next <= @search.stops.size }
 
 pub fn Session.new(

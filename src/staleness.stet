@@ -1,7 +1,6 @@
 // What a batch means for a session. There are three possibilities:
 //
-// - The session `goes_stale`, which takes no search to tell. `notice` marks it, and its kiosk
-//   hears.
+// - The session `goes_stale`, which takes no search to tell. `notice` then marks it.
 // - It `is_behind`, and has to search before it gives another answer. `caught_up` does that, and
 //   what it finds may make the session go stale after all.
 // - Neither, and its answers stand.
@@ -55,15 +54,12 @@ pub fn Session.notice(edit self, airport: Terminal, conditions: Conditions) -> B
 
   // A wait that's raised elsewhere, or set to what it was, is never the cause.
   claim if result and not @minds_wait_on_routes(conditions) {
-    @has_larger_fall(conditions)
-      or @found_shorter_queue
-      or @has_misled
-      or @minds_closures(conditions)
+    @has_larger_fall(conditions) or @was_found_stale or @minds_closures(conditions)
   }
 
   // Nor are small changes in themselves, however many there are.
   claim if result and every serial: Serial { @has_small_change(serial, conditions) } {
-    @found_shorter_queue or @has_misled or @minds_closures(conditions)
+    @was_found_stale or @minds_closures(conditions)
   }
 
   if not @goes_stale(conditions) { return false }
@@ -76,8 +72,7 @@ pub fn Session.goes_stale(self, conditions: Conditions) -> Bool {
   claim result == (not @is_stale and @is_affected_by(conditions))
 
   if @is_stale { return false }
-  @has_misled
-    or @found_shorter_queue
+  @was_found_stale
     or has_reopening_for(@first_search, conditions)
     or has_closure_on_routes(@search, conditions)
     or @has_larger_change_on_routes(conditions)
@@ -111,7 +106,7 @@ fn changed_waits(search: Search, quiet: QuietSeconds, conditions: Conditions) ->
 // traveler can still get to it. The first search knows one way there. If that has been closed
 // since, it takes a check, which is another search, to tell whether there's a second.
 
-// It only tries the first such wait, and leaves the others to a check.
+// It only tries the first lowered wait, and leaves the others to a check.
 fn Session.knows_way_to_lowered_wait(self, conditions: Conditions) -> Bool {
   claim if result { @has_larger_fall(conditions) }
 
@@ -131,7 +126,7 @@ fn Session.has_lowered_wait_to_check(self, conditions: Conditions) -> Bool {
   })
 }
 
-// Searches the map. Returns true if there's any open way to one of them.
+// Searches the map. Returns true if there's any open way to a lowered wait.
 fn Session.check_lowered_waits(self, airport: Terminal, conditions: Conditions) -> Bool {
   claim if result { @has_larger_fall(conditions) }
 
@@ -200,36 +195,37 @@ pub fn Session.fallen_behind(self, now: Moment) -> Session {
   Session { ..self, behind_since: @behind_since else now }
 }
 
-// The session with a new search if it has quiet seconds, and its pages where they were. If the
-// traveler can use a shorter queue, or can't rely on what they've been sent, `notice` then marks
-// it.
+// The session once it has made the searches that it's behind with. Call `notice` afterward, to mark
+// it if they found it stale.
 pub fn Session.caught_up(self, airport: Terminal, conditions: Conditions, now: Moment) -> Session {
   proved require @is_on(airport)
   claim result.is_on(airport) and result.follows(self, conditions)
-  claim if result.found_shorter_queue { @has_larger_fall(conditions) }
+
+  // With no quiet seconds, it's found stale only if some wait has fallen.
+  claim if @quiet_seconds == 0 and result.was_found_stale { @has_larger_fall(conditions) }
 
   // No traveler who could have reached the gate in time is left unable to.
   claim if @search.direct_total is some(before) and result.search.direct_total is some(after) {
-    if before <= @trip.seconds_left(now) < after { result.has_misled }
+    if before <= @trip.seconds_left(now) < after { result.was_found_stale }
   }
 
   // Nor with a route on their screen that was in time, and now isn't.
   claim if @quiet_seconds > 0 and @latest_route is some(given) {
     before = given.total_with(@search.counted)
-    if before <= @trip.seconds_left(now) < given.total_with(conditions) { result.has_misled }
+    if before <= @trip.seconds_left(now) < given.total_with(conditions) { result.was_found_stale }
   }
 
   // No traveler is left with an offer that the new waits have made too late.
   claim every offer in @search.stops {
     if @offered.has(offer.shop) and @trip.has_time_for(offer.total, now) {
-      result.has_misled or any stop in result.search.stops {
+      result.was_found_stale or any stop in result.search.stops {
         stop.shop == offer.shop and @trip.has_time_for(stop.total, now)
       }
     }
   }
 
   // Nor do the pages go on, or stay ended, with a stop left behind them.
-  claim if @quiet_seconds > 0 and @listing is some(before) and not result.has_misled {
+  claim if @quiet_seconds > 0 and @listing is some(before) and not result.was_found_stale {
     stops = result.search.stops
     every i in 0..stops.size {
       if fits(stops[i], airport, @trip, before, now) {
@@ -240,12 +236,13 @@ pub fn Session.caught_up(self, airport: Terminal, conditions: Conditions, now: M
     }
   }
 
-  // A kiosk that has only opened is misled just if the quickest way has got longer, and is too
-  // late.
+  // Short of a larger fall, a kiosk that has only opened is found stale only if the quickest way
+  // has got longer, and is too late.
   claim if @offered.is_empty()
       and @listing is none
       and @latest_route is none
-      and result.has_misled {
+      and not @has_larger_fall(conditions)
+      and result.was_found_stale {
     @search.direct_total is some(before)
       and result.search.direct_total is some(after)
       and before < after
@@ -253,18 +250,38 @@ pub fn Session.caught_up(self, airport: Terminal, conditions: Conditions, now: M
       and (@behind_since is not none or before <= @trip.seconds_left(now))
   }
 
-  found_shorter_queue =
+  var session = @with_lowered_waits_checked(airport, conditions)
+  if @quiet_seconds > 0 { session = session.searched_again(airport, conditions, now) }
+  Session { ..session, behind_since: none }
+}
+
+// It's found stale if the traveler can get to a lowered wait.
+fn Session.with_lowered_waits_checked(self, airport: Terminal, conditions: Conditions) -> Session {
+  claim if result.was_found_stale { @has_larger_fall(conditions) }
+
+  was_found_stale =
     @has_lowered_wait_to_check(conditions) and @check_lowered_waits(airport, conditions)
-  session = Session { ..self, behind_since: none, checked: conditions, found_shorter_queue }
-  if @quiet_seconds == 0 { return session }
+  Session { ..self, checked: conditions, was_found_stale }
+}
+
+// The session with a search that counts these waits, and its pages where they were. It's found
+// stale if the traveler can't rely on what they've been sent.
+fn Session.searched_again(
+  take self,
+  airport: Terminal,
+  conditions: Conditions,
+  now: Moment,
+) -> Session {
+  proved require @is_on(airport) and @quiet_seconds > 0
 
   search = Frozen.of(@search.again(airport, conditions))
-  has_misled = @misses_gate(search, now)
+  was_found_stale = @was_found_stale
+    or @misses_gate(search, now)
     or @has_late_route(conditions, now)
     or @loses_offer(search.stops, now)
     or (@listing is some(listing) and @has_passed_over(listing, search.stops, airport, now))
   listing = @listing.map(before => Listing { ..before, next: 0 })
-  Session { ..session, search, listing, has_misled }
+  Session { ..self, search, listing, was_found_stale }
 }
 
 fn Session.misses_gate(self, search: Search, now: Moment) -> Bool {
@@ -311,13 +328,12 @@ fn Session.has_passed_over(
 // ## The rules, as the claims state them
 
 // The closures affect it, a wait on its routes has had more than a small change, a queue that held
-// it back is shorter by as much, or what the kiosk was sent won't do.
+// it back is shorter by as much, or catching up has found it stale.
 pub spec fn Session.is_affected_by(self, conditions: Conditions) -> Bool {
   @minds_closures(conditions)
     or @minds_wait_on_routes(conditions)
     or @knows_way_to_lowered_wait(conditions)
-    or @found_shorter_queue
-    or @has_misled
+    or @was_found_stale
 }
 
 // Something on its routes is closed, or something that turned its first search away has reopened.
