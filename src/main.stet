@@ -20,21 +20,22 @@ import ./replies
 import ./search { Search }
 import ./session { Session }
 import ./snapshots { Snapshots }
+import ./staff
 import ./staff_tokens
 import ./talk { Door }
 import ./terminal { Terminal }
 
 // Nothing is saved for a client that hasn't given a valid token, and it isn't shown who closed
 // or reported what.
-claim before saved_state.Database.change(_, _, _) inside talk.sign_in {
+claim before saved_state.Database.change(_, _, _) inside staff.sign_in {
   auth_throttle.verify_token_text returned :valid(_)
 }
 
-claim before replies.closure_list(_) inside talk.sign_in {
+claim before replies.closure_list(_) inside staff.sign_in {
   auth_throttle.verify_token_text returned :valid(_)
 }
 
-claim before replies.wait_list(_) inside talk.sign_in {
+claim before replies.wait_list(_) inside staff.sign_in {
   auth_throttle.verify_token_text returned :valid(_)
 }
 
@@ -151,7 +152,7 @@ fn listen(
     on_ready,
     connection => match door {
       :only | :kiosks => talk.handle_connection(edit connection, airport, tokens, quiet)
-      :staff => talk.handle_staff_connection(edit connection, airport, tokens)
+      :staff => staff.handle_connection(edit connection, airport, tokens)
     },
     (socket, reason) => talk.send_goodbye(door, socket, reason),
   )

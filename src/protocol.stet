@@ -5,6 +5,9 @@ import ./session { PageSize }
 import ./terminal { Seconds }
 import ./trip { Needs }
 
+pub const max_line_size = 512              // until the client has signed in
+pub const max_staff_line_size = 128 << 10  // room for over a thousand of the longest ids
+
 pub type SessionRequest =
   | open(kiosk: Text, gate: Text, boarding: Moment, needs: Needs)
   | find(page_size: PageSize, category: Text?)

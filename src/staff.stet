@@ -1,5 +1,7 @@
-// Serves a connection whose client has signed in as staff.
+// Signs staff in, and serves their connections.
 import error
+import server/auth_throttle
+import server/config
 import server/listener
 import server/rules
 import server/saved_state
@@ -8,9 +10,53 @@ import ./protocol
 import ./replies
 import ./terminal { Terminal }
 
-const max_line_size = 128 << 10  // room for over a thousand of the longest ids
+// At the staff address, the first line has to sign in.
+pub fn handle_connection(
+  edit connection: listener.Connection,
+  airport: Terminal,
+  tokens: config.Tokens,
+) {
+  connection.mark_idle()  // A shutdown doesn't wait for a client that has yet to speak.
+  match protocol.parse_kiosk(connection.read_line(protocol.max_line_size)) {
+    some(:sign_in(token)) => sign_in(edit connection, airport, token, tokens)
+    else => connection.send(replies.bad_syntax)
+  }
+}
 
-pub fn serve(edit connection: listener.Connection, airport: Terminal, name: Str) {
+// The connection belongs to staff from here on, or else ends.
+pub fn sign_in(
+  edit connection: listener.Connection,
+  airport: Terminal,
+  token: Str,
+  tokens: config.Tokens,
+) {
+  // The client is served as staff only if its own token is valid, and under that token's name.
+  claim before auth_throttle.verify_token_text(_, given, known) {
+    given == token and identical(known, tokens)
+  }
+
+  claim before serve(_, _, name) {
+    last auth_throttle.verify_token_text returned :valid(owner) and owner == name
+  }
+
+  // Until then it hears one of two refusals, which say nothing about any token.
+  claim before listener.Connection.send(_, bytes) {
+    bytes == "ERR denied\n"
+      or bytes == "ERR try_later\n"
+      or auth_throttle.verify_token_text returned :valid(_)
+  }
+
+  match auth_throttle.verify_token_text(connection.socket, token, tokens) {
+    :valid(name) => {
+      connection.send("OK\n")
+      serve(edit connection, airport, name)
+    }
+    :invalid => connection.send("ERR denied\n")
+    :try_later => connection.send("ERR try_later\n")
+  }
+}
+
+fn serve(edit connection: listener.Connection, airport: Terminal, name: Str) {
   // What's committed is the batch that was just read, under the name that signed in.
   claim before protocol.parse_staff(line) {
     last listener.Connection.read_line returned read and read == line
@@ -29,7 +75,7 @@ pub fn serve(edit connection: listener.Connection, airport: Terminal, name: Str)
 
   loop {
     connection.mark_idle()
-    line = connection.read_line(max_line_size)
+    line = connection.read_line(protocol.max_staff_line_size)
     request = protocol.parse_staff(line) else return connection.send(replies.bad_syntax)
     match request {
       :commit(batch) => connection.send(commit(airport, batch, name))

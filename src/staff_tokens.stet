@@ -2,10 +2,10 @@
 import json
 import settings
 import server/config
-import ./talk
+import ./protocol
 
-const min_size = 16                                  // A shorter token could be guessed.
-const max_size = talk.max_line_size - "STAFF ".size  // A longer one could never be sent.
+const min_size = 16                                      // A shorter token could be guessed.
+const max_size = protocol.max_line_size - "STAFF ".size  // A longer one could never be sent.
 
 // No error shows any part of the setting, since even a name may be a token in the wrong place.
 pub fn load() -> config.Tokens {

@@ -2,12 +2,11 @@
 import net
 import runtime
 import tasks
-import server/auth_throttle
 import server/config
 import server/listener
-import server/saved_state
 import ./closures { Snapshot, database }
 import ./conditions { QuietSeconds }
+import ./interruptible
 import ./kiosk { Kiosk, trip_after }
 import ./protocol { SessionRequest }
 import ./replies
@@ -15,8 +14,6 @@ import ./snapshots
 import ./staff
 import ./terminal { Terminal }
 import ./trip { Trip }
-
-pub const max_line_size = 512
 
 const staff_slots = 16  // One public address may hold half of them, which is 8.
 
@@ -57,7 +54,7 @@ pub fn handle_connection(
 ) {
   // What's answered is the request that was just read.
   claim before protocol.parse_kiosk(line) {
-    last read_line_or_batch returned some(read) and read == line
+    last interruptible.read_line_or_batch returned some(read) and read == line
   }
 
   claim before answer(_, _, _, request) {
@@ -73,7 +70,7 @@ pub fn handle_connection(
     // The next request may be here already, and a STALE mustn't wait for its search.
     if has_news(kiosk, airport) { send_news(edit connection, edit kiosk, airport) }
 
-    line = read_line_or_batch(edit connection, kiosk.seen_version) else {
+    line = interruptible.read_line_or_batch(edit connection, kiosk.seen_version) else {
       send_news(edit connection, edit kiosk, airport)
       continue
     }
@@ -85,7 +82,7 @@ pub fn handle_connection(
         spec latest_trip = trip_after(latest_trip, request, airport)
         answer(edit connection, edit kiosk, airport, request)
       }
-      :sign_in(token) => return sign_in(edit connection, airport, token, tokens)
+      :sign_in(token) => return staff.sign_in(edit connection, airport, token, tokens)
     }
   }
 }
@@ -125,10 +122,10 @@ fn answer(
   }
 
   claim before replies.to_kiosk(_, _, _, _) {
-    after catch_up_until returned _ { snapshots.latest called }
+    after interruptible.catch_up_until returned _ { snapshots.latest called }
   }
 
-  claim never uses Kiosk.catch_up except [catch_up_until]
+  claim never uses Kiosk.catch_up except [interruptible.catch_up_until]
 
   // Nor is the reply held back for later requests, which may have to wait.
   claim if succeeds {
@@ -136,7 +133,7 @@ fn answer(
   }
 
   snapshot = if request is :find(_, _) | :more | :route | :route_by(_) {
-    catch_up_for_request(edit kiosk, airport)
+    interruptible.catch_up_for_request(edit kiosk, airport)
   } else {
     snapshots.latest(airport)
   }
@@ -145,33 +142,6 @@ fn answer(
   reply = kiosk.respond(airport, snapshot, request, now)
   connection.send(replies.to_kiosk(airport, snapshot.version, reply, now))
   connection.flush()
-}
-
-// Returns the snapshot to answer from. A batch that marks the session ends the wait at once. Any
-// other is left until after the answer, or a stream of reports could keep it from ever coming.
-fn catch_up_for_request(edit kiosk: Kiosk, airport: Terminal) -> Snapshot {
-  proved require kiosk.is_on(airport)
-  claim kiosk.is_on(airport) and kiosk.trip() == (old kiosk).trip()
-
-  loop {
-    snapshot = snapshots.latest(airport)
-    if not kiosk.is_behind(snapshot.conditions) { return snapshot }
-
-    before = copy kiosk
-    has_caught_up =
-      catch_up_until(edit kiosk, airport, snapshot, () => wait_until_stale(before, airport))
-    if has_caught_up and not kiosk.goes_stale(snapshots.latest(airport).conditions) {
-      return snapshot
-    }
-  }
-}
-
-fn wait_until_stale(kiosk: Kiosk, airport: Terminal) {
-  loop {
-    snapshot = snapshots.latest(airport)
-    if kiosk.goes_stale(snapshot.conditions) { return }
-    if not wait_for_batch(snapshot.version) { return }
-  }
 }
 
 // Whether a batch that the kiosk hasn't seen marks its session, with no need for a search.
@@ -184,7 +154,7 @@ fn send_news(edit connection: listener.Connection, edit kiosk: Kiosk, airport: T
   proved require kiosk.is_on(airport)
   claim kiosk.is_on(airport) and kiosk.trip() == (old kiosk).trip()
 
-  claim before catch_up_until(_, _, snapshot, _) { is_latest(snapshot) }
+  claim before interruptible.catch_up_until(_, _, snapshot, _) { is_latest(snapshot) }
   claim before Kiosk.notice(_, _, snapshot) { is_latest(snapshot) }
   claim if succeeds { Kiosk.notice called }
   claim if succeeds {
@@ -192,99 +162,10 @@ fn send_news(edit connection: listener.Connection, edit kiosk: Kiosk, airport: T
   }
 
   snapshot = snapshots.latest(airport)
-  if kiosk.is_behind(snapshot.conditions) {
-    // Any batch ends this search, which is made again for that batch if it's still needed.
-    _ = catch_up_until(edit kiosk, airport, snapshot, () => _ = wait_for_batch(snapshot.version))
-  }
-
+  interruptible.catch_up_until_batch(edit kiosk, airport, snapshot)
   if kiosk.notice(airport, snapshot) {
     connection.send(replies.stale(snapshot.version))
     connection.flush()
-  }
-}
-
-// Many kiosks may be in line to search, and a closure can't wait for them. So `wait` watches the
-// later batches, and if it returns first, this gives up and returns false.
-fn catch_up_until(
-  edit kiosk: Kiosk,
-  airport: Terminal,
-  snapshot: Snapshot,
-  wait: concurrent fn(),
-) -> Bool {
-  proved require kiosk.is_on(airport) and kiosk.is_behind(snapshot.conditions)
-  claim kiosk.is_on(airport) and kiosk.trip() == (old kiosk).trip()
-
-  tasks.cancel_when(() => kiosk.catch_up(airport, snapshot.conditions), wait) catch :draining {
-    if database.state().version == snapshot.version { fail listener.EndReason.draining }
-    return false
-  }
-
-  true
-}
-
-// Returns false if it's canceled first.
-fn wait_for_batch(seen_version: Int) -> Bool {
-  batch = watch_for_batch(seen_version) catch _ { panic("a closure might go unnoticed") }
-  batch.key.wait_until(test: () => batch.is_due())
-}
-
-fn watch_for_batch(seen_version: Int) -> saved_state.Watch {
-  database.watch(state => state.version != seen_version) catch e {
-    Log.line("can't watch for closures: {e}")
-    fail listener.EndReason.aborted
-  }
-}
-
-// Returns none if a batch after `seen_version` is committed first.
-fn read_line_or_batch(edit connection: listener.Connection, seen_version: Int) -> List<u8>? {
-  batch = watch_for_batch(seen_version)
-  connection.mark_idle()  // A shutdown doesn't wait for a connection that is between requests.
-  connection.read_line_or(max_line_size, batch.key, () => batch.is_due())
-}
-
-// At the staff address, the first line has to sign in.
-pub fn handle_staff_connection(
-  edit connection: listener.Connection,
-  airport: Terminal,
-  tokens: config.Tokens,
-) {
-  connection.mark_idle()  // A shutdown doesn't wait for a client that has yet to speak.
-  match protocol.parse_kiosk(connection.read_line(max_line_size)) {
-    some(:sign_in(token)) => sign_in(edit connection, airport, token, tokens)
-    else => connection.send(replies.bad_syntax)
-  }
-}
-
-// The connection belongs to staff from here on, or else ends.
-fn sign_in(
-  edit connection: listener.Connection,
-  airport: Terminal,
-  token: Str,
-  tokens: config.Tokens,
-) {
-  // The client is served as staff only if its own token is valid, and under that token's name.
-  claim before auth_throttle.verify_token_text(_, given, known) {
-    given == token and identical(known, tokens)
-  }
-
-  claim before staff.serve(_, _, name) {
-    last auth_throttle.verify_token_text returned :valid(owner) and owner == name
-  }
-
-  // Until then it hears one of two refusals, which say nothing about any token.
-  claim before listener.Connection.send(_, bytes) {
-    bytes == "ERR denied\n"
-      or bytes == "ERR try_later\n"
-      or auth_throttle.verify_token_text returned :valid(_)
-  }
-
-  match auth_throttle.verify_token_text(connection.socket, token, tokens) {
-    :valid(name) => {
-      connection.send("OK\n")
-      staff.serve(edit connection, airport, name)
-    }
-    :invalid => connection.send("ERR denied\n")
-    :try_later => connection.send("ERR try_later\n")
   }
 }
 
