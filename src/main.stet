@@ -10,10 +10,10 @@ import system
 import tasks
 import server/auth_throttle
 import server/config
-import server/listener
 import server/saved_state
 import ./closures { State, database }
 import ./conditions { QuietSeconds }
+import ./doors { Service }
 import ./kiosk { Kiosk }
 import ./map_file { MapFile }
 import ./replies
@@ -22,7 +22,7 @@ import ./session { Session }
 import ./snapshots { Snapshots }
 import ./staff
 import ./staff_tokens
-import ./talk { Door }
+import ./talk
 import ./terminal { Terminal }
 
 // Nothing is saved for a client that hasn't given a valid token, and it isn't shown who closed
@@ -84,79 +84,15 @@ fn check_closures(saved: State, airport: Terminal) {
   fail config.exit_error(2, message)
 }
 
-fn serve(
-  options: Options,
-  airport: Terminal,
-  tokens: config.Tokens,
-  quiet: QuietSeconds,
-  saved: ProofOnly<State>,
-) {
+fn serve(options: Options, service: Service, saved: ProofOnly<State>) {
   // Nobody is served from a map that has lost track of a closure or a wait. State.apply keeps
   // that true.
-  proved require saved.fits(airport)
+  proved require saved.fits(service.airport)
 
   database.upkeep().run(() => match options.staff_listen {
-    some(staff_address) => listen_at_both(options.listen, staff_address, airport, tokens, quiet)
-    none =>
-      listen(options.listen, :only, airport, tokens, quiet, port => announce(options.listen, port))
+    some(staff_address) => service.listen_at_both(options.listen, staff_address)
+    none => service.listen_at_one(options.listen)
   })
-}
-
-// The staff address's port, once it's listening.
-type PortSlot { number: Int? = none }
-shared port StaffPort = PortSlot { get, set }
-
-fn PortSlot.get(self) -> Int? { @number }
-fn PortSlot.set(edit self, number: Int) { @number = number }
-
-// Neither address is announced, and no kiosk is served, until both are listening.
-fn listen_at_both(
-  address: net.Address,
-  staff_address: net.Address,
-  airport: Terminal,
-  tokens: config.Tokens,
-  quiet: QuietSeconds,
-) {
-  staff_ready = tasks.Notify.new()
-  with StaffPort = PortSlot {} {
-    _ = tasks.all(
-      () => listen(address, :kiosks, airport, tokens, quiet, port => {
-        :ok(staff_port) = staff_ready.wait_for_item(() => StaffPort.get()) else return
-        announce(address, port)
-        Console.line("staff listening on {staff_address.line_with_port(staff_port)}")
-      }),
-      () => listen(staff_address, :staff, airport, tokens, quiet, port => {
-        StaffPort.set(port)
-        staff_ready.wake_all()
-      }),
-    )
-  }
-}
-
-fn announce(address: net.Address, port: Int) {
-  Console.line("listening on {address.line_with_port(port)}")
-}
-
-fn listen(
-  address: net.Address,
-  door: Door,
-  airport: Terminal,
-  tokens: config.Tokens,
-  quiet: QuietSeconds,
-  on_ready: concurrent fn(Int),
-) {
-  has_listened = listener.serve(
-    address.host,
-    address.port,
-    talk.options(door, airport, quiet),
-    on_ready,
-    connection => match door {
-      :only | :kiosks => talk.handle_connection(edit connection, airport, tokens, quiet)
-      :staff => staff.handle_connection(edit connection, airport, tokens)
-    },
-    (socket, reason) => talk.send_goodbye(door, socket, reason),
-  )
-  if not has_listened { tasks.quit(1) }
 }
 
 // The exit code is 2 for a bad setting, 3 if the data is in use, 4 if it's damaged, and 1 for any
@@ -164,7 +100,7 @@ fn listen(
 fn main() {
   system.private_file_modes()  // so that this machine's other users can't read what it saves
   options = cli.read<Options>("directions")
-  quiet = parse_quiet_seconds(options.quiet_seconds)
+  quiet_seconds = parse_quiet_seconds(options.quiet_seconds)
     else fail cli.invalid("directions", "--quiet-seconds must be decimal digits, from 0 to 600")
   tokens = staff_tokens.load()
   airport = load_map(options.map.path())
@@ -174,6 +110,6 @@ fn main() {
   with saved_state.Store = database.open_in(data), Snapshots = snapshots.new_cache() {
     saved = database.state()
     check_closures(saved, airport)
-    serve(options, airport, tokens, quiet, proof_only(saved))
+    serve(options, Service { airport, tokens, quiet_seconds }, proof_only(saved))
   }
 }

@@ -1,6 +1,5 @@
-// Handles one connection: it reads each line, carries it out, and sends the reply.
-import net
-import runtime
+// Handles a kiosk's connection: it reads each line, carries it out and sends the reply, and between
+// replies it sends the news that a batch has made the session stale.
 import tasks
 import server/config
 import server/listener
@@ -14,37 +13,6 @@ import ./snapshots
 import ./staff
 import ./terminal { Terminal }
 import ./trip { Trip }
-
-const staff_slots = 16  // One public address may hold half of them, which is 8.
-
-// Which address a client came to. It's the `only` one if staff have none of their own.
-pub type Door = only | kiosks | staff
-
-pub fn options(door: Door, airport: Terminal, quiet_seconds: QuietSeconds) -> listener.Options {
-  // A session keeps its search, which measured about 5 MB on the largest map. After a small change
-  // it keeps a second.
-  searches = if quiet_seconds > 0 { 2 } else { 1 }
-  search_bytes = 32 * airport.search_size() + 64 * airport.shops.size
-  for_kiosks = listener.Options {
-    idle_timeout: 15m,
-    request_read_timeout: 30s,
-    shutdown_timeout: 4s,
-    files_per_connection: 0,
-    memory_per_connection: (32 << 10) + searches * search_bytes,
-  }
-
-  if door is not :staff { return for_kiosks }
-
-  listener.Options {
-    ..for_kiosks,
-    max_connections: staff_slots,  // These come out of the kiosks' share.
-    memory_per_connection: 512 << 10,
-    // Staff aren't held back or turned away because kiosks keep the server busy.
-    queues_new_callers: false,
-    accept_queue_timeout: forever,
-    http: true,  // A browser's first line is refused like any other that isn't a sign-in.
-  }
-}
 
 pub fn handle_connection(
   edit connection: listener.Connection,
@@ -167,35 +135,6 @@ fn send_news(edit connection: listener.Connection, edit kiosk: Kiosk, airport: T
     connection.send(replies.stale(snapshot.version))
     connection.flush()
   }
-}
-
-// The listener calls this whenever a connection ends, unless handle_connection returned normally.
-pub fn send_goodbye(door: Door, socket: net.Conn, reason: listener.EndReason) {
-  match reason {
-    :full => {
-      _ = Net.write(socket, "BYE full\n")
-
-      // The listener would wait a while for this client to hang up, so a stream of them could hold
-      // the files that staff need to connect.
-      if door is :kiosks and is_short_of_files() { hang_up(socket) }
-    }
-    :idle => _ = Net.write(socket, "BYE idle\n")
-    :draining => _ = Net.write(socket, "BYE shutdown\n")
-    :too_long => _ = Net.write(socket, "BYE too_long\n")
-    :stopped(_) | :closed | :aborted => {}
-  }
-}
-
-fn is_short_of_files() -> Bool {
-  runtime.read(:handles) is some(limit)
-    and runtime.read(:handles_open) is some(open)
-    and limit - open < staff_slots
-}
-
-fn hang_up(socket: net.Conn) {
-  var unread = List<u8>()
-  _ = Net.read_some(socket, edit unread, 4 << 10)  // Closing with input unread would be a reset.
-  Net.close(socket)
 }
 
 // ## The rules, as the claims state them
