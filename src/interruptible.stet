@@ -3,10 +3,10 @@
 import tasks
 import server/listener
 import server/saved_state
-import ./closures { Snapshot, database }
 import ./kiosk { Kiosk }
 import ./protocol
-import ./snapshots
+import ./snapshots { Snapshot }
+import ./state { database }
 import ./terminal { Terminal }
 
 // Returns none if a batch after `seen_version` is committed first.

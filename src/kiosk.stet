@@ -4,11 +4,11 @@ import cores
 import runtime
 import tasks
 import server/listener
-import ./closures { Snapshot }
 import ./conditions { Conditions, QuietSeconds }
 import ./protocol { SessionRequest }
 import ./route { Outline, Route }
 import ./session { Listing, Page, Refusal, Session }
+import ./snapshots { Snapshot }
 import ./terminal { Terminal }
 import ./trip { Trip }
 

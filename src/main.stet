@@ -11,7 +11,6 @@ import tasks
 import server/auth_throttle
 import server/config
 import server/saved_state
-import ./closures { State, database }
 import ./conditions { QuietSeconds }
 import ./doors { Service }
 import ./kiosk { Kiosk }
@@ -22,6 +21,7 @@ import ./session { Session }
 import ./snapshots { Snapshots }
 import ./staff
 import ./staff_tokens
+import ./state { State, database }
 import ./talk
 import ./terminal { Terminal }
 
@@ -72,7 +72,7 @@ fn load_map(file: Path) -> Terminal {
 
 // What's missing may have been renamed and not removed, and then it would be open to travelers,
 // with no wait.
-fn check_closures(saved: State, airport: Terminal) {
+fn check_map_fits(saved: State, airport: Terminal) {
   claim succeeds == saved.fits(airport)
 
   missing = saved.missing_from(airport)
@@ -109,7 +109,7 @@ fn main() {
   data: Path = options.data?.path() else "data"
   with saved_state.Store = database.open_in(data), Snapshots = snapshots.new_cache() {
     saved = database.state()
-    check_closures(saved, airport)
+    check_map_fits(saved, airport)
     serve(options, Service { airport, tokens, quiet_seconds }, proof_only(saved))
   }
 }

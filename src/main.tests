@@ -1613,7 +1613,7 @@ fn expect_directions(edit world: World, edit rng: random.Rng, boarding: Moment) 
 // Closes or reopens a few links and shops, or else sets their waits, in the world and on the
 // server.
 fn commit_some(edit world: World, edit rng: random.Rng, version: Int, has_waits: Bool) {
-  ids = model.closable_ids(world.file)
+  ids = model.link_and_shop_ids(world.file)
   var request = "COMMIT"
   for id in Set.of(List.filled_by(3, _ => ids[rng.below(ids.size)])) {
     if has_waits and rng.below(4) > 0 {

@@ -135,7 +135,7 @@ pub fn MapFile.to_terminal(self) -> Terminal fails BadMap {
   }
 
   for id in @retired {
-    if built.can_close(id) {
+    if built.has_link_or_shop(id) {
       fail BadMap { problem: "{id} is retired, but is still on the map" }
     }
 

@@ -59,12 +59,12 @@ pub fn random_world(edit rng: random.Rng, has_waits: Bool = false) -> World {
   }
 
   needs = Needs { is_step_free: rng.below(3) == 0, is_slow: rng.below(3) == 0 }
-  closed = Set.of(closable_ids(file).filter(_ => rng.below(6) == 0))
+  closed = Set.of(link_and_shop_ids(file).filter(_ => rng.below(6) == 0))
   var world = World { file, needs, seconds_left: rng.below(50), closed }
   if not has_waits { return world }
 
   world.seconds_left += 10
-  for id in closable_ids(file) {
+  for id in link_and_shop_ids(file) {
     if rng.below(3) == 0 { world.set_wait(id, 1 + rng.below(12)) }
   }
 
@@ -77,7 +77,7 @@ pub fn World.set_wait(edit self, id: Str, seconds: Int) {
 
 // Moves some of the waits, each to within `quiet` seconds of the one in `opened`.
 pub fn World.make_small_changes(edit self, edit rng: random.Rng, opened: World, quiet: Int) {
-  for id in closable_ids(@file).filter(_ => rng.below(4) == 0) {
+  for id in link_and_shop_ids(@file).filter(_ => rng.below(4) == 0) {
     @set_wait(id, max(opened.wait(id) - quiet + rng.below(2 * quiet + 1), 0))
   }
 }
@@ -88,7 +88,7 @@ fn some_areas(edit rng: random.Rng, may_have_any: Bool) -> List<map_file.Id> {
 }
 
 // These are in the order of their serials.
-pub fn closable_ids(file: MapFile) -> List<Text> {
+pub fn link_and_shop_ids(file: MapFile) -> List<Text> {
   file.links.map(link => "{link.id}") + file.shops.map(shop => "{shop.id}")
 }
 
@@ -103,7 +103,7 @@ pub fn World.trip(self, airport: Terminal) -> Trip {
 
 pub fn World.conditions(self) -> Conditions {
   var closed = Set<Serial>(), waits = Waits()
-  for serial, id in closable_ids(@file) {
+  for serial, id in link_and_shop_ids(@file) {
     if @closed.has(id) { closed.add(u32(serial)) }
     if @wait(id) > 0 { waits.set(u32(serial), u32(@wait(id))) }
   }
@@ -159,7 +159,7 @@ pub fn World.wait(self, id: Str) -> Int { @waits.get(id) else 0 }
 // This world, but with each wait that's within `quiet` seconds of the one in `opened` put back.
 pub fn World.without_small_changes(self, opened: World, quiet: Int) -> World {
   var world = copy self
-  for id in closable_ids(@file) {
+  for id in link_and_shop_ids(@file) {
     if (@wait(id) - opened.wait(id)).abs() <= quiet { world.set_wait(id, opened.wait(id)) }
   }
 

@@ -1,7 +1,7 @@
 // Reads a request from its line.
 import time
-import ./closures { Batch, Expected, Report }
 import ./session { PageSize }
+import ./state { Batch, Expected, Report }
 import ./terminal { Seconds }
 import ./trip { Needs }
 

@@ -1,8 +1,8 @@
 // The text of each reply. One with several lines begins with how many follow.
-import ./closures { State }
 import ./kiosk { Reply }
 import ./route { Leg, Route }
 import ./session { Page, Suggestion }
+import ./state { State }
 import ./terminal { Terminal }
 import ./trip { Trip }
 

@@ -5,9 +5,9 @@ import server/config
 import server/listener
 import server/rules
 import server/saved_state
-import ./closures { Batch, Closure, Rejection, State, database }
 import ./protocol
 import ./replies
+import ./state { Batch, Rejection, Stamp, State, database }
 import ./terminal { Terminal }
 
 // At the staff address, the first line has to sign in.
@@ -92,7 +92,7 @@ fn commit(airport: Terminal, batch: Batch, name: Str) -> Text {
     last saved_state.Database<State>.change<Int> returned saved and result == "OK version={saved}\n"
   }
 
-  claim before State.apply(_, _, applied, closure) { applied == batch and closure.by == name }
+  claim before State.apply(_, _, applied, stamp) { applied == batch and stamp.by == name }
 
   version = database.change(rules.no_caller(), (state, tx) => {
     // What's saved has the whole batch in it, and the version that staff are told.
@@ -107,7 +107,7 @@ fn commit(airport: Terminal, batch: Batch, name: Str) -> Text {
     claim if succeeds and batch.expected is :version(named) { state.version == named + 1 }
 
     tx.allow_when_full()  // Travelers mustn't be sent to a closed lift because memory is short.
-    state.apply(airport, batch, Closure { by: name, since: tx.now })
+    state.apply(airport, batch, Stamp { by: name, at: tx.now })
   }) catch e {
     return match e {
       Rejection(:changed(current)) => "ERR changed version={current}\n"

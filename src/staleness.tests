@@ -33,7 +33,7 @@ test "a search that isn't affected by a batch still has the right answers" {
     search = Search(airport, trip, world.conditions(), Moment.epoch())
     expect not answers_may_differ(search, world.conditions())
 
-    for id in model.closable_ids(world.file).filter(_ => rng.below(8) == 0) {
+    for id in model.link_and_shop_ids(world.file).filter(_ => rng.below(8) == 0) {
       if not world.closed.add(id) { world.closed.swap_remove(id) }
     }
 
@@ -50,7 +50,7 @@ test "a search that isn't affected as waits and closures come and go still has t
   for _ in 0..3_000 {
     var world = model.random_world(edit rng, has_waits: true)
     airport = world.file.to_terminal()
-    ids = model.closable_ids(world.file)
+    ids = model.link_and_shop_ids(world.file)
     search = Search(airport, world.trip(airport), world.conditions(), Moment.epoch())
     expect not answers_may_differ(search, world.conditions())
 
@@ -77,7 +77,7 @@ test "closing something, or raising its wait, affects a search exactly when one 
     airport = world.file.to_terminal()
     search = Search(airport, world.trip(airport), world.conditions(), Moment.epoch())
     used = ids_used_by(search, airport)
-    for id in model.closable_ids(world.file) {
+    for id in model.link_and_shop_ids(world.file) {
       var changed = copy world
       changed.closed.add(id)
       expect answers_may_differ(search, changed.conditions()) == used.has(id)
@@ -94,7 +94,7 @@ test "a search that replaces others has the right answers, and watches just thei
   for _ in 0..300 {
     var world = model.random_world(edit rng, has_waits: true)
     airport = world.file.to_terminal()
-    ids = model.closable_ids(world.file)
+    ids = model.link_and_shop_ids(world.file)
     var search = Search(airport, world.trip(airport), world.conditions(), Moment.epoch())
     var used = Set.of(ids_used_by(search, airport))
     for _ in 0..2 {
@@ -133,7 +133,7 @@ test "a lowered wait marks a session just at a link that can be used, or a shop 
     session = Session(airport, world.trip(airport), world.conditions(), Moment.epoch())
 
     // What's closed after the search, without affecting it, may cut a queue off.
-    for id in model.closable_ids(world.file) {
+    for id in model.link_and_shop_ids(world.file) {
       if closes_more and rng.below(2) == 0 and not session.search.watches(airport.serials[id]) {
         world.closed.add(id)
       }
@@ -159,7 +159,7 @@ test "what a session found out about a queue that was cut off never changes what
     airport = world.file.to_terminal()
     opened = Session(airport, world.trip(airport), world.conditions(), Moment.epoch())
     var session = copy opened, has_searched = false
-    off_routes = model.closable_ids(world.file).filter(id => {
+    off_routes = model.link_and_shop_ids(world.file).filter(id => {
       not opened.search.watches(airport.serials[id]) and not world.closed.has(id)
     })
 
@@ -200,7 +200,7 @@ test "beyond the quiet seconds, a batch marks a session just as it would without
     var session = Session(airport, trip, opened.conditions(), Moment.epoch(), quiet)
 
     var world = copy opened
-    ids = model.closable_ids(world.file)
+    ids = model.link_and_shop_ids(world.file)
     for id in ids {
       if rng.below(ids.size) < 3 { world.set_wait(id, rng.below(2) * rng.below(12)) }
       if rng.below(ids.size) == 0 and not world.closed.add(id) { world.closed.swap_remove(id) }
@@ -428,7 +428,7 @@ test "after small changes, another batch marks a session as before, and on any r
       used.extend(ids_on_routes(session, world))
     }
 
-    for id in model.closable_ids(world.file) {
+    for id in model.link_and_shop_ids(world.file) {
       var changed = copy world
       wait = opened.wait(id) + [quiet + 1, -quiet - 1][rng.below(2)]
       if wait >= 0 and rng.below(2) == 0 {

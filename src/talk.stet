@@ -3,14 +3,14 @@
 import tasks
 import server/config
 import server/listener
-import ./closures { Snapshot, database }
 import ./conditions { QuietSeconds }
 import ./interruptible
 import ./kiosk { Kiosk, trip_after }
 import ./protocol { SessionRequest }
 import ./replies
-import ./snapshots
+import ./snapshots { Snapshot }
 import ./staff
+import ./state { database }
 import ./terminal { Terminal }
 import ./trip { Trip }
 

@@ -73,12 +73,12 @@ pub fn Terminal.new(take labels: List<Label>) -> Terminal {
 
 pub fn Terminal.next_serial(self) -> Serial { u32(@serials.size) }
 
-// Each of these returns false if the id is taken. Staff close links and shops by their ids alone.
+// Each of these returns false if the id is taken. Staff name links and shops by their ids alone.
 
 pub fn Terminal.add_link(edit self, take link: Link) -> Bool {
   require link.serial == @serials.size, @shops.is_empty()
 
-  if @can_close(link.id) { return false }
+  if @has_link_or_shop(link.id) { return false }
   @serials[link.id] = link.serial
   for place in [link.from, link.to] { @links_at[place.number].push(@links.size) }
   @links.push(link)
@@ -88,14 +88,14 @@ pub fn Terminal.add_link(edit self, take link: Link) -> Bool {
 pub fn Terminal.add_shop(edit self, take shop: Shop) -> Bool {
   require shop.serial == @serials.size
 
-  if @can_close(shop.id) { return false }
+  if @has_link_or_shop(shop.id) { return false }
   @serials[shop.id] = shop.serial
   @shop_numbers[shop.id] = @shops.size
   @shops.push(shop)
   true
 }
 
-pub fn Terminal.can_close(self, id: Str) -> Bool {
+pub fn Terminal.has_link_or_shop(self, id: Str) -> Bool {
   claim result == (@links.any(link => link.id == id) or @shops.any(shop => shop.id == id))
 
   @serials.has(id)

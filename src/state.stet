@@ -42,35 +42,12 @@ pub State is saved_state.Stored {
   }
 }
 
-// How things stood at one version.
-pub data Snapshot { version: Int, conditions: Conditions }
-
-// It leaves out the ids that the map has retired.
-pub fn State.snapshot(self, airport: Terminal) -> Snapshot {
-  claim result.is_of(self, airport)
-
-  closed = Set.of(@closures.all().keys().filter_map(id => airport.serials.get(id)))
-  var waits = Waits()
-  rows = @waits.all().to_list()
-  for at, (id, wait) in rows {
-    invariant every known, serial in airport.serials {
-      is_done = rows[..at].any(row => row.0 == known)
-      waits.at(serial) == if is_done { @waits.row(known)?.seconds else 0 } else { 0 }
-    }
-
-    if airport.serials.get(id) is some(serial) { waits.set(serial, u32(wait.seconds)) }
-  }
-
-  conditions = Conditions { closed: Frozen.of(closed), waits: Frozen.of(waits) }
-  Snapshot { version: @version, conditions }
-}
-
 // The ids that are closed or have a wait, but that this map neither has nor retires, in order.
 pub fn State.missing_from(self, airport: Terminal) -> List<Text> {
   claim result.is_empty() == @fits(airport)
 
   ids = @closures.all().keys() + @waits.all().keys().filter(id => not @closures.has(id))
-  ids.filter(id => not airport.can_close(id) and not airport.retired.has(id)).sorted()
+  ids.filter(id => not airport.has_link_or_shop(id) and not airport.retired.has(id)).sorted()
 }
 
 // The version that a batch is meant for. One that's `too_large` for an Int is never reached.
@@ -86,14 +63,17 @@ pub data Batch {
   expected: Expected = :any_version,
 }
 
+// Who committed a batch, and when.
+pub data Stamp { by: Text, at: Moment }
+
 pub type Rejection =
   | changed(Int)      // This is the version, and the batch is meant for another.
   | unknown_id(Text)  // It's not a link or a shop.
   | conflict(Text)    // The batch both closes and reopens it, or gives it two different waits.
 
 // Applies a batch, and returns the new version. Closing what's closed, or reopening what's open,
-// does nothing. `closure` has the batch's name and time, which its waits get too.
-pub fn State.apply(edit self, airport: Terminal, batch: Batch, closure: Closure) -> Int {
+// does nothing.
+pub fn State.apply(edit self, airport: Terminal, batch: Batch, stamp: Stamp) -> Int {
   claim succeeds == (old self).accepts(airport, batch)
   claim if fails { identical(self, old self) }
   claim if succeeds { result == @version and @version == old @version + 1 }
@@ -106,7 +86,7 @@ pub fn State.apply(edit self, airport: Terminal, batch: Batch, closure: Closure)
       if batch.reopen.has(id) {
         @closures.row(id) is none
       } else if batch.close.has(id) {
-        @closures.row(id) == some(was else closure)
+        @closures.row(id) == some(was else Closure { by: stamp.by, since: stamp.at })
       } else {
         @closures.row(id) == was
       }
@@ -115,7 +95,7 @@ pub fn State.apply(edit self, airport: Terminal, batch: Batch, closure: Closure)
 
   // A wait replaces the one before, along with its name and time. The others are left alone.
   claim if succeeds {
-    every report in batch.waits { @waits.row(report.id) == report.to_wait(closure) }
+    every report in batch.waits { @waits.row(report.id) == report.to_wait(stamp) }
   }
 
   claim if succeeds {
@@ -127,12 +107,14 @@ pub fn State.apply(edit self, airport: Terminal, batch: Batch, closure: Closure)
   @check(airport, batch)
   for id in batch.reopen { @closures.remove(id) }
   for id in batch.close {
-    if not @closures.has(id) { @closures.insert(id, closure) }
+    if not @closures.has(id) {
+      @closures.insert(id, Closure { by: stamp.by, since: stamp.at })
+    }
   }
 
   for report in batch.waits {
     match report.seconds {
-      some(seconds) => @waits.put(report.id, Wait { seconds, by: closure.by, since: closure.since })
+      some(seconds) => @waits.put(report.id, Wait { seconds, by: stamp.by, since: stamp.at })
       none => @waits.remove(report.id)
     }
   }
@@ -154,14 +136,14 @@ fn State.check(self, airport: Terminal, batch: Batch) {
 
   to_close = Set.of(batch.close)
   for id in batch.close {
-    if not airport.can_close(id) { fail Rejection.unknown_id(id) }
+    if not airport.has_link_or_shop(id) { fail Rejection.unknown_id(id) }
   }
 
   for id in batch.reopen {
     if to_close.has(id) { fail Rejection.conflict(id) }
 
     // A closure may be of something that the map has retired.
-    if not airport.can_close(id) and not @closures.has(id) { fail Rejection.unknown_id(id) }
+    if not airport.has_link_or_shop(id) and not @closures.has(id) { fail Rejection.unknown_id(id) }
   }
 
   @check_waits(airport, batch.waits)
@@ -180,7 +162,7 @@ fn State.check_waits(self, airport: Terminal, reports: [Report]) {
 
     // A wait at something that the map has retired can only be cleared.
     is_cleared = seconds is none and @waits.has(id)
-    if not airport.can_close(id) and not is_cleared { fail Rejection.unknown_id(id) }
+    if not airport.has_link_or_shop(id) and not is_cleared { fail Rejection.unknown_id(id) }
     if reported.get(id) is some(earlier) and earlier != seconds { fail Rejection.conflict(id) }
     reported[id] = seconds
   }
@@ -188,19 +170,11 @@ fn State.check_waits(self, airport: Terminal, reports: [Report]) {
 
 // ## The rules, as the claims state them
 
-// It has the state's version. Each link and shop is closed just if it is there, and has its wait.
-pub spec fn Snapshot.is_of(self, state: State, airport: Terminal) -> Bool {
-  @version == state.version and every id, serial in airport.serials {
-    @conditions.closed.has(serial) == (state.closures.row(id) is not none)
-      and @conditions.wait_at(serial) == (state.waits.row(id)?.seconds else 0)
-  }
-}
-
 // Whatever is closed or has a wait is a link or a shop of this map, unless the map retires it.
 pub spec fn State.fits(self, airport: Terminal) -> Bool {
   every id: Text {
     if @closures.row(id) is not none or @waits.row(id) is not none {
-      airport.can_close(id) or airport.retired.has(id)
+      airport.has_link_or_shop(id) or airport.retired.has(id)
     }
   }
 }
@@ -215,19 +189,21 @@ spec fn State.is_as_expected(self, batch: Batch) -> Bool {
 
 spec fn State.accepts(self, airport: Terminal, batch: Batch) -> Bool {
   @is_as_expected(batch)
-    and (every id in batch.close { airport.can_close(id) and not batch.reopen.has(id) })
-    and (every id in batch.reopen { airport.can_close(id) or @closures.row(id) is not none })
+    and (every id in batch.close { airport.has_link_or_shop(id) and not batch.reopen.has(id) })
+    and (every id in batch.reopen {
+      airport.has_link_or_shop(id) or @closures.row(id) is not none
+    })
     and @accepts_waits(airport, batch.waits)
 }
 
 spec fn State.accepts_waits(self, airport: Terminal, reports: [Report]) -> Bool {
   every report in reports {
     clears_one = report.seconds is none and @waits.row(report.id) is not none
-    (airport.can_close(report.id) or clears_one)
+    (airport.has_link_or_shop(report.id) or clears_one)
       and every other in reports { other.id != report.id or other.seconds == report.seconds }
   }
 }
 
-spec fn Report.to_wait(self, stamp: Closure) -> Wait? {
-  Wait { seconds: try @seconds, by: stamp.by, since: stamp.since }
+spec fn Report.to_wait(self, stamp: Stamp) -> Wait? {
+  Wait { seconds: try @seconds, by: stamp.by, since: stamp.at }
 }
