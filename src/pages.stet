@@ -75,7 +75,7 @@ pub fn Session.next_page(
           earlier.added,
           earlier.shop,
           @search.stops[later].added,
-          airport.shops[@search.stops[later].shop],
+          airport.shop(@search.stops[later].shop),
         )
       }
     }
@@ -86,7 +86,7 @@ pub fn Session.next_page(
       way = @follow_stop(airport, stop, conditions, now)
       shops.push(stop.shop)
       suggestions.push(Suggestion {
-        shop: airport.shops[stop.shop],
+        shop: airport.shop(stop.shop),
         added: stop.added,
         total: way.total,
         route: proof_only(way),
@@ -106,7 +106,7 @@ pub fn Session.next_page(
 }
 
 fn Session.is_to_show(self, listing: Listing, stop: Stop, airport: Terminal, now: Moment) -> Bool {
-  (listing.category is none or listing.category == airport.shops[stop.shop].category)
+  (listing.category is none or listing.category == airport.shop(stop.shop).category)
     and @trip.has_time_for(stop.total, now)
     and not listing.shown.has(stop.shop)
 }
@@ -186,7 +186,8 @@ pub spec fn Session.has_turned(
 }
 
 spec fn fits(stop: Stop, airport: Terminal, trip: Trip, listing: Listing, now: Moment) -> Bool {
-  shop = airport.shops.get(stop.shop) else return false
+  if not airport.is_shop(stop.shop) { return false }
+  shop = airport.shop(stop.shop)
   (listing.category is none or listing.category == some(shop.category))
     and now.micros() + stop.total * 1_000_000 <= trip.boarding.micros()
     and not listing.shown.has(stop.shop)
@@ -200,8 +201,8 @@ spec fn lists_all_that_fit(
   listing: Listing,
   now: Moment,
 ) -> Bool {
-  shown.map(each => (some(each.shop), each.added))
+  shown.map(each => (each.shop.serial, each.added))
     == stops
       .filter(stop => fits(stop, airport, trip, listing, now))
-      .map(stop => (airport.shops.get(stop.shop), stop.added))
+      .map(stop => (stop.shop, stop.added))
 }

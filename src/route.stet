@@ -58,21 +58,12 @@ pub fn Outline.total_with(self, conditions: Conditions) -> Int {
   @seconds + @serials.sum(serial => Int(conditions.wait_at(serial)))
 }
 
-// A link or a shop, by its position in the map.
-pub type Step = link(Size) | shop(Size)
-
-pub fn Step.serial(self, airport: Terminal) -> Serial {
-  match self {
-    :link(number) => airport.links[number].serial
-    :shop(number) => airport.shops[number].serial
-  }
-}
-
-// Takes the steps in order. Returns none if one isn't allowed, or if they don't end at the gate.
-pub fn follow(airport: Terminal, trip: Trip, conditions: Conditions, steps: [Step]) -> Route? {
+// Takes the links and visits the shops in order. Returns none if one isn't allowed, or if they
+// don't end at the gate.
+pub fn follow(airport: Terminal, trip: Trip, conditions: Conditions, steps: [Serial]) -> Route? {
   claim if result is some(route) { route.trip == trip and route.is_open(airport, conditions) }
   claim if result is some(route) { route.has_waits_of(conditions) }
-  claim if result is some(route) { takes_steps(airport, route.legs, steps) }
+  claim if result is some(route) { takes_steps(route.legs, steps) }
 
   var legs = List<Leg>(), position = trip.start, total: Size = 0
   for step in steps {
@@ -93,30 +84,26 @@ fn take_step(
   trip: Trip,
   conditions: Conditions,
   from: Position,
-  step: Step,
+  step: Serial,
 ) -> Leg? {
   claim if result is some(leg) {
     leg.from == from and is_permitted(trip, leg) and is_open_leg(airport, conditions, leg)
   }
 
-  claim if result is some(leg) { takes_step(airport, leg, step) }
+  claim if result is some(leg) { leg.serial() == step }
   claim if result is some(leg) { leg.wait == conditions.wait_at(leg.serial()) }
 
-  match step {
-    :link(number) => {
-      link = airport.links[number]
-      if conditions.closed.has(link.serial) { return none }
-      to = try trip.cross(from, link)
-      wait = conditions.wait_at(link.serial)
-      Leg { activity: :travel(link), from, to, wait, seconds: trip.seconds_on(link) }
-    }
-    :shop(number) => {
-      shop = airport.shops[number]
-      if conditions.closed.has(shop.serial) or shop.place != from.place { return none }
-      wait = conditions.wait_at(shop.serial)
-      Leg { activity: :visit(shop), from, to: from, wait, seconds: u32(shop.visit_seconds) }
-    }
+  if conditions.closed.has(step) { return none }
+  wait = conditions.wait_at(step)
+  if airport.is_link(step) {
+    link = airport.link(step)
+    to = try trip.cross(from, link)
+    return Leg { activity: :travel(link), from, to, wait, seconds: trip.seconds_on(link) }
   }
+
+  shop = airport.shop(step)
+  if shop.place != from.place { return none }
+  Leg { activity: :visit(shop), from, to: from, wait, seconds: u32(shop.visit_seconds) }
 }
 
 // ## The rules, as the claims state them
@@ -134,15 +121,8 @@ spec fn position_after(trip: Trip, legs: [Leg], count: Int) -> Position {
   if 1 <= count <= legs.size { legs[count - 1].to } else { trip.start }
 }
 
-spec fn takes_step(airport: Terminal, leg: Leg, step: Step) -> Bool {
-  match step {
-    :link(number) => number < airport.links.size and leg.activity == :travel(airport.links[number])
-    :shop(number) => number < airport.shops.size and leg.activity == :visit(airport.shops[number])
-  }
-}
-
-spec fn takes_steps(airport: Terminal, legs: [Leg], steps: [Step]) -> Bool {
-  legs.size == steps.size and every i in 0..legs.size { takes_step(airport, legs[i], steps[i]) }
+spec fn takes_steps(legs: [Leg], steps: [Serial]) -> Bool {
+  legs.size == steps.size and every i in 0..legs.size { legs[i].serial() == steps[i] }
 }
 
 spec fn is_open_leg(airport: Terminal, conditions: Conditions, leg: Leg) -> Bool {

@@ -5,11 +5,7 @@ import ./trip { Needs }
 // The total time of a route through these links and shops, or none if it's refused.
 fn total_of(trip: Trip, ids: Str, closed: [Text] = []) -> Int? {
   airport = sample.airport()
-  steps = ids.words().map(id => match airport.links.find_where(link => link.id == id) {
-    some(number) => Step.link(number)
-    none => Step.shop(airport.shop_numbers.get(id) else panic("no such id"))
-  })
-
+  steps = ids.words().map(id => airport.serials[id])
   (try follow(airport, trip, sample.closing(closed), steps)).total
 }
 

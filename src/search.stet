@@ -7,7 +7,6 @@
 // A search also records what its answers depend on. staleness.stet holds batches against that.
 import graph { Network, ShortestPath, ShortestPaths }
 import ./conditions { Conditions }
-import ./route { Step }
 import ./terminal { Position, Serial, Shop, Terminal }
 import ./trip { Trip }
 
@@ -32,8 +31,8 @@ fn explore(airport: Terminal, trip: Trip, conditions: Conditions) -> Reach {
   numbers[trip.start] = kiosk_node
   while next < reach.nodes.size {
     from = reach.nodes[next]
-    for number in airport.links_at[from.place.number] {
-      link = airport.links[number]
+    for serial in airport.links_at[from.place.number] {
+      link = airport.link(serial)
       to = trip.cross(from, link) else continue
       if conditions.closed.has(link.serial) {
         reach.blocked_by.add(link.serial)
@@ -77,10 +76,10 @@ fn passable(queues: [Queue], to_gate: ShortestPaths, airport: Terminal) -> List<
 
 // `added` is the time that the stop adds to the way to the gate, and `total` includes the visit and
 // the shop's `wait`.
-pub data Stop { shop: Size, node: Size, added: Int, wait: u32, total: Size }
+pub data Stop { shop: Serial, node: Size, added: Int, wait: u32, total: Size }
 
 pub type Search {
-  pub readonly airport: ProofOnly<Terminal>,  // the map that its numbers refer to
+  pub readonly airport: ProofOnly<Terminal>,  // the map that its serials refer to
   pub readonly direct_total: Int?,            // the time to the gate with no stop
   pub readonly counted: Conditions,           // the waits that it counted, without the closures
   trip: Trip,
@@ -100,9 +99,7 @@ pub type Search {
     or (@direct_total is some(direct) and are_ranked(@stops, @airport, direct))
   claim (@direct_total is not none) == @to_gate.has_path(kiosk_node)
   claim @is_used.size == @airport.serials.size
-  claim every stop in @stops {
-    stop.shop < @airport.shops.size and @watches(@airport.shops[stop.shop].serial)
-  }
+  claim every stop in @stops { @airport.is_shop(stop.shop) and @watches(stop.shop) }
 
 pub fn Search.new(airport: Terminal, trip: Trip, conditions: Conditions, now: Moment) -> Search {
   claim identical(result.airport, airport) and identical(result.counted.waits, conditions.waits)
@@ -134,8 +131,10 @@ pub fn Search.new(airport: Terminal, trip: Trip, conditions: Conditions, now: Mo
   direct = search.direct_total else return search
   passes = search.quickest_passes(airport, nodes)
   var stops = List<Stop>()
-  for number, shop in airport.shops {
-    invariant every stop in stops { stop.shop < number and stop.adds_to(direct, airport) }
+  for at, shop in airport.shops {
+    invariant every stop in stops {
+      stop.shop < airport.links.size + at and stop.adds_to(direct, airport)
+    }
 
     pass = passes[shop.place.number] else continue
     wait = conditions.wait_at(shop.serial)
@@ -162,7 +161,13 @@ pub fn Search.new(airport: Terminal, trip: Trip, conditions: Conditions, now: Mo
     }
 
     search.is_used[shop.serial] = true
-    stops.push(Stop { shop: number, node: pass.node, added: pass.seconds - direct, wait, total })
+    stops.push(Stop {
+      shop: shop.serial,
+      node: pass.node,
+      added: pass.seconds - direct,
+      wait,
+      total,
+    })
   }
 
   search.stops = ranked(stops, airport, direct)
@@ -201,7 +206,7 @@ fn ranked(take stops: List<Stop>, airport: Terminal, direct: Int) -> List<Stop> 
   proved require are_distinct(stops) and every stop in stops { stop.adds_to(direct, airport) }
   claim are_ranked(result, airport, direct) and is_permutation(result, old stops)
 
-  stops.sort_by(stop => (stop.added, airport.shops[stop.shop].id[..]))
+  stops.sort_by(stop => (stop.added, airport.shop(stop.shop).id[..]))
   stops
 }
 
@@ -240,34 +245,34 @@ fn Search.quickest_passes(self, airport: Terminal, nodes: [Position]) -> List<Pa
   passes
 }
 
-// Returns none if there's no permitted way to the gate.
-pub fn Search.direct_steps(self) -> List<Step>? {
-  @steps_of(try @to_gate.path(kiosk_node)).reversed()
+// The links of the quickest way to the gate, or none if there's no permitted way.
+pub fn Search.direct_steps(self) -> List<Serial>? {
+  @links_of(try @to_gate.path(kiosk_node)).reversed()
 }
 
-pub fn Search.steps_by(self, stop: Stop) -> List<Step> {
+// The same by way of a stop, with its shop among the links.
+pub fn Search.steps_by(self, stop: Stop) -> List<Serial> {
   there = @from_kiosk.path(stop.node) else panic("a stop can be reached")
   onward = @to_gate.path(stop.node) else panic("a stop has a way to the gate")
-  @steps_of(there) + [Step.shop(stop.shop)] + @steps_of(onward).reversed()
+  @links_of(there) + [stop.shop] + @links_of(onward).reversed()
 }
 
 // The links of its quickest way from the kiosk to a queue, and from there to the gate.
 pub fn Search.links_around(self, queue: Queue) -> List<Serial> {
   there = @from_kiosk.path(queue.from) else panic("a queue can be reached")
   onward = @to_gate.path(queue.to) else panic("a queue has a way to the gate")
-  (there.edges + onward.edges).map(edge => @edge_links[edge])
+  @links_of(there) + @links_of(onward)
 }
 
-fn Search.steps_of(self, path: ShortestPath) -> List<Step> {
-  path.edges.map(edge => Step.link(@edge_links[edge]))
+fn Search.links_of(self, path: ShortestPath) -> List<Serial> {
+  path.edges.map(edge => @edge_links[edge])
 }
 
 // ## The rules, as the claims state them
 
 // A stop adds what its route takes, less the visit, the shop's wait and the direct route.
 spec fn Stop.adds_to(self, direct: Int, airport: Terminal) -> Bool {
-  @shop < airport.shops.size
-    and @added == @total - @wait - airport.shops[@shop].visit_seconds - direct
+  airport.is_shop(@shop) and @added == @total - @wait - airport.shop(@shop).visit_seconds - direct
 }
 
 spec fn are_distinct(stops: [Stop]) -> Bool {
@@ -282,12 +287,16 @@ pub spec fn is_in_order(added: Int, shop: Shop, next_added: Int, next_shop: Shop
 }
 
 spec fn are_ranked(stops: [Stop], airport: Terminal, direct: Int) -> Bool {
-  shops = airport.shops
   (every stop in stops { stop.adds_to(direct, airport) })
     and are_distinct(stops)
     and every i in 0..stops.size {
       every j in i + 1..stops.size {
-        is_in_order(stops[i].added, shops[stops[i].shop], stops[j].added, shops[stops[j].shop])
+        is_in_order(
+          stops[i].added,
+          airport.shop(stops[i].shop),
+          stops[j].added,
+          airport.shop(stops[j].shop),
+        )
       }
     }
 }

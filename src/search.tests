@@ -2,11 +2,12 @@ import random
 import ./model
 import ./sample { trip_to }
 import ./trip { Needs }
+import ./route
 
 fn stops_of(trip: Trip, closed: [Text] = []) -> Text {
   airport = sample.airport()
   search = Search(airport, trip, sample.closing(closed), Moment.epoch())
-  search.stops.map(stop => "{airport.shops[stop.shop].id}+{stop.added}").join(" ")
+  search.stops.map(stop => "{airport.shop(stop.shop).id}+{stop.added}").join(" ")
 }
 
 test "a shop back outside costs a second trip through security" {
@@ -37,7 +38,7 @@ pub fn expect_right_answers(search: Search, world: model.World) {
 
   expect direct == world.walking_time("p0")
 
-  found = search.stops.map(stop => (stop.added, airport.shops[stop.shop].id, Int(stop.total)))
+  found = search.stops.map(stop => (stop.added, airport.shop(stop.shop).id, Int(stop.total)))
   expect found == world.stops()
   for stop in search.stops {
     expect route.follow(airport, trip, world.conditions(), search.steps_by(stop))?.total
@@ -61,8 +62,9 @@ test "the search agrees with the model" {
 
 pub fn ids_used_by(search: Search, airport: Terminal) -> List<Text> {
   steps = (search.direct_steps() else []) + search.stops.flat_map(stop => search.steps_by(stop))
-  steps.map(step => match step {
-    :link(number) => airport.links[number].id
-    :shop(number) => airport.shops[number].id
+  steps.map(step => if airport.is_link(step) {
+    airport.link(step).id
+  } else {
+    airport.shop(step).id
   })
 }

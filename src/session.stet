@@ -7,7 +7,7 @@ part pages, staleness
 
 import bitset { BitSet }
 import ./conditions { Conditions, QuietSeconds }
-import ./route { Activity, Outline, Route, Step }
+import ./route { Activity, Outline, Route }
 import ./search { Queue, Search, Stop, is_in_order }
 import ./terminal { Serial, Shop, Terminal }
 import ./trip { Trip }
@@ -110,15 +110,13 @@ pub fn Session.route_by(
   claim succeeds == (not @is_stale and @has_stop_at(id, airport, now))
   claim if @is_stale { fails :stale }
   claim @is_stale == old @is_stale and @listing == old @listing
-  claim if succeeds {
-    airport.shop_numbers.get(id) is some(shop) and @offered.has(shop)
-  }
+  claim if succeeds { airport.find_shop(id) is some(shop) and @offered.has(shop) }
 
   if @is_stale { fail Refusal.stale }
-  number = airport.shop_numbers.get(id) else fail Refusal.unknown_shop
-  stop = @search.stops.first_where(each => each.shop == number) else fail Refusal.no_stop
+  shop = airport.find_shop(id) else fail Refusal.unknown_shop
+  stop = @search.stops.first_where(each => each.shop == shop) else fail Refusal.no_stop
   if not @trip.has_time_for(stop.total, now) { fail Refusal.no_stop }
-  @offered.add(number)
+  @offered.add(shop)
   way = @follow_stop(airport, stop, conditions, now)
   @latest_route = Outline(way)
   way
@@ -133,11 +131,11 @@ fn Session.follow_stop(
 ) -> Route {
   proved require @is_on(airport)
   proved require now.micros() + stop.total * 1_000_000 <= @trip.boarding.micros()
-  claim is_safe_stop(airport, @trip, conditions, now, airport.shops[stop.shop], result)
+  claim is_safe_stop(airport, @trip, conditions, now, airport.shop(stop.shop), result)
   claim result.total == stop.total and @watches(result)
-  claim stop.wait == conditions.wait_at(airport.shops[stop.shop].serial)
+  claim stop.wait == conditions.wait_at(stop.shop)
 
-  visit = Activity.visit(airport.shops[stop.shop])
+  visit = Activity.visit(airport.shop(stop.shop))
   followed = @follow(airport, conditions, @search.steps_by(stop), stop.total)
   if not followed.legs.any(leg => leg.activity == visit and leg.wait == stop.wait) {
     panic("the search's route misses its shop, or has another wait there")
@@ -151,14 +149,14 @@ fn Session.follow(
   self,
   airport: Terminal,
   conditions: Conditions,
-  steps: [Step],
+  steps: [Serial],
   total: Int?,
 ) -> Route {
   proved require @is_on(airport)
   claim result.trip == @trip and result.is_open(airport, conditions) and total == some(result.total)
   claim result.has_waits_of(conditions) and @watches(result)
 
-  if not steps.all(step => @search.watches(step.serial(airport))) {
+  if not steps.all(step => @search.watches(step)) {
     panic("the search wouldn't notice if its route were closed")
   }
 
@@ -226,7 +224,8 @@ pub spec fn Session.is_by(
 // The search found a stop at this shop, and there's still time for it.
 pub spec fn Session.has_stop_at(self, id: Str, airport: Terminal, now: Moment) -> Bool {
   any stop in @search.stops {
-    airport.shops.get(stop.shop)?.id == id
+    airport.is_shop(stop.shop)
+      and airport.shop(stop.shop).id == id
       and now.micros() + stop.total * 1_000_000 <= @trip.boarding.micros()
   }
 }

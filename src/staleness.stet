@@ -21,7 +21,7 @@ pub fn Session.notice(edit self, airport: Terminal, conditions: Conditions) -> B
 
   // Closing any of its stops marks it, whether or not that stop has been shown.
   claim every stop in @search.stops {
-    if conditions.closed.has(airport.shops[stop.shop].serial) { @is_stale }
+    if conditions.closed.has(stop.shop) { @is_stale }
   }
 
   // So does closing any leg of a route that it has given.
@@ -31,9 +31,8 @@ pub fn Session.notice(edit self, airport: Terminal, conditions: Conditions) -> B
 
   // So does any change to the wait at one of those stops or legs, unless it's small.
   claim every stop in @search.stops {
-    serial = airport.shops[stop.shop].serial
-    if conditions.wait_at(serial) != @search.counted.wait_at(serial) {
-      @is_stale or @has_small_change(serial, conditions)
+    if conditions.wait_at(stop.shop) != @search.counted.wait_at(stop.shop) {
+      @is_stale or @has_small_change(stop.shop, conditions)
     }
   }
 

@@ -7,7 +7,8 @@ pub type Seconds = Int where 1 <= it <= 86_400
 // `number` is the place's position in the map. A public place has no `area`.
 pub data Place { number: Size, area: SecureArea? }
 
-// Links and shops are numbered together. The links come first, so theirs are their positions.
+// The number of a link or a shop. They're numbered together, and `Terminal.link` and
+// `Terminal.shop` look one up.
 pub type Serial = u32
 
 pub type LinkKind = corridor | elevator | stairs | escalator | checkpoint
@@ -44,17 +45,18 @@ pub data Label { id: Text, name: Text }
 pub type Terminal {
   pub readonly labels: List<Label>,  // by place
   pub readonly links: List<Link> = [],
-  pub readonly links_at: List<List<Size>>,  // by place, the links that begin or end there
+  pub readonly links_at: List<List<Serial>>,  // by place, the links that begin or end there
   pub readonly shops: List<Shop> = [],
   pub kiosks: Map<Text, Position> = Map(),
   pub gates: Map<Text, Gate> = Map(),
   pub retired: Set<Text> = Set(),  // the ids of links and shops that are gone for good
   pub readonly serials: Map<Text, Serial> = Map(),
-  pub readonly shop_numbers: Map<Text, Size> = Map(),
 }
+  // The serials run through the links, and then through the shops.
+  claim @serials.size == @links.size + @shops.size
+  claim every at, link in @links { link.serial == at }
+  claim every at, shop in @shops { shop.serial == @links.size + at }
   // An id finds the link or the shop that has it, and no two of them share one.
-  claim every id, number in @shop_numbers { number < @shops.size and @shops[number].id == id }
-  claim every number, shop in @shops { @shop_numbers.get(shop.id) == some(number) }
   claim every id, _ in @serials {
     @links.any(link => link.id == id) != @shops.any(shop => shop.id == id)
   }
@@ -67,7 +69,7 @@ pub type Terminal {
 
 // A terminal with these places, and nothing else yet.
 pub fn Terminal.new(take labels: List<Label>) -> Terminal {
-  links_at = List.filled(labels.size, List<Size>())
+  links_at = List.filled(labels.size, List<Serial>())
   Terminal { labels, links_at }
 }
 
@@ -80,7 +82,7 @@ pub fn Terminal.add_link(edit self, take link: Link) -> Bool {
 
   if @has_link_or_shop(link.id) { return false }
   @serials[link.id] = link.serial
-  for place in [link.from, link.to] { @links_at[place.number].push(@links.size) }
+  for place in [link.from, link.to] { @links_at[place.number].push(link.serial) }
   @links.push(link)
   true
 }
@@ -90,9 +92,37 @@ pub fn Terminal.add_shop(edit self, take shop: Shop) -> Bool {
 
   if @has_link_or_shop(shop.id) { return false }
   @serials[shop.id] = shop.serial
-  @shop_numbers[shop.id] = @shops.size
   @shops.push(shop)
   true
+}
+
+pub fn Terminal.is_link(self, serial: Serial) -> Bool { serial < @links.size }
+
+pub fn Terminal.is_shop(self, serial: Serial) -> Bool {
+  @links.size <= serial < @links.size + @shops.size
+}
+
+pub fn Terminal.link(self, serial: Serial) -> read Link {
+  require @is_link(serial)
+  claim result.serial == serial and @links.has(result)
+
+  @links[serial]
+}
+
+pub fn Terminal.shop(self, serial: Serial) -> read Shop {
+  require @is_shop(serial)
+  claim result.serial == serial and @shops.has(result)
+
+  @shops[Int(serial) - @links.size]
+}
+
+// The serial of the shop that has this id.
+pub fn Terminal.find_shop(self, id: Str) -> Serial? {
+  claim every shop in @shops { (result == some(shop.serial)) == (shop.id == id) }
+  claim if result is some(serial) { @is_shop(serial) }
+
+  serial = try @serials.get(id)
+  if @is_shop(serial) { serial } else { none }
 }
 
 pub fn Terminal.has_link_or_shop(self, id: Str) -> Bool {
