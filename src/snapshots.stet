@@ -29,28 +29,42 @@ fn Snapshot.new(state: State, airport: Terminal) -> Snapshot {
   Snapshot { version: state.version, conditions }
 }
 
-pub type Cache { snapshot: Snapshot? = none }
+// The copy that kiosks share, and what it was made from. No code can make it say anything else.
+type SharedCopy { snapshot: Snapshot, state: ProofOnly<State>, airport: ProofOnly<Terminal> }
+  claim @snapshot.is_of(@state, @airport)
+
+pub type Cache { kept: SharedCopy? = none }
 pub shared port Snapshots = Cache { get, put }
 
 pub fn new_cache() -> Cache { Cache {} }
 
-fn Cache.get(self) -> Snapshot? { @snapshot }
-fn Cache.put(edit self, take snapshot: Snapshot) { @snapshot = snapshot }
+fn Cache.get(self) -> SharedCopy? { @kept }
+fn Cache.put(edit self, take kept: SharedCopy) { @kept = kept }
 
-// The store's rules make sure that two states with one version have the same closures and waits.
+// The shared copy is right because there's one map, and because the store's rules give two states
+// with one version the same closures and waits. The prover can't use that, since it takes each read
+// of the store to give any state at all, and to compare the two would slow every request down. So
+// the claim stops at the version, and snapshots.tests checks the rest.
 pub fn latest(airport: Terminal) -> Snapshot {
   claim last saved_state.Database<State>.state returned state
     and result.version == state.version
     and (result.is_of(state, airport)
-      or last Snapshots.get returned some(kept) and identical(kept, result))
-  claim before Snapshots.put(snapshot) {
-    last saved_state.Database<State>.state returned state and snapshot.is_of(state, airport)
+      or (last Snapshots.get returned some(kept)
+        and identical(kept.snapshot, result)
+        and result.is_of(kept.state, kept.airport)))
+
+  // What's shared is made from the state that was just read, and from this map.
+  claim before Snapshots.put(made) {
+    last saved_state.Database<State>.state returned state and made.snapshot.is_of(state, airport)
   }
 
   state = database.state()
-  if Snapshots.get() is some(kept) and kept.version == state.version { return kept }
+  if Snapshots.get() is some(kept) and kept.snapshot.version == state.version {
+    return kept.snapshot
+  }
+
   snapshot = Snapshot(state, airport)
-  Snapshots.put(snapshot)
+  Snapshots.put(SharedCopy { snapshot, state: proof_only(state), airport: proof_only(airport) })
   snapshot
 }
 
