@@ -11,49 +11,72 @@ import server/scenarios {
 import ./map_file { ShopEntry }
 import ./model { World }
 import ./sample
+import ./scenes/clients {
+  answer_to, closed_ids, listed_waits, news_of, open, receive, send, sign_in,
+}
 import ./trip { Needs }
 
 with scenarios
 
-const tokens = "STAFF_TOKENS=ann:ann-0123456789abcdef,bo:bo-0123456789abcdef"
+pub const arguments = "--listen 127.0.0.1:8090 --map map.json"
+const usual_tokens = "ann:ann-0123456789abcdef,bo:bo-0123456789abcdef"
 
-fn with_server(scenario: fn()) { with_map(sample.map_json, scenario) }
+// `options` has any more arguments, or variables as NAME=value, with spaces between them.
+fn settings_for(options: Str, tokens: Str) -> List<Text> {
+  "{arguments} {options}".words().map(word => "{word}") + ["STAFF_TOKENS={tokens}"]
+}
 
-fn with_map(map: [u8], scenario: fn()) {
+pub fn with_server(
+  options: Str = "",
+  map: [u8] = sample.map_json,
+  tokens: Str = usual_tokens,
+  autostart: Bool = true,
+  scenario: fn(),
+) {
+  settings = settings_for(options, tokens)
+  scenarios.run(main, autostart, settings.map(each => each[..]), [("map.json", map)], scenario)
+}
+
+// Starts a server that has to exit with this code before it listens. Returns what it logged.
+pub fn refusal(command: Str = arguments, exit_code: Int = 2) -> Text {
+  process = start_command(command)
+  expect process.wait_for_exit(5s) == some(exit_code)
+  expect process.stdout() == ""
+  process.stderr()
+}
+
+// Makes every client seem to come from one public address.
+data PublicNet {}
+
+PublicNet is Net {
+  fn peer_key(self, _c: net.Conn) -> net.PeerKey? {
+    net.PeerKey { network: 1, subnet: 0, is_public: true }
+  }
+
+  forward listen, listen_as, accept, connect, connect_public, read, write, write_pieces
+  forward write_counted, read_some, peek, write_some, wait_for_any, wait_for_close, bytes_written
+  forward unacked_bytes, cancel_on_close, shutdown, cancel_holder, close, reset_on_close, is_open
+  forward keep_open, attach_to_task
+}
+
+fn main_in_public() -> u8 {
+  with Net = PublicNet {} { main() }
+}
+
+pub fn with_public_clients(scenario: fn()) {
+  settings = settings_for("", usual_tokens)
   scenarios.run(
-    main,
-    settings: ["--listen", "127.0.0.1:8090", "--map", "map.json", tokens],
-    files: [("map.json", map)],
+    main_in_public,
+    settings: settings.map(each => each[..]),
+    files: [("map.json", sample.map_json)],
     scenario,
   )
 }
 
-// Sends a request on the named connection, which stays open, and returns what arrives.
-fn send(connection: Str, request: Str) -> Text {
-  write_bytes(connection, "{request}\n", 10s).bytes().utf8_lossy().trim_end()
-}
-
-// Returns what the server has sent without being asked.
-fn receive(connection: Str) -> Text {
-  write_bytes(connection, "", 1s).bytes().utf8_lossy().trim_end()
-}
-
-fn sign_in(connection: Str, name: Str = "ann") {
-  expect send(connection, "STAFF {name}-0123456789abcdef") == "OK"
-}
-
-// Asks what's closed, on a new connection.
-fn closed_ids() -> List<Text> {
-  sign_in("auditor")
-  listing = send("auditor", "CLOSURES")
-  close("auditor")
-  listing.lines()[1..].map(line => "{line.words().list()[1]}")
-}
-
 test "the server doesn't start on a bad map" {
   broken = sample.map_json.replace(`"at": "end-a"`, `"at": "end-z"`)
-  scenarios.run(main, autostart: false, settings: [tokens], files: [("map.json", broken)], () => {
-    outcome = run_command("--listen 127.0.0.1:8090 --map map.json")
+  with_server(map: broken, autostart: false, () => {
+    outcome = run_command(arguments)
     expect outcome.exit_code == 2
     expect outcome.stderr.contains("there's no place end-z")
   })
@@ -72,8 +95,7 @@ fn has_folder(path: Str) -> Bool {
 }
 
 test "with DATA_THERE set, the server doesn't start without its data, and makes no folder" {
-  files: List<(Str, [u8])> = [("map.json", sample.map_json)]
-  scenarios.run(main, autostart: false, settings: [tokens, "DATA_THERE=1"], files: files, () => {
+  with_server("DATA_THERE=1", autostart: false, () => {
     expect has_folder("data")  // A scene begins with this one, so the server is given another.
     expect refusal("{arguments} --data missing").contains("DATA_THERE")
     expect not has_folder("missing")
@@ -153,12 +175,6 @@ test "a shutdown doesn't wait for an idle client" {
 }
 
 // ## Sessions
-
-// Opens a session, from a kiosk to a gate, with the given time until boarding. Most of a second
-// is added, so that the whole seconds that are left don't change during the next few requests.
-fn open(connection: Str, kiosk_and_gate: Str, left: Duration, needs: Str = "") -> Text {
-  send(connection, "OPEN {kiosk_and_gate} {Clock.now() + left + 950ms} {needs}")
-}
 
 test "stops come in pages, with the least added walking first" {
   with_server(() => {
@@ -312,13 +328,7 @@ fn try_token(token: Str) -> Text {
 // Runs a server whose only member of staff has this token. Only the JSON form holds every token.
 fn with_token(token: Text, scenario: fn()) {
   quoted = json.encode(token).replace(`}`, `\u007d`)
-  setting = "STAFF_TOKENS=\{{quoted}:\"cy\"\}"
-  scenarios.run(
-    main,
-    settings: ["--listen", "127.0.0.1:8090", "--map", "map.json", setting],
-    files: [("map.json", sample.map_json)],
-    scenario,
-  )
+  with_server(tokens: "\{{quoted}:\"cy\"\}", scenario)
 }
 
 test "a token can be several words, and only the whole of it signs in" {
@@ -338,16 +348,6 @@ test "whatever characters a token has, and up to the longest that fits a line, i
   with_token(token, () => { expect try_token(token) == "OK" })
 }
 
-fn without_server(setting: Str, scenario: fn()) {
-  scenarios.run(
-    main,
-    autostart: false,
-    settings: ["STAFF_TOKENS={setting}"],
-    files: [("map.json", sample.map_json)],
-    scenario,
-  )
-}
-
 test "a token of 16 bytes signs in, and so does one of 506" {
   token = "q".repeat(each(16, 506))
   with_token(token, () => {
@@ -358,8 +358,8 @@ test "a token of 16 bytes signs in, and so does one of 506" {
 
 test "the server doesn't start with a token that's too short or too long, and doesn't print it" {
   token = "q".repeat(each(15, 507))
-  without_server("{each("", "ann:ann-0123456789abcdef,")}cy:{token}", () => {
-    logged = refusal(arguments)
+  with_server(tokens: "{each("", "ann:ann-0123456789abcdef,")}cy:{token}", autostart: false, () => {
+    logged = refusal()
     expect logged.contains("16 to 506 bytes")
     expect not logged.contains("qqq") and not logged.contains("0123456789")
   })
@@ -385,12 +385,12 @@ test "however the tokens are written, the server starts only if all are long eno
     else => "\{\"{escaped(token)}\":\"cy\",\"{good}\":\"ann\"\}"
   }
 
-  without_server(setting, () => {
+  with_server(tokens: setting, autostart: false, () => {
     if 16 <= size <= 506 {
-      start(arguments.words().map(word => "{word}"))
+      start([])
       expect try_token(token) == "OK" and try_token(good) == "OK"
     } else {
-      logged = refusal(arguments)
+      logged = refusal()
       expect logged.contains("16 to 506 bytes")
       expect ["qqq", "u0071", "0123456789"].all(part => not logged.contains(part))
     }
@@ -408,15 +408,15 @@ test "no part of a mistaken STAFF_TOKENS is printed" {
     "\{{token}",
     "{token}",
   )
-  without_server(setting, () => {
-    logged = refusal(arguments)
+  with_server(tokens: setting, autostart: false, () => {
+    logged = refusal()
     expect logged.contains("STAFF_TOKENS") and not logged.contains("0123456789")
   })
 }
 
 test "a pair with no token gets a message about pairs, with the right limit" {
-  without_server("ann:0123456789abcdef,bob", () => {
-    logged = refusal(arguments)
+  with_server(tokens: "ann:0123456789abcdef,bob", autostart: false, () => {
+    logged = refusal()
     expect logged.contains("name:token pairs") and logged.contains("16 to 506 bytes")
     expect not logged.contains("16,384") and not logged.contains("0123456789")
   })
@@ -438,8 +438,8 @@ test "whatever is wrong with STAFF_TOKENS, any limit that's given for a token is
     else => "\{\"{token}\":{slip}\}"
   }
 
-  without_server(setting, () => {
-    logged = refusal(arguments)
+  with_server(tokens: setting, autostart: false, () => {
+    logged = refusal()
     rest = logged
       .replace("16 to 506 bytes", "")
       .replace("name has 1 to 255 bytes", "")
@@ -456,27 +456,8 @@ test "guesses from a private address aren't limited" {
   })
 }
 
-// Makes every client seem to come from one public address.
-data PublicNet {}
-
-PublicNet is Net {
-  fn peer_key(self, _c: net.Conn) -> net.PeerKey? {
-    net.PeerKey { network: 1, subnet: 0, is_public: true }
-  }
-
-  forward listen, listen_as, accept, connect, connect_public, read, write, write_pieces
-  forward write_counted, read_some, peek, write_some, wait_for_any, wait_for_close, bytes_written
-  forward unacked_bytes, cancel_on_close, shutdown, cancel_holder, close, reset_on_close, is_open
-  forward keep_open, attach_to_task
-}
-
-fn main_in_public() -> u8 {
-  with Net = PublicNet {} { main() }
-}
-
 test "a public address that guesses too often is told to try later, but only for a short guess" {
-  settings: List<Str> = ["--listen", "127.0.0.1:8090", "--map", "map.json", tokens]
-  scenarios.run(main_in_public, settings: settings, files: [("map.json", sample.map_json)], () => {
+  with_public_clients(() => {
     replies = List.filled_by(40, i => try_token("guess-{i}"))
     expect replies[..30].all(reply => reply == "ERR denied") and replies.has("ERR try_later")
     expect try_token("short") == "ERR try_later"
@@ -664,17 +645,6 @@ test "whatever fails, only one batch takes effect on a version, and a refused on
 
 // ## Reporting waits
 
-// Asks for the waits on a new connection, and returns them as `id:seconds`.
-fn listed_waits() -> List<Text> {
-  sign_in("auditor")
-  listing = send("auditor", "WAITS")
-  close("auditor")
-  listing.lines()[1..].map(line => {
-    words = line.words().list()
-    "{words[1]}:{words[2].trim_prefix("seconds=")}"
-  })
-}
-
 test "a wait replaces the one before, lasts until it's cleared, and is apart from any closure" {
   with_server(() => {
     sign_in("ann")
@@ -790,21 +760,11 @@ test "whatever fails, waits are saved together with their batch, and confirmed o
 
 // ## A new map
 
-const arguments = "--listen 127.0.0.1:8090 --map map.json"
-
-// Runs the server, which has to exit with this code before it listens. Returns what it logged.
-fn refusal(command: Str, exit_code: Int = 2) -> Text {
-  process = start_command(command)
-  expect process.wait_for_exit(5s) == some(exit_code)
-  expect process.stdout() == ""
-  process.stderr()
-}
-
 // Stops the server if it's running, and returns its reason for not starting on this map.
 fn refusal_of_map(map: [u8]) -> Text {
   if program_is_running() { send_sigterm() }
   write_file("map.json", map)
-  refusal(arguments).lines().last() else panic("nothing was logged")
+  refusal().lines().last() else panic("nothing was logged")
 }
 
 fn restart_on(map: [u8]) {
@@ -844,7 +804,7 @@ test "the first 20 ids that are missing are named in full and in order, and all 
   ids = List.filled_by(count, i => "{i.zero_pad(2)}".pad_end(64, 'x'))
   var file = json.decode_strict<MapFile>(sample.map_json)
   for id in ids { file.shops.push(ShopEntry { ..file.shops[0], id }) }
-  with_map(json.encode(file), () => {
+  with_server(map: json.encode(file), () => {
     sign_in("ann")
     batch = ids.reversed().map(id => "close={id}").join(" ")
     expect send("ann", "COMMIT {batch} close=lift") == "OK version=1"
@@ -940,15 +900,8 @@ test "something that's closed can be renamed as README.md says, and is never off
 
 // ## The staff address
 
-fn with_staff_address(scenario: fn()) {
-  with_server(() => {
-    start("{arguments} --staff-listen 127.0.0.1:7001".words().map(word => "{word}"))
-    scenario()
-  })
-}
-
 test "staff can sign in at either address, and a shutdown ends both" {
-  with_staff_address(() => {
+  with_server("--staff-listen 127.0.0.1:7001", () => {
     _ = open("kiosk", "k-plaza A1", 1h, "step-free")
     for name in ["ann", "silent"] { connect_to(name, 7001) }
     expect receive("silent") == ""
@@ -968,7 +921,7 @@ test "staff can sign in at either address, and a shutdown ends both" {
 }
 
 test "the staff address closes a connection whose first line isn't a valid sign-in" {
-  with_staff_address(() => {
+  with_server("--staff-listen 127.0.0.1:7001", () => {
     for line, answer in Map.of_pairs([
       ("OPEN k-plaza A1 2027-03-01T10:00:00Z", "ERR syntax"),
       ("END", "ERR syntax"),
@@ -1287,39 +1240,15 @@ test "a closed lift keeps its wait through a crash, and has it when it's reopene
 // ## Small changes of wait
 
 // Runs a server with this --quiet-seconds, and signs Ann in.
-fn with_quiet(seconds: Str = "60", map: [u8] = sample.map_json, scenario: fn()) {
-  scenarios.run(
-    main,
-    settings: [
-      "--listen",
-      "127.0.0.1:8090",
-      "--map",
-      "map.json",
-      "--quiet-seconds",
-      seconds,
-      tokens,
-    ],
-    files: [("map.json", map)],
-    () => {
-      sign_in("ann")
-      scenario()
-    },
-  )
-}
-
-// Ann commits a batch. Returns what the kiosk hears of it.
-fn news_of(batch: Str) -> Text {
-  expect send("ann", "COMMIT {batch}").starts_with("OK ")
-  receive("kiosk")
-}
-
-// The kiosk's reply, with each line cut off before `spare`.
-fn answer_to(request: Str) -> Text {
-  send("kiosk", request).lines().map(line => "{line.cut_text(" spare=").0}").join("\n")
+fn with_quiet(seconds: Str = "60", scenario: fn()) {
+  with_server("--quiet-seconds {seconds}", () => {
+    sign_in("ann")
+    scenario()
+  })
 }
 
 test "a small change is saved and listed, and the kiosk carries on without hearing of it" {
-  with_quiet(scenario: () => {
+  with_quiet(() => {
     _ = send("ann", "COMMIT wait=security:600")
     _ = open("kiosk", "k-plaza A1", 1h)
     expect send("ann", "COMMIT wait=security:630") == "OK version=2"
@@ -1333,7 +1262,7 @@ test "a small change is saved and listed, and the kiosk carries on without heari
 }
 
 test "after a small change, MORE goes on from where it was, and counts the new wait" {
-  with_quiet(scenario: () => {
+  with_quiet(() => {
     _ = open("kiosk", "k-plaza A1", 1h)
     expect answer_to("FIND 1") == "OK 1 more\nSTOP beans coffee added=0 total=425"
     expect news_of("wait=security:30") == ""
@@ -1344,7 +1273,7 @@ test "after a small change, MORE goes on from where it was, and counts the new w
 }
 
 test "exactly the quiet seconds is small, either way, and a stale session stays so" {
-  with_quiet(scenario: () => {
+  with_quiet(() => {
     _ = send("ann", "COMMIT wait=security:600")
     _ = open("kiosk", "k-plaza A1", 1h)
     expect news_of("wait=security:660") == "" and news_of("wait=security:540") == ""
@@ -1354,7 +1283,7 @@ test "exactly the quiet seconds is small, either way, and a stale session stays 
 }
 
 test "each wait is measured by itself, from the latest OPEN or REFRESH" {
-  with_quiet(scenario: () => {
+  with_quiet(() => {
     _ = open("kiosk", "k-plaza A1", 1h)
     expect news_of("wait=beans:40 wait=security:40") == ""
     expect answer_to("ROUTE").starts_with("OK 2 total=125\n")
@@ -1365,7 +1294,7 @@ test "each wait is measured by itself, from the latest OPEN or REFRESH" {
 }
 
 test "a wait that's lowered off the routes only marks a session once it has fallen far enough" {
-  with_quiet(scenario: () => {
+  with_quiet(() => {
     _ = send("ann", "COMMIT wait=a-belt:100")
     expect open("kiosk", "k-plaza A1", 1h).starts_with("OK version=1 total=170 ")
     expect news_of("wait=a-belt:50") == ""
@@ -1376,7 +1305,7 @@ test "a wait that's lowered off the routes only marks a session once it has fall
 }
 
 test "a closure or a reopening marks a session, even in one batch with a small change" {
-  with_quiet(scenario: () => {
+  with_quiet(() => {
     _ = open("kiosk", "k-plaza A1", 1h)
     expect news_of("wait=security:10 close=beans") == "STALE version=1"
     _ = send("kiosk", "REFRESH")
@@ -1386,8 +1315,7 @@ test "a closure or a reopening marks a session, even in one batch with a small c
 
 test "with no quiet seconds, a change of one second marks a session" {
   option = each("", "--quiet-seconds 0")
-  with_server(() => {
-    start("{arguments} {option}".words().map(word => "{word}"))
+  with_server(option, () => {
     sign_in("ann")
     _ = open("kiosk", "k-plaza A1", 1h)
     expect news_of("wait=security:1") == "STALE version=1"
@@ -1396,8 +1324,7 @@ test "with no quiet seconds, a change of one second marks a session" {
 
 test "the quiet seconds can be 600, at either kind of address" {
   option = "--quiet-seconds {each("600", "0600")} {each("", "--staff-listen 127.0.0.1:7001")}"
-  with_server(() => {
-    start("{arguments} {option}".words().map(word => "{word}"))
+  with_server(option, () => {
     sign_in("ann")
     _ = open("kiosk", "k-plaza A1", 1h)
     expect news_of("wait=security:600") == "" and news_of("wait=security:601") == "STALE version=2"
@@ -1406,13 +1333,13 @@ test "the quiet seconds can be 600, at either kind of address" {
 
 test "the server doesn't start with any other quiet seconds" {
   value = each("601", "-1", "1.5", "soon", "+5", "-0", "1_0", "0x10", "5s", "", "9".repeat(30))
-  without_server("ann:ann-0123456789abcdef", () => {
+  with_server(autostart: false, () => {
     expect refusal("{arguments} --quiet-seconds{each(" ", "=")}{value}").contains("--quiet-seconds")
   })
 }
 
 test "a small change can move a route, and closing the old one or the new one reaches the kiosk" {
-  with_quiet(scenario: () => {
+  with_quiet(() => {
     _ = open("kiosk", "k-plaza A1", 1h)
     expect answer_to("ROUTE").starts_with("OK 2 total=125\nLEG 75 corridor a-belt ")
     expect news_of("wait=a-belt:50") == ""
@@ -1424,7 +1351,7 @@ test "a small change can move a route, and closing the old one or the new one re
 
 test "a small change that leaves no time for a stop only marks a session that has offered it" {
   request = each("ROUTE chemist", "FIND 5", "FIND 2")
-  with_quiet(scenario: () => {
+  with_quiet(() => {
     _ = open("kiosk", "k-plaza A1", 840s)
     expect answer_to(request).starts_with("OK ")
     expect news_of("wait=security:20") == ""
@@ -1439,7 +1366,7 @@ test "a small change that leaves no time for a stop only marks a session that ha
 
 test "a stop that a small change lets fit is offered, and marks a session whose pages had ended" {
   has_ended = each(false, true)
-  with_quiet(scenario: () => {
+  with_quiet(() => {
     _ = send("ann", "COMMIT wait=security:50")
     _ = open("kiosk", "k-plaza A1", 840s)
     _ = send("kiosk", if has_ended { "FIND 2" } else { "FIND 1" })
@@ -1453,7 +1380,7 @@ test "a stop that a small change lets fit is offered, and marks a session whose 
 
 test "a new order only marks a session if an unshown stop has overtaken a shown one" {
   page_size = each(1, 2, 3)
-  with_quiet("600", scenario: () => {
+  with_quiet("600", () => {
     _ = open("kiosk", "k-plaza A1", 1h)
     _ = send("kiosk", "FIND {page_size}")
     expect news_of("wait=stairs:500 wait=lift:500") == ["", "STALE version=1", ""][page_size - 1]
@@ -1464,7 +1391,7 @@ test "a new order only marks a session if an unshown stop has overtaken a shown 
 }
 
 test "small changes that leave no time to reach the gate mark a session that has only opened" {
-  with_quiet(scenario: () => {
+  with_quiet(() => {
     for name, left in Map.of_pairs([("kiosk", 490s), ("early", 1200s), ("late", 400s)]) {
       expect open(name, "k-hall A1", left).starts_with("OK version=0 total=465 ")
     }
@@ -1478,7 +1405,7 @@ test "small changes that leave no time to reach the gate mark a session that has
 }
 
 test "a small change that makes the route by a shop too late marks a session, though another fits" {
-  with_quiet(scenario: () => {
+  with_quiet(() => {
     _ = send("ann", "COMMIT wait=a-belt:40")
     for name, left in Map.of_pairs([("kiosk", 480s), ("early", 600s)]) {
       _ = open(name, "k-plaza A1", left)
@@ -1496,7 +1423,7 @@ test "a small change that makes the route by a shop too late marks a session, th
 }
 
 test "a small change that makes the direct route too late only marks a session that was given it" {
-  with_quiet(scenario: () => {
+  with_quiet(() => {
     _ = send("ann", "COMMIT wait=a-belt:40")
     for name in ["kiosk", "unasked"] {
       expect open(name, "k-plaza A1", 190s).starts_with("OK version=1 total=165 ")
@@ -1511,7 +1438,7 @@ test "a small change that makes the direct route too late only marks a session t
 
 test "only the latest route counts, until a refresh, and a page or a refusal doesn't replace it" {
   request = each("FIND 5 shoes", "ROUTE chemist", "ROUTE", "REFRESH")
-  with_quiet(scenario: () => {
+  with_quiet(() => {
     _ = send("ann", "COMMIT wait=a-belt:40")
     _ = open("kiosk", "k-plaza A1", 480s)
     expect answer_to("ROUTE beans").starts_with("OK 4 total=465\n")
@@ -1522,7 +1449,7 @@ test "only the latest route counts, until a refresh, and a page or a refusal doe
 }
 
 test "a route that the clock has made late, or that's only made later, marks nothing" {
-  with_quiet(scenario: () => {
+  with_quiet(() => {
     _ = open("kiosk", "k-hall A1", 490s)
     expect answer_to("ROUTE").starts_with("OK 4 total=465\n")
     wait(30s)
@@ -1535,7 +1462,7 @@ test "a route that the clock has made late, or that's only made later, marks not
 }
 
 test "a request that arrives together with a small change is answered, with one wait or the other" {
-  with_quiet(scenario: () => {
+  with_quiet(() => {
     for i in 0..3 { _ = open("kiosk-{i}", "k-hall A1", 1h) }
     (_, routes) = simulate(
       only: [],
@@ -1639,7 +1566,8 @@ test "whatever staff do, what a kiosk is sent is the model's answer for its late
   world.closed = Set()
   (has_waits, quiet) = each((false, "0"), (true, "0"), (true, "5"))
 
-  with_quiet(quiet, json.encode(world.file), () => {
+  with_server("--quiet-seconds {quiet}", json.encode(world.file), () => {
+    sign_in("ann")
     var boarding = Clock.now(), stops_seen = 0
     for version in 0..9 {
       var search: Text? = none
