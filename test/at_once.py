@@ -5,14 +5,9 @@ import time
 from concurrent.futures import ThreadPoolExecutor
 from contextlib import contextmanager
 
-from harness import grid, open_sessions, serving, sign_in, timed, write_map
+from harness import open_sessions, serving, sign_in, timed, write_grid_with_entry
 
-# The kiosk reaches the grid's corner by ENTRY. NEAR and then FAR lead from it to a dead end.
-ENTRY, NEAR, FAR = "l124500", "l124501", "l124502"
-write_map(
-    250 * 250 + 3,
-    [(a + 3, b + 3) for a, b in grid(250)] + [(0, 3), (0, 1), (1, 2)],
-)
+LINKS = write_grid_with_entry(250, has_dead_end=True)
 
 
 @contextmanager
@@ -53,15 +48,15 @@ def closure_overtakes_requests(requests):
         if "MORE" in requests:
             for kiosk in kiosks:
                 kiosk.ask_list("FIND 1")
-        assert staff.ask(f"COMMIT wait={ENTRY}:10") == "OK version=1"
+        assert staff.ask(f"COMMIT wait={LINKS.entry}:10") == "OK version=1"
         time.sleep(0.5)
         for i, kiosk in enumerate(kiosks):
             kiosk.send(requests[i % len(requests)])
         time.sleep(0.5)
-        assert staff.ask(f"COMMIT wait={ENTRY}:20") == "OK version=2"
+        assert staff.ask(f"COMMIT wait={LINKS.entry}:20") == "OK version=2"
         time.sleep(0.5)
         with at_once(f"a closure overtakes {requests}"):
-            assert staff.ask(f"COMMIT close={ENTRY}") == "OK version=3"
+            assert staff.ask(f"COMMIT close={LINKS.entry}") == "OK version=3"
             everything = hear(kiosks, lambda lines: len(lines) >= 2)
 
         overtaken = 0
@@ -81,7 +76,7 @@ def nothing_waits_behind_a_refresh():
         for kiosk in kiosks:
             kiosk.send("ROUTE\nREFRESH\nREFRESH")
         time.sleep(0.5)
-        assert staff.ask(f"COMMIT close={ENTRY}") == "OK version=1"
+        assert staff.ask(f"COMMIT close={LINKS.entry}") == "OK version=1"
         for (route, took), *later in hear(kiosks, lambda lines: len(lines) >= 4):
             if route == "STALE version=1":  # The server hadn't got to this kiosk yet.
                 assert took < 1 and later[0][0] == "ERR stale", (took, later)
@@ -95,12 +90,12 @@ def reports_do_not_starve_a_request():
     """They come faster than the map can be searched even once, and none of them marks a session."""
     with serving("reports", memory="20G", flags=["--quiet-seconds", "60"]):
         staff, kiosks = sign_in(), open_sessions(20, total=4990)
-        assert staff.ask(f"COMMIT wait={ENTRY}:1") == "OK version=1"
+        assert staff.ask(f"COMMIT wait={LINKS.entry}:1") == "OK version=1"
         with ThreadPoolExecutor() as pool:
             routes, seconds = pool.submit(lambda: [kiosk.ask_list("ROUTE") for kiosk in kiosks]), 1
             while not routes.done():
                 seconds += 1
-                assert staff.ask(f"COMMIT wait={ENTRY}:{seconds % 60}").startswith("OK ") and seconds < 5_000
+                assert staff.ask(f"COMMIT wait={LINKS.entry}:{seconds % 60}").startswith("OK ") and seconds < 5_000
                 time.sleep(0.005)
         assert all(4990 <= int(head[2].removeprefix("total=")) < 5050 for head, _ in routes.result())
 
@@ -108,10 +103,10 @@ def reports_do_not_starve_a_request():
 def wait_falls_where_nobody_can_go(flags):
     with serving(f"dead end {flags}", memory="20G", flags=flags):
         staff = sign_in()
-        assert staff.ask(f"COMMIT wait={FAR}:300") == "OK version=1"
+        assert staff.ask(f"COMMIT wait={LINKS.far}:300") == "OK version=1"
         kiosks = open_sessions(500, total=4990)
-        assert staff.ask(f"COMMIT close={NEAR}") == "OK version=2"
-        assert staff.ask(f"COMMIT wait={FAR}:290") == "OK version=3"
+        assert staff.ask(f"COMMIT close={LINKS.near}") == "OK version=2"
+        assert staff.ask(f"COMMIT wait={LINKS.far}:290") == "OK version=3"
         time.sleep(0.1)
         with at_once(f"a closure follows a wait that falls in a dead end, with {flags}"):
             assert staff.ask("COMMIT close=s5000") == "OK version=4"

@@ -9,6 +9,7 @@ import socket
 import subprocess
 import time
 from contextlib import contextmanager
+from types import SimpleNamespace
 
 PORT = int(os.environ["PORT"])
 TOKEN = "0123456789abcdef0123456789abcdef"
@@ -40,6 +41,37 @@ def write_map(place_count, pairs, shop_count=MAX_SHOPS):
 def grid(side):
     across = [(i, i + 1) for i in range(side * side) if (i + 1) % side]
     return across + [(i, i + side) for i in range(side * side - side)]
+
+
+def corridor(length):
+    return [(i, i + 1) for i in range(length)]
+
+
+def ids_of(link_count, shop_count=MAX_SHOPS):
+    return [f"l{i}" for i in range(link_count)] + [f"s{i}" for i in range(shop_count)]
+
+
+def write_busy_airport():
+    """A grid of 4,900 links, with 500 shops. Returns the ids of them all."""
+    pairs = grid(50)
+    write_map(50 * 50, pairs, shop_count=500)
+    return ids_of(len(pairs), 500)
+
+
+def write_grid_with_entry(side, shop_count=MAX_SHOPS, has_dead_end=False, has_twin=False):
+    """The kiosk reaches a grid's corner by one corridor, which every route takes.
+
+    Returns the ids of the links outside the grid. `entry` is that corridor. `near` and then `far` lead
+    from the kiosk to a dead end. `twin` runs beside the grid's first link, so no route takes it.
+    """
+    corner = 3 if has_dead_end else 1
+    inside, outside = [(a + corner, b + corner) for a, b in grid(side)], {"entry": (0, corner)}
+    if has_dead_end:
+        outside |= {"near": (0, 1), "far": (1, 2)}
+    if has_twin:
+        outside["twin"] = inside[0]
+    write_map(side * side + corner, inside + list(outside.values()), shop_count)
+    return SimpleNamespace(**{name: f"l{i}" for i, name in enumerate(outside, len(inside))})
 
 
 def start(data, max_files=None, memory=None, flags=()):
@@ -111,6 +143,19 @@ def open_sessions(count, total):
     for kiosk in kiosks:
         reply = kiosk.line()
         assert f" total={total} " in reply, reply
+    return kiosks
+
+
+def fill_slots(fewer_than=None, after_each=lambda: None):
+    """Kiosks come one at a time, open a session and stay, until one is turned away."""
+    kiosks, began = [], time.monotonic()
+    while (reply := (kiosk := Client()).ask(OPEN)).startswith("OK "):
+        kiosks.append(kiosk)
+        after_each()
+        assert fewer_than is None or len(kiosks) < fewer_than
+        assert time.monotonic() - began < 60, "sessions may be getting reset as fast as they come"
+    assert reply == "BYE full" and kiosk.line() == "" and kiosks, (reply, len(kiosks))
+    print(f"full after {len(kiosks)} sessions", flush=True)
     return kiosks
 
 

@@ -7,20 +7,10 @@ from collections import deque
 from contextlib import contextmanager, suppress
 
 from harness import (
-    MAX_LINKS, MAX_SHOPS, OPEN, PORT, TOKEN, Client, grid, open_sessions, report_waits, serving,
-    serving_staff, sign_in, start, timed, write_map,
+    MAX_LINKS, MAX_SHOPS, OPEN, PORT, TOKEN, corridor, fill_slots, grid, ids_of, open_sessions,
+    report_waits, serving, serving_staff, sign_in, start, timed, write_busy_airport,
+    write_grid_with_entry, write_map,
 )
-
-
-def fill_slots(request):
-    """Connects clients that send this and stay, until one is turned away."""
-    clients = []
-    while (reply := (client := Client()).ask(request)).startswith("OK"):
-        clients.append(client)
-        assert len(clients) < 128
-    assert reply == "BYE full" and client.line() == "" and clients, reply
-    print(f"full after {len(clients)} clients", flush=True)
-    return clients
 
 
 def check_route(kiosk, shop, total):
@@ -28,8 +18,8 @@ def check_route(kiosk, shop, total):
     assert head[2] == f"total={total}" and sum(int(leg[1]) for leg in legs) == total, head
 
 
-def busy_airport():
-    write_map(50 * 50, grid(50), shop_count=500)
+def a_batch_reaches_500_kiosks():
+    write_busy_airport()
     with serving("busy") as server:
         with timed("500 kiosks open sessions on 4,900 links"):
             kiosks = open_sessions(500, total=980)
@@ -45,7 +35,7 @@ def full_house():
     """With few files to open, the server has few slots. Those who have one keep it."""
     write_map(2, [(0, 1)], shop_count=1)
     with serving("full", max_files=128):
-        staff, kiosks = sign_in(), fill_slots(OPEN)
+        staff, kiosks = sign_in(), fill_slots(fewer_than=128)
         assert staff.ask("COMMIT close=l0") == "OK version=1"
         assert all(kiosk.line() == "STALE version=1" for kiosk in kiosks)
 
@@ -53,7 +43,7 @@ def full_house():
 def staff_come_to_a_full_house():
     write_map(2, [(0, 1)], shop_count=1)
     with serving_staff("staff", max_files=128) as (server, staff_port):
-        kiosks = fill_slots(OPEN)
+        kiosks = fill_slots(fewer_than=128)
         staff = [sign_in(staff_port) for _ in range(8)]
         assert staff[7].ask("COMMIT close=l0") == "OK version=1"
         assert all(kiosk.line() == "STALE version=1" for kiosk in kiosks)
@@ -162,7 +152,7 @@ def shutdown_during_searches():
 
 
 def longest_corridor():
-    write_map(MAX_LINKS + 1, [(i, i + 1) for i in range(MAX_LINKS)])
+    write_map(MAX_LINKS + 1, corridor(MAX_LINKS))
     with serving("corridor"):
         [kiosk] = open_sessions(1, total=10 * MAX_LINKS)
         with timed("a page of 50 routes with 125,000 legs each"):
@@ -171,22 +161,21 @@ def longest_corridor():
 
 
 def queues_at_a_busy_airport():
-    """The kiosk reaches the grid by l4900. No route takes l4901, which runs beside another link."""
-    write_map(50 * 50 + 1, [(a + 1, b + 1) for a, b in grid(50)] + [(0, 1), (1, 2)], shop_count=500)
+    links = write_grid_with_entry(50, shop_count=500, has_twin=True)
     with serving("queues"):
         staff = sign_in()
-        assert staff.ask("COMMIT wait=l4900:100 wait=l4901:100") == "OK version=1"
+        assert staff.ask(f"COMMIT wait={links.entry}:100 wait={links.twin}:100") == "OK version=1"
         kiosks = open_sessions(500, total=1090)
         with timed("500 kiosks pass over a raised wait, and hear of a lowered one"):
-            assert staff.ask("COMMIT wait=l4901:200") == "OK version=2"
-            assert staff.ask("COMMIT wait=l4901:0") == "OK version=3"
+            assert staff.ask(f"COMMIT wait={links.twin}:200") == "OK version=2"
+            assert staff.ask(f"COMMIT wait={links.twin}:0") == "OK version=3"
             assert all(kiosk.line() == "STALE version=3" for kiosk in kiosks)
 
 
 def longest_waits_everywhere():
     """The total is far more than 32 bits hold."""
-    write_map(MAX_LINKS + 1, [(i, i + 1) for i in range(MAX_LINKS)])
-    ids = [f"l{i}" for i in range(MAX_LINKS)] + [f"s{i}" for i in range(MAX_SHOPS)]
+    write_map(MAX_LINKS + 1, corridor(MAX_LINKS))
+    ids = ids_of(MAX_LINKS)
     direct = 86_410 * MAX_LINKS
     with serving("waits"):
         with timed("staff report a wait at every link and shop"):
@@ -207,13 +196,13 @@ def longest_waits_everywhere():
 
 
 def small_changes_on_the_largest_grid():
-    """The kiosk reaches the grid by l124500, so each report there has every session search again."""
-    write_map(250 * 250 + 1, [(a + 1, b + 1) for a, b in grid(250)] + [(0, 1)])
+    """Each report at the entry has every session search again."""
+    links = write_grid_with_entry(250)
     with serving("quiet", flags=["--quiet-seconds", "600"]) as server:
         staff, kiosks = sign_in(), open_sessions(50, total=4990)
         head, stops = kiosks[0].ask_list("FIND 50")
         with timed("50 kiosks catch up with a small change on 124,501 links"):
-            assert staff.ask("COMMIT wait=l124500:600") == "OK version=1"
+            assert staff.ask(f"COMMIT wait={links.entry}:600") == "OK version=1"
             for kiosk in kiosks:
                 check_route(kiosk, "s5000", total=5650)
         with timed("one pages through 10,000 shops, with a report after every 20 pages"):
@@ -222,7 +211,7 @@ def small_changes_on_the_largest_grid():
                     for kiosk in kiosks[1:]:
                         assert kiosk.ask("END") == "OK"
                 if len(stops) % 1000 == 0:
-                    assert staff.ask(f"COMMIT wait=l124500:{len(stops) // 100}").startswith("OK ")
+                    assert staff.ask(f"COMMIT wait={links.entry}:{len(stops) // 100}").startswith("OK ")
                 head, page = kiosks[0].ask_list("MORE")
                 stops += page
         assert [stop[1] for stop in stops] == sorted(f"s{i}" for i in range(MAX_SHOPS))
@@ -231,7 +220,7 @@ def small_changes_on_the_largest_grid():
         began = time.monotonic()
         kiosks = open_sessions(100, total=5080)
         searching = time.monotonic() - began
-        assert staff.ask("COMMIT wait=l124500:1") == "OK version=11"
+        assert staff.ask(f"COMMIT wait={links.entry}:1") == "OK version=11"
         time.sleep(searching / 20)
         with timed("a closure reaches 100 kiosks that are catching up"):
             began = time.monotonic()
@@ -242,7 +231,7 @@ def small_changes_on_the_largest_grid():
         for kiosk in kiosks:
             kiosk.send("REFRESH")
         assert all(" total=4991 " in kiosk.line() for kiosk in kiosks)
-        assert staff.ask("COMMIT wait=l124500:2") == "OK version=13"
+        assert staff.ask(f"COMMIT wait={links.entry}:2") == "OK version=13"
         server.terminate()
         assert all(kiosk.line() == "BYE shutdown" for kiosk in kiosks)
         assert server.wait(20) == 0
@@ -255,7 +244,7 @@ def maps_that_are_too_large():
     assert start("unused").wait(60) == 2
 
 
-busy_airport()
+a_batch_reaches_500_kiosks()
 full_house()
 staff_come_to_a_full_house()
 no_crowd_keeps_staff_out()

@@ -3,22 +3,13 @@
 import resource
 import time
 
-from harness import MAX_SHOPS, OPEN, Client, grid, report_waits, serving_staff, sign_in, timed, write_map
+from harness import (
+    MAX_SHOPS, corridor, fill_slots, grid, ids_of, report_waits, serving_staff, sign_in, timed,
+    write_busy_airport, write_map,
+)
 
 _, most_files = resource.getrlimit(resource.RLIMIT_NOFILE)
 resource.setrlimit(resource.RLIMIT_NOFILE, (most_files, most_files))
-
-
-def fill_with_sessions(after_each=lambda: None):
-    """Kiosks come one at a time and stay, until one is turned away."""
-    kiosks, began = [], time.monotonic()
-    while (reply := (kiosk := Client()).ask(OPEN)).startswith("OK "):
-        kiosks.append(kiosk)
-        after_each()
-        assert time.monotonic() - began < 60, "sessions may be getting reset as fast as they come"
-    assert reply == "BYE full" and kiosks, (reply, len(kiosks))
-    print(f"full after {len(kiosks)} sessions", flush=True)
-    return kiosks
 
 
 def check_closure(staff_port, kiosks, version):
@@ -31,23 +22,17 @@ def check_closure(staff_port, kiosks, version):
     assert (took := time.monotonic() - began) < 1, took
 
 
-def busy_airport():
-    """Returns the ids of its links and shops."""
-    write_map(50 * 50, grid(50), shop_count=500)
-    return [f"l{i}" for i in range(4_900)] + [f"s{i}" for i in range(500)]
-
-
 def waits_then_kiosks(wait_count, memory):
-    ids = busy_airport()
+    ids = write_busy_airport()
     with serving_staff(f"{wait_count} waits", memory=memory) as (_, staff_port):
         report_waits(sign_in(staff_port), ids[:wait_count], 20)
-        check_closure(staff_port, fill_with_sessions(), version=2)
+        check_closure(staff_port, fill_slots(), version=2)
 
 
 def kiosks_then_waits():
-    ids = busy_airport()
+    ids = write_busy_airport()
     with serving_staff("kiosks first", memory="256M") as (_, staff_port):
-        kiosks = fill_with_sessions()
+        kiosks = fill_slots()
         report_waits(sign_in(staff_port), ids, 20)
         assert all(kiosk.line() == "STALE version=1" for kiosk in kiosks)
         for kiosk in kiosks:
@@ -63,13 +48,13 @@ def sessions_at_their_largest(name, place_count, pairs, shop_count, closed, memo
     route. With quiet seconds, each then searches a second time.
     """
     write_map(place_count, pairs, shop_count)
-    ids = [f"l{i}" for i in range(len(pairs))] + [f"s{i}" for i in range(shop_count)]
+    ids = ids_of(len(pairs), shop_count)
     with serving_staff(name, memory=memory, flags=["--quiet-seconds", str(quiet)]) as (_, staff_port):
         staff = sign_in(staff_port)
         report_waits(staff, ids, 20)
         if closed:
             assert staff.ask("COMMIT " + " ".join(f"close=l{i}" for i in closed)).startswith("OK ")
-        kiosks = fill_with_sessions(after_each=lambda: report_waits(staff, ["s0"], 20))
+        kiosks = fill_slots(after_each=lambda: report_waits(staff, ["s0"], 20))
         version = int(staff.ask(f"COMMIT wait=s0:{20 + quiet}").removeprefix("OK version="))
         for kiosk in kiosks:
             kiosk.ask_list("FIND 1")
@@ -81,16 +66,12 @@ def every_kiosk_sees_every_shop():
     """A session remembers the stops that it has shown, and the map has few links to make room."""
     write_map(2, [(0, 1)], MAX_SHOPS)
     with serving_staff("pages", memory="64M") as (_, staff_port):
-        kiosks = fill_with_sessions()
+        kiosks = fill_slots()
         for kiosk in kiosks:
             head, _ = kiosk.ask_list("FIND 50")
             while head[2] == "more":
                 head, _ = kiosk.ask_list("MORE")
         check_closure(staff_port, kiosks, version=1)
-
-
-def corridor(length):
-    return [(i, i + 1) for i in range(length)]
 
 
 SHAPES = {
