@@ -136,6 +136,9 @@ pub fn Search.new(airport: Terminal, trip: Trip, conditions: Conditions, now: Mo
       stop.shop < airport.links.size + at and stop.adds_to(direct, airport)
     }
 
+    // Without this, the proof that every stop is watched takes the longer search.
+    invariant every stop in stops { search.is_used.get(stop.shop) == some(true) }
+
     pass = passes[shop.place.number] else continue
     wait = conditions.wait_at(shop.serial)
     total: Size = pass.seconds + wait + shop.visit_seconds
