@@ -70,8 +70,8 @@ fn Service.listen(self, address: net.Address, door: Door, on_ready: concurrent f
 
 // ## Slots
 
-// What one search may keep, which measured about 5 MB on the largest map. Both figures have some
-// room to spare, and test/memory.py checks that they're enough on maps of several shapes.
+// What one search may keep, which measured about 5 MB on the largest map. These are allowances,
+// and test/memory.py checks that they're enough on maps of several shapes.
 //
 // Each step that a search can try, so each end of a link, pays for its share of the paths from the
 // kiosk and to the gate, and for half of the link's queue, wait, closure and leg of the latest
